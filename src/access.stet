@@ -1,0 +1,38 @@
+// Who may do what.
+
+import error
+
+// `rank` is how the server library carries a role from sign-in to a handler. A higher rank doesn't
+// include a lower one, and 0 is left for the changes that the server makes by itself.
+pub table Role | rank: Int {
+  clerk        | 1
+  dispatcher   | 2
+  crew         | 3
+  inspector    | 4
+  admin        | 5
+}
+
+table role_of(rank: Int) -> Role? {
+  1    => :clerk
+  2    => :dispatcher
+  3    => :crew
+  4    => :inspector
+  5    => :admin
+  else => none
+}
+
+claim every role: Role { role_of(role.rank) == role }
+
+pub type Action = manage_people
+
+table may(role: Role, action: Action) -> Bool {
+  :admin | :manage_people => true
+  _      | _              => false
+}
+
+// Fails with 403 unless a caller of this rank may take the action.
+pub fn permit(rank: Int, action: Action) {
+  if not (role_of(rank) is some(role) and may(role, action)) {
+    fail error.forbidden("Your role can't do that.", code: "wrong_role")
+  }
+}
