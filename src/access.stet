@@ -23,11 +23,12 @@ table role_of(rank: Int) -> Role? {
 
 claim every role: Role { role_of(role.rank) == role }
 
-pub type Action = manage_people
+pub type Action = see_people | manage_people
 
 table may(role: Role, action: Action) -> Bool {
-  :admin | :manage_people => true
-  _      | _              => false
+  :admin      | :see_people or :manage_people => true
+  :dispatcher | :see_people                   => true
+  _           | _                             => false
 }
 
 // Fails with 403 unless a caller of this rank may take the action.

@@ -1,4 +1,4 @@
-// Signing in, and the routes by which an admin issues tokens.
+// Signing in, and the routes by which an admin issues and revokes tokens.
 
 import codec
 import error
@@ -8,9 +8,14 @@ import server/config
 import server/http { Request, Response, SignedIn }
 import server/verbs { Verbs }
 import ./access { Role }
+import ./paging { Listing, Wanted }
 import ./state { database, Name, Person }
 
-pub fn add_routes(edit router: http.Router<Text>) { router.write("POST /people", add) }
+pub fn add_routes(edit router: http.Router<Text>) {
+  router.read("GET /people", list)
+  router.write("POST /people", add)
+  router.write("DELETE /people/:id", remove)
+}
 
 pub fn sign_in(admins: config.Tokens, request: http.SignInRequest) -> auth.SignIn<Text> {
   if auth.verify_token(request.bearer(), admins) is some(proof) {
@@ -41,5 +46,24 @@ fn add(caller: SignedIn<Text>, request: Request, new: NewPerson) -> Response {
     })
 
     http.json_of(201, PersonView { id, name: new.name, role: new.role }).with_token("token", token)
+  })
+}
+
+fn list(caller: SignedIn<Text>, request: Request, wanted: Wanted) -> Listing<PersonView> {
+  access.permit(caller.role, :see_people)
+  database.read(request, state => {
+    paging.listing(state.people.all().page(wanted.from, wanted.limit, (id, person) => {
+      PersonView { id, name: person.name, role: person.role }
+    }))
+  })
+}
+
+fn remove(caller: SignedIn<Text>, request: Request, id: Str) -> Response {
+  database.write(request, caller, (state, tx) => {
+    access.permit(tx.role, :manage_people)
+    _ = error.found(state.people.get(id))
+    tx.allow_when_full()
+    state.people.remove(id)
+    http.empty(204)
   })
 }

@@ -36,3 +36,25 @@ test "a person needs a name, and a role other than admin" {
     }
   })
 }
+
+test "a dispatcher lists people in pages, and a clerk can't" {
+  with_server(() => {
+    (ann, dee) = (hire("ann", "clerk").client, hire("dee", "dispatcher").client)
+    first = dee.get("/people?limit=1")
+    second = dee.get("/people?limit=1&from={first.text_at("next")}")
+    expect first.text_at("items.0.name") == "ann" and first.int_at("items.size") == 1
+    expect second.text_at("items.0.role") == "dispatcher" and second.json_at("next") == "null"
+    expect not first.contains("hash")
+    expect refusal(ann.get("/people")) == "403 wrong_role"
+  })
+}
+
+test "a removed person's token stops working" {
+  with_server(() => {
+    dee = hire("dee", "dispatcher")
+    expect refusal(dee.client.delete("/people/{dee.id}")) == "403 wrong_role"
+    expect admin().delete("/people/{dee.id}").status() == 204
+    expect dee.client.get("/people").status() == 401
+    expect admin().delete("/people/{dee.id}").status() == 404
+  })
+}
