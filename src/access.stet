@@ -23,12 +23,13 @@ table role_of(rank: Int) -> Role? {
 
 claim every role: Role { role_of(role.rank) == role }
 
-pub type Action = see_people | manage_people
+pub type Action = look_up | see_people | manage_people | keep_register
 
 table may(role: Role, action: Action) -> Bool {
-  :admin      | :see_people or :manage_people => true
-  :dispatcher | :see_people                   => true
-  _           | _                             => false
+  _           | :look_up    => true
+  :admin      | :see_people or :manage_people or :keep_register => true
+  :dispatcher | :see_people => true
+  _           | _           => false
 }
 
 // Fails with 403 unless a caller of this rank may take the action.

@@ -28,3 +28,13 @@ pub fn hire(name: Str, role: Str) -> Worker {
   reply = admin().post("/people", body([("name", name), ("role", role)]))
   Worker { id: reply.text_at("id"), client: as_user(name).with_login(reply) }
 }
+
+pub fn add_feeder(id: Str, area: Str) {
+  details = body([("area", area), ("location", "Cabinet {id}")])
+  expect admin().put("/feeders/{id}", details).status() == 200
+}
+
+pub fn add_lamp(id: Str, feeder: Str, area: Str) {
+  details = body([("feeder", feeder), ("area", area), ("location", "Pole {id}")])
+  expect admin().put("/lamps/{id}", details).status() == 200
+}

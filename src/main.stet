@@ -8,10 +8,12 @@ import server/config
 import server/http
 import server/saved_state
 import ./people
+import ./register
 import ./state { database }
 
 fn add_routes(edit router: http.Router<Text>) {
   people.add_routes(edit router)
+  register.add_routes(edit router)
   router.health("/healthz", () => true)
 }
 

@@ -1,14 +1,19 @@
 // The stored data. Rows are kept in memory, and each change is synced to disk before its response
 // is sent.
+part rules
 
 import error
 import server/saved_state { Tx }
 import server/store
 import ./access { Role }
-import ./rules
 
 pub type Name = Text
   where not it.is_blank() and it.char_count() <= 200, "must be 1 to 200 characters"
+
+// The city's own name for a lamp, a feeder or an area. It goes in a URL as it is.
+pub type Code = Text
+  where 1 <= it.size <= 64 and it.bytes.all(b => b.is_letter() or b.is_digit() or b is '-' | '_'),
+    "must be 1 to 64 ASCII letters, digits, hyphens or underscores"
 
 // Someone who works with the service. A crew counts as one person, and shares one token.
 pub data Person { name: Name, role: Role, token_hash: Text }
@@ -19,19 +24,23 @@ pub PersonIndexes is store.Indexes<Text, Person> {
   fn add_keys(edit self, _id: Text, person: Person) { @token.add_unique(person.token_hash) }
 }
 
-pub data State { people: store.Table<Text, Person, store.InMemory, PersonIndexes> = store.Table() }
+// A power circuit that lamps share. Its area and location are where a crew goes to repair it.
+pub data Feeder { area: Code, location: Name }
+
+pub data Lamp { feeder: Code, area: Code, location: Name }
+
+pub data LampIndexes { feeder: store.Index<Text> }
+
+pub LampIndexes is store.Indexes<Text, Lamp> {
+  fn add_keys(edit self, _id: Text, lamp: Lamp) { @feeder.add(lamp.feeder) }
+}
+
+pub data State {
+  people: store.Table<Text, Person, store.InMemory, PersonIndexes> = store.Table(),
+  feeders: store.Table<Text, Feeder> = store.Table(),
+  lamps: store.Table<Text, Lamp, store.InMemory, LampIndexes> = store.Table(),
+}
 
 pub State is store.Tables
 
 pub const database = saved_state.Database<State>.new()
-
-pub State is saved_state.Stored {
-  fn rules(before: State, after: State, edit tx: Tx) { rules.enforce(before, after, edit tx) }
-
-  // A token may be revoked while a request that used it is still running.
-  fn check_caller(self, user: saved_state.AppUser, _now: Moment) {
-    if user.key_hash is not none and not @people.has(user.id) {
-      fail error.new(401, code: "token_revoked")
-    }
-  }
-}

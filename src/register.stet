@@ -1,0 +1,104 @@
+// The routes for the register, which says where each lamp is and which feeder supplies it.
+
+import error
+import json { Json }
+import server/http { Request, Response, SignedIn }
+import server/verbs { Verbs }
+import ./access
+import ./paging { Listing, Wanted }
+import ./state { database, Code, Feeder, Lamp, Name }
+
+// A fault changes all of a feeder's tickets at once, while other writers wait.
+const max_lamps_per_feeder = 2_000
+
+pub fn add_routes(edit router: http.Router<Text>) {
+  router.read("GET /feeders", list_feeders)
+  router.read("GET /feeders/:id", show_feeder)
+  router.write("PUT /feeders/:id", put_feeder)
+  router.read("GET /feeders/:id/lamps", list_lamps)
+  router.read("GET /lamps/:id", show_lamp)
+  router.write("PUT /lamps/:id", put_lamp)
+}
+
+data FeederDetails is Json { area: Code, location: Name }
+data FeederView is Json { id: Text, area: Text, location: Text }
+
+fn feeder_view(id: Str, feeder: Feeder) -> FeederView {
+  FeederView { id, area: feeder.area, location: feeder.location }
+}
+
+fn list_feeders(caller: SignedIn<Text>, request: Request, wanted: Wanted) -> Listing<FeederView> {
+  access.permit(caller.role, :look_up)
+  database.read(request, state => {
+    paging.listing(
+      state.feeders.all().page(wanted.from, wanted.limit, (id, feeder) => feeder_view(id, feeder))
+    )
+  })
+}
+
+fn show_feeder(caller: SignedIn<Text>, request: Request, id: Code) -> FeederView {
+  access.permit(caller.role, :look_up)
+  database.read(request, state => feeder_view(id, error.found(state.feeders.get(id))))
+}
+
+fn put_feeder(
+  caller: SignedIn<Text>,
+  request: Request,
+  id: Code,
+  details: FeederDetails,
+) -> Response {
+  database.write(request, caller, (state, tx) => {
+    access.permit(tx.role, :keep_register)
+    feeder = Feeder { area: details.area, location: details.location }
+    state.feeders.put(id, feeder)
+    http.json_of(200, feeder_view(id, feeder))
+  })
+}
+
+data LampDetails is Json { feeder: Code, area: Code, location: Name }
+data LampView is Json { id: Text, feeder: Text, area: Text, location: Text }
+
+fn lamp_view(id: Str, lamp: Lamp) -> LampView {
+  LampView { id, feeder: lamp.feeder, area: lamp.area, location: lamp.location }
+}
+
+fn list_lamps(
+  caller: SignedIn<Text>,
+  request: Request,
+  id: Code,
+  wanted: Wanted,
+) -> Listing<LampView> {
+  access.permit(caller.role, :look_up)
+  database.read(request, state => {
+    _ = error.found(state.feeders.get(id))
+    lamps = state.lamps.all_with_key(it => it.feeder, id)
+    paging.listing(
+      lamps.page(wanted.from, wanted.limit, (lamp_id, lamp) => lamp_view(lamp_id, lamp))
+    )
+  })
+}
+
+fn show_lamp(caller: SignedIn<Text>, request: Request, id: Code) -> LampView {
+  access.permit(caller.role, :look_up)
+  database.read(request, state => lamp_view(id, error.found(state.lamps.get(id))))
+}
+
+fn put_lamp(caller: SignedIn<Text>, request: Request, id: Code, details: LampDetails) -> Response {
+  database.write(request, caller, (state, tx) => {
+    access.permit(tx.role, :keep_register)
+    if not state.feeders.has(details.feeder) {
+      fail error.new(422, "That feeder isn't in the register.", code: "unknown_feeder")
+    }
+
+    lamp = Lamp { feeder: details.feeder, area: details.area, location: details.location }
+    state.lamps.put(id, lamp)
+    if state.lamps.count_by(it => it.feeder, lamp.feeder) > max_lamps_per_feeder {
+      fail error.conflict(
+        "A feeder supplies at most {max_lamps_per_feeder} lamps.",
+        code: "feeder_full",
+      )
+    }
+
+    http.json_of(200, lamp_view(id, lamp))
+  })
+}

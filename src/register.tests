@@ -1,0 +1,42 @@
+import server/scenarios
+import ./city { add_feeder, add_lamp, admin, body, hire, refusal, with_server }
+
+with scenarios
+
+test "anyone who is signed in can look up which feeder supplies a lamp" {
+  with_server(() => {
+    add_feeder("F1", "north")
+    add_lamp("L1", "F1", "north")
+    ann = hire("ann", each("clerk", "dispatcher", "crew", "inspector")).client
+    expect ann.get("/lamps/L1").text_at("feeder") == "F1"
+    expect ann.get("/feeders/F1").text_at("area") == "north"
+    expect ann.get("/feeders").text_at("items.0.id") == "F1"
+    expect ann.get("/feeders/F1/lamps").text_at("items.0.id") == "L1"
+    for path in ["/lamps/L2", "/feeders/F2", "/feeders/F2/lamps"] {
+      expect ann.get(path).status() == 404
+    }
+  })
+}
+
+test "a lamp can be moved to another feeder, but only to one that exists" {
+  with_server(() => {
+    for feeder in ["F1", "F2"] {
+      add_feeder(feeder, "north")
+      add_lamp("L1", feeder, "north")
+    }
+
+    expect admin().get("/feeders/F1/lamps").int_at("items.size") == 0
+    details = body([("feeder", "F3"), ("area", "north"), ("location", "Elm St")])
+    expect refusal(admin().put("/lamps/L1", details)) == "422 unknown_feeder"
+    expect admin().get("/lamps/L1").text_at("feeder") == "F2"
+  })
+}
+
+test "an area is a short code" {
+  with_server(() => {
+    for area in ["", "north side", "nörth", "..", "n".repeat(65)] {
+      expect admin().put("/feeders/F1", body([("area", area), ("location", "Elm St")])).status()
+        == 400
+    }
+  })
+}
