@@ -38,3 +38,49 @@ pub fn add_lamp(id: Str, feeder: Str, area: Str) {
   details = body([("feeder", feeder), ("area", area), ("location", "Pole {id}")])
   expect admin().put("/lamps/{id}", details).status() == 200
 }
+
+// One person in each role, and a second crew.
+pub data City {
+  clerk: TestClient,
+  dispatcher: TestClient,
+  inspector: TestClient,
+  crew: Worker,
+  other_crew: Worker,
+}
+
+// Runs a scene in a city whose lamps are named after their feeders. A1, A2 and B1 are in the north,
+// and C1 is in the south.
+pub fn with_city(scene: fn(City)) {
+  with_server(() => {
+    for (feeder, area, lamps) in [("A", "north", 2), ("B", "north", 1), ("C", "south", 1)] {
+      add_feeder(feeder, area)
+      for number in 1..=lamps { add_lamp("{feeder}{number}", feeder, area) }
+    }
+
+    scene(City {
+      clerk: hire("cleo", "clerk").client,
+      dispatcher: hire("dee", "dispatcher").client,
+      inspector: hire("ivan", "inspector").client,
+      crew: hire("red", "crew"),
+      other_crew: hire("blue", "crew"),
+    })
+  })
+}
+
+// Returns one field of each item in a reply's list.
+pub fn column(reply: Reply, list: Str, field: Str) -> List<Text> {
+  List.filled_by(reply.int_at("{list}.size"), i => reply.text_at("{list}.{i}.{field}"))
+}
+
+pub fn City.send_report(self, lamp: Str, urgency: Str) -> Reply {
+  @clerk.post("/tickets", body([("lamp", lamp), ("urgency", urgency)]))
+}
+
+// Returns the ticket's id.
+pub fn City.report(self, lamp: Str) -> Text { @send_report(lamp, "routine").text_at("id") }
+
+pub fn City.ticket(self, id: Str) -> Reply { @dispatcher.get("/tickets/{id}") }
+
+pub fn City.lamps_listed(self, query: Str) -> List<Text> {
+  column(@dispatcher.get("/tickets?{query}"), "items", "lamp")
+}

@@ -10,10 +10,12 @@ import server/saved_state
 import ./people
 import ./register
 import ./state { database }
+import ./tickets
 
 fn add_routes(edit router: http.Router<Text>) {
   people.add_routes(edit router)
   register.add_routes(edit router)
+  tickets.add_routes(edit router)
   router.health("/healthz", () => true)
 }
 

@@ -7,6 +7,7 @@ import server/verbs { Verbs }
 import ./access
 import ./paging { Listing, Wanted }
 import ./state { database, Code, Feeder, Lamp, Name }
+import ./ticket { Ticket }
 
 // A fault changes all of a feeder's tickets at once, while other writers wait.
 const max_lamps_per_feeder = 2_000
@@ -97,6 +98,10 @@ fn put_lamp(caller: SignedIn<Text>, request: Request, id: Code, details: LampDet
         "A feeder supplies at most {max_lamps_per_feeder} lamps.",
         code: "feeder_full",
       )
+    }
+
+    if state.tickets.find(it => it.live_lamp, id) is some((ticket_id, ticket)) {
+      state.tickets.put(ticket_id, Ticket { ..ticket, feeder: lamp.feeder, area: lamp.area })
     }
 
     http.json_of(200, lamp_view(id, lamp))

@@ -6,6 +6,7 @@ import error
 import server/saved_state { Tx }
 import server/store
 import ./access { Role }
+import ./ticket { Ticket, TicketIndexes }
 
 pub type Name = Text
   where not it.is_blank() and it.char_count() <= 200, "must be 1 to 200 characters"
@@ -39,8 +40,13 @@ pub data State {
   people: store.Table<Text, Person, store.InMemory, PersonIndexes> = store.Table(),
   feeders: store.Table<Text, Feeder> = store.Table(),
   lamps: store.Table<Text, Lamp, store.InMemory, LampIndexes> = store.Table(),
+  tickets: store.Table<Text, Ticket, store.InMemory, TicketIndexes> = store.Table(),
 }
 
 pub State is store.Tables
 
 pub const database = saved_state.Database<State>.new()
+
+pub fn State.lamp_of(self, ticket: Ticket) -> Lamp {
+  @lamps.get(ticket.lamp) else panic("lamps are never removed")
+}

@@ -1,0 +1,52 @@
+// A ticket for one dark lamp, and the steps of its life.
+
+import server/store
+
+// Rounds take the lower `place` first.
+pub table Urgency | place: Int | time_allowed: Duration {
+  urgent          | 0          | 24h
+  routine         | 1          | 168h
+}
+
+pub type Status = open | closed
+
+// `feeder` and `area` are copies of the lamp's, for the indexes.
+pub data Ticket {
+  lamp: Text,
+  feeder: Text,
+  area: Text,
+  urgency: Urgency,
+  reported_at: Moment,
+  deadline: Moment,
+  reports: Int,
+  status: Status,
+}
+
+// A ticket is live until it's closed.
+pub data TicketIndexes {
+  lamp: store.Index<Text>,
+  live_lamp: store.Index<Text>,
+  queue: store.Index<(Text, Text, Int, Moment)>,  // by status and area, most pressing first
+}
+
+pub TicketIndexes is store.Indexes<Text, Ticket> {
+  fn add_keys(edit self, _id: Text, ticket: Ticket) {
+    @lamp.add(ticket.lamp)
+    @queue.add((ticket.status.name, ticket.area, ticket.urgency.place, ticket.deadline))
+    if ticket.status is not :closed { @live_lamp.add_unique(ticket.lamp) }
+  }
+}
+
+pub fn deadline_for(urgency: Urgency, reported_at: Moment) -> Moment {
+  claim result == reported_at + if urgency is :urgent { 24h } else { 24h * 7 }
+
+  reported_at + urgency.time_allowed
+}
+
+// A repeat report can make a ticket urgent, but never makes it routine.
+pub fn Ticket.join(edit self, urgency: Urgency) {
+  @reports += 1
+  if urgency is :urgent { @urgency = :urgent }
+}
+
+pub fn Ticket.is_overdue(self, now: Moment) -> Bool { @status is not :closed and now > @deadline }

@@ -1,0 +1,139 @@
+// The routes for reporting dark lamps and following their tickets.
+
+import error
+import json { Json }
+import server/http { Request, Response, SignedIn }
+import server/saved_state { Tx }
+import server/verbs { Verbs }
+import ./access
+import ./paging { Listing, PageSize, Wanted }
+import ./state { database, Code, State }
+import ./ticket { deadline_for, Status, Ticket, Urgency }
+
+pub fn add_routes(edit router: http.Router<Text>) {
+  router.write("POST /tickets", report)
+  router.read("GET /tickets", list)
+  router.read("GET /tickets/:id", show)
+  router.read("GET /lamps/:id/tickets", list_for_lamp)
+}
+
+data TicketView {
+  id: Text,
+  lamp: Text,
+  location: Text,
+  feeder: Text,
+  area: Text,
+  status: Status,
+  urgency: Urgency,
+  reports: Int,
+  reported_at: Moment,
+  deadline: Moment,
+  is_overdue: Bool,
+}
+
+TicketView is Json { writes_null = true }
+
+fn view(state: State, id: Str, ticket: Ticket, now: Moment) -> TicketView {
+  TicketView {
+    id,
+    lamp: ticket.lamp,
+    location: state.lamp_of(ticket).location,
+    feeder: ticket.feeder,
+    area: ticket.area,
+    status: ticket.status,
+    urgency: ticket.urgency,
+    reports: ticket.reports,
+    reported_at: ticket.reported_at,
+    deadline: ticket.deadline,
+    is_overdue: ticket.is_overdue(now),
+  }
+}
+
+data Report is Json { lamp: Code, urgency: Urgency = :routine }
+
+// Responds with 201 for a new ticket, and 200 for one that the report joined.
+fn report(caller: SignedIn<Text>, request: Request, sent: Report) -> Response {
+  database.write(request, caller, (state, tx) => {
+    access.permit(tx.role, :report_lamp)
+    (id, ticket) = take_report(edit state, edit tx, sent)
+    http.json_of(if ticket.reports == 1 { 201 } else { 200 }, view(state, id, ticket, tx.now))
+  })
+}
+
+fn take_report(edit state: State, edit tx: Tx, sent: Report) -> (Text, Ticket) {
+  lamp = state.lamps.get(sent.lamp)
+    else fail error.new(422, "That lamp isn't in the register.", code: "unknown_lamp")
+
+  if state.tickets.find(it => it.live_lamp, sent.lamp) is some((id, found)) {
+    var ticket = found
+    ticket.join(sent.urgency)
+    state.tickets.put(id, ticket)
+    return (id, ticket)
+  }
+
+  id = tx.new_id()
+  ticket = Ticket {
+    lamp: sent.lamp,
+    feeder: lamp.feeder,
+    area: lamp.area,
+    urgency: sent.urgency,
+    reported_at: tx.now,
+    deadline: deadline_for(sent.urgency, tx.now),
+    reports: 1,
+    status: :open,
+  }
+
+  state.tickets.insert(id, ticket)
+  (id, ticket)
+}
+
+data Filter is http.Query {
+  status: Status = :open,
+  area: Code?,
+  from: Text = "",
+  limit: PageSize = 50,
+}
+
+// Lists one status by area, and each area in the order that rounds take its tickets.
+fn list(caller: SignedIn<Text>, request: Request, filter: Filter) -> Listing<TicketView> {
+  access.permit(caller.role, :look_up)
+  now = Clock.now()
+  database.read(request, state => {
+    queue = state.tickets.all_by(it => it.queue)
+    rows = match filter.area {
+      some(area) => queue.under((filter.status.name, area))
+      none => queue.under(filter.status.name)
+    }
+
+    paging.listing(
+      rows.page(filter.from, filter.limit, (id, ticket) => view(state, id, ticket, now))
+    )
+  })
+}
+
+fn show(caller: SignedIn<Text>, request: Request, id: Str) -> TicketView {
+  access.permit(caller.role, :look_up)
+  now = Clock.now()
+  database.read(request, state => view(state, id, error.found(state.tickets.get(id)), now))
+}
+
+// Lists the newest first.
+fn list_for_lamp(
+  caller: SignedIn<Text>,
+  request: Request,
+  id: Code,
+  wanted: Wanted,
+) -> Listing<TicketView> {
+  access.permit(caller.role, :look_up)
+  now = Clock.now()
+  database.read(request, state => {
+    _ = error.found(state.lamps.get(id))
+    rows = state.tickets.all_with_key(it => it.lamp, id).reversed()
+    page = rows.page(
+      wanted.from,
+      wanted.limit,
+      (ticket_id, ticket) => view(state, ticket_id, ticket, now),
+    )
+    paging.listing(page)
+  })
+}

@@ -1,0 +1,78 @@
+import tasks
+import time
+import server/scenarios { day, move_clock }
+import ./city { add_lamp, refusal, with_city }
+
+with scenarios
+
+test "a report opens a ticket that's due in a week, or in a day if it's urgent" {
+  with_city(city => {
+    for (lamp, urgency, allowed) in [("A1", "routine", day * 7), ("A2", "urgent", day)] {
+      ticket = city.send_report(lamp, urgency)
+      expect ticket.status() == 201 and ticket.text_at("status") == "open"
+      reported_at = time.parse(ticket.text_at("reported_at")) else panic("it's a time")
+      expect time.parse(ticket.text_at("deadline")) == reported_at + allowed
+    }
+
+    move_clock(day * 2)
+    listed = city.dispatcher.get("/tickets")
+    expect listed.json_at("items.0.is_overdue") == "true"
+    expect listed.json_at("items.1.is_overdue") == "false"
+  })
+}
+
+test "a repeat report joins the ticket, and leaves its clock alone" {
+  with_city(city => {
+    first = city.send_report("A1", "routine")
+    for urgency in ["urgent", "routine"] {
+      move_clock(day)
+      again = city.send_report("A1", urgency)
+      expect again.status() == 200 and again.text_at("urgency") == "urgent"
+      for field in ["id", "reported_at", "deadline"] {
+        expect again.text_at(field) == first.text_at(field)
+      }
+    }
+
+    expect city.ticket(first.text_at("id")).int_at("reports") == 3
+  })
+}
+
+test "reports that arrive together make one ticket" {
+  with_city(city => {
+    statuses =
+      simulate(only: [], () => tasks.map_index(3, _ => city.send_report("A1", "routine").status()))
+    expect statuses.sorted() == [200, 200, 201]
+    expect city.clerk.get("/lamps/A1/tickets").int_at("items.size") == 1
+  })
+}
+
+test "a lamp has to be in the register to be reported" {
+  with_city(city => {
+    expect refusal(city.send_report("Z9", "routine")) == "422 unknown_lamp"
+    expect city.send_report("A1", "whenever").status() == 400
+  })
+}
+
+test "tickets are listed by area, then urgency, then deadline" {
+  with_city(city => {
+    for lamp in ["C1", "A2", "A1"] {
+      _ = city.report(lamp)
+      move_clock(1h)
+    }
+
+    _ = city.send_report("B1", "urgent")
+    expect city.lamps_listed("") == ["B1", "A2", "A1", "C1"]
+    expect city.lamps_listed("area=south") == ["C1"]
+    expect city.lamps_listed("area=nor") == []
+    expect city.lamps_listed("status=closed") == []
+  })
+}
+
+test "a ticket follows its lamp to another area and feeder" {
+  with_city(city => {
+    id = city.report("A1")
+    add_lamp("A1", "C", "south")
+    expect city.lamps_listed("area=south") == ["A1"]
+    expect city.ticket(id).text_at("feeder") == "C"
+  })
+}
