@@ -5,7 +5,7 @@ part of state
 pub State is saved_state.Stored {
   fn rules(before: State, after: State, edit tx: Tx) {
     // A new table won't compile until it's listed here.
-    State { people, feeders, lamps, tickets } = after
+    State { people, feeders, lamps, tickets, history } = after
 
     is_admin = tx.role == Role.admin.rank
     only_admins = people.all_changes(before.people, (_, _, _) => is_admin)
@@ -26,6 +26,10 @@ pub State is saved_state.Stored {
 
     kept_one_each = tx.keeps_rule("a new ticket is its lamp's only live one", one_each)
     proved require kept_one_each
+
+    only_grows = history.all_old_rows(before.history, _ => false)
+    kept_history = tx.keeps_rule("history is never rewritten", only_grows)
+    proved require kept_history
   }
 
   // A token may be revoked while a request that used it is still running.

@@ -36,11 +36,17 @@ pub LampIndexes is store.Indexes<Text, Lamp> {
   fn add_keys(edit self, _id: Text, lamp: Lamp) { @feeder.add(lamp.feeder) }
 }
 
+pub type Happening = reported | reported_again
+
+// `by` is a person's id. Their name is kept too, since they may be removed.
+pub data Event { at: Moment, by: Text, by_name: Text, what: Happening, note: Text }
+
 pub data State {
   people: store.Table<Text, Person, store.InMemory, PersonIndexes> = store.Table(),
   feeders: store.Table<Text, Feeder> = store.Table(),
   lamps: store.Table<Text, Lamp, store.InMemory, LampIndexes> = store.Table(),
   tickets: store.Table<Text, Ticket, store.InMemory, TicketIndexes> = store.Table(),
+  history: store.Table<(Text, Text), Event> = store.Table(),  // by the ticket's id and the event's
 }
 
 pub State is store.Tables

@@ -6,6 +6,7 @@ import server/http { Request, Response, SignedIn }
 import server/saved_state { Tx }
 import server/verbs { Verbs }
 import ./access
+import ./history { EventView, Note }
 import ./paging { Listing, PageSize, Wanted }
 import ./state { database, Code, State }
 import ./ticket { deadline_for, Status, Ticket, Urgency }
@@ -14,6 +15,7 @@ pub fn add_routes(edit router: http.Router<Text>) {
   router.write("POST /tickets", report)
   router.read("GET /tickets", list)
   router.read("GET /tickets/:id", show)
+  router.read("GET /tickets/:id/history", show_history)
   router.read("GET /lamps/:id/tickets", list_for_lamp)
 }
 
@@ -49,7 +51,7 @@ fn view(state: State, id: Str, ticket: Ticket, now: Moment) -> TicketView {
   }
 }
 
-data Report is Json { lamp: Code, urgency: Urgency = :routine }
+data Report is Json { lamp: Code, urgency: Urgency = :routine, note: Note = "" }
 
 // Responds with 201 for a new ticket, and 200 for one that the report joined.
 fn report(caller: SignedIn<Text>, request: Request, sent: Report) -> Response {
@@ -68,6 +70,7 @@ fn take_report(edit state: State, edit tx: Tx, sent: Report) -> (Text, Ticket) {
     var ticket = found
     ticket.join(sent.urgency)
     state.tickets.put(id, ticket)
+    history.record(edit state, edit tx, id, :reported_again, sent.note)
     return (id, ticket)
   }
 
@@ -84,6 +87,7 @@ fn take_report(edit state: State, edit tx: Tx, sent: Report) -> (Text, Ticket) {
   }
 
   state.tickets.insert(id, ticket)
+  history.record(edit state, edit tx, id, :reported, sent.note)
   (id, ticket)
 }
 
@@ -115,6 +119,19 @@ fn show(caller: SignedIn<Text>, request: Request, id: Str) -> TicketView {
   access.permit(caller.role, :look_up)
   now = Clock.now()
   database.read(request, state => view(state, id, error.found(state.tickets.get(id)), now))
+}
+
+fn show_history(
+  caller: SignedIn<Text>,
+  request: Request,
+  id: Str,
+  wanted: Wanted,
+) -> Listing<EventView> {
+  access.permit(caller.role, :look_up)
+  database.read(request, state => {
+    _ = error.found(state.tickets.get(id))
+    history.list(state, id, wanted)
+  })
 }
 
 // Lists the newest first.
