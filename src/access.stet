@@ -23,14 +23,21 @@ table role_of(rank: Int) -> Role? {
 
 claim every role: Role { role_of(role.rank) == role }
 
-pub type Action = look_up | see_people | manage_people | keep_register | report_lamp
+pub type Action =
+  | look_up
+  | see_people
+  | manage_people
+  | keep_register
+  | report_lamp
+  | report_fault
+  | restore_feeder
 
 table may(role: Role, action: Action) -> Bool {
-  _           | :look_up     => true
+  _           | :look_up                      => true
   :admin      | :see_people or :manage_people or :keep_register => true
-  :clerk      | :report_lamp => true
-  :dispatcher | :see_people  => true
-  _           | _            => false
+  :clerk      | :report_lamp or :report_fault => true
+  :dispatcher | :see_people or :report_fault or :restore_feeder => true
+  _           | _                             => false
 }
 
 // Fails with 403 unless a caller of this rank may take the action.

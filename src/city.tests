@@ -84,3 +84,20 @@ pub fn City.ticket(self, id: Str) -> Reply { @dispatcher.get("/tickets/{id}") }
 pub fn City.lamps_listed(self, query: Str) -> List<Text> {
   column(@dispatcher.get("/tickets?{query}"), "items", "lamp")
 }
+
+pub fn City.statuses(self, tickets: [Text]) -> List<Text> {
+  tickets.map(id => @ticket(id).text_at("status"))
+}
+
+// Returns what has happened to the ticket or the fault at this path.
+pub fn City.happenings(self, path: Str) -> List<Text> {
+  column(@dispatcher.get("{path}/history"), "items", "what")
+}
+
+// Returns the fault's id.
+pub fn City.report_fault(self, feeder: Str) -> Text {
+  @clerk.post("/faults", body([("feeder", feeder)])).text_at("id")
+}
+
+pub fn City.fault(self, id: Str) -> Reply { @dispatcher.get("/faults/{id}") }
+pub fn City.restore(self, id: Str) -> Reply { @dispatcher.post("/faults/{id}/restore", "\{}") }

@@ -1,4 +1,4 @@
-// The record of who did what to each ticket.
+// The record of who did what to each ticket and fault.
 
 import json { Json }
 import server/saved_state { Tx }
@@ -6,6 +6,9 @@ import ./paging { Listing, Wanted }
 import ./state { Event, Happening, State }
 
 pub type Note = Text where it.char_count() <= 1_000, "must be at most 1,000 characters"
+
+// The body of a request that has nothing else to say.
+pub data Remark is Json { note: Note = "" }
 
 pub fn record(edit state: State, edit tx: Tx, id: Str, what: Happening, note: Str = "") {
   // An admin isn't in the table, and their id is their name.

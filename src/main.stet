@@ -7,6 +7,7 @@ import system
 import server/config
 import server/http
 import server/saved_state
+import ./faults
 import ./people
 import ./register
 import ./state { database }
@@ -16,6 +17,7 @@ fn add_routes(edit router: http.Router<Text>) {
   people.add_routes(edit router)
   register.add_routes(edit router)
   tickets.add_routes(edit router)
+  faults.add_routes(edit router)
   router.health("/healthz", () => true)
 }
 

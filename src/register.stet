@@ -5,6 +5,8 @@ import json { Json }
 import server/http { Request, Response, SignedIn }
 import server/verbs { Verbs }
 import ./access
+import ./fault { Fault }
+import ./faults
 import ./paging { Listing, Wanted }
 import ./state { database, Code, Feeder, Lamp, Name }
 import ./ticket { Ticket }
@@ -52,6 +54,10 @@ fn put_feeder(
     access.permit(tx.role, :keep_register)
     feeder = Feeder { area: details.area, location: details.location }
     state.feeders.put(id, feeder)
+    if state.faults.find(it => it.live_feeder, id) is some((fault_id, fault)) {
+      state.faults.put(fault_id, Fault { ..fault, area: feeder.area })
+    }
+
     http.json_of(200, feeder_view(id, feeder))
   })
 }
@@ -102,6 +108,7 @@ fn put_lamp(caller: SignedIn<Text>, request: Request, id: Code, details: LampDet
 
     if state.tickets.find(it => it.live_lamp, id) is some((ticket_id, ticket)) {
       state.tickets.put(ticket_id, Ticket { ..ticket, feeder: lamp.feeder, area: lamp.area })
+      faults.follow_feeder(edit state, edit tx, lamp.feeder)
     }
 
     http.json_of(200, lamp_view(id, lamp))

@@ -5,7 +5,7 @@ part of state
 pub State is saved_state.Stored {
   fn rules(before: State, after: State, edit tx: Tx) {
     // A new table won't compile until it's listed here.
-    State { people, feeders, lamps, tickets, history } = after
+    State { people, feeders, lamps, tickets, faults: _, history } = after
 
     is_admin = tx.role == Role.admin.rank
     only_admins = people.all_changes(before.people, (_, _, _) => is_admin)

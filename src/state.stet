@@ -6,6 +6,7 @@ import error
 import server/saved_state { Tx }
 import server/store
 import ./access { Role }
+import ./fault { Fault, FaultIndexes }
 import ./ticket { Ticket, TicketIndexes }
 
 pub type Name = Text
@@ -36,7 +37,7 @@ pub LampIndexes is store.Indexes<Text, Lamp> {
   fn add_keys(edit self, _id: Text, lamp: Lamp) { @feeder.add(lamp.feeder) }
 }
 
-pub type Happening = reported | reported_again
+pub type Happening = reported | reported_again | held | released | restored
 
 // `by` is a person's id. Their name is kept too, since they may be removed.
 pub data Event { at: Moment, by: Text, by_name: Text, what: Happening, note: Text }
@@ -46,7 +47,10 @@ pub data State {
   feeders: store.Table<Text, Feeder> = store.Table(),
   lamps: store.Table<Text, Lamp, store.InMemory, LampIndexes> = store.Table(),
   tickets: store.Table<Text, Ticket, store.InMemory, TicketIndexes> = store.Table(),
-  history: store.Table<(Text, Text), Event> = store.Table(),  // by the ticket's id and the event's
+  faults: store.Table<Text, Fault, store.InMemory, FaultIndexes> = store.Table(),
+
+  // By the id of a ticket or a fault, and then the event's own.
+  history: store.Table<(Text, Text), Event> = store.Table(),
 }
 
 pub State is store.Tables
@@ -55,4 +59,12 @@ pub const database = saved_state.Database<State>.new()
 
 pub fn State.lamp_of(self, ticket: Ticket) -> Lamp {
   @lamps.get(ticket.lamp) else panic("lamps are never removed")
+}
+
+pub fn State.feeder_of(self, fault: Fault) -> Feeder {
+  @feeders.get(fault.feeder) else panic("feeders are never removed")
+}
+
+pub fn State.is_down(self, feeder: Str) -> Bool {
+  @faults.count_by(it => it.live_feeder, feeder) > 0
 }

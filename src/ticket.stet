@@ -8,7 +8,16 @@ pub table Urgency | place: Int | time_allowed: Duration {
   routine         | 1          | 168h
 }
 
-pub type Status = open | closed
+pub type Status = open | held | awaiting_check | closed
+
+// Returns the status that a ticket takes once its feeder's state is known. Power coming back says
+// nothing about the lamp itself, so a ticket that was held has to be checked.
+pub table Status.given_feeder(self, is_down: Bool) -> Status {
+  :closed | _     => :closed
+  _       | true  => :held
+  :held   | false => :awaiting_check
+  _       | false => self
+}
 
 // `feeder` and `area` are copies of the lamp's, for the indexes.
 pub data Ticket {
@@ -26,6 +35,8 @@ pub data Ticket {
 pub data TicketIndexes {
   lamp: store.Index<Text>,
   live_lamp: store.Index<Text>,
+  held_on: store.Index<Text>,                     // by feeder
+  not_held_on: store.Index<Text>,                 // by feeder, for the other live tickets
   queue: store.Index<(Text, Text, Int, Moment)>,  // by status and area, most pressing first
 }
 
@@ -33,7 +44,14 @@ pub TicketIndexes is store.Indexes<Text, Ticket> {
   fn add_keys(edit self, _id: Text, ticket: Ticket) {
     @lamp.add(ticket.lamp)
     @queue.add((ticket.status.name, ticket.area, ticket.urgency.place, ticket.deadline))
-    if ticket.status is not :closed { @live_lamp.add_unique(ticket.lamp) }
+    if ticket.status is :closed { return }
+
+    @live_lamp.add_unique(ticket.lamp)
+    if ticket.status is :held {
+      @held_on.add(ticket.feeder)
+    } else {
+      @not_held_on.add(ticket.feeder)
+    }
   }
 }
 

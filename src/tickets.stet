@@ -83,11 +83,12 @@ fn take_report(edit state: State, edit tx: Tx, sent: Report) -> (Text, Ticket) {
     reported_at: tx.now,
     deadline: deadline_for(sent.urgency, tx.now),
     reports: 1,
-    status: :open,
+    status: if state.is_down(lamp.feeder) { :held } else { :open },
   }
 
   state.tickets.insert(id, ticket)
   history.record(edit state, edit tx, id, :reported, sent.note)
+  if ticket.status is :held { history.record(edit state, edit tx, id, :held) }
   (id, ticket)
 }
 

@@ -1,0 +1,32 @@
+// A fault on a feeder, which leaves all of its lamps dark.
+
+import server/store
+
+pub const time_allowed = 24h
+
+pub type Status = open | restored
+
+// `area` is a copy of the feeder's, for the indexes.
+pub data Fault {
+  feeder: Text,
+  area: Text,
+  reported_at: Moment,
+  deadline: Moment,
+  reports: Int,
+  status: Status,
+}
+
+// A fault is live until its feeder is restored.
+pub data FaultIndexes {
+  live_feeder: store.Index<Text>,
+  queue: store.Index<(Text, Text, Moment)>,  // by status and area, most pressing first
+}
+
+pub FaultIndexes is store.Indexes<Text, Fault> {
+  fn add_keys(edit self, _id: Text, fault: Fault) {
+    @queue.add((fault.status.name, fault.area, fault.deadline))
+    if fault.status is not :restored { @live_feeder.add_unique(fault.feeder) }
+  }
+}
+
+pub fn Fault.is_overdue(self, now: Moment) -> Bool { @status is not :restored and now > @deadline }

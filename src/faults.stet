@@ -1,0 +1,185 @@
+// The routes for feeder faults. Reporting one holds back its lamps' tickets in the same change, and
+// restoring the feeder sends them to be checked.
+
+import error
+import json { Json }
+import server/http { Request, Response, SignedIn }
+import server/saved_state { Tx }
+import server/verbs { Verbs }
+import ./access
+import ./fault { Fault, Status }
+import ./history { EventView, Note, Remark }
+import ./paging { Listing, PageSize, Wanted }
+import ./state { database, Code, State }
+import ./ticket { Ticket }
+
+pub fn add_routes(edit router: http.Router<Text>) {
+  router.write("POST /faults", report)
+  router.read("GET /faults", list)
+  router.read("GET /faults/:id", show)
+  router.read("GET /faults/:id/history", show_history)
+  router.write("POST /faults/:id/restore", restore)
+}
+
+data FaultView {
+  id: Text,
+  feeder: Text,
+  location: Text,
+  area: Text,
+  status: Status,
+  reports: Int,
+  held_tickets: Int,
+  reported_at: Moment,
+  deadline: Moment,
+  is_overdue: Bool,
+}
+
+FaultView is Json { writes_null = true }
+
+fn view(state: State, id: Str, fault: Fault, now: Moment) -> FaultView {
+  held = state.tickets.count_by(it => it.held_on, fault.feeder)
+  FaultView {
+    id,
+    feeder: fault.feeder,
+    location: state.feeder_of(fault).location,
+    area: fault.area,
+    status: fault.status,
+    reports: fault.reports,
+    held_tickets: if fault.status is :restored { 0 } else { held },
+    reported_at: fault.reported_at,
+    deadline: fault.deadline,
+    is_overdue: fault.is_overdue(now),
+  }
+}
+
+data Report is Json { feeder: Code, note: Note = "" }
+
+// Responds with 201 for a new fault, and 200 for one that the report joined.
+fn report(caller: SignedIn<Text>, request: Request, sent: Report) -> Response {
+  database.write(request, caller, (state, tx) => {
+    access.permit(tx.role, :report_fault)
+    tx.allow_when_full()  // Refusing this would leave crews driving to lamps that have no power.
+    (id, fault) = take_report(edit state, edit tx, sent)
+    http.json_of(if fault.reports == 1 { 201 } else { 200 }, view(state, id, fault, tx.now))
+  })
+}
+
+fn take_report(edit state: State, edit tx: Tx, sent: Report) -> (Text, Fault) {
+  feeder = state.feeders.get(sent.feeder)
+    else fail error.new(422, "That feeder isn't in the register.", code: "unknown_feeder")
+
+  if state.faults.find(it => it.live_feeder, sent.feeder) is some((id, found)) {
+    joined = Fault { ..found, reports: found.reports + 1 }
+    state.faults.put(id, joined)
+    history.record(edit state, edit tx, id, :reported_again, sent.note)
+    return (id, joined)
+  }
+
+  id = tx.new_id()
+  opened = Fault {
+    feeder: sent.feeder,
+    area: feeder.area,
+    reported_at: tx.now,
+    deadline: tx.now + fault.time_allowed,
+    reports: 1,
+    status: :open,
+  }
+
+  state.faults.insert(id, opened)
+  history.record(edit state, edit tx, id, :reported, sent.note)
+  follow_feeder(edit state, edit tx, sent.feeder)
+  (id, opened)
+}
+
+fn restore(caller: SignedIn<Text>, request: Request, id: Str, sent: Remark) -> Response {
+  database.write(request, caller, (state, tx) => {
+    access.permit(tx.role, :restore_feeder)
+    var fault = error.found(state.faults.get(id))
+    if fault.status is :restored {
+      fail error.conflict("That fault is already over.", code: "already_restored")
+    }
+
+    fault.status = :restored
+    state.faults.put(id, fault)
+    history.record(edit state, edit tx, id, :restored, sent.note)
+    follow_feeder(edit state, edit tx, fault.feeder)
+    http.json_of(200, view(state, id, fault, tx.now))
+  })
+}
+
+// Holds back the feeder's tickets if it's down, and releases them if it isn't.
+pub fn follow_feeder(edit state: State, edit tx: Tx, feeder: Str) {
+  claim every id: Text {
+    state.tickets.row(id)
+      == followed((old state).tickets.row(id), feeder, (old state).is_down(feeder))
+  }
+
+  is_down = state.is_down(feeder)
+  ids = if is_down {
+    state.tickets.all_with_key(it => it.not_held_on, feeder).keys()
+  } else {
+    state.tickets.all_with_key(it => it.held_on, feeder).keys()
+  }
+
+  for done, id in ids {
+    invariant every other: Text {
+      state.tickets.row(other)
+        == if ids[..done].has(other) {
+          followed((old state).tickets.row(other), feeder, is_down)
+        } else {
+          (old state).tickets.row(other)
+        }
+    }
+
+    _ = state.tickets.update(id, ticket => { ticket.status = ticket.status.given_feeder(is_down) })
+    history.record(edit state, edit tx, id, if is_down { :held } else { :released })
+  }
+}
+
+spec fn followed(row: Ticket?, feeder: Str, is_down: Bool) -> Ticket? {
+  ticket = try row
+  if ticket.feeder != feeder { return ticket }
+  Ticket { ..ticket, status: ticket.status.given_feeder(is_down) }
+}
+
+data Filter is http.Query {
+  status: Status = :open,
+  area: Code?,
+  from: Text = "",
+  limit: PageSize = 50,
+}
+
+// Lists one status by area, and each area by deadline.
+fn list(caller: SignedIn<Text>, request: Request, filter: Filter) -> Listing<FaultView> {
+  access.permit(caller.role, :look_up)
+  now = Clock.now()
+  database.read(request, state => {
+    queue = state.faults.all_by(it => it.queue)
+    rows = match filter.area {
+      some(area) => queue.under((filter.status.name, area))
+      none => queue.under(filter.status.name)
+    }
+
+    page = rows.page(filter.from, filter.limit, (id, fault) => view(state, id, fault, now))
+    paging.listing(page)
+  })
+}
+
+fn show(caller: SignedIn<Text>, request: Request, id: Str) -> FaultView {
+  access.permit(caller.role, :look_up)
+  now = Clock.now()
+  database.read(request, state => view(state, id, error.found(state.faults.get(id)), now))
+}
+
+fn show_history(
+  caller: SignedIn<Text>,
+  request: Request,
+  id: Str,
+  wanted: Wanted,
+) -> Listing<EventView> {
+  access.permit(caller.role, :look_up)
+  database.read(request, state => {
+    _ = error.found(state.faults.get(id))
+    history.list(state, id, wanted)
+  })
+}
