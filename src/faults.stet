@@ -111,7 +111,7 @@ fn restore(caller: SignedIn<Text>, request: Request, id: Str, sent: Remark) -> R
 pub fn follow_feeder(edit state: State, edit tx: Tx, feeder: Str) {
   claim every id: Text {
     state.tickets.row(id)
-      == followed((old state).tickets.row(id), feeder, (old state).is_down(feeder))
+      == followed((old state).tickets.row(id), feeder, (old state).has_live_fault(feeder))
   }
 
   is_down = state.is_down(feeder)

@@ -5,7 +5,7 @@ part of state
 pub State is saved_state.Stored {
   fn rules(before: State, after: State, edit tx: Tx) {
     // A new table won't compile until it's listed here.
-    State { people, feeders, lamps, tickets, faults: _, history } = after
+    State { people, feeders, lamps, tickets, faults, history } = after
 
     is_admin = tx.role == Role.admin.rank
     only_admins = people.all_changes(before.people, (_, _, _) => is_admin)
@@ -27,6 +27,41 @@ pub State is saved_state.Stored {
     kept_one_each = tx.keeps_rule("a new ticket is its lamp's only live one", one_each)
     proved require kept_one_each
 
+    faults_stay = faults.all_changes(before.faults, (_, was, fault) => keeps_fault(was, fault))
+    kept_faults = tx.keeps_rule(
+      "a fault is never deleted or reopened, and its deadline never moves",
+      faults_stay,
+    )
+    proved require kept_faults
+
+    one_fault = faults.all_changes(before.faults, (_, was, fault) => {
+      was is not none
+        or (fault is some(new) and faults.count_by(it => it.live_feeder, new.feeder) == 1)
+    })
+
+    kept_one_fault = tx.keeps_rule("a new fault is its feeder's only live one", one_fault)
+    proved require kept_one_fault
+
+    // A change to a ticket, a lamp or a fault could each break this one.
+    follows_feeders = tickets.all_changes(before.tickets, (_, _, row) => {
+      row is some(ticket) and after.follows_feeder(ticket)
+    })
+      and lamps.all_changes(before.lamps, (id, _, _) => {
+        tickets
+          .all_with_key(it => it.live_lamp, id)
+          .values()
+          .all(ticket => after.follows_feeder(ticket))
+      })
+      and faults.all_changes(before.faults, (_, _, row) => {
+        row is some(fault) and after.has_settled(fault.feeder)
+      })
+
+    tx.guard_rule("a live ticket is held exactly while its lamp's feeder is down", follows_feeders)
+
+    if not tx.skips_proof {
+      proved require if before.is_valid() { after.is_valid() }
+    }
+
     only_grows = history.all_old_rows(before.history, _ => false)
     kept_history = tx.keeps_rule("history is never rewritten", only_grows)
     proved require kept_history
@@ -47,3 +82,46 @@ fn keeps_clock(before: Ticket?, after: Ticket?) -> Bool {
     and ticket.reported_at == was.reported_at
     and ticket.deadline == was.deadline
 }
+
+fn keeps_fault(before: Fault?, after: Fault?) -> Bool {
+  was = before else return true
+  fault = after else return false
+  if was.status is :restored { return fault == was }
+  fault.feeder == was.feeder
+    and fault.reported_at == was.reported_at
+    and fault.deadline == was.deadline
+}
+
+fn State.follows_feeder(self, ticket: Ticket) -> Bool {
+  if ticket.status is :closed { return true }
+  lamp = @lamps.get(ticket.lamp) else return false
+  ticket.feeder == lamp.feeder and (ticket.status is :held) == @is_down(lamp.feeder)
+}
+
+// Returns whether none of the feeder's tickets has yet to be held or released.
+fn State.has_settled(self, feeder: Str) -> Bool {
+  if @is_down(feeder) {
+    @tickets.count_by(it => it.not_held_on, feeder) == 0
+  } else {
+    @tickets.count_by(it => it.held_on, feeder) == 0
+  }
+}
+
+// What's true of all the rows, and not just those that a change touches.
+pub spec fn State.is_valid(self) -> Bool {
+  every id: Text {
+    if @tickets.row(id) is some(ticket) and ticket.status is not :closed {
+      @lamps.row(ticket.lamp) is some(lamp)
+        and lamp.feeder == ticket.feeder
+        and (ticket.status is :held) == @has_live_fault(lamp.feeder)
+    }
+  }
+}
+
+pub spec fn State.has_live_fault(self, feeder: Str) -> Bool {
+  any id: Text {
+    @faults.row(id) is some(fault) and fault.feeder == feeder and fault.status is not :restored
+  }
+}
+
+pub proof fn new_state_is_valid() { claim State {}.is_valid() }

@@ -66,5 +66,7 @@ pub fn State.feeder_of(self, fault: Fault) -> Feeder {
 }
 
 pub fn State.is_down(self, feeder: Str) -> Bool {
+  claim result == @has_live_fault(feeder)
+
   @faults.count_by(it => it.live_feeder, feeder) > 0
 }

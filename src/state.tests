@@ -1,0 +1,117 @@
+// These tests break each rule in rules.stet on purpose. The routes never do, so nothing else would
+// notice if a rule were weakened.
+
+const start = Moment.epoch()
+
+fn ticket_for(lamp: Str, feeder: Str) -> Ticket {
+  Ticket {
+    lamp,
+    feeder,
+    area: "north",
+    urgency: :routine,
+    reported_at: start,
+    deadline: start + 1h,
+    reports: 1,
+    status: :open,
+  }
+}
+
+fn fault_on(feeder: Str) -> Fault {
+  Fault {
+    feeder,
+    area: "north",
+    reported_at: start,
+    deadline: start + 1h,
+    reports: 1,
+    status: :open,
+  }
+}
+
+fn lamp_on(feeder: Code) -> Lamp { Lamp { feeder, area: "north", location: "Elm St" } }
+
+// Lamps A1 and B1 have tickets of the same names. Feeder A works, and feeder B is down.
+fn sample() -> State {
+  var state = State {}
+  state.lamps.put("A1", lamp_on("A"))
+  state.lamps.put("B1", lamp_on("B"))
+  state.tickets.put("A1", ticket_for("A1", "A"))
+  state.tickets.put("B1", Ticket { ..ticket_for("B1", "B"), status: :held })
+  state.faults.put("B", fault_on("B"))
+  state.history.put(("A1", "1"), Event {
+    at: start,
+    by: "",
+    by_name: "",
+    what: :reported,
+    note: "",
+  })
+
+  state
+}
+
+// Returns the name of the rule that this edit breaks, or "" if it's allowed. The person who makes
+// it is named after their role.
+fn broken_by(role: Role, make_edit: fn(edit State)) -> Text {
+  before = sample()
+  var after = copy before, tx = saved_state.fake_tx(role.name, start, role.rank)
+  make_edit(edit after)
+  saved_state.run_rules(before, after, edit tx)
+  if tx.broken_rule is some(rule) { rule.text() } else { "" }
+}
+
+fn State.edit_ticket(edit self, id: Str, change: fn(edit Ticket)) {
+  expect @tickets.update(id, change)
+}
+
+fn State.edit_fault(edit self, id: Str, change: fn(edit Fault)) {
+  expect @faults.update(id, change)
+}
+
+test "only an admin changes people, feeders and lamps" {
+  role = each(Role.all)
+  broken = broken_by(role, state => match each(0..3) {
+    0 => state.people.put("p", Person { name: "Pat", role: :clerk, token_hash: "" })
+    1 => state.feeders.put("C", Feeder { area: "north", location: "Elm St" })
+    else => state.lamps.put("A2", lamp_on("A"))
+  })
+
+  expect broken
+    == if role is :admin { "" } else { "only an admin changes people, feeders and lamps" }
+}
+
+test "a ticket keeps its clock" {
+  rule = "a ticket is never deleted, and its deadline never moves"
+  expect broken_by(:clerk, state => state.edit_ticket("A1", it => it.reports += 1)) == ""
+  expect broken_by(:clerk, state => state.edit_ticket("A1", it => it.deadline += each(1s, -1s)))
+    == rule
+  expect broken_by(:clerk, state => state.edit_ticket("A1", it => it.reported_at += 1s)) == rule
+  expect broken_by(:clerk, state => state.tickets.remove("A1")) == rule
+}
+
+test "a fault keeps its clock" {
+  rule = "a fault is never deleted or reopened, and its deadline never moves"
+  expect broken_by(:clerk, state => state.edit_fault("B", it => it.reports += 1)) == ""
+  expect broken_by(:clerk, state => state.edit_fault("B", it => it.deadline += 1s)) == rule
+  expect broken_by(:clerk, state => state.faults.remove("B")) == rule
+}
+
+test "a lamp can't get a second ticket, or a feeder a second fault" {
+  expect broken_by(:clerk, state => state.tickets.put("2", ticket_for("A1", "A")))
+    == "a new ticket is its lamp's only live one"
+  expect broken_by(:clerk, state => state.faults.put("2", fault_on("B")))
+    == "a new fault is its feeder's only live one"
+}
+
+test "a ticket is held exactly while its feeder is down" {
+  rule = "a live ticket is held exactly while its lamp's feeder is down"
+  expect broken_by(:clerk, state => state.faults.put("A", fault_on("A"))) == rule
+  expect broken_by(:clerk, state => state.edit_ticket("A1", it => it.status = :held)) == rule
+  expect broken_by(:admin, state => state.lamps.put("A1", lamp_on("B"))) == rule
+  expect broken_by(:dispatcher, state => state.edit_fault("B", it => it.status = :restored)) == rule
+  expect broken_by(:dispatcher, state => state.edit_ticket("B1", it => it.status = :awaiting_check))
+    == rule
+}
+
+test "history is never rewritten" {
+  expect broken_by(:admin, state => state.history.remove(("A1", "1")))
+    == "history is never rewritten"
+}
