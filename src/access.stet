@@ -31,11 +31,13 @@ pub type Action =
   | report_lamp
   | report_fault
   | restore_feeder
+  | check_lamp
 
 table may(role: Role, action: Action) -> Bool {
   _           | :look_up                      => true
   :admin      | :see_people or :manage_people or :keep_register => true
   :clerk      | :report_lamp or :report_fault => true
+  :inspector  | :check_lamp                   => true
   :dispatcher | :see_people or :report_fault or :restore_feeder => true
   _           | _                             => false
 }

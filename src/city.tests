@@ -101,3 +101,7 @@ pub fn City.report_fault(self, feeder: Str) -> Text {
 
 pub fn City.fault(self, id: Str) -> Reply { @dispatcher.get("/faults/{id}") }
 pub fn City.restore(self, id: Str) -> Reply { @dispatcher.post("/faults/{id}/restore", "\{}") }
+
+pub fn City.check(self, id: Str, is_lit: Bool) -> Reply {
+  @inspector.post("/tickets/{id}/check", json.object().put("is_lit", is_lit).finish())
+}

@@ -7,6 +7,7 @@ import system
 import server/config
 import server/http
 import server/saved_state
+import ./checks
 import ./faults
 import ./people
 import ./register
@@ -18,6 +19,7 @@ fn add_routes(edit router: http.Router<Text>) {
   register.add_routes(edit router)
   tickets.add_routes(edit router)
   faults.add_routes(edit router)
+  checks.add_routes(edit router)
   router.health("/healthz", () => true)
 }
 

@@ -27,6 +27,14 @@ pub State is saved_state.Stored {
     kept_one_each = tx.keeps_rule("a new ticket is its lamp's only live one", one_each)
     proved require kept_one_each
 
+    steps_in_order = tickets.all_changes(before.tickets, (_, was, ticket) => {
+      may_step(was?.status, ticket?.status, tx.role)
+    })
+
+    kept_steps =
+      tx.keeps_rule("a ticket takes its steps in order, each by the right role", steps_in_order)
+    proved require kept_steps
+
     faults_stay = faults.all_changes(before.faults, (_, was, fault) => keeps_fault(was, fault))
     kept_faults = tx.keeps_rule(
       "a fault is never deleted or reopened, and its deadline never moves",
@@ -81,6 +89,17 @@ fn keeps_clock(before: Ticket?, after: Ticket?) -> Bool {
   ticket.lamp == was.lamp
     and ticket.reported_at == was.reported_at
     and ticket.deadline == was.deadline
+}
+
+// Anyone may hold or release a ticket here, since another rule ties that to its feeder.
+fn may_step(from: ticket.Status?, to: ticket.Status?, rank: Int) -> Bool {
+  match (from, to) {
+    (none, some(:open | :held)) => rank == Role.clerk.rank
+    (some(:awaiting_check), some(:closed | :open)) => rank == Role.inspector.rank
+    (some(:open | :awaiting_check), some(:held)) => true
+    (some(:held), some(:awaiting_check)) => true
+    else => from == to
+  }
 }
 
 fn keeps_fault(before: Fault?, after: Fault?) -> Bool {

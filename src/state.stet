@@ -37,7 +37,7 @@ pub LampIndexes is store.Indexes<Text, Lamp> {
   fn add_keys(edit self, _id: Text, lamp: Lamp) { @feeder.add(lamp.feeder) }
 }
 
-pub type Happening = reported | reported_again | held | released | restored
+pub type Happening = reported | reported_again | held | released | restored | found_lit | found_dark
 
 // `by` is a person's id. Their name is kept too, since they may be removed.
 pub data Event { at: Moment, by: Text, by_name: Text, what: Happening, note: Text }

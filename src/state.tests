@@ -29,13 +29,18 @@ fn fault_on(feeder: Str) -> Fault {
 
 fn lamp_on(feeder: Code) -> Lamp { Lamp { feeder, area: "north", location: "Elm St" } }
 
-// Lamps A1 and B1 have tickets of the same names. Feeder A works, and feeder B is down.
+// Each lamp has a ticket of the same name. Feeder A works, and feeder B is down.
 fn sample() -> State {
   var state = State {}
   state.lamps.put("A1", lamp_on("A"))
   state.lamps.put("B1", lamp_on("B"))
   state.tickets.put("A1", ticket_for("A1", "A"))
   state.tickets.put("B1", Ticket { ..ticket_for("B1", "B"), status: :held })
+  for (lamp, status) in [("A3", ticket.Status.awaiting_check), ("A4", :closed)] {
+    state.lamps.put(lamp, lamp_on("A"))
+    state.tickets.put(lamp, Ticket { ..ticket_for(lamp, "A"), status })
+  }
+
   state.faults.put("B", fault_on("B"))
   state.history.put(("A1", "1"), Event {
     at: start,
@@ -114,4 +119,25 @@ test "a ticket is held exactly while its feeder is down" {
 test "history is never rewritten" {
   expect broken_by(:admin, state => state.history.remove(("A1", "1")))
     == "history is never rewritten"
+}
+
+const in_order = "a ticket takes its steps in order, each by the right role"
+
+test "only an inspector closes or reopens a ticket, and only one that's awaiting a check" {
+  role = each(Role.all)
+  broken = broken_by(role, state => state.edit_ticket("A3", it => it.status = each(:closed, :open)))
+  expect broken == if role is :inspector { "" } else { in_order }
+  expect broken_by(role, state => state.edit_ticket(each("A1", "B1"), it => it.status = :closed))
+    == in_order
+  expect broken_by(role, state => state.edit_ticket("A4", it => it.status = :open)) == in_order
+}
+
+test "a restored feeder's tickets can only go to be checked" {
+  status = each(ticket.Status.open, :awaiting_check, :closed)
+  broken = broken_by(:dispatcher, state => {
+    state.edit_fault("B", it => it.status = :restored)
+    state.edit_ticket("B1", it => it.status = status)
+  })
+
+  expect broken == if status is :awaiting_check { "" } else { in_order }
 }

@@ -19,7 +19,7 @@ pub fn add_routes(edit router: http.Router<Text>) {
   router.read("GET /lamps/:id/tickets", list_for_lamp)
 }
 
-data TicketView {
+pub data TicketView {
   id: Text,
   lamp: Text,
   location: Text,
@@ -35,7 +35,7 @@ data TicketView {
 
 TicketView is Json { writes_null = true }
 
-fn view(state: State, id: Str, ticket: Ticket, now: Moment) -> TicketView {
+pub fn view(state: State, id: Str, ticket: Ticket, now: Moment) -> TicketView {
   TicketView {
     id,
     lamp: ticket.lamp,
@@ -48,6 +48,16 @@ fn view(state: State, id: Str, ticket: Ticket, now: Moment) -> TicketView {
     reported_at: ticket.reported_at,
     deadline: ticket.deadline,
     is_overdue: ticket.is_overdue(now),
+  }
+}
+
+// The error for an action that a ticket in this status isn't ready for.
+pub fn wrong_status(status: Status) -> error.Error {
+  match status {
+    :open => error.conflict("The lamp hasn't been repaired yet.", code: "not_repaired")
+    :held => error.conflict("The lamp's feeder is down.", code: "feeder_down")
+    :awaiting_check => error.conflict("The lamp is awaiting a check.", code: "awaiting_check")
+    :closed => error.conflict("The ticket is closed.", code: "ticket_closed")
   }
 }
 
