@@ -32,13 +32,14 @@ pub type Action =
   | report_fault
   | restore_feeder
   | check_lamp
+  | plan_rounds
 
 table may(role: Role, action: Action) -> Bool {
   _           | :look_up                      => true
   :admin      | :see_people or :manage_people or :keep_register => true
   :clerk      | :report_lamp or :report_fault => true
   :inspector  | :check_lamp                   => true
-  :dispatcher | :see_people or :report_fault or :restore_feeder => true
+  :dispatcher | :see_people or :report_fault or :restore_feeder or :plan_rounds => true
   _           | _                             => false
 }
 

@@ -105,3 +105,23 @@ pub fn City.restore(self, id: Str) -> Reply { @dispatcher.post("/faults/{id}/res
 pub fn City.check(self, id: Str, is_lit: Bool) -> Reply {
   @inspector.post("/tickets/{id}/check", json.object().put("is_lit", is_lit).finish())
 }
+
+pub fn City.send_shift(
+  self,
+  crew: Worker,
+  area: Str,
+  starts: Moment,
+  ends: Moment,
+  max_stops: Int = 12,
+) -> Reply {
+  shift = json.object().put("starts", "{starts}").put("ends", "{ends}")
+  @dispatcher.post(
+    "/rounds",
+    shift.put("crew", crew.id).put("area", area).put("max_stops", max_stops).finish(),
+  )
+}
+
+// Asks for a round whose shift is the next 8 hours.
+pub fn City.send_plan(self, crew: Worker, area: Str, max_stops: Int = 12) -> Reply {
+  @send_shift(crew, area, Clock.now(), Clock.now() + 8h, max_stops)
+}

@@ -4,7 +4,7 @@ import server/store
 
 pub const time_allowed = 24h
 
-pub type Status = open | restored
+pub type Status = open | planned | restored
 
 // `area` is a copy of the feeder's, for the indexes.
 pub data Fault {
@@ -14,7 +14,8 @@ pub data Fault {
   deadline: Moment,
   reports: Int,
   status: Status,
-}
+  round: Text? = none,
+} where (status is :planned) == (round is not none)
 
 // A fault is live until its feeder is restored.
 pub data FaultIndexes {
@@ -28,5 +29,7 @@ pub FaultIndexes is store.Indexes<Text, Fault> {
     if fault.status is not :restored { @live_feeder.add_unique(fault.feeder) }
   }
 }
+
+pub fn Fault.planned_on(self, round: Str) -> Fault { Fault { ..self, status: :planned, round } }
 
 pub fn Fault.is_overdue(self, now: Moment) -> Bool { @status is not :restored and now > @deadline }

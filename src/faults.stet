@@ -27,6 +27,7 @@ data FaultView {
   location: Text,
   area: Text,
   status: Status,
+  round: Text?,
   reports: Int,
   held_tickets: Int,
   reported_at: Moment,
@@ -44,6 +45,7 @@ fn view(state: State, id: Str, fault: Fault, now: Moment) -> FaultView {
     location: state.feeder_of(fault).location,
     area: fault.area,
     status: fault.status,
+    round: fault.round,
     reports: fault.reports,
     held_tickets: if fault.status is :restored { 0 } else { held },
     reported_at: fault.reported_at,
@@ -99,7 +101,7 @@ fn restore(caller: SignedIn<Text>, request: Request, id: Str, sent: Remark) -> R
       fail error.conflict("That fault is already over.", code: "already_restored")
     }
 
-    fault.status = :restored
+    fault = Fault { ..fault, status: :restored, round: none }
     state.faults.put(id, fault)
     history.record(edit state, edit tx, id, :restored, sent.note)
     follow_feeder(edit state, edit tx, fault.feeder)
@@ -131,7 +133,10 @@ pub fn follow_feeder(edit state: State, edit tx: Tx, feeder: Str) {
         }
     }
 
-    _ = state.tickets.update(id, ticket => { ticket.status = ticket.status.given_feeder(is_down) })
+    _ = state.tickets.update(id, ticket => {
+      ticket = ticket.with_status(ticket.status.given_feeder(is_down))
+    })
+
     history.record(edit state, edit tx, id, if is_down { :held } else { :released })
   }
 }
@@ -139,7 +144,7 @@ pub fn follow_feeder(edit state: State, edit tx: Tx, feeder: Str) {
 spec fn followed(row: Ticket?, feeder: Str, is_down: Bool) -> Ticket? {
   ticket = try row
   if ticket.feeder != feeder { return ticket }
-  Ticket { ..ticket, status: ticket.status.given_feeder(is_down) }
+  ticket.with_status(ticket.status.given_feeder(is_down))
 }
 
 data Filter is http.Query {

@@ -25,3 +25,9 @@ pub fn list(state: State, id: Str, wanted: Wanted) -> Listing<EventView> {
     EventView { at, by, by_name, what, note }
   }))
 }
+
+pub spec fn is_kept(before: State, after: State) -> Bool {
+  every key: (Text, Text) {
+    if before.history.row(key) is some(event) { after.history.row(key) == event }
+  }
+}

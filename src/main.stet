@@ -10,6 +10,7 @@ import server/saved_state
 import ./checks
 import ./faults
 import ./people
+import ./planning
 import ./register
 import ./state { database }
 import ./tickets
@@ -20,6 +21,7 @@ fn add_routes(edit router: http.Router<Text>) {
   tickets.add_routes(edit router)
   faults.add_routes(edit router)
   checks.add_routes(edit router)
+  planning.add_routes(edit router)
   router.health("/healthz", () => true)
 }
 

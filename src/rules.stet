@@ -5,7 +5,7 @@ part of state
 pub State is saved_state.Stored {
   fn rules(before: State, after: State, edit tx: Tx) {
     // A new table won't compile until it's listed here.
-    State { people, feeders, lamps, tickets, faults, history } = after
+    State { people, feeders, lamps, tickets, faults, rounds: _, history } = after
 
     is_admin = tx.role == Role.admin.rank
     only_admins = people.all_changes(before.people, (_, _, _) => is_admin)
@@ -95,8 +95,9 @@ fn keeps_clock(before: Ticket?, after: Ticket?) -> Bool {
 fn may_step(from: ticket.Status?, to: ticket.Status?, rank: Int) -> Bool {
   match (from, to) {
     (none, some(:open | :held)) => rank == Role.clerk.rank
+    (some(:open), some(:planned)) => rank == Role.dispatcher.rank
     (some(:awaiting_check), some(:closed | :open)) => rank == Role.inspector.rank
-    (some(:open | :awaiting_check), some(:held)) => true
+    (some(:open | :planned | :awaiting_check), some(:held)) => true
     (some(:held), some(:awaiting_check)) => true
     else => from == to
   }

@@ -7,6 +7,7 @@ import server/saved_state { Tx }
 import server/store
 import ./access { Role }
 import ./fault { Fault, FaultIndexes }
+import ./round { Round, RoundIndexes }
 import ./ticket { Ticket, TicketIndexes }
 
 pub type Name = Text
@@ -37,7 +38,15 @@ pub LampIndexes is store.Indexes<Text, Lamp> {
   fn add_keys(edit self, _id: Text, lamp: Lamp) { @feeder.add(lamp.feeder) }
 }
 
-pub type Happening = reported | reported_again | held | released | restored | found_lit | found_dark
+pub type Happening =
+  | reported
+  | reported_again
+  | held
+  | released
+  | restored
+  | found_lit
+  | found_dark
+  | planned
 
 // `by` is a person's id. Their name is kept too, since they may be removed.
 pub data Event { at: Moment, by: Text, by_name: Text, what: Happening, note: Text }
@@ -48,6 +57,7 @@ pub data State {
   lamps: store.Table<Text, Lamp, store.InMemory, LampIndexes> = store.Table(),
   tickets: store.Table<Text, Ticket, store.InMemory, TicketIndexes> = store.Table(),
   faults: store.Table<Text, Fault, store.InMemory, FaultIndexes> = store.Table(),
+  rounds: store.Table<Text, Round, store.InMemory, RoundIndexes> = store.Table(),
 
   // By the id of a ticket or a fault, and then the event's own.
   history: store.Table<(Text, Text), Event> = store.Table(),

@@ -8,7 +8,7 @@ pub table Urgency | place: Int | time_allowed: Duration {
   routine         | 1          | 168h
 }
 
-pub type Status = open | held | awaiting_check | closed
+pub type Status = open | planned | held | awaiting_check | closed
 
 // Returns the status that a ticket takes once its feeder's state is known. Power coming back says
 // nothing about the lamp itself, so a ticket that was held has to be checked.
@@ -29,7 +29,8 @@ pub data Ticket {
   deadline: Moment,
   reports: Int,
   status: Status,
-}
+  round: Text? = none,
+} where (status is :planned) == (round is not none)
 
 // A ticket is live until it's closed.
 pub data TicketIndexes {
@@ -65,6 +66,13 @@ pub fn deadline_for(urgency: Urgency, reported_at: Moment) -> Moment {
 pub fn Ticket.join(edit self, urgency: Urgency) {
   @reports += 1
   if urgency is :urgent { @urgency = :urgent }
+}
+
+pub fn Ticket.planned_on(self, round: Str) -> Ticket { Ticket { ..self, status: :planned, round } }
+
+// Any status but `planned` takes the ticket off its round.
+pub fn Ticket.with_status(self, status: Status) -> Ticket {
+  Ticket { ..self, status, round: if status is :planned { @round } else { none } }
 }
 
 pub fn Ticket.is_overdue(self, now: Moment) -> Bool { @status is not :closed and now > @deadline }

@@ -26,6 +26,7 @@ pub data TicketView {
   feeder: Text,
   area: Text,
   status: Status,
+  round: Text?,
   urgency: Urgency,
   reports: Int,
   reported_at: Moment,
@@ -43,6 +44,7 @@ pub fn view(state: State, id: Str, ticket: Ticket, now: Moment) -> TicketView {
     feeder: ticket.feeder,
     area: ticket.area,
     status: ticket.status,
+    round: ticket.round,
     urgency: ticket.urgency,
     reports: ticket.reports,
     reported_at: ticket.reported_at,
@@ -54,7 +56,7 @@ pub fn view(state: State, id: Str, ticket: Ticket, now: Moment) -> TicketView {
 // The error for an action that a ticket in this status isn't ready for.
 pub fn wrong_status(status: Status) -> error.Error {
   match status {
-    :open => error.conflict("The lamp hasn't been repaired yet.", code: "not_repaired")
+    :open | :planned => error.conflict("The lamp hasn't been repaired yet.", code: "not_repaired")
     :held => error.conflict("The lamp's feeder is down.", code: "feeder_down")
     :awaiting_check => error.conflict("The lamp is awaiting a check.", code: "awaiting_check")
     :closed => error.conflict("The ticket is closed.", code: "ticket_closed")

@@ -1,0 +1,73 @@
+import tasks
+import server/scenarios { day, move_clock }
+import ./city { hire, refusal, with_city, Worker }
+
+with scenarios
+
+test "a round takes its area's feeders, then urgent lamps, then the earliest deadlines" {
+  with_city(city => {
+    (elsewhere, oldest) = (city.report("C1"), city.report("A2"))
+    move_clock(day * 30)
+    urgent = city.send_report("A1", "urgent").text_at("id")
+    (held, fault) = (city.report("B1"), city.report_fault("B"))
+
+    size = each(1..=4)
+    planned = city.send_plan(city.crew, "north", max_stops: size)
+    expect planned.int_at("stops_planned") == min(size, 3)
+    expect city.fault(fault).text_at("round") == planned.text_at("id")
+    expect city.statuses([urgent]) == [if size >= 2 { "planned" } else { "open" }]
+    expect city.statuses([oldest]) == [if size >= 3 { "planned" } else { "open" }]
+    expect city.statuses([elsewhere, held]) == ["open", "held"]
+  })
+}
+
+test "of two urgent lamps, or two routine ones, the one that's due sooner goes first" {
+  with_city(city => {
+    urgency = each("urgent", "routine")
+    sooner = city.send_report("A2", urgency).text_at("id")
+    move_clock(1h)
+    later = city.send_report("A1", urgency).text_at("id")
+    expect city.send_plan(city.crew, "north", max_stops: 1).status() == 201
+    expect city.statuses([sooner, later]) == ["planned", "open"]
+  })
+}
+
+test "two rounds that are planned together don't share a stop" {
+  with_city(city => {
+    _ = city.report("A1")
+    crews = [city.crew, city.other_crew]
+    replies = simulate(only: [], () => tasks.map_index(2, i => city.send_plan(crews[i], "north")))
+    expect replies.map(reply => reply.status()).sorted() == [201, 409]
+    expect replies.any(reply => reply.contains("nothing_to_plan"))
+  })
+}
+
+test "a crew has one round at a time" {
+  with_city(city => {
+    _ = (city.report("A1"), city.report("C1"))
+    now = Clock.now()
+    expect city.send_shift(city.crew, "north", now, now + 8h).status() == 201
+    expect refusal(city.send_shift(city.crew, "south", now + 7h, now + 9h)) == "409 crew_busy"
+    expect city.send_shift(city.crew, "south", now + 8h, now + 9h).status() == 201
+  })
+}
+
+test "a round needs a crew, a size and a real shift" {
+  with_city(city => {
+    (ticket, now) = (city.report("A1"), Clock.now())
+    for (starts, ends) in [(0h, 0h), (8h, 1h), (0h, 25h), (-9h, -1h), (169h, 170h)] {
+      expect refusal(city.send_shift(city.crew, "north", now + starts, now + ends))
+        == "422 bad_shift"
+    }
+
+    for stranger in [hire("cal", "clerk"), Worker { ..city.crew, id: "nobody" }] {
+      expect refusal(city.send_plan(stranger, "north")) == "422 unknown_crew"
+    }
+
+    for size in [0, 101] {
+      expect city.send_plan(city.crew, "north", size).status() == 400
+    }
+
+    expect city.statuses([ticket]) == ["open"]
+  })
+}

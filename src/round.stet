@@ -1,0 +1,21 @@
+// A round, which is one crew's stops for one shift.
+
+import server/store
+
+pub type Status = active | ended
+
+// A round has no list of its stops. They're the tickets and faults that name it, so a ticket that's
+// held back has left its round, and there's no copy to go out of date.
+pub data Round { crew: Text, area: Text, starts: Moment, ends: Moment, status: Status }
+
+pub data RoundIndexes { status: store.Index<Text>, crew: store.Index<(Text, Text)> }
+
+pub RoundIndexes is store.Indexes<Text, Round> {
+  fn add_keys(edit self, _id: Text, round: Round) {
+    @status.add(round.status.name)
+    @crew.add((round.crew, round.status.name))
+  }
+}
+
+// A shift may start at the moment that another ends.
+pub fn Round.overlaps(self, other: Round) -> Bool { @starts < other.ends and other.starts < @ends }
