@@ -33,19 +33,30 @@ pub type Action =
   | restore_feeder
   | check_lamp
   | plan_rounds
+  | see_rounds
 
 table may(role: Role, action: Action) -> Bool {
-  _           | :look_up                      => true
-  :admin      | :see_people or :manage_people or :keep_register => true
-  :clerk      | :report_lamp or :report_fault => true
-  :inspector  | :check_lamp                   => true
-  :dispatcher | :see_people or :report_fault or :restore_feeder or :plan_rounds => true
-  _           | _                             => false
+  _                    | :look_up                      => true
+  :admin               | :see_people or :manage_people or :keep_register => true
+  :clerk               | :report_lamp or :report_fault => true
+  :dispatcher or :crew | :see_rounds                   => true
+  :inspector           | :check_lamp                   => true
+  :dispatcher          | :see_people or :report_fault or :restore_feeder or :plan_rounds => true
+  _                    | _                             => false
 }
 
 // Fails with 403 unless a caller of this rank may take the action.
 pub fn permit(rank: Int, action: Action) {
   if not (role_of(rank) is some(role) and may(role, action)) {
     fail error.forbidden("Your role can't do that.", code: "wrong_role")
+  }
+}
+
+pub fn covers_every_crew(rank: Int) -> Bool { role_of(rank) == :dispatcher }
+
+// Fails with 403 unless the caller is this crew, or a dispatcher. A job on no round has no crew.
+pub fn permit_for_crew(rank: Int, caller: Str, crew: Str?) {
+  if not covers_every_crew(rank) and crew != caller {
+    fail error.forbidden("That isn't on one of your rounds.", code: "not_your_round")
   }
 }

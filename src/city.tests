@@ -125,3 +125,12 @@ pub fn City.send_shift(
 pub fn City.send_plan(self, crew: Worker, area: Str, max_stops: Int = 12) -> Reply {
   @send_shift(crew, area, Clock.now(), Clock.now() + 8h, max_stops)
 }
+
+// Returns the round's id.
+pub fn City.plan(self, crew: Worker, area: Str) -> Text { @send_plan(crew, area).text_at("id") }
+
+// Returns the feeders and then the lamps that a round still has to visit.
+pub fn City.stops(self, round: Str) -> List<Text> {
+  reply = @dispatcher.get("/rounds/{round}")
+  column(reply, "feeder_stops", "feeder") + column(reply, "lamp_stops", "lamp")
+}

@@ -20,12 +20,14 @@ pub data Fault {
 // A fault is live until its feeder is restored.
 pub data FaultIndexes {
   live_feeder: store.Index<Text>,
+  round: store.Index<Text>,
   queue: store.Index<(Text, Text, Moment)>,  // by status and area, most pressing first
 }
 
 pub FaultIndexes is store.Indexes<Text, Fault> {
   fn add_keys(edit self, _id: Text, fault: Fault) {
     @queue.add((fault.status.name, fault.area, fault.deadline))
+    if fault.round is some(round) { @round.add(round) }
     if fault.status is not :restored { @live_feeder.add_unique(fault.feeder) }
   }
 }

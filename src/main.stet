@@ -12,6 +12,7 @@ import ./faults
 import ./people
 import ./planning
 import ./register
+import ./rounds
 import ./state { database }
 import ./tickets
 
@@ -22,6 +23,7 @@ fn add_routes(edit router: http.Router<Text>) {
   faults.add_routes(edit router)
   checks.add_routes(edit router)
   planning.add_routes(edit router)
+  rounds.add_routes(edit router)
   router.health("/healthz", () => true)
 }
 

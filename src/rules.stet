@@ -144,4 +144,8 @@ pub spec fn State.has_live_fault(self, feeder: Str) -> Bool {
   }
 }
 
+pub spec fn State.is_powered(self, lamp_id: Str) -> Bool {
+  @lamps.row(lamp_id) is some(lamp) and not @has_live_fault(lamp.feeder)
+}
+
 pub proof fn new_state_is_valid() { claim State {}.is_valid() }

@@ -36,8 +36,9 @@ pub data Ticket {
 pub data TicketIndexes {
   lamp: store.Index<Text>,
   live_lamp: store.Index<Text>,
-  held_on: store.Index<Text>,                     // by feeder
-  not_held_on: store.Index<Text>,                 // by feeder, for the other live tickets
+  held_on: store.Index<Text>,      // by feeder
+  not_held_on: store.Index<Text>,  // by feeder, for the other live tickets
+  round: store.Index<Text>,
   queue: store.Index<(Text, Text, Int, Moment)>,  // by status and area, most pressing first
 }
 
@@ -45,6 +46,7 @@ pub TicketIndexes is store.Indexes<Text, Ticket> {
   fn add_keys(edit self, _id: Text, ticket: Ticket) {
     @lamp.add(ticket.lamp)
     @queue.add((ticket.status.name, ticket.area, ticket.urgency.place, ticket.deadline))
+    if ticket.round is some(round) { @round.add(round) }
     if ticket.status is :closed { return }
 
     @live_lamp.add_unique(ticket.lamp)

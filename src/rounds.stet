@@ -1,0 +1,106 @@
+// The routes by which crews and dispatchers follow rounds.
+
+import error
+import json { Json }
+import server/http { Request, SignedIn }
+import server/verbs { Verbs }
+import ./access
+import ./paging { Listing, PageSize }
+import ./round { Round, Status }
+import ./state { database, State }
+import ./ticket { Urgency }
+
+pub fn add_routes(edit router: http.Router<Text>) {
+  router.read("GET /rounds", list)
+  router.read("GET /rounds/:id", show)
+}
+
+data FeederStop is Json { fault: Text, feeder: Text, location: Text, deadline: Moment }
+
+data LampStop is Json {
+  ticket: Text,
+  lamp: Text,
+  location: Text,
+  urgency: Urgency,
+  deadline: Moment,
+}
+
+// The stops are those that the crew still has to make, in order, with the feeders first.
+data RoundView is Json {
+  id: Text,
+  crew: Text,
+  area: Text,
+  starts: Moment,
+  ends: Moment,
+  status: Status,
+  feeder_stops: List<FeederStop>,
+  lamp_stops: List<LampStop>,
+}
+
+fn view(state: State, id: Str, round: Round) -> RoundView {
+  // No crew is sent to a lamp whose feeder is down.
+  claim if state.is_valid() {
+    every stop in result.lamp_stops { state.is_powered(stop.lamp) }
+  }
+
+  RoundView {
+    id,
+    crew: round.crew,
+    area: round.area,
+    starts: round.starts,
+    ends: round.ends,
+    status: round.status,
+    feeder_stops: feeder_stops(state, id).sorted_by(stop => stop.deadline),
+    lamp_stops: lamp_stops(state, id).sorted_by(stop => (stop.urgency.place, stop.deadline)),
+  }
+}
+
+fn feeder_stops(state: State, round_id: Str) -> List<FeederStop> {
+  state.faults.all_with_key(it => it.round, round_id).to_list().map(((id, fault)) => {
+    FeederStop {
+      fault: id,
+      feeder: fault.feeder,
+      location: state.feeder_of(fault).location,
+      deadline: fault.deadline,
+    }
+  })
+}
+
+fn lamp_stops(state: State, round_id: Str) -> List<LampStop> {
+  state.tickets.all_with_key(it => it.round, round_id).to_list().map(((id, ticket)) => {
+    LampStop {
+      ticket: id,
+      lamp: ticket.lamp,
+      location: state.lamp_of(ticket).location,
+      urgency: ticket.urgency,
+      deadline: ticket.deadline,
+    }
+  })
+}
+
+data Filter is http.Query { status: Status = :active, from: Text = "", limit: PageSize = 50 }
+
+// Lists the newest first.
+fn list(caller: SignedIn<Text>, request: Request, filter: Filter) -> Listing<RoundView> {
+  access.permit(caller.role, :see_rounds)
+  database.read(request, state => {
+    rows = if access.covers_every_crew(caller.role) {
+      state.rounds.all_with_key(it => it.status, filter.status.name)
+    } else {
+      state.rounds.all_with_key(it => it.crew, (caller.id, filter.status.name))
+    }
+
+    paging.listing(
+      rows.reversed().page(filter.from, filter.limit, (id, round) => view(state, id, round))
+    )
+  })
+}
+
+fn show(caller: SignedIn<Text>, request: Request, id: Str) -> RoundView {
+  access.permit(caller.role, :see_rounds)
+  database.read(request, state => {
+    round = error.found(state.rounds.get(id))
+    access.permit_for_crew(caller.role, caller.id, round.crew)
+    view(state, id, round)
+  })
+}

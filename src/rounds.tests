@@ -1,0 +1,69 @@
+import tasks
+import server/scenarios { move_clock }
+import ./city { add_lamp, column, refusal, with_city }
+
+with scenarios
+
+test "a crew sees its stops in order, with where they are" {
+  with_city(city => {
+    add_lamp("A3", "A", "north")
+    for lamp in ["A2", "A1"] {
+      _ = city.report(lamp)
+      move_clock(1h)
+    }
+
+    _ = (city.send_report("A3", "urgent"), city.report_fault("B"))
+    round = city.plan(city.crew, "north")
+    seen = city.crew.client.get("/rounds/{round}")
+    expect column(seen, "feeder_stops", "location") == ["Cabinet B"]
+    expect column(seen, "lamp_stops", "location") == ["Pole A3", "Pole A2", "Pole A1"]
+  })
+}
+
+test "a crew sees only its own rounds, and a dispatcher sees them all" {
+  with_city(city => {
+    _ = (city.report("A1"), city.report("C1"))
+    (own, other) = (city.plan(city.crew, "north"), city.plan(city.other_crew, "south"))
+    expect column(city.crew.client.get("/rounds"), "items", "id") == [own]
+    expect column(city.dispatcher.get("/rounds"), "items", "id") == [other, own]
+    expect refusal(city.crew.client.get("/rounds/{other}")) == "403 not_your_round"
+    expect city.dispatcher.get("/rounds/nothing").status() == 404
+  })
+}
+
+test "a planned stop leaves its round when its feeder goes down, and the feeder becomes the job" {
+  with_city(city => {
+    (ticket, _) = (city.report("A1"), city.report("B1"))
+    round = city.plan(city.crew, "north")
+    expect city.stops(round) == ["A1", "B1"]
+
+    fault = city.report_fault("A")
+    expect city.stops(round) == ["B1"] and city.ticket(ticket).json_at("round") == "null"
+    second = city.plan(city.other_crew, "north")
+    expect city.stops(second) == ["A"]
+
+    // The stop doesn't come back with the power, since the lamp may be lit now.
+    expect city.restore(fault).status() == 200
+    expect city.stops(round) == ["B1"] and city.stops(second) == []
+  })
+}
+
+test "a planned stop leaves its round when its lamp is moved to a feeder that's down" {
+  with_city(city => {
+    _ = (city.report("A1"), city.report_fault("C"))
+    round = city.plan(city.crew, "north")
+    add_lamp("A1", "C", "north")
+    expect city.stops(round) == []
+  })
+}
+
+test "whether a fault or a plan arrives first, the crew isn't sent to the lamp" {
+  with_city(city => {
+    ticket = city.report("A1")
+    (round, _) = simulate(only: [], () => {
+      tasks.all(() => city.plan(city.crew, "north"), () => city.report_fault("A"))
+    })
+
+    expect not city.stops(round).has("A1") and city.statuses([ticket]) == ["held"]
+  })
+}
