@@ -34,15 +34,17 @@ pub type Action =
   | check_lamp
   | plan_rounds
   | see_rounds
+  | repair_lamp
 
 table may(role: Role, action: Action) -> Bool {
-  _                    | :look_up                      => true
-  :admin               | :see_people or :manage_people or :keep_register => true
-  :clerk               | :report_lamp or :report_fault => true
-  :dispatcher or :crew | :see_rounds                   => true
-  :inspector           | :check_lamp                   => true
-  :dispatcher          | :see_people or :report_fault or :restore_feeder or :plan_rounds => true
-  _                    | _                             => false
+  _           | :look_up                         => true
+  :admin      | :see_people or :manage_people or :keep_register => true
+  :clerk      | :report_lamp or :report_fault    => true
+  :dispatcher | :see_people or :see_rounds or :plan_rounds => true
+  :dispatcher | :report_fault or :restore_feeder => true
+  :crew       | :see_rounds or :repair_lamp or :restore_feeder => true
+  :inspector  | :check_lamp                      => true
+  _           | _                                => false
 }
 
 // Fails with 403 unless a caller of this rank may take the action.

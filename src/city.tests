@@ -24,6 +24,9 @@ pub fn refusal(reply: Reply) -> Text { "{reply.status()} {reply.text_at("error")
 
 pub data Worker { id: Text, client: TestClient }
 
+pub fn Worker.repair(self, ticket: Str) -> Reply { @client.post("/tickets/{ticket}/repair", `{}`) }
+pub fn Worker.restore(self, fault: Str) -> Reply { @client.post("/faults/{fault}/restore", `{}`) }
+
 pub fn hire(name: Str, role: Str) -> Worker {
   reply = admin().post("/people", body([("name", name), ("role", role)]))
   Worker { id: reply.text_at("id"), client: as_user(name).with_login(reply) }
@@ -100,7 +103,7 @@ pub fn City.report_fault(self, feeder: Str) -> Text {
 }
 
 pub fn City.fault(self, id: Str) -> Reply { @dispatcher.get("/faults/{id}") }
-pub fn City.restore(self, id: Str) -> Reply { @dispatcher.post("/faults/{id}/restore", "\{}") }
+pub fn City.restore(self, id: Str) -> Reply { @dispatcher.post("/faults/{id}/restore", `{}`) }
 
 pub fn City.check(self, id: Str, is_lit: Bool) -> Reply {
   @inspector.post("/tickets/{id}/check", json.object().put("is_lit", is_lit).finish())

@@ -101,6 +101,7 @@ fn restore(caller: SignedIn<Text>, request: Request, id: Str, sent: Remark) -> R
       fail error.conflict("That fault is already over.", code: "already_restored")
     }
 
+    access.permit_for_crew(tx.role, tx.user_id, state.crew_of(fault.round))
     fault = Fault { ..fault, status: :restored, round: none }
     state.faults.put(id, fault)
     history.record(edit state, edit tx, id, :restored, sent.note)

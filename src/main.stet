@@ -12,6 +12,7 @@ import ./faults
 import ./people
 import ./planning
 import ./register
+import ./repairs
 import ./rounds
 import ./state { database }
 import ./tickets
@@ -24,6 +25,7 @@ fn add_routes(edit router: http.Router<Text>) {
   checks.add_routes(edit router)
   planning.add_routes(edit router)
   rounds.add_routes(edit router)
+  repairs.add_routes(edit router)
   router.health("/healthz", () => true)
 }
 

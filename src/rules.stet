@@ -28,7 +28,7 @@ pub State is saved_state.Stored {
     proved require kept_one_each
 
     steps_in_order = tickets.all_changes(before.tickets, (_, was, ticket) => {
-      may_step(was?.status, ticket?.status, tx.role)
+      may_step(was?.status, ticket?.status, tx.role, before.is_crew_of(was?.round, tx))
     })
 
     kept_steps =
@@ -41,6 +41,16 @@ pub State is saved_state.Stored {
       faults_stay,
     )
     proved require kept_faults
+
+    fault_steps_in_order = faults.all_changes(before.faults, (_, was, fault) => {
+      may_step_fault(was?.status, fault?.status, tx.role, before.is_crew_of(was?.round, tx))
+    })
+
+    kept_fault_steps = tx.keeps_rule(
+      "a fault takes its steps in order, each by the right role",
+      fault_steps_in_order,
+    )
+    proved require kept_fault_steps
 
     one_fault = faults.all_changes(before.faults, (_, was, fault) => {
       was is not none
@@ -92,15 +102,31 @@ fn keeps_clock(before: Ticket?, after: Ticket?) -> Bool {
 }
 
 // Anyone may hold or release a ticket here, since another rule ties that to its feeder.
-fn may_step(from: ticket.Status?, to: ticket.Status?, rank: Int) -> Bool {
+fn may_step(from: ticket.Status?, to: ticket.Status?, rank: Int, is_its_crew: Bool) -> Bool {
   match (from, to) {
     (none, some(:open | :held)) => rank == Role.clerk.rank
     (some(:open), some(:planned)) => rank == Role.dispatcher.rank
+    (some(:planned), some(:awaiting_check)) => is_its_crew
     (some(:awaiting_check), some(:closed | :open)) => rank == Role.inspector.rank
     (some(:open | :planned | :awaiting_check), some(:held)) => true
     (some(:held), some(:awaiting_check)) => true
     else => from == to
   }
+}
+
+fn may_step_fault(from: fault.Status?, to: fault.Status?, rank: Int, is_its_crew: Bool) -> Bool {
+  is_dispatcher = rank == Role.dispatcher.rank
+  match (from, to) {
+    (none, some(:open)) => is_dispatcher or rank == Role.clerk.rank
+    (some(:open), some(:planned)) => is_dispatcher
+    (some(:open | :planned), some(:restored)) => is_dispatcher or is_its_crew
+    else => from == to
+  }
+}
+
+fn State.is_crew_of(self, round_id: Text?, tx: Tx) -> Bool {
+  id = round_id else return false
+  tx.role == Role.crew.rank and @rounds.get(id)?.crew == tx.user_id
 }
 
 fn keeps_fault(before: Fault?, after: Fault?) -> Bool {

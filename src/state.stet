@@ -47,6 +47,7 @@ pub type Happening =
   | found_lit
   | found_dark
   | planned
+  | repaired
 
 // `by` is a person's id. Their name is kept too, since they may be removed.
 pub data Event { at: Moment, by: Text, by_name: Text, what: Happening, note: Text }
@@ -73,6 +74,11 @@ pub fn State.lamp_of(self, ticket: Ticket) -> Lamp {
 
 pub fn State.feeder_of(self, fault: Fault) -> Feeder {
   @feeders.get(fault.feeder) else panic("feeders are never removed")
+}
+
+pub fn State.crew_of(self, round_id: Text?) -> Text? {
+  round = @rounds.get(try round_id) else panic("rounds are never removed")
+  round.crew
 }
 
 pub fn State.is_down(self, feeder: Str) -> Bool {

@@ -41,6 +41,21 @@ fn sample() -> State {
     state.tickets.put(lamp, Ticket { ..ticket_for(lamp, "A"), status })
   }
 
+  // A5 and feeder D are on the round of the crew that `broken_by` acts as, and A6 and E aren't.
+  for (crew, lamp, feeder) in [("crew", "A5", "D"), ("other", "A6", "E")] {
+    state.rounds.put(crew, Round {
+      crew,
+      area: "north",
+      starts: start,
+      ends: start + 1h,
+      status: :active,
+    })
+
+    state.lamps.put(lamp, lamp_on("A"))
+    state.tickets.put(lamp, ticket_for(lamp, "A").planned_on(crew))
+    state.faults.put(feeder, fault_on(feeder).planned_on(crew))
+  }
+
   state.faults.put("B", fault_on("B"))
   state.history.put(("A1", "1"), Event {
     at: start,
@@ -140,4 +155,24 @@ test "a restored feeder's tickets can only go to be checked" {
   })
 
   expect broken == if status is :awaiting_check { "" } else { in_order }
+}
+
+test "only the crew that was sent to a lamp repairs it" {
+  (role, id) = (each(Role.all), each("A1", "A5", "A6"))
+  broken =
+    broken_by(role, state => state.edit_ticket(id, it => it = it.with_status(:awaiting_check)))
+  expect broken == if role is :crew and id == "A5" { "" } else { in_order }
+}
+
+test "only a dispatcher, or the crew that was sent to a feeder, restores it" {
+  (role, id) = (each(Role.all), each("D", "E"))
+  broken = broken_by(role, state => state.edit_fault(id, it => it = Fault {
+    ..it,
+    status: :restored,
+    round: none,
+  }))
+
+  is_allowed = role is :dispatcher or (role is :crew and id == "D")
+  expect broken
+    == if is_allowed { "" } else { "a fault takes its steps in order, each by the right role" }
 }
