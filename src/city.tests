@@ -137,3 +137,5 @@ pub fn City.stops(self, round: Str) -> List<Text> {
   reply = @dispatcher.get("/rounds/{round}")
   column(reply, "feeder_stops", "feeder") + column(reply, "lamp_stops", "lamp")
 }
+
+pub fn City.end(self, round: Str) -> Reply { @dispatcher.post("/rounds/{round}/end", "") }

@@ -8,6 +8,7 @@ import server/config
 import server/http
 import server/saved_state
 import ./checks
+import ./ending
 import ./faults
 import ./people
 import ./planning
@@ -26,6 +27,7 @@ fn add_routes(edit router: http.Router<Text>) {
   planning.add_routes(edit router)
   rounds.add_routes(edit router)
   repairs.add_routes(edit router)
+  ending.add_routes(edit router)
   router.health("/healthz", () => true)
 }
 

@@ -8,6 +8,7 @@ import server/config
 import server/http { Request, Response, SignedIn }
 import server/verbs { Verbs }
 import ./access { Role }
+import ./ending
 import ./paging { Listing, Wanted }
 import ./state { database, Name, Person }
 
@@ -63,6 +64,7 @@ fn remove(caller: SignedIn<Text>, request: Request, id: Str) -> Response {
     access.permit(tx.role, :manage_people)
     _ = error.found(state.people.get(id))
     tx.allow_when_full()
+    ending.end_rounds_of(edit state, edit tx, id)
     state.people.remove(id)
     http.empty(204)
   })

@@ -39,7 +39,7 @@ data RoundView is Json {
 
 fn view(state: State, id: Str, round: Round) -> RoundView {
   // No crew is sent to a lamp whose feeder is down.
-  claim if state.is_valid() {
+  claim if state.holds_follow_feeders() {
     every stop in result.lamp_stops { state.is_powered(stop.lamp) }
   }
 

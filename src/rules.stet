@@ -5,7 +5,7 @@ part of state
 pub State is saved_state.Stored {
   fn rules(before: State, after: State, edit tx: Tx) {
     // A new table won't compile until it's listed here.
-    State { people, feeders, lamps, tickets, faults, rounds: _, history } = after
+    State { people, feeders, lamps, tickets, faults, rounds, history } = after
 
     is_admin = tx.role == Role.admin.rank
     only_admins = people.all_changes(before.people, (_, _, _) => is_admin)
@@ -76,8 +76,22 @@ pub State is saved_state.Stored {
 
     tx.guard_rule("a live ticket is held exactly while its lamp's feeder is down", follows_feeders)
 
+    no_stranded_stops = tickets.all_new_values(
+      before.tickets,
+      it => it.round,
+      id => after.is_active_or_none(id),
+    )
+      and faults.all_new_values(before.faults, it => it.round, id => after.is_active_or_none(id))
+      and rounds.all_changes(before.rounds, (id, _, round) => {
+        round?.status == :active
+          or tickets.count_by(it => it.round, id) + faults.count_by(it => it.round, id) == 0
+      })
+
+    tx.guard_rule("a planned job is on an active round", no_stranded_stops)
+
     if not tx.skips_proof {
-      proved require if before.is_valid() { after.is_valid() }
+      proved require if before.holds_follow_feeders() { after.holds_follow_feeders() }
+      proved require if before.stops_are_on_active_rounds() { after.stops_are_on_active_rounds() }
     }
 
     only_grows = history.all_old_rows(before.history, _ => false)
@@ -106,6 +120,7 @@ fn may_step(from: ticket.Status?, to: ticket.Status?, rank: Int, is_its_crew: Bo
   match (from, to) {
     (none, some(:open | :held)) => rank == Role.clerk.rank
     (some(:open), some(:planned)) => rank == Role.dispatcher.rank
+    (some(:planned), some(:open)) => may_end_rounds(rank)
     (some(:planned), some(:awaiting_check)) => is_its_crew
     (some(:awaiting_check), some(:closed | :open)) => rank == Role.inspector.rank
     (some(:open | :planned | :awaiting_check), some(:held)) => true
@@ -119,9 +134,15 @@ fn may_step_fault(from: fault.Status?, to: fault.Status?, rank: Int, is_its_crew
   match (from, to) {
     (none, some(:open)) => is_dispatcher or rank == Role.clerk.rank
     (some(:open), some(:planned)) => is_dispatcher
+    (some(:planned), some(:open)) => may_end_rounds(rank)
     (some(:open | :planned), some(:restored)) => is_dispatcher or is_its_crew
     else => from == to
   }
+}
+
+// An admin ends a crew's rounds by removing it, and the server ends those whose shift is over.
+fn may_end_rounds(rank: Int) -> Bool {
+  rank == Role.dispatcher.rank or rank == Role.admin.rank or rank == 0
 }
 
 fn State.is_crew_of(self, round_id: Text?, tx: Tx) -> Bool {
@@ -153,8 +174,13 @@ fn State.has_settled(self, feeder: Str) -> Bool {
   }
 }
 
+fn State.is_active_or_none(self, round_id: Text?) -> Bool {
+  id = round_id else return true
+  @rounds.get(id)?.status == :active
+}
+
 // What's true of all the rows, and not just those that a change touches.
-pub spec fn State.is_valid(self) -> Bool {
+pub spec fn State.holds_follow_feeders(self) -> Bool {
   every id: Text {
     if @tickets.row(id) is some(ticket) and ticket.status is not :closed {
       @lamps.row(ticket.lamp) is some(lamp)
@@ -162,6 +188,15 @@ pub spec fn State.is_valid(self) -> Bool {
         and (ticket.status is :held) == @has_live_fault(lamp.feeder)
     }
   }
+}
+
+pub spec fn State.stops_are_on_active_rounds(self) -> Bool {
+  every id: Text {
+    if @tickets.row(id)?.round is some(round) { @rounds.row(round)?.status == :active }
+  }
+    and every id: Text {
+      if @faults.row(id)?.round is some(round) { @rounds.row(round)?.status == :active }
+    }
 }
 
 pub spec fn State.has_live_fault(self, feeder: Str) -> Bool {
@@ -174,4 +209,6 @@ pub spec fn State.is_powered(self, lamp_id: Str) -> Bool {
   @lamps.row(lamp_id) is some(lamp) and not @has_live_fault(lamp.feeder)
 }
 
-pub proof fn new_state_is_valid() { claim State {}.is_valid() }
+pub proof fn new_state_holds_follow_feeders() {
+  claim State {}.holds_follow_feeders() and State {}.stops_are_on_active_rounds()
+}

@@ -48,8 +48,10 @@ pub type Happening =
   | found_dark
   | planned
   | repaired
+  | round_ended
 
-// `by` is a person's id. Their name is kept too, since they may be removed.
+// `by` is a person's id. Their name is kept too, since they may be removed. Both are empty for
+// what the server did by itself.
 pub data Event { at: Moment, by: Text, by_name: Text, what: Happening, note: Text }
 
 pub data State {

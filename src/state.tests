@@ -176,3 +176,14 @@ test "only a dispatcher, or the crew that was sent to a feeder, restores it" {
   expect broken
     == if is_allowed { "" } else { "a fault takes its steps in order, each by the right role" }
 }
+
+test "no job is left on a round that has ended" {
+  rule = "a planned job is on an active round"
+  expect broken_by(:dispatcher, state => state.edit_ticket("A1", it => it = it.planned_on("crew")))
+    == ""
+  expect broken_by(:dispatcher, state => state.edit_ticket("A1", it => it = it.planned_on("gone")))
+    == rule
+  expect broken_by(:dispatcher, state => {
+    _ = state.rounds.update("crew", it => it.status = :ended)
+  }) == rule
+}

@@ -1,0 +1,57 @@
+import server/scenarios { day, kill, move_clock, start, wait }
+import ./city { admin, column, refusal, with_city }
+
+with scenarios
+
+test "ending a round reopens the stops that it didn't make, and no others" {
+  with_city(city => {
+    (repaired, missed, held) = (city.report("A1"), city.report("A2"), city.report("B1"))
+    (round, elsewhere) = (city.plan(city.crew, "north"), city.report("C1"))
+    _ = (city.plan(city.other_crew, "south"), city.crew.repair(repaired), city.report_fault("B"))
+
+    expect city.end(round).status() == 204
+    expect city.statuses([repaired, missed, held, elsewhere])
+      == ["awaiting_check", "open", "held", "planned"]
+    expect city.stops(round) == [] and refusal(city.end(round)) == "409 round_ended"
+    expect column(city.crew.client.get("/rounds?status=ended"), "items", "id") == [round]
+    expect refusal(city.crew.repair(missed)) == "403 not_your_round"
+    expect city.stops(city.plan(city.crew, "north")) == ["B", "A2"]
+  })
+}
+
+test "a round ends by itself an hour after its shift" {
+  with_city(city => {
+    (ticket, fault) = (city.report("A1"), city.report_fault("B"))
+    round = city.plan(city.crew, "north")
+    move_clock(8h + 59m)
+    wait(5s)
+    expect city.stops(round) == ["B", "A1"]
+
+    move_clock(1m)
+    wait(5s)
+    expect city.statuses([ticket]) == ["open"] and city.fault(fault).text_at("status") == "open"
+    expect city.happenings("/tickets/{ticket}") == ["reported", "planned", "round_ended"]
+  })
+}
+
+test "a round ends even if the server was down when its shift did" {
+  with_city(city => {
+    (ticket, _) = (city.report("A1"), city.plan(city.crew, "north"))
+    kill()
+    move_clock(day)
+    start([])
+    wait(5s)
+    expect city.statuses([ticket]) == ["open"]
+  })
+}
+
+test "removing a crew ends all of its rounds" {
+  with_city(city => {
+    tickets = [city.report("A1"), city.report("C1")]
+    _ = city.plan(city.crew, "north")
+    _ = city.send_shift(city.crew, "south", Clock.now() + day, Clock.now() + day + 8h)
+    expect city.statuses(tickets) == ["planned", "planned"]
+    expect admin().delete("/people/{city.crew.id}").status() == 204
+    expect city.statuses(tickets) == ["open", "open"]
+  })
+}
