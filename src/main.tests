@@ -1,0 +1,143 @@
+// Tests of the whole service: who may use each route, and what survives a crash.
+
+import tasks
+import server/access_test { Customer }
+import server/request_search
+import server/scenarios { TestClient, anonymous, set_disk_fault }
+import ./city { add_feeder, add_lamp, admin, body, hire, with_city, with_server, City }
+
+with scenarios
+
+test "each route takes exactly the roles that it's for" {
+  with_city(city => {
+    everyone = "admin clerk dispatcher crew inspector"
+    plan = `{"crew":"x","area":"x","starts":"2027-03-01T09:00:00Z","ends":"2027-03-01T17:00:00Z"}`
+    routes = [
+      ("GET /people", "", "admin dispatcher"),
+      ("POST /people", `{"name":"Cy","role":"clerk"}`, "admin"),
+      ("DELETE /people/x", "", "admin"),
+      ("GET /feeders", "", everyone),
+      ("GET /feeders/A", "", everyone),
+      ("GET /feeders/A/lamps", "", everyone),
+      ("PUT /feeders/A", `{"area":"north","location":"x"}`, "admin"),
+      ("GET /lamps/A1", "", everyone),
+      ("GET /lamps/A1/tickets", "", everyone),
+      ("PUT /lamps/A1", `{"feeder":"A","area":"north","location":"x"}`, "admin"),
+      ("POST /tickets", `{"lamp":"A1"}`, "clerk"),
+      ("GET /tickets", "", everyone),
+      ("GET /tickets/x", "", everyone),
+      ("GET /tickets/x/history", "", everyone),
+      ("POST /tickets/x/repair", `{}`, "crew"),
+      ("POST /tickets/x/check", `{"is_lit":true}`, "inspector"),
+      ("POST /faults", `{"feeder":"A"}`, "clerk dispatcher"),
+      ("GET /faults", "", everyone),
+      ("GET /faults/x", "", everyone),
+      ("GET /faults/x/history", "", everyone),
+      ("POST /faults/x/restore", `{}`, "dispatcher crew"),
+      ("POST /rounds", plan, "dispatcher"),
+      ("GET /rounds", "", "dispatcher crew"),
+      ("GET /rounds/x", "", "dispatcher crew"),
+      ("POST /rounds/x/end", "", "dispatcher"),
+    ]
+
+    callers = [
+      ("admin", admin()),
+      ("clerk", city.clerk),
+      ("dispatcher", city.dispatcher),
+      ("crew", city.crew.client),
+      ("inspector", city.inspector),
+    ]
+
+    for (route, sent, roles) in routes {
+      [method, path] = route.words().list() else panic("a route is a method and a path")
+      expect anonymous().call(method, path, sent).status() == 401
+      let_in = callers.filter(((_, client)) => client.call(method, path, sent).status() != 403)
+      expect (route, let_in.map(((role, _)) => role).join(" ")) == (route, roles)
+    }
+  })
+}
+
+fn with_key(client: TestClient) -> TestClient { client.with_header("idempotency-key", "k") }
+
+test "whatever fails, a fault and the holding of its tickets are saved together" {
+  with_city(city => {
+    tickets = [city.report("A1"), city.report("A2")]
+    round = city.plan(city.crew, "north")
+    reply = simulate(() => with_key(city.clerk).post("/faults", `{"feeder":"A"}`))
+
+    is_saved = city.clerk.get("/faults").int_at("items.size") == 1
+    if reply.end is :status(201) { expect is_saved }
+    expect city.statuses(tickets) == List.filled<Text>(2, if is_saved { "held" } else { "planned" })
+    expect city.stops(round).is_empty() == is_saved
+
+    // A clerk who got no reply tries again.
+    expect with_key(city.clerk).post("/faults", `{"feeder":"A"}`).int_at("reports") == 1
+    expect city.stops(round).is_empty()
+  })
+}
+
+test "whatever fails, a restoration and the release of its tickets are saved together" {
+  with_city(city => {
+    (ticket, fault) = (city.report("A1"), city.report_fault("A"))
+    reply = simulate(() => city.restore(fault))
+
+    is_saved = city.fault(fault).text_at("status") == "restored"
+    if reply.end is :status(200) { expect is_saved }
+    expect city.statuses([ticket]) == [if is_saved { "awaiting_check" } else { "held" }]
+  })
+}
+
+test "a lamp that's reported as its feeder goes down ends up held" {
+  with_city(city => {
+    (ticket, _) =
+      simulate(only: [], () => tasks.all(() => city.report("A1"), () => city.report_fault("A")))
+    expect city.statuses([ticket]) == ["held"]
+  })
+}
+
+// Adds a district, and takes a lamp and a feeder through every step so that the searches below can
+// copy those requests.
+fn set_up_district(name: Str) -> Customer {
+  city = City {
+    clerk: hire("{name} clerk", "clerk").client,
+    dispatcher: hire("{name} dispatcher", "dispatcher").client,
+    inspector: hire("{name} inspector", "inspector").client,
+    crew: hire("{name} crew", "crew"),
+    other_crew: hire("{name} other crew", "crew"),
+  }
+
+  for feeder in ["{name}-A", "{name}-B"] {
+    add_feeder(feeder, name)
+    for number in 1..=2 { add_lamp("{feeder}{number}", feeder, name) }
+  }
+
+  (first, second) = (city.report("{name}-A1"), city.report("{name}-A2"))
+  (_, fault) = (city.report("{name}-B1"), city.report_fault("{name}-B"))
+  round = city.plan(city.crew, name)
+  expect city.crew.repair(first).status() == 200 and city.crew.restore(fault).status() == 200
+  expect city.check(first, is_lit: false).status() == 200 and city.end(round).status() == 204
+  _ = (city.report_fault("{name}-B"), city.plan(city.crew, name))
+  expect city.crew.repair(second).status() == 200
+
+  Customer {
+    people: [
+      admin(),
+      city.dispatcher,
+      city.clerk,
+      city.inspector,
+      city.crew.client,
+      city.other_crew.client,
+    ],
+  }
+}
+
+// Everyone works for one city, so this only looks for what's open to a guest or a forged token.
+test "no route lets a stranger in" {
+  set_time_limit(5m)
+  access_test.run(with_server, set_up_district, [:shared("/*")])
+}
+
+test "no sequence of requests breaks a rule" (seed: request_search.Seed) {
+  set_time_limit(5m)
+  request_search.run(with_server, seed, set_up_district)
+}
