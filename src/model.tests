@@ -1,6 +1,7 @@
 // Runs generated days of work on the server and on a plain model, and compares them after each
 // step. The model is written from SPEC.md and NOTES.md, and shares no code with the server.
 
+import random
 import time
 import server/scenarios { day, kill, move_clock, start, wait }
 import ./city { add_lamp, column, with_city, City, Worker }
@@ -32,8 +33,6 @@ type Step =
   | end(Crew)
   | next_day
   | crash
-
-type Steps = List<Step> where it.size <= 40
 
 data Ticket {
   id: Text,
@@ -193,20 +192,31 @@ fn compare(model: Model, city: City) {
   for crew, round in model.rounds { expect city.stops(round) == model.stops(crew) }
 }
 
-test "the server agrees with a plain model" (steps: Steps) {
+// Faults are rarer than restorations, so that lamps have power for most of a run.
+fn draw_step(edit rng: random.Rng) -> Step {
+  (lamp, feeder, crew) = (Lamp.all[rng.below(3)], Feeder.all[rng.below(2)], Crew.all[rng.below(2)])
+  match rng.below(24) {
+    0..=3 => :report(lamp, rng.below(3) == 0)
+    4 => :fault(feeder)
+    5..=6 => :restore(feeder)
+    7 => :rewire(lamp, feeder)
+    8..=11 => :plan(crew, 1 + rng.below(3))
+    12..=15 => :repair(crew, lamp)
+    16..=19 => :check(lamp, rng.below(2) == 0)
+    20..=21 => :end(crew)
+    22 => :next_day
+    else => :crash
+  }
+}
+
+// Each run is long, since short ones seldom leave a round with more jobs than it has room for.
+test "the server agrees with a plain model" (seed: u32) {
   set_time_limit(5m)
   with_city(city => {
-    // Short lists of steps would seldom get past a report, so work is already under way.
-    under_way: List<Step> = [
-      :report(:a1, false),
-      :report(:b1, false),
-      :plan(:red, 2),
-      :repair(:red, :b1),
-    ]
-    var model = Model {}
-    for step in under_way + steps {
+    var model = Model {}, rng = random.new(seed)
+    for _ in 0..120 {
       move_clock(1m)
-      take_step(edit model, city, step)
+      take_step(edit model, city, draw_step(edit rng))
       compare(model, city)
     }
   })
