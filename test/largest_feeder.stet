@@ -1,0 +1,116 @@
+// Takes the largest feeder, with the longest codes and texts, through a fault on the built server.
+// The program's path is in PROGRAM, a free port in PORT, and its address in URL.
+
+import exec
+import json
+import settings
+import tasks
+import web
+
+const admin_token: Literal = "an-admin-token-for-this-script"
+const lamps = 2_000
+const round_size = 100
+const callers = 16
+
+fn start() -> exec.Child {
+  program = settings.program("PROGRAM") else panic("PROGRAM isn't set")
+  options = exec.Start {
+    output: :pipe,
+    settings: [exec.EnvVar { name: "ADMIN_TOKENS", value: "root:{admin_token}" }],
+    overrides: exec.any_environment(),
+  }
+
+  :started(server) = exec.start(program, options) else panic("the server didn't start")
+  if Exec.stream(server, :output)?.next() is none { panic("the server didn't start") }
+  server
+}
+
+fn client(token: Str) -> web.Client {
+  url = settings.url("URL") else panic("URL isn't set")
+  web.Client { site: web.site(url), auth: web.bearer_from_secret(copy token, url) }
+}
+
+// Returns the new person's id, and a client that's signed in as them.
+fn hire(admin: web.Client, role: Str) -> (Text, web.Client) {
+  hired = post(admin, "/people", json.object().put("name", role).put("role", role).finish())
+  (hired.at("id").text(), client(hired.at("token").text()))
+}
+
+fn post(as_whom: web.Client, path: Url, body: Text) -> json.Tree {
+  as_whom.post_json<json.Tree>(path, body)
+}
+
+// Returns the status.
+fn put(admin: web.Client, path: Url, body: Text) -> Int {
+  sent = admin.send(path, web.Request { method: "PUT", body: :json(body) })
+  sent.status() else panic("the server didn't answer")
+}
+
+// Returns the items on every page of a list.
+fn list(as_whom: web.Client, table: Str, status: Str) -> List<json.Tree> {
+  var items = List<json.Tree>(), from = ""
+  loop {
+    page = as_whom.get_json<json.Tree>("/{table}?status={status}&limit=200&from={from}")
+    for item in page.at("items").items() { items.push(item.tree()) }
+    from = page.at("next").opt_text() else return items
+  }
+}
+
+fn count_lamp_stops(dispatcher: web.Client) -> Int {
+  list(dispatcher, "rounds", "active").sum(round => round.at("lamp_stops").items().count())
+}
+
+fn check(what: Literal, holds: Bool) {
+  if not holds { panic(what) }
+}
+
+fn code(number: Int) -> Text { number.zero_pad(64) }
+
+fn main() {
+  var server = start()
+  admin = client(admin_token)
+  ((_, clerk), (_, dispatcher)) = (hire(admin, "clerk"), hire(admin, "dispatcher"))
+  (feeder, area, location, note) = (code(0), code(0), "💡".repeat(200), "💡".repeat(1_000))
+
+  place = json.object().put("area", area).put("location", location)
+  check("the feeder is saved", put(admin, "/feeders/{feeder}", (copy place).finish()) == 200)
+  lamp = place.put("feeder", feeder).finish()
+  _ = tasks.map_index(callers, first => {
+    for number in first..lamps by callers {
+      check("a lamp is saved", put(admin, "/lamps/{code(number)}", lamp) == 200)
+      _ = post(
+        clerk,
+        "/tickets",
+        json.object().put("lamp", code(number)).put("note", note).finish(),
+      )
+    }
+  })
+
+  check("one lamp too many is refused", put(admin, "/lamps/{code(lamps)}", lamp) == 409)
+
+  now = Clock.now()
+  for _ in 0..lamps / round_size {
+    (crew, _) = hire(admin, "crew")
+    shift = json.object().put("starts", "{now}").put("ends", "{now + 24h}")
+    _ = post(
+      dispatcher,
+      "/rounds",
+      shift.put("crew", crew).put("area", area).put("max_stops", round_size).finish(),
+    )
+  }
+
+  check("every lamp is on a round", count_lamp_stops(dispatcher) == lamps)
+
+  began = Clock.monotonic()
+  fault = post(clerk, "/faults", json.object().put("feeder", feeder).put("note", note).finish())
+  Console.print("holding {lamps} tickets took {Clock.monotonic() - began}")
+
+  _ = exec.stop(server, :kill, 0s)
+  server = start()
+  check("every stop is withdrawn", count_lamp_stops(dispatcher) == 0)
+  check("every ticket is held", list(clerk, "tickets", "held").size == lamps)
+
+  _ = post(dispatcher, "/faults/{fault.at("id").text()}/restore", `{}`)
+  check("every ticket awaits a check", list(clerk, "tickets", "awaiting_check").size == lamps)
+  check("the server stops cleanly", exec.stop(server, :term, 10s) is :exited(0))
+}
