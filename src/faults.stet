@@ -14,11 +14,16 @@ import ./state { database, Code, State }
 import ./ticket { Ticket }
 
 pub fn add_routes(edit router: http.Router<Text>) {
-  router.write("POST /faults", report)
   router.read("GET /faults", list)
   router.read("GET /faults/:id", show)
   router.read("GET /faults/:id/history", show_history)
-  router.write("POST /faults/:id/restore", restore)
+
+  // On the largest feeder these come close to the usual limit, and a slow machine mustn't refuse
+  // them.
+  router.with(http.Options { cpu: 3s }, group => {
+    group.write("POST /faults", report)
+    group.write("POST /faults/:id/restore", restore)
+  })
 }
 
 data FaultView {
