@@ -37,14 +37,18 @@ pub type Action =
   | repair_lamp
 
 table may(role: Role, action: Action) -> Bool {
-  _           | :look_up                         => true
-  :admin      | :see_people or :manage_people or :keep_register => true
-  :clerk      | :report_lamp or :report_fault    => true
-  :dispatcher | :see_people or :see_rounds or :plan_rounds => true
-  :dispatcher | :report_fault or :restore_feeder => true
-  :crew       | :see_rounds or :repair_lamp or :restore_feeder => true
-  :inspector  | :check_lamp                      => true
-  _           | _                                => false
+  _                     | :look_up        => true
+  :admin or :dispatcher | :see_people     => true
+  :admin                | :manage_people  => true
+  :admin                | :keep_register  => true
+  :clerk                | :report_lamp    => true
+  :clerk or :dispatcher | :report_fault   => true
+  :crew or :dispatcher  | :restore_feeder => true
+  :inspector            | :check_lamp     => true
+  :dispatcher           | :plan_rounds    => true
+  :crew or :dispatcher  | :see_rounds     => true
+  :crew                 | :repair_lamp    => true
+  _                     | _               => false
 }
 
 // Fails with 403 unless a caller of this rank may take the action.

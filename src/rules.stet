@@ -179,7 +179,8 @@ fn State.is_active_or_none(self, round_id: Text?) -> Bool {
   @rounds.get(id)?.status == :active
 }
 
-// What's true of all the rows, and not just those that a change touches.
+// This and the next are true of all the rows, and not just those that a change touches. A new store
+// starts with them true, and every change is proved to keep them.
 pub spec fn State.holds_follow_feeders(self) -> Bool {
   every id: Text {
     if @tickets.row(id) is some(ticket) and ticket.status is not :closed {
@@ -209,6 +210,6 @@ pub spec fn State.is_powered(self, lamp_id: Str) -> Bool {
   @lamps.row(lamp_id) is some(lamp) and not @has_live_fault(lamp.feeder)
 }
 
-pub proof fn new_state_holds_follow_feeders() {
+pub proof fn new_state_is_valid() {
   claim State {}.holds_follow_feeders() and State {}.stops_are_on_active_rounds()
 }

@@ -1,5 +1,5 @@
-// The stored data. Rows are kept in memory, and each change is synced to disk before its response
-// is sent.
+// The stored data, whose rules are in rules.stet. Rows are kept in memory, and each change is
+// synced to disk before its response is sent.
 part rules
 
 import error
