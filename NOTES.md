@@ -21,3 +21,25 @@ SPEC.md leaves these open. Each has the answer that the service gives today.
 5. No job is forgotten. It isn't deleted, held back once its feeder works, or left on a round that
    has ended.
 6. Everyone acts only within their role, and a crew only on its own stops.
+
+## Other rules
+- A crew is one person to the service, with one token. A role can't be changed and a token can't be
+  replaced, so an admin removes the person and adds another.
+- Removing a crew ends its rounds.
+- Ids of lamps and feeders, and areas, are 1 to 64 ASCII letters, digits, hyphens or underscores,
+  and case matters. A name or a location has at most 200 characters, and a note 1,000.
+- A feeder supplies at most 2,000 lamps. Lamps and feeders can be edited, but not removed.
+- A ticket or a fault that's still live follows its lamp or feeder to another area, but stays on any
+  round that it's on.
+- Moving a lamp onto a feeder that's down holds its ticket, and moving it off sends it for a check.
+- A lamp that's reported while its feeder is down gets a ticket that's held from the start. A lamp
+  that nobody reported gets none.
+- A repeat report doesn't reopen a ticket that's awaiting a check. A report after it has closed
+  opens a new ticket, with a new deadline.
+- A lamp can't be repaired or checked while its feeder is down.
+- A feeder fault doesn't take the place of the stops that it withdraws. It waits to be planned, at
+  the head of its own area's queue, and those stops don't return to their round.
+- A shift lasts at most 24 hours, and has to be under way or start within 7 days. A crew's active
+  rounds can't overlap, even if one has no stops left. A round with no jobs is refused.
+- A round ends by itself an hour after its shift. Until then its crew can record repairs, even
+  before the shift starts.
