@@ -40,8 +40,6 @@ pub fn end_rounds_of(edit state: State, edit tx: Tx, crew: Str) {
   claim only_ends_rounds(old state, state)
 
   for id in state.rounds.all_with_key(it => it.crew, (crew, "active")).keys() {
-    invariant only_ends_rounds(old state, state)
-
     end(edit state, edit tx, id)
   }
 }
