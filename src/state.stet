@@ -1,6 +1,6 @@
 // The stored data, whose rules are in rules.stet. Rows are kept in memory, and each change is
 // synced to disk before its response is sent.
-part rules
+part rules, ticket_rules, fault_rules, register_rules, round_rules
 
 import error
 import server/saved_state { Tx }

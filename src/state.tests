@@ -1,4 +1,4 @@
-// These tests break each rule in rules.stet on purpose. The routes never do, so nothing else would
+// These tests break each rule on saved data on purpose. The routes never do, so nothing else would
 // notice if a rule were weakened.
 
 const start = Moment.epoch()

@@ -1,0 +1,45 @@
+// The rules on how a fault may change.
+part of state
+
+fn check_faults(before: State, after: State, edit tx: Tx) {
+  faults_stay = after.faults.all_changes(before.faults, (_, was, fault) => keeps_fault(was, fault))
+  kept_faults =
+    tx.keeps_rule("a fault is never deleted or reopened, and its deadline never moves", faults_stay)
+  proved require kept_faults
+
+  fault_steps_in_order = after.faults.all_changes(before.faults, (_, was, fault) => {
+    may_step_fault(was?.status, fault?.status, tx.role, before.is_crew_of(was?.round, tx))
+  })
+
+  kept_fault_steps =
+    tx.keeps_rule("a fault takes its steps in order, each by the right role", fault_steps_in_order)
+  proved require kept_fault_steps
+
+  one_fault = after.faults.all_changes(before.faults, (_, was, fault) => {
+    was is not none
+      or (fault is some(new) and after.faults.count_by(it => it.live_feeder, new.feeder) == 1)
+  })
+
+  kept_one_fault = tx.keeps_rule("a new fault is its feeder's only live one", one_fault)
+  proved require kept_one_fault
+}
+
+fn keeps_fault(before: Fault?, after: Fault?) -> Bool {
+  was = before else return true
+  fault = after else return false
+  if was.status is :restored { return fault == was }
+  fault.feeder == was.feeder
+    and fault.reported_at == was.reported_at
+    and fault.deadline == was.deadline
+}
+
+fn may_step_fault(from: fault.Status?, to: fault.Status?, rank: Int, is_its_crew: Bool) -> Bool {
+  is_dispatcher = rank == Role.dispatcher.rank
+  match (from, to) {
+    (none, some(:open)) => is_dispatcher or rank == Role.clerk.rank
+    (some(:open), some(:planned)) => is_dispatcher
+    (some(:planned), some(:open)) => may_end_rounds(rank)
+    (some(:open | :planned), some(:restored)) => is_dispatcher or is_its_crew
+    else => from == to
+  }
+}

@@ -1,0 +1,58 @@
+// The rules that tie each live job to the register, and a ticket to its feeder.
+part of state
+
+fn check_register(before: State, after: State, edit tx: Tx) {
+  // A change to a ticket, a lamp or a fault could each break this one.
+  follows_feeders = after.tickets.all_changes(before.tickets, (_, _, row) => {
+    row is some(ticket) and after.follows_feeder(ticket)
+  })
+    and after.lamps.all_changes(before.lamps, (id, _, _) => {
+      after.tickets
+        .all_with_key(it => it.live_lamp, id)
+        .values()
+        .all(ticket => after.follows_feeder(ticket))
+    })
+    and after.faults.all_changes(before.faults, (_, _, row) => {
+      row is some(fault) and after.has_settled(fault.feeder)
+    })
+
+  tx.guard_rule("a live ticket is held exactly while its lamp's feeder is down", follows_feeders)
+  if not tx.skips_proof {
+    proved require if before.holds_follow_feeders() { after.holds_follow_feeders() }
+  }
+}
+
+fn State.follows_feeder(self, ticket: Ticket) -> Bool {
+  if ticket.status is :closed { return true }
+  lamp = @lamps.get(ticket.lamp) else return false
+  ticket.feeder == lamp.feeder and (ticket.status is :held) == @is_down(lamp.feeder)
+}
+
+// Returns whether none of the feeder's tickets has yet to be held or released.
+fn State.has_settled(self, feeder: Str) -> Bool {
+  if @is_down(feeder) {
+    @tickets.count_by(it => it.not_held_on, feeder) == 0
+  } else {
+    @tickets.count_by(it => it.held_on, feeder) == 0
+  }
+}
+
+pub spec fn State.holds_follow_feeders(self) -> Bool {
+  every id: Text {
+    if @tickets.row(id) is some(ticket) and ticket.status is not :closed {
+      @lamps.row(ticket.lamp) is some(lamp)
+        and lamp.feeder == ticket.feeder
+        and (ticket.status is :held) == @has_live_fault(lamp.feeder)
+    }
+  }
+}
+
+pub spec fn State.has_live_fault(self, feeder: Str) -> Bool {
+  any id: Text {
+    @faults.row(id) is some(fault) and fault.feeder == feeder and fault.status is not :restored
+  }
+}
+
+pub spec fn State.is_powered(self, lamp_id: Str) -> Bool {
+  @lamps.row(lamp_id) is some(lamp) and not @has_live_fault(lamp.feeder)
+}

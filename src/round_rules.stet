@@ -1,0 +1,49 @@
+// The rules on rounds, and on which jobs are on them.
+part of state
+
+fn check_rounds(before: State, after: State, edit tx: Tx) {
+  no_stranded_stops = after.tickets.all_new_values(
+    before.tickets,
+    it => it.round,
+    id => after.is_active_or_none(id),
+  )
+    and after.faults.all_new_values(
+      before.faults,
+      it => it.round,
+      id => after.is_active_or_none(id),
+    )
+    and after.rounds.all_changes(before.rounds, (id, _, round) => {
+      round?.status == :active
+        or after.tickets.count_by(it => it.round, id) + after.faults.count_by(it => it.round, id)
+          == 0
+    })
+
+  tx.guard_rule("a planned job is on an active round", no_stranded_stops)
+  if not tx.skips_proof {
+    proved require if before.stops_are_on_active_rounds() { after.stops_are_on_active_rounds() }
+  }
+}
+
+// An admin ends a crew's rounds by removing it, and the server ends those whose shift is over.
+fn may_end_rounds(rank: Int) -> Bool {
+  rank == Role.dispatcher.rank or rank == Role.admin.rank or rank == 0
+}
+
+fn State.is_crew_of(self, round_id: Text?, tx: Tx) -> Bool {
+  id = round_id else return false
+  tx.role == Role.crew.rank and @rounds.get(id)?.crew == tx.user_id
+}
+
+fn State.is_active_or_none(self, round_id: Text?) -> Bool {
+  id = round_id else return true
+  @rounds.get(id)?.status == :active
+}
+
+pub spec fn State.stops_are_on_active_rounds(self) -> Bool {
+  every id: Text {
+    if @tickets.row(id)?.round is some(round) { @rounds.row(round)?.status == :active }
+  }
+    and every id: Text {
+      if @faults.row(id)?.round is some(round) { @rounds.row(round)?.status == :active }
+    }
+}

@@ -1,0 +1,48 @@
+// The rules on how a ticket may change.
+part of state
+
+fn check_tickets(before: State, after: State, edit tx: Tx) {
+  clocks_stay =
+    after.tickets.all_changes(before.tickets, (_, was, ticket) => keeps_clock(was, ticket))
+  kept_clocks =
+    tx.keeps_rule("a ticket is never deleted, and its deadline never moves", clocks_stay)
+  proved require kept_clocks
+
+  one_each = after.tickets.all_changes(before.tickets, (_, was, ticket) => {
+    was is not none
+      or (ticket is some(new) and after.tickets.count_by(it => it.live_lamp, new.lamp) == 1)
+  })
+
+  kept_one_each = tx.keeps_rule("a new ticket is its lamp's only live one", one_each)
+  proved require kept_one_each
+
+  steps_in_order = after.tickets.all_changes(before.tickets, (_, was, ticket) => {
+    may_step(was?.status, ticket?.status, tx.role, before.is_crew_of(was?.round, tx))
+  })
+
+  kept_steps =
+    tx.keeps_rule("a ticket takes its steps in order, each by the right role", steps_in_order)
+  proved require kept_steps
+}
+
+fn keeps_clock(before: Ticket?, after: Ticket?) -> Bool {
+  was = before else return true
+  ticket = after else return false
+  ticket.lamp == was.lamp
+    and ticket.reported_at == was.reported_at
+    and ticket.deadline == was.deadline
+}
+
+// Anyone may hold or release a ticket here, since another rule ties that to its feeder.
+fn may_step(from: ticket.Status?, to: ticket.Status?, rank: Int, is_its_crew: Bool) -> Bool {
+  match (from, to) {
+    (none, some(:open | :held)) => rank == Role.clerk.rank
+    (some(:open), some(:planned)) => rank == Role.dispatcher.rank
+    (some(:planned), some(:open)) => may_end_rounds(rank)
+    (some(:planned), some(:awaiting_check)) => is_its_crew
+    (some(:awaiting_check), some(:closed | :open)) => rank == Role.inspector.rank
+    (some(:open | :planned | :awaiting_check), some(:held)) => true
+    (some(:held), some(:awaiting_check)) => true
+    else => from == to
+  }
+}
