@@ -111,12 +111,16 @@ spec fn only_ends_rounds(before: State, after: State) -> Bool {
     and (every id: Text {
       was = before.faults.row(id)
       after.faults.row(id) == was
-        or (was?.round is some(round) and after.faults.row(id) == fault_without(was, round))
+        or (was?.round is some(round)
+          and after.rounds.row(round)?.status != :active
+          and after.faults.row(id) == fault_without(was, round))
     })
     and (every id: Text {
       was = before.tickets.row(id)
       after.tickets.row(id) == was
-        or (was?.round is some(round) and after.tickets.row(id) == ticket_without(was, round))
+        or (was?.round is some(round)
+          and after.rounds.row(round)?.status != :active
+          and after.tickets.row(id) == ticket_without(was, round))
     })
     and (after.stops_are_on_active_rounds() or not before.stops_are_on_active_rounds())
 }

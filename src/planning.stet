@@ -82,11 +82,11 @@ fn check_crew(state: State, round: Round) {
 
 // Returns how many it added.
 fn add_faults(edit state: State, edit tx: Tx, round_id: Str, area: Str, room: Int) -> Int {
-  claim only_plans_faults(old state, state, round_id) and history.is_kept(old state, state)
+  claim only_plans_faults(old state, state, round_id, area) and history.is_kept(old state, state)
 
   ids = state.faults.all_by(it => it.queue).under(("open", area)).limit(room).keys()
   for id in ids {
-    invariant only_plans_faults(old state, state, round_id)
+    invariant only_plans_faults(old state, state, round_id, area)
 
     fault = state.faults.get(id) else panic("the index has just found it")
     state.faults.put(id, fault.planned_on(round_id))
@@ -98,11 +98,11 @@ fn add_faults(edit state: State, edit tx: Tx, round_id: Str, area: Str, room: In
 
 // Returns how many it added.
 fn add_tickets(edit state: State, edit tx: Tx, round_id: Str, area: Str, room: Int) -> Int {
-  claim only_plans_tickets(old state, state, round_id) and history.is_kept(old state, state)
+  claim only_plans_tickets(old state, state, round_id, area) and history.is_kept(old state, state)
 
   ids = state.tickets.all_by(it => it.queue).under(("open", area)).limit(room).keys()
   for id in ids {
-    invariant only_plans_tickets(old state, state, round_id)
+    invariant only_plans_tickets(old state, state, round_id, area)
 
     ticket = state.tickets.get(id) else panic("the index has just found it")
     state.tickets.put(id, ticket.planned_on(round_id))
@@ -112,20 +112,22 @@ fn add_tickets(edit state: State, edit tx: Tx, round_id: Str, area: Str, room: I
   ids.size
 }
 
-spec fn only_plans_faults(before: State, after: State, round_id: Str) -> Bool {
+spec fn only_plans_faults(before: State, after: State, round_id: Str, area: Str) -> Bool {
   every id: Text {
     after.faults.row(id) == before.faults.row(id)
       or (before.faults.row(id) is some(was)
         and was.status is :open
+        and was.area == area
         and after.faults.row(id) == was.planned_on(round_id))
   }
 }
 
-spec fn only_plans_tickets(before: State, after: State, round_id: Str) -> Bool {
+spec fn only_plans_tickets(before: State, after: State, round_id: Str, area: Str) -> Bool {
   every id: Text {
     after.tickets.row(id) == before.tickets.row(id)
       or (before.tickets.row(id) is some(was)
         and was.status is :open
+        and was.area == area
         and after.tickets.row(id) == was.planned_on(round_id))
   }
 }

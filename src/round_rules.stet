@@ -22,6 +22,31 @@ fn check_rounds(before: State, after: State, edit tx: Tx) {
   if not tx.skips_proof {
     proved require if before.stops_are_on_active_rounds() { after.stops_are_on_active_rounds() }
   }
+
+  stops_stay = after.tickets.all_changes(before.tickets, (_, was, row) => {
+    row is some(ticket)
+      and after.may_move(was?.round, ticket.round, ticket.area, is_open: ticket.status is :open)
+  })
+    and after.faults.all_changes(before.faults, (_, was, row) => {
+      row is some(fault)
+        and after.may_move(was?.round, fault.round, fault.area, is_open: fault.status is :open)
+    })
+
+  kept_stops = tx.keeps_rule(
+    "a job joins a round in its own area, and stays until it's done, held or the round ends",
+    stops_stay,
+  )
+  proved require kept_stops
+}
+
+// `from` and `to` are the job's round before and after. It may leave a round at any time by being
+// done or held back, but only goes back in the queue when that round ends.
+fn State.may_move(self, from: Text?, to: Text?, area: Str, is_open: Bool) -> Bool {
+  match (from, to) {
+    (none, some(joined)) => @rounds.get(joined)?.area == area
+    (some(left), none) => not is_open or @rounds.get(left)?.status != :active
+    else => from == to
+  }
 }
 
 // An admin ends a crew's rounds by removing it, and the server ends those whose shift is over.

@@ -29,6 +29,10 @@ fn fault_on(feeder: Str) -> Fault {
 
 fn lamp_on(feeder: Code) -> Lamp { Lamp { feeder, area: "north", location: "Elm St" } }
 
+fn shift_of(crew: Str, from: Duration, until: Duration) -> Round {
+  Round { crew, area: "north", starts: start + from, ends: start + until, status: :active }
+}
+
 // Each lamp has a ticket of the same name. Feeder A works, and feeder B is down.
 fn sample() -> State {
   var state = State {}
@@ -43,14 +47,7 @@ fn sample() -> State {
 
   // A5 and feeder D are on the round of the crew that `broken_by` acts as, and A6 and E aren't.
   for (crew, lamp, feeder) in [("crew", "A5", "D"), ("other", "A6", "E")] {
-    state.rounds.put(crew, Round {
-      crew,
-      area: "north",
-      starts: start,
-      ends: start + 1h,
-      status: :active,
-    })
-
+    state.rounds.put(crew, shift_of(crew, 0h, 1h))
     state.lamps.put(lamp, lamp_on("A"))
     state.tickets.put(lamp, ticket_for(lamp, "A").planned_on(crew))
     state.faults.put(feeder, fault_on(feeder).planned_on(crew))
@@ -84,6 +81,10 @@ fn State.edit_ticket(edit self, id: Str, change: fn(edit Ticket)) {
 
 fn State.edit_fault(edit self, id: Str, change: fn(edit Fault)) {
   expect @faults.update(id, change)
+}
+
+fn State.reopen_fault(edit self, id: Str) {
+  @edit_fault(id, it => it = Fault { ..it, status: :open, round: none })
 }
 
 test "only an admin changes people, feeders and lamps" {
@@ -137,6 +138,7 @@ test "history is never rewritten" {
 }
 
 const in_order = "a ticket takes its steps in order, each by the right role"
+const fault_in_order = "a fault takes its steps in order, each by the right role"
 
 test "only an inspector closes or reopens a ticket, and only one that's awaiting a check" {
   role = each(Role.all)
@@ -173,8 +175,7 @@ test "only a dispatcher, or the crew that was sent to a feeder, restores it" {
   }))
 
   is_allowed = role is :dispatcher or (role is :crew and id == "D")
-  expect broken
-    == if is_allowed { "" } else { "a fault takes its steps in order, each by the right role" }
+  expect broken == if is_allowed { "" } else { fault_in_order }
 }
 
 test "no job is left on a round that has ended" {
@@ -186,4 +187,46 @@ test "no job is left on a round that has ended" {
   expect broken_by(:dispatcher, state => {
     _ = state.rounds.update("crew", it => it.status = :ended)
   }) == rule
+}
+
+const stays_put =
+  "a job joins a round in its own area, and stays until it's done, held or the round ends"
+
+test "nobody moves a planned job to another round" {
+  role = each(Role.all)
+  expect broken_by(role, state => state.edit_ticket("A6", it => it.round = "crew")) == stays_put
+  expect broken_by(role, state => state.edit_fault("E", it => it.round = "crew")) == stays_put
+}
+
+// Plans a ticket or a fault that's open in the sample.
+fn State.plan(edit self, job: Str, round: Str) {
+  if @tickets.has(job) {
+    @edit_ticket(job, it => it = it.planned_on(round))
+  } else {
+    @edit_fault(job, it => it = it.planned_on(round))
+  }
+}
+
+test "only a dispatcher plans a job" {
+  role = each(Role.all)
+  for (job, rule) in [("A1", in_order), ("B", fault_in_order)] {
+    expect broken_by(role, state => state.plan(job, "crew"))
+      == if role is :dispatcher { "" } else { rule }
+  }
+}
+
+test "a job is only planned into a round in its own area" {
+  area = each("north", "south")
+  broken = broken_by(:dispatcher, state => {
+    state.rounds.put("new", Round { ..shift_of("crew", 1h, 2h), area })
+    state.plan(each("A1", "B"), "new")
+  })
+
+  expect broken == if area == "north" { "" } else { stays_put }
+}
+
+test "a stop doesn't go back in the queue while its round is active" {
+  expect broken_by(:dispatcher, state => state.edit_ticket("A5", it => it = it.with_status(:open)))
+    == stays_put
+  expect broken_by(:dispatcher, state => state.reopen_fault("D")) == stays_put
 }
