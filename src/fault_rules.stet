@@ -22,6 +22,16 @@ fn check_faults(before: State, after: State, edit tx: Tx) {
 
   kept_one_fault = tx.keeps_rule("a new fault is its feeder's only live one", one_fault)
   proved require kept_one_fault
+
+  only_joins = after.faults.all_changes(before.faults, (_, was, fault) => {
+    keeps_fault_reports(was, fault, tx.role)
+  })
+
+  kept_reports = tx.keeps_rule(
+    "only a clerk's or a dispatcher's report adds to a fault's count, and it never falls",
+    only_joins,
+  )
+  proved require kept_reports
 }
 
 fn keeps_fault(before: Fault?, after: Fault?) -> Bool {
@@ -33,10 +43,18 @@ fn keeps_fault(before: Fault?, after: Fault?) -> Bool {
     and fault.deadline == was.deadline
 }
 
+fn keeps_fault_reports(before: Fault?, after: Fault?, rank: Int) -> Bool {
+  was = before else return true
+  fault = after else return false
+  fault.reports == was.reports or (may_report_faults(rank) and fault.reports > was.reports)
+}
+
+fn may_report_faults(rank: Int) -> Bool { rank == Role.clerk.rank or rank == Role.dispatcher.rank }
+
 fn may_step_fault(from: fault.Status?, to: fault.Status?, rank: Int, is_its_crew: Bool) -> Bool {
   is_dispatcher = rank == Role.dispatcher.rank
   match (from, to) {
-    (none, some(:open)) => is_dispatcher or rank == Role.clerk.rank
+    (none, some(:open)) => may_report_faults(rank)
     (some(:open), some(:planned)) => is_dispatcher
     (some(:planned), some(:open)) => may_end_rounds(rank)
     (some(:open | :planned), some(:restored)) => is_dispatcher or is_its_crew

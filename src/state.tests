@@ -33,7 +33,7 @@ fn shift_of(crew: Str, from: Duration, until: Duration) -> Round {
   Round { crew, area: "north", starts: start + from, ends: start + until, status: :active }
 }
 
-// Each lamp has a ticket of the same name. Feeder A works, and feeder B is down.
+// Each lamp has a ticket of the same name. Feeder A works, B is down, and F has been restored.
 fn sample() -> State {
   var state = State {}
   state.lamps.put("A1", lamp_on("A"))
@@ -53,7 +53,9 @@ fn sample() -> State {
     state.faults.put(feeder, fault_on(feeder).planned_on(crew))
   }
 
+  state.edit_ticket("A6", it => it.urgency = :urgent)
   state.faults.put("B", fault_on("B"))
+  state.faults.put("F", Fault { ..fault_on("F"), status: :restored })
   state.history.put(("A1", "1"), Event {
     at: start,
     by: "",
@@ -229,4 +231,41 @@ test "a stop doesn't go back in the queue while its round is active" {
   expect broken_by(:dispatcher, state => state.edit_ticket("A5", it => it = it.with_status(:open)))
     == stays_put
   expect broken_by(:dispatcher, state => state.reopen_fault("D")) == stays_put
+}
+
+test "a closed ticket or a restored fault never changes" {
+  role = each(Role.all)
+  expect broken_by(role, state => state.edit_ticket("A4", it => match each(0..4) {
+    0 => it.reports += 1
+    1 => it.urgency = :urgent
+    2 => it.area = "south"
+    else => it.feeder = "B"
+  })) == "a closed ticket never changes"
+
+  expect broken_by(role, state => state.edit_fault("F", it => match each(0..3) {
+    0 => it.reports += 1
+    1 => it.area = "south"
+    else => it.status = :open
+  })) == "a fault is never deleted or reopened, and its deadline never moves"
+}
+
+test "only a clerk's report makes a ticket urgent, and nothing makes it routine" {
+  rule = "only a clerk's report adds to a ticket's count or its urgency, and neither ever falls"
+  (role, id, added) = (each(Role.all), each("A1", "A6"), each(-1, 0, 1))
+  urgency = each(ticket.Urgency.all)
+  broken = broken_by(role, state => state.edit_ticket(id, it => {
+    it = Ticket { ..it, reports: it.reports + added, urgency }
+  }))
+
+  was_urgent = id == "A6"
+  is_unchanged = added == 0 and was_urgent == (urgency is :urgent)
+  is_report = role is :clerk and added == 1 and not (was_urgent and urgency is :routine)
+  expect broken == if is_unchanged or is_report { "" } else { rule }
+}
+
+test "only a clerk or a dispatcher repeats a fault's report" {
+  rule = "only a clerk's or a dispatcher's report adds to a fault's count, and it never falls"
+  (role, added) = (each(Role.all), each(-1, 1))
+  expect broken_by(role, state => state.edit_fault("B", it => it.reports += added))
+    == if role is (:clerk | :dispatcher) and added == 1 { "" } else { rule }
 }

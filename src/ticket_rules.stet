@@ -23,6 +23,20 @@ fn check_tickets(before: State, after: State, edit tx: Tx) {
   kept_steps =
     tx.keeps_rule("a ticket takes its steps in order, each by the right role", steps_in_order)
   proved require kept_steps
+
+  closed_stay = after.tickets.all_old_rows(before.tickets, was => was.status is not :closed)
+  kept_closed = tx.keeps_rule("a closed ticket never changes", closed_stay)
+  proved require kept_closed
+
+  only_joins = after.tickets.all_changes(before.tickets, (_, was, ticket) => {
+    keeps_reports(was, ticket, tx.role)
+  })
+
+  kept_reports = tx.keeps_rule(
+    "only a clerk's report adds to a ticket's count or its urgency, and neither ever falls",
+    only_joins,
+  )
+  proved require kept_reports
 }
 
 fn keeps_clock(before: Ticket?, after: Ticket?) -> Bool {
@@ -31,6 +45,15 @@ fn keeps_clock(before: Ticket?, after: Ticket?) -> Bool {
   ticket.lamp == was.lamp
     and ticket.reported_at == was.reported_at
     and ticket.deadline == was.deadline
+}
+
+fn keeps_reports(before: Ticket?, after: Ticket?, rank: Int) -> Bool {
+  was = before else return true
+  ticket = after else return false
+  if ticket.reports == was.reports { return ticket.urgency == was.urgency }
+  rank == Role.clerk.rank
+    and ticket.reports > was.reports
+    and (was.urgency is :routine or ticket.urgency is :urgent)
 }
 
 // Anyone may hold or release a ticket here, since another rule ties that to its feeder.
