@@ -1,7 +1,7 @@
 // The rules that tie each live job to the register, and a ticket to its feeder.
 part of state
 
-fn check_register(before: State, after: State, edit tx: Tx) {
+fn check_holds(before: State, after: State, edit tx: Tx) {
   // A change to a ticket, a lamp or a fault could each break this one.
   follows_feeders = after.tickets.all_changes(before.tickets, (_, _, row) => {
     row is some(ticket) and after.follows_feeder(ticket)
@@ -19,6 +19,34 @@ fn check_register(before: State, after: State, edit tx: Tx) {
   tx.guard_rule("a live ticket is held exactly while its lamp's feeder is down", follows_feeders)
   if not tx.skips_proof {
     proved require if before.holds_follow_feeders() { after.holds_follow_feeders() }
+  }
+}
+
+// Rounds are planned by a job's own copy of its area, so they'd miss one whose copy was stale.
+fn check_areas(before: State, after: State, edit tx: Tx) {
+  State { feeders, lamps, tickets, faults, .. } = after
+
+  areas_match = tickets.all_changes(before.tickets, (_, _, row) => {
+    row is some(ticket)
+      and (ticket.status is :closed or lamps.get(ticket.lamp)?.area == ticket.area)
+  })
+    and faults.all_changes(before.faults, (_, _, row) => {
+      row is some(fault)
+        and (fault.status is :restored or feeders.get(fault.feeder)?.area == fault.area)
+    })
+    and lamps.all_changes(before.lamps, (id, _, lamp) => {
+      tickets.all_with_key(it => it.live_lamp, id).values().all(ticket => lamp?.area == ticket.area)
+    })
+    and feeders.all_changes(before.feeders, (id, _, feeder) => {
+      faults
+        .all_with_key(it => it.live_feeder, id)
+        .values()
+        .all(fault => feeder?.area == fault.area)
+    })
+
+  tx.guard_rule("a live job is in the same area as its lamp or its feeder", areas_match)
+  if not tx.skips_proof {
+    proved require if before.jobs_follow_areas() { after.jobs_follow_areas() }
   }
 }
 
@@ -45,6 +73,19 @@ pub spec fn State.holds_follow_feeders(self) -> Bool {
         and (ticket.status is :held) == @has_live_fault(lamp.feeder)
     }
   }
+}
+
+pub spec fn State.jobs_follow_areas(self) -> Bool {
+  (every id: Text {
+    if @tickets.row(id) is some(ticket) and ticket.status is not :closed {
+      @lamps.row(ticket.lamp)?.area == ticket.area
+    }
+  })
+    and (every id: Text {
+      if @faults.row(id) is some(fault) and fault.status is not :restored {
+        @feeders.row(fault.feeder)?.area == fault.area
+      }
+    })
 }
 
 pub spec fn State.has_live_fault(self, feeder: Str) -> Bool {

@@ -16,7 +16,8 @@ pub State is saved_state.Stored {
 
     check_tickets(before, after, edit tx)
     check_faults(before, after, edit tx)
-    check_register(before, after, edit tx)
+    check_holds(before, after, edit tx)
+    check_areas(before, after, edit tx)
     check_rounds(before, after, edit tx)
 
     only_grows = history.all_old_rows(before.history, _ => false)
@@ -35,5 +36,6 @@ pub State is saved_state.Stored {
 // These are true of all the rows, and not just those that a change touches. A new store starts with
 // them true, and every change is proved to keep them.
 pub proof fn new_state_is_valid() {
-  claim State {}.holds_follow_feeders() and State {}.stops_are_on_active_rounds()
+  claim State {}.holds_follow_feeders() and State {}.jobs_follow_areas()
+  claim State {}.stops_are_on_active_rounds()
 }

@@ -36,6 +36,10 @@ fn shift_of(crew: Str, from: Duration, until: Duration) -> Round {
 // Each lamp has a ticket of the same name. Feeder A works, B is down, and F has been restored.
 fn sample() -> State {
   var state = State {}
+  for feeder in ["A", "B", "D", "E", "F"] {
+    state.feeders.put(feeder, Feeder { area: "north", location: "Elm St" })
+  }
+
   state.lamps.put("A1", lamp_on("A"))
   state.lamps.put("B1", lamp_on("B"))
   state.tickets.put("A1", ticket_for("A1", "A"))
@@ -268,4 +272,40 @@ test "only a clerk or a dispatcher repeats a fault's report" {
   (role, added) = (each(Role.all), each(-1, 1))
   expect broken_by(role, state => state.edit_fault("B", it => it.reports += added))
     == if role is (:clerk | :dispatcher) and added == 1 { "" } else { rule }
+}
+
+const same_area = "a live job is in the same area as its lamp or its feeder"
+
+test "a lamp and its live ticket only change area together" {
+  (id, moves_lamp, moves_ticket) =
+    (each("A1", "A3", "A5", "B1"), each(true, false), each(true, false))
+  broken = broken_by(:admin, state => {
+    if moves_lamp { expect state.lamps.update(id, it => it.area = "south") }
+    if moves_ticket { state.edit_ticket(id, it => it.area = "south") }
+  })
+
+  expect broken == if moves_lamp == moves_ticket { "" } else { same_area }
+}
+
+test "a feeder and its live fault only change area together" {
+  (id, moves_feeder, moves_fault) = (each("B", "D"), each(true, false), each(true, false))
+  broken = broken_by(:admin, state => {
+    if moves_feeder { expect state.feeders.update(id, it => it.area = "south") }
+    if moves_fault { state.edit_fault(id, it => it.area = "south") }
+  })
+
+  expect broken == if moves_feeder == moves_fault { "" } else { same_area }
+}
+
+test "a new job starts in the right area, and one that's over stays where it was" {
+  misplaced = broken_by(:clerk, state => match each(0..2) {
+    0 => state.tickets.put("2", Ticket { ..ticket_for("A4", "A"), area: "south" })
+    else => state.faults.put("2", Fault { ..fault_on("F"), area: "south" })
+  })
+
+  expect misplaced == same_area
+  expect broken_by(:admin, state => {
+    expect state.lamps.update("A4", it => it.area = "south")
+    expect state.feeders.update("F", it => it.area = "south")
+  }) == ""
 }
