@@ -8,7 +8,7 @@ import server/verbs { Verbs }
 import ./access
 import ./fault { Fault }
 import ./history
-import ./round { Round }
+import ./round { grace, Round }
 import ./state { database, State }
 import ./ticket { Ticket }
 
@@ -33,19 +33,35 @@ fn end_early(caller: SignedIn<Text>, request: Request, id: Str) -> Response {
 
 fn expire(edit state: State, edit tx: Tx, id: Str) {
   if tx.role != 0 { panic("a scheduled change has no caller") }
+  round = state.rounds.get(id) else panic("the index has just found it")
+  if tx.now < round.ends + grace { panic("a scheduled change doesn't run early") }
   end(edit state, edit tx, id)
 }
 
 pub fn end_rounds_of(edit state: State, edit tx: Tx, crew: Str) {
   claim only_ends_rounds(old state, state)
+  claim every id: Text {
+    was = (old state).rounds.row(id)
+    state.rounds.row(id) == if was?.crew == crew { ended(was) } else { was }
+  }
 
-  for id in state.rounds.all_with_key(it => it.crew, (crew, "active")).keys() {
+  ids = state.rounds.all_with_key(it => it.crew, (crew, "active")).keys()
+  for done, id in ids {
+    invariant every other: Text {
+      was = (old state).rounds.row(other)
+      state.rounds.row(other) == if ids[..done].has(other) { ended(was) } else { was }
+    }
+
     end(edit state, edit tx, id)
   }
 }
 
 fn end(edit state: State, edit tx: Tx, round_id: Str) {
   claim only_ends_rounds(old state, state)
+  claim every id: Text {
+    was = (old state).rounds.row(id)
+    state.rounds.row(id) == if id == round_id { ended(was) } else { was }
+  }
 
   reopen_faults(edit state, edit tx, round_id)
   reopen_tickets(edit state, edit tx, round_id)
@@ -90,6 +106,8 @@ fn reopen_tickets(edit state: State, edit tx: Tx, round_id: Str) {
   }
 }
 
+spec fn ended(row: Round?) -> Round? { Round { ..try row, status: :ended } }
+
 spec fn fault_without(row: Fault?, round_id: Str) -> Fault? {
   fault = try row
   if fault.round == round_id { Fault { ..fault, status: :open, round: none } } else { fault }
@@ -104,9 +122,8 @@ spec fn ticket_without(row: Ticket?, round_id: Str) -> Ticket? {
 spec fn only_ends_rounds(before: State, after: State) -> Bool {
   history.is_kept(before, after)
     and (every id: Text {
-      after.rounds.row(id) == before.rounds.row(id)
-        or (before.rounds.row(id) is some(was)
-          and after.rounds.row(id) == Round { ..was, status: :ended })
+      was = before.rounds.row(id)
+      after.rounds.row(id) == was or after.rounds.row(id) == ended(was)
     })
     and (every id: Text {
       was = before.faults.row(id)

@@ -1,5 +1,5 @@
 import server/scenarios { day, kill, move_clock, start, wait }
-import ./city { admin, column, refusal, with_city }
+import ./city { admin, body, column, refusal, with_city }
 
 with scenarios
 
@@ -31,6 +31,19 @@ test "a round ends by itself an hour after its shift" {
     wait(5s)
     expect city.statuses([ticket]) == ["open"] and city.fault(fault).text_at("status") == "open"
     expect city.happenings("/tickets/{ticket}") == ["reported", "planned", "round_ended"]
+  })
+}
+
+// The time of a change is in whole milliseconds, but a shift's needn't be.
+test "a round whose shift ends between two milliseconds still ends on time" {
+  with_city(city => {
+    (ticket, now) = (city.report("A1"), Clock.now().round_down(1s))
+    ends = "{now + 1m}".replace(".000Z", ".000{each("001", "999")}Z")
+    expect ends != "{now + 1m}"
+    plan = body([("crew", city.crew.id), ("area", "north"), ("starts", "{now}"), ("ends", ends)])
+    expect city.dispatcher.post("/rounds", plan).status() == 201
+    wait(1h + 1m + 1s)
+    expect city.statuses([ticket]) == ["open"]
   })
 }
 

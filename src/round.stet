@@ -3,7 +3,7 @@
 import server/store
 
 // How long after its shift a crew can still record its repairs.
-const grace = 1h
+pub const grace = 1h
 
 pub type Status = active | ended
 

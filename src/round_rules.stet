@@ -2,6 +2,33 @@
 part of state
 
 fn check_rounds(before: State, after: State, edit tx: Tx) {
+  plans_stay = after.rounds.all_changes(before.rounds, (_, was, round) => keeps_plan(was, round))
+  kept_plans =
+    tx.keeps_rule("a round stays as it was planned, and once it ends it stays ended", plans_stay)
+  proved require kept_plans
+
+  right_roles = after.rounds.all_changes(before.rounds, (_, was, _) => match was {
+    some(round) => after.may_end(round, tx)
+    none => tx.role == Role.dispatcher.rank
+  })
+
+  kept_roles = tx.keeps_rule("only a dispatcher plans a round, or ends it early", right_roles)
+  proved require kept_roles
+}
+
+fn keeps_plan(before: Round?, after: Round?) -> Bool {
+  was = before else return true
+  after == was or after == Round { ..was, status: :ended }
+}
+
+// An admin ends a crew's rounds by removing it, and the server ends those whose time is up.
+fn State.may_end(self, round: Round, tx: Tx) -> Bool {
+  tx.role == Role.dispatcher.rank
+    or (tx.role == Role.admin.rank and not @people.has(round.crew))
+    or (tx.role == 0 and tx.now >= round.ends + 1h)
+}
+
+fn check_stops(before: State, after: State, edit tx: Tx) {
   no_stranded_stops = after.tickets.all_new_values(
     before.tickets,
     it => it.round,
@@ -49,7 +76,7 @@ fn State.may_move(self, from: Text?, to: Text?, area: Str, is_open: Bool) -> Boo
   }
 }
 
-// An admin ends a crew's rounds by removing it, and the server ends those whose shift is over.
+// `may_end` says when each of these may.
 fn may_end_rounds(rank: Int) -> Bool {
   rank == Role.dispatcher.rank or rank == Role.admin.rank or rank == 0
 }

@@ -18,6 +18,7 @@ pub State is saved_state.Stored {
     check_faults(before, after, edit tx)
     check_holds(before, after, edit tx)
     check_areas(before, after, edit tx)
+    check_stops(before, after, edit tx)
     check_rounds(before, after, edit tx)
 
     only_grows = history.all_old_rows(before.history, _ => false)

@@ -51,12 +51,14 @@ fn sample() -> State {
 
   // A5 and feeder D are on the round of the crew that `broken_by` acts as, and A6 and E aren't.
   for (crew, lamp, feeder) in [("crew", "A5", "D"), ("other", "A6", "E")] {
+    state.people.put(crew, Person { name: crew, role: :crew, token_hash: crew })
     state.rounds.put(crew, shift_of(crew, 0h, 1h))
     state.lamps.put(lamp, lamp_on("A"))
     state.tickets.put(lamp, ticket_for(lamp, "A").planned_on(crew))
     state.faults.put(feeder, fault_on(feeder).planned_on(crew))
   }
 
+  state.rounds.put("over", Round { ..shift_of("crew", 2h, 3h), status: :ended })
   state.edit_ticket("A6", it => it.urgency = :urgent)
   state.faults.put("B", fault_on("B"))
   state.faults.put("F", Fault { ..fault_on("F"), status: :restored })
@@ -74,8 +76,12 @@ fn sample() -> State {
 // Returns the name of the rule that this edit breaks, or "" if it's allowed. The person who makes
 // it is named after their role.
 fn broken_by(role: Role, make_edit: fn(edit State)) -> Text {
+  broken_in(saved_state.fake_tx(role.name, start, role.rank), make_edit)
+}
+
+fn broken_in(take change: Tx, make_edit: fn(edit State)) -> Text {
   before = sample()
-  var after = copy before, tx = saved_state.fake_tx(role.name, start, role.rank)
+  var after = copy before, tx = change
   make_edit(edit after)
   saved_state.run_rules(before, after, edit tx)
   if tx.broken_rule is some(rule) { rule.text() } else { "" }
@@ -308,4 +314,55 @@ test "a new job starts in the right area, and one that's over stays where it was
     expect state.lamps.update("A4", it => it.area = "south")
     expect state.feeders.update("F", it => it.area = "south")
   }) == ""
+}
+
+test "a round stays as it was planned, and an ended one stays ended" {
+  rule = "a round stays as it was planned, and once it ends it stays ended"
+  (role, id) = (each(Role.all), each("crew", "over"))
+  broken = broken_by(role, state => {
+    expect state.rounds.update(id, it => match each(0..4) {
+      0 => it.crew = "other"
+      1 => it.area = "south"
+      2 => it.starts += 1s
+      else => it.ends += 1s
+    })
+  })
+
+  expect broken == rule
+  expect broken_by(role, state => state.rounds.remove("over")) == rule
+  expect broken_by(role, state => state.rounds.put("over", shift_of("crew", 2h, 3h))) == rule
+}
+
+// Ends the round that A5 and feeder D are on.
+fn State.end_round(edit self) {
+  expect @rounds.update("crew", it => it.status = :ended)
+  @edit_ticket("A5", it => it = it.with_status(:open))
+  @reopen_fault("D")
+}
+
+const dispatchers_plan = "only a dispatcher plans a round, or ends it early"
+
+test "only a dispatcher plans a round" {
+  role = each(Role.all)
+  expect broken_by(role, state => state.rounds.put("new", shift_of("crew", 1h, 2h)))
+    == if role is :dispatcher { "" } else { dispatchers_plan }
+}
+
+test "a round is ended by a dispatcher, or by an admin who removes its crew" {
+  expect broken_by(:dispatcher, state => state.end_round()) == ""
+  expect broken_by(each(:clerk, :crew, :inspector), state => state.end_round()) == in_order
+
+  removed = each("crew", "nobody")
+  broken = broken_by(:admin, state => {
+    state.end_round()
+    state.people.remove(removed)
+  })
+
+  expect broken == if removed == "crew" { "" } else { dispatchers_plan }
+}
+
+test "the server doesn't end a round until an hour after its shift" {
+  now = start + each(0h, 2h - 1ms, 2h, 1000h)
+  expect broken_in(saved_state.fake_tx("", now), state => state.end_round())
+    == if now >= start + 2h { "" } else { dispatchers_plan }
 }
