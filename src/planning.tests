@@ -1,6 +1,6 @@
 import tasks
 import server/scenarios { day, move_clock }
-import ./city { hire, refusal, with_city, Worker }
+import ./city { admin, hire, refusal, with_city, Worker }
 
 with scenarios
 
@@ -49,6 +49,33 @@ test "a crew has one round at a time" {
     expect city.send_shift(city.crew, "north", now, now + 8h).status() == 201
     expect refusal(city.send_shift(city.crew, "south", now + 7h, now + 9h)) == "409 crew_busy"
     expect city.send_shift(city.crew, "south", now + 8h, now + 9h).status() == 201
+  })
+}
+
+test "of two rounds that are planned together for one crew, only one is booked" {
+  with_city(city => {
+    _ = (city.report("A1"), city.report("C1"))
+    areas = ["north", "south"]
+    replies = simulate(only: [], () => tasks.map_index(2, i => city.send_plan(city.crew, areas[i])))
+    expect replies.map(reply => reply.status()).sorted() == [201, 409]
+    expect replies.any(reply => reply.contains("crew_busy"))
+  })
+}
+
+test "a crew that's removed as its round is planned is left with no stops" {
+  with_city(city => {
+    ticket = city.report("A1")
+    (planned, removed) = simulate(only: [], () => {
+      tasks.all(
+        () => city.send_plan(city.crew, "north"),
+        () => admin().delete("/people/{city.crew.id}"),
+      )
+    })
+
+    expect removed.status() == 204
+    expect planned.status() == 201 or refusal(planned) == "422 unknown_crew"
+    expect city.statuses([ticket]) == ["open"]
+    expect city.dispatcher.get("/rounds").int_at("items.size") == 0
   })
 }
 

@@ -28,6 +28,35 @@ fn State.may_end(self, round: Round, tx: Tx) -> Bool {
     or (tx.role == 0 and tx.now >= round.ends + 1h)
 }
 
+fn check_crews(before: State, after: State, edit tx: Tx) {
+  State { people, rounds, .. } = after
+
+  has_crews = rounds.all_changes(before.rounds, (_, _, row) => {
+    row is some(round) and (round.status is :ended or people.get(round.crew)?.role == :crew)
+  })
+    and people.all_changes(before.people, (id, _, person) => {
+      person?.role == :crew or rounds.count_by(it => it.crew, (id, "active")) == 0
+    })
+
+  tx.guard_rule("an active round has a crew", has_crews)
+
+  no_clashes = rounds.all_changes(before.rounds, (id, _, row) => {
+    row is some(round) and (round.status is :ended or after.has_crew_to_itself(id, round))
+  })
+
+  tx.guard_rule("a crew's active rounds don't overlap", no_clashes)
+  if not tx.skips_proof {
+    proved require if before.active_rounds_have_crews() { after.active_rounds_have_crews() }
+    proved require if before.no_crew_is_double_booked() { after.no_crew_is_double_booked() }
+  }
+}
+
+fn State.has_crew_to_itself(self, id: Str, round: Round) -> Bool {
+  @rounds.all_with_key(it => it.crew, (round.crew, "active")).to_list().all(((other_id, other)) => {
+    other_id == id or other.ends <= round.starts or round.ends <= other.starts
+  })
+}
+
 fn check_stops(before: State, after: State, edit tx: Tx) {
   no_stranded_stops = after.tickets.all_new_values(
     before.tickets,
@@ -98,4 +127,25 @@ pub spec fn State.stops_are_on_active_rounds(self) -> Bool {
     and every id: Text {
       if @faults.row(id)?.round is some(round) { @rounds.row(round)?.status == :active }
     }
+}
+
+spec fn State.active_rounds_have_crews(self) -> Bool {
+  every id: Text {
+    if @rounds.row(id) is some(round) and round.status is :active {
+      @people.row(round.crew)?.role == :crew
+    }
+  }
+}
+
+spec fn State.no_crew_is_double_booked(self) -> Bool {
+  every first_id: Text, second_id: Text {
+    if first_id != second_id
+        and @rounds.row(first_id) is some(first)
+        and @rounds.row(second_id) is some(second)
+        and first.crew == second.crew
+        and first.status is :active
+        and second.status is :active {
+      first.ends <= second.starts or second.ends <= first.starts
+    }
+  }
 }

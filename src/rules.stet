@@ -20,6 +20,7 @@ pub State is saved_state.Stored {
     check_areas(before, after, edit tx)
     check_stops(before, after, edit tx)
     check_rounds(before, after, edit tx)
+    check_crews(before, after, edit tx)
 
     only_grows = history.all_old_rows(before.history, _ => false)
     kept_history = tx.keeps_rule("history is never rewritten", only_grows)
@@ -39,4 +40,5 @@ pub State is saved_state.Stored {
 pub proof fn new_state_is_valid() {
   claim State {}.holds_follow_feeders() and State {}.jobs_follow_areas()
   claim State {}.stops_are_on_active_rounds()
+  claim State {}.active_rounds_have_crews() and State {}.no_crew_is_double_booked()
 }

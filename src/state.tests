@@ -58,6 +58,7 @@ fn sample() -> State {
     state.faults.put(feeder, fault_on(feeder).planned_on(crew))
   }
 
+  state.people.put("clerk", Person { name: "Cleo", role: :clerk, token_hash: "clerk" })
   state.rounds.put("over", Round { ..shift_of("crew", 2h, 3h), status: :ended })
   state.edit_ticket("A6", it => it.urgency = :urgent)
   state.faults.put("B", fault_on("B"))
@@ -365,4 +366,40 @@ test "the server doesn't end a round until an hour after its shift" {
   now = start + each(0h, 2h - 1ms, 2h, 1000h)
   expect broken_in(saved_state.fake_tx("", now), state => state.end_round())
     == if now >= start + 2h { "" } else { dispatchers_plan }
+}
+
+const no_overlap = "a crew's active rounds don't overlap"
+
+test "a crew's shifts may touch, but not overlap" {
+  for (from, until, broken) in [
+    (-1h, 0h, ""),
+    (1h, 2h, ""),
+    (2h, 3h, ""),  // This is the time of a round that has ended.
+    (0h, 1h, no_overlap),
+    (-1h, 1ms, no_overlap),
+    (1h - 1ms, 2h, no_overlap),
+    (10m, 20m, no_overlap),
+    (-1h, 2h, no_overlap),
+  ] {
+    expect broken_by(:dispatcher, state => state.rounds.put("new", shift_of("crew", from, until)))
+      == broken
+  }
+}
+
+test "one change can't book a crew twice" {
+  second = each("crew", "other")
+  broken = broken_by(:dispatcher, state => {
+    state.rounds.put("first", shift_of("crew", 1h, 2h))
+    state.rounds.put("second", shift_of(second, 1h, 2h))
+  })
+
+  expect broken == if second == "crew" { no_overlap } else { "" }
+}
+
+test "no round is left waiting for someone who isn't a crew" {
+  rule = "an active round has a crew"
+  expect broken_by(:admin, state => state.people.remove("crew")) == rule
+  stranger = each("nobody", "clerk")
+  expect broken_by(:dispatcher, state => state.rounds.put("new", shift_of(stranger, 1h, 2h)))
+    == rule
 }
