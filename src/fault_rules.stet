@@ -32,6 +32,14 @@ fn check_faults(before: State, after: State, edit tx: Tx) {
     only_joins,
   )
   proved require kept_reports
+
+  starts_now = after.faults.all_changes(before.faults, (_, was, fault) => {
+    was is not none
+      or (fault is some(new) and new.reported_at == tx.now and new.deadline == tx.now + 24h)
+  })
+
+  kept_start = tx.keeps_rule("a new fault is due in a day", starts_now)
+  proved require kept_start
 }
 
 fn keeps_fault(before: Fault?, after: Fault?) -> Bool {

@@ -79,6 +79,14 @@ test "a crew that's removed as its round is planned is left with no stops" {
   })
 }
 
+test "a shift may be under way, last a whole day, or start in a week" {
+  with_city(city => {
+    (starts, ends) = each((-23h, 1m), (0h, 24h), (168h, 192h))
+    (_, now) = (city.report("A1"), Clock.now())
+    expect city.send_shift(city.crew, "north", now + starts, now + ends).status() == 201
+  })
+}
+
 test "a round needs a crew, a size and a real shift" {
   with_city(city => {
     (ticket, now) = (city.report("A1"), Clock.now())

@@ -14,6 +14,21 @@ fn check_rounds(before: State, after: State, edit tx: Tx) {
 
   kept_roles = tx.keeps_rule("only a dispatcher plans a round, or ends it early", right_roles)
   proved require kept_roles
+
+  real_shifts = after.rounds.all_changes(before.rounds, (_, was, round) => {
+    was is not none or (round is some(new) and is_coming_shift(new, tx.now))
+  })
+
+  kept_shifts =
+    tx.keeps_rule("a new round's shift lasts at most a day, in the coming week", real_shifts)
+  proved require kept_shifts
+}
+
+fn is_coming_shift(round: Round, now: Moment) -> Bool {
+  round.status is :active
+    and round.starts < round.ends <= round.starts + 24h
+    and now < round.ends
+    and round.starts <= now + 24h * 7
 }
 
 fn keeps_plan(before: Round?, after: Round?) -> Bool {

@@ -1,6 +1,8 @@
 // These tests break each rule on saved data on purpose. The routes never do, so nothing else would
 // notice if a rule were weakened.
 
+import ./ticket { Urgency }
+
 const start = Moment.epoch()
 
 fn ticket_for(lamp: Str, feeder: Str) -> Ticket {
@@ -10,7 +12,7 @@ fn ticket_for(lamp: Str, feeder: Str) -> Ticket {
     area: "north",
     urgency: :routine,
     reported_at: start,
-    deadline: start + 1h,
+    deadline: start + 168h,
     reports: 1,
     status: :open,
   }
@@ -21,7 +23,7 @@ fn fault_on(feeder: Str) -> Fault {
     feeder,
     area: "north",
     reported_at: start,
-    deadline: start + 1h,
+    deadline: start + 24h,
     reports: 1,
     status: :open,
   }
@@ -263,7 +265,7 @@ test "a closed ticket or a restored fault never changes" {
 test "only a clerk's report makes a ticket urgent, and nothing makes it routine" {
   rule = "only a clerk's report adds to a ticket's count or its urgency, and neither ever falls"
   (role, id, added) = (each(Role.all), each("A1", "A6"), each(-1, 0, 1))
-  urgency = each(ticket.Urgency.all)
+  urgency = each(Urgency.all)
   broken = broken_by(role, state => state.edit_ticket(id, it => {
     it = Ticket { ..it, reports: it.reports + added, urgency }
   }))
@@ -381,7 +383,8 @@ test "a crew's shifts may touch, but not overlap" {
     (10m, 20m, no_overlap),
     (-1h, 2h, no_overlap),
   ] {
-    expect broken_by(:dispatcher, state => state.rounds.put("new", shift_of("crew", from, until)))
+    earlier = saved_state.fake_tx("dispatcher", start - 1h, Role.dispatcher.rank)
+    expect broken_in(earlier, state => state.rounds.put("new", shift_of("crew", from, until)))
       == broken
   }
 }
@@ -402,4 +405,56 @@ test "no round is left waiting for someone who isn't a crew" {
   stranger = each("nobody", "clerk")
   expect broken_by(:dispatcher, state => state.rounds.put("new", shift_of(stranger, 1h, 2h)))
     == rule
+}
+
+test "a new ticket's clock starts with its report, and runs for as long as its urgency allows" {
+  rule = "a new ticket is due in a week, or in a day if it's urgent"
+  for (urgency, reported, due, broken) in [
+    (Urgency.routine, 0h, 168h, ""),
+    (Urgency.urgent, 0h, 24h, ""),
+    (Urgency.routine, 0h, 24h, rule),
+    (Urgency.urgent, 0h, 168h, rule),
+    (Urgency.urgent, 1ms, 24h, rule),
+    (Urgency.urgent, 1h, 25h, rule),
+  ] {
+    new = Ticket {
+      ..ticket_for("A4", "A"),
+      urgency,
+      reported_at: start + reported,
+      deadline: start + due,
+    }
+
+    expect broken_by(:clerk, state => state.tickets.put("2", new)) == broken
+  }
+}
+
+test "a new fault's clock starts with its report, and runs for a day" {
+  (reported, due) = (each(0h, 1h), each(23h, 24h, 25h))
+  new = Fault { ..fault_on("F"), reported_at: start + reported, deadline: start + due }
+  expect broken_by(:clerk, state => state.faults.put("2", new))
+    == if (reported, due) == (0h, 24h) { "" } else { "a new fault is due in a day" }
+}
+
+test "only a clerk opens a ticket, and only a clerk or a dispatcher a fault" {
+  role = each(Role.all)
+  expect broken_by(role, state => state.tickets.put("2", ticket_for("A4", "A")))
+    == if role is :clerk { "" } else { in_order }
+  expect broken_by(role, state => state.faults.put("2", fault_on("F")))
+    == if role is (:clerk | :dispatcher) { "" } else { fault_in_order }
+}
+
+test "a round can't keep its jobs from other crews for more than a shift in the coming week" {
+  rule = "a new round's shift lasts at most a day, in the coming week"
+  for (from, until, broken) in [
+    (1h, 25h, ""),
+    (168h, 192h, ""),
+    (1h, 25h + 1ms, rule),
+    (168h + 1ms, 169h, rule),
+    (2h, 2h, rule),
+    (3h, 2h, rule),
+    (-1h, 0h, rule),
+  ] {
+    expect broken_by(:dispatcher, state => state.rounds.put("new", shift_of("crew", from, until)))
+      == broken
+  }
 }

@@ -37,6 +37,19 @@ fn check_tickets(before: State, after: State, edit tx: Tx) {
     only_joins,
   )
   proved require kept_reports
+
+  starts_now = after.tickets.all_changes(before.tickets, (_, was, ticket) => {
+    was is not none or (ticket is some(new) and starts_clock(new, tx.now))
+  })
+
+  kept_start =
+    tx.keeps_rule("a new ticket is due in a week, or in a day if it's urgent", starts_now)
+  proved require kept_start
+}
+
+fn starts_clock(ticket: Ticket, now: Moment) -> Bool {
+  ticket.reported_at == now
+    and ticket.deadline == now + if ticket.urgency is :urgent { 24h } else { 24h * 7 }
 }
 
 fn keeps_clock(before: Ticket?, after: Ticket?) -> Bool {
