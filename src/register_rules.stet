@@ -1,5 +1,23 @@
-// The rules that tie each live job to the register, and a ticket to its feeder.
+// The rules on the register, and those that tie each live job to its lamp or its feeder.
 part of state
+
+fn check_register(before: State, after: State, edit tx: Tx) {
+  State { feeders, lamps, .. } = after
+
+  only_grows = feeders.all_changes(before.feeders, (_, _, feeder) => feeder is not none)
+    and lamps.all_changes(before.lamps, (_, _, lamp) => lamp is not none)
+  kept_register = tx.keeps_rule("a lamp or a feeder is never removed", only_grows)
+  proved require kept_register
+
+  has_room = lamps.all_new_values(
+    before.lamps,
+    it => it.feeder,
+    feeder => feeders.has(feeder) and lamps.count_by(it => it.feeder, feeder) <= 2_000,
+  )
+
+  kept_wiring = tx.keeps_rule("a lamp is on a known feeder, which has at most 2,000", has_room)
+  proved require kept_wiring
+}
 
 fn check_holds(before: State, after: State, edit tx: Tx) {
   // A change to a ticket, a lamp or a fault could each break this one.

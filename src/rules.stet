@@ -14,6 +14,15 @@ pub State is saved_state.Stored {
     kept_only_admins = tx.keeps_rule("only an admin changes people, feeders and lamps", only_admins)
     proved require kept_only_admins
 
+    keeps_roles = people.all_changes(before.people, (_, was, person) => {
+      person is none or (was is none and person?.role != :admin)
+    })
+
+    kept_roles =
+      tx.keeps_rule("a role or a token never changes, and nobody is made an admin", keeps_roles)
+    proved require kept_roles
+
+    check_register(before, after, edit tx)
     check_tickets(before, after, edit tx)
     check_faults(before, after, edit tx)
     check_holds(before, after, edit tx)

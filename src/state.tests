@@ -458,3 +458,35 @@ test "a round can't keep its jobs from other crews for more than a shift in the 
       == broken
   }
 }
+
+test "not even an admin changes a role or a token, or makes another admin" {
+  broken = broken_by(:admin, state => match each(0..3) {
+    0 => {
+      expect state.people.update("clerk", it => it.role = :inspector)
+    }
+    1 => {
+      expect state.people.update("clerk", it => it.token_hash = "another")
+    }
+    else => state.people.put("p", Person { name: "Pat", role: :admin, token_hash: "" })
+  })
+
+  expect broken == "a role or a token never changes, and nobody is made an admin"
+}
+
+test "a lamp or a feeder stays in the register, even with no live job" {
+  rule = "a lamp or a feeder is never removed"
+  expect broken_by(:admin, state => state.lamps.remove("A4")) == rule
+  expect broken_by(:admin, state => state.feeders.remove("F")) == rule
+}
+
+test "a lamp is on a known feeder, which has at most 2,000" {
+  rule = "a lamp is on a known feeder, which has at most 2,000"
+  expect broken_by(:admin, state => state.lamps.put("Z1", lamp_on("Z"))) == rule
+
+  count = each(2_000, 2_001)
+  broken = broken_by(:admin, state => {
+    for number in 0..count { state.lamps.put("F{number}", lamp_on("F")) }
+  })
+
+  expect broken == if count == 2_000 { "" } else { rule }
+}
