@@ -117,6 +117,7 @@ fn restore(caller: SignedIn<Text>, request: Request, id: Str, sent: Remark) -> R
 
 // Holds back the feeder's tickets if it's down, and releases them if it isn't.
 pub fn follow_feeder(edit state: State, edit tx: Tx, feeder: Str) {
+  claim history.is_kept(old state, state)
   claim every id: Text {
     state.tickets.row(id)
       == followed((old state).tickets.row(id), feeder, (old state).has_live_fault(feeder))

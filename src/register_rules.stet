@@ -37,6 +37,7 @@ fn check_holds(before: State, after: State, edit tx: Tx) {
   tx.guard_rule("a live ticket is held exactly while its lamp's feeder is down", follows_feeders)
   if not tx.skips_proof {
     proved require if before.holds_follow_feeders() { after.holds_follow_feeders() }
+    proved require if before.holds_follow_feeders() { follows_feeders }
   }
 }
 
@@ -65,6 +66,7 @@ fn check_areas(before: State, after: State, edit tx: Tx) {
   tx.guard_rule("a live job is in the same area as its lamp or its feeder", areas_match)
   if not tx.skips_proof {
     proved require if before.jobs_follow_areas() { after.jobs_follow_areas() }
+    proved require if before.jobs_follow_areas() { areas_match }
   }
 }
 
@@ -76,6 +78,8 @@ fn State.follows_feeder(self, ticket: Ticket) -> Bool {
 
 // Returns whether none of the feeder's tickets has yet to be held or released.
 fn State.has_settled(self, feeder: Str) -> Bool {
+  claim if @holds_follow_feeders() { result }
+
   if @is_down(feeder) {
     @tickets.count_by(it => it.not_held_on, feeder) == 0
   } else {

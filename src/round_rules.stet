@@ -62,7 +62,9 @@ fn check_crews(before: State, after: State, edit tx: Tx) {
   tx.guard_rule("a crew's active rounds don't overlap", no_clashes)
   if not tx.skips_proof {
     proved require if before.active_rounds_have_crews() { after.active_rounds_have_crews() }
+    proved require if before.active_rounds_have_crews() { has_crews }
     proved require if before.no_crew_is_double_booked() { after.no_crew_is_double_booked() }
+    proved require if before.no_crew_is_double_booked() { no_clashes }
   }
 }
 
@@ -84,14 +86,13 @@ fn check_stops(before: State, after: State, edit tx: Tx) {
       id => after.is_active_or_none(id),
     )
     and after.rounds.all_changes(before.rounds, (id, _, round) => {
-      round?.status == :active
-        or after.tickets.count_by(it => it.round, id) + after.faults.count_by(it => it.round, id)
-          == 0
+      round?.status == :active or after.has_no_stops(id)
     })
 
   tx.guard_rule("a planned job is on an active round", no_stranded_stops)
   if not tx.skips_proof {
     proved require if before.stops_are_on_active_rounds() { after.stops_are_on_active_rounds() }
+    proved require if before.stops_are_on_active_rounds() { no_stranded_stops }
   }
 
   stops_stay = after.tickets.all_changes(before.tickets, (_, was, row) => {
@@ -128,6 +129,13 @@ fn may_end_rounds(rank: Int) -> Bool {
 fn State.is_crew_of(self, round_id: Text?, tx: Tx) -> Bool {
   id = round_id else return false
   tx.role == Role.crew.rank and @rounds.get(id)?.crew == tx.user_id
+}
+
+fn State.has_no_stops(self, round_id: Str) -> Bool {
+  claim result or not @stops_are_on_active_rounds() or @rounds.row(round_id)?.status == :active
+
+  @tickets.count_by(it => it.round, round_id) == 0
+    and @faults.count_by(it => it.round, round_id) == 0
 }
 
 fn State.is_active_or_none(self, round_id: Text?) -> Bool {
