@@ -72,6 +72,10 @@ fn report(caller: SignedIn<Text>, request: Request, sent: Report) -> Response {
 }
 
 fn take_report(edit state: State, edit tx: Tx, sent: Report) -> (Text, Fault) {
+  // No report of a known feeder is refused or lost.
+  claim succeeds == ((old state).feeders.row(sent.feeder) is not none)
+  claim if succeeds { state.has_live_fault(sent.feeder) }
+
   feeder = state.feeders.get(sent.feeder)
     else fail error.new(422, "That feeder isn't in the register.", code: "unknown_feeder")
 

@@ -43,6 +43,15 @@ fn view(state: State, id: Str, round: Round) -> RoundView {
     every stop in result.lamp_stops { state.is_powered(stop.lamp) }
   }
 
+  // A crew is shown every job that's on its round, and no other.
+  claim every job: Text {
+    (state.tickets.row(job)?.round == id) == any stop in result.lamp_stops { stop.ticket == job }
+  }
+
+  claim every job: Text {
+    (state.faults.row(job)?.round == id) == any stop in result.feeder_stops { stop.fault == job }
+  }
+
   RoundView {
     id,
     crew: round.crew,

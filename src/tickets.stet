@@ -75,6 +75,18 @@ fn report(caller: SignedIn<Text>, request: Request, sent: Report) -> Response {
 }
 
 fn take_report(edit state: State, edit tx: Tx, sent: Report) -> (Text, Ticket) {
+  // No report of a known lamp is refused or lost, and an urgent one is never taken for routine.
+  claim succeeds == ((old state).lamps.row(sent.lamp) is not none)
+  claim if succeeds {
+    (id, ticket) = result
+    state.tickets.row(id) == ticket
+      and ticket.lamp == sent.lamp
+      and ticket.status is not :closed
+      and ticket.reports == ((old state).tickets.row(id)?.reports else 0) + 1
+      and (ticket.urgency is :urgent)
+        == (sent.urgency is :urgent or (old state).tickets.row(id)?.urgency == :urgent)
+  }
+
   lamp = state.lamps.get(sent.lamp)
     else fail error.new(422, "That lamp isn't in the register.", code: "unknown_lamp")
 
