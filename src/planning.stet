@@ -6,9 +6,11 @@ import server/http { Request, Response, SignedIn }
 import server/saved_state { Tx }
 import server/verbs { Verbs }
 import ./access
+import ./fault { Fault }
 import ./history
 import ./round { Round }
 import ./state { database, Code, State }
+import ./ticket { Ticket }
 
 // A round keeps its jobs from other crews, so a mistyped date mustn't park them for months.
 const longest_shift = 24h
@@ -44,18 +46,16 @@ fn plan(caller: SignedIn<Text>, request: Request, sent: Plan) -> Response {
     check_shift(round, tx.now)
     check_crew(state, round)
 
-    id = tx.new_id()
-    state.rounds.insert(id, round)
-
-    // Feeders come first, since each one keeps many lamps dark.
-    feeder_stops = add_faults(edit state, edit tx, id, sent.area, sent.max_stops)
-    lamp_stops = add_tickets(edit state, edit tx, id, sent.area, sent.max_stops - feeder_stops)
-    stops_planned = feeder_stops + lamp_stops
-    if stops_planned == 0 {
+    jobs = choose_jobs(state, sent.area, sent.max_stops)
+    if jobs.count() == 0 {
       fail error.conflict("That area has no open jobs.", code: "nothing_to_plan")
     }
 
-    http.json_of(201, Planned { id, stops_planned })
+    id = tx.new_id()
+    state.rounds.insert(id, round)
+    add_faults(edit state, edit tx, id, jobs.faults)
+    add_tickets(edit state, edit tx, id, jobs.tickets)
+    http.json_of(201, Planned { id, stops_planned: jobs.count() })
   })
 }
 
@@ -80,54 +80,94 @@ fn check_crew(state: State, round: Round) {
   }
 }
 
-// Returns how many it added.
-fn add_faults(edit state: State, edit tx: Tx, round_id: Str, area: Str, room: Int) -> Int {
-  claim only_plans_faults(old state, state, round_id, area) and history.is_kept(old state, state)
+// The ids of the jobs for one round.
+data Jobs { faults: List<Text>, tickets: List<Text> }
 
-  ids = state.faults.all_by(it => it.queue).under(("open", area)).limit(room).keys()
-  for id in ids {
-    invariant only_plans_faults(old state, state, round_id, area)
+fn Jobs.count(self) -> Int { @faults.size + @tickets.size }
+
+// Feeders come first, since each one keeps many lamps dark.
+fn choose_jobs(state: State, area: Str, room: RoundSize) -> Jobs {
+  claim result.faults.size + result.tickets.size <= room
+  claim every id in result.faults { waiting_fault(state, area, id) is not none }
+  claim every id in result.tickets { waiting_ticket(state, area, id) is not none }
+
+  // A job is only left out of a full round, and never for one that's less pressing.
+  claim every left_id: Text {
+    if waiting_fault(state, area, left_id) is some(left) and not result.faults.has(left_id) {
+      result.faults.size == room and every id in result.faults {
+        state.faults.row(id) is some(taken) and taken.deadline <= left.deadline
+      }
+    }
+  }
+
+  claim every left_id: Text {
+    if waiting_ticket(state, area, left_id) is some(left) and not result.tickets.has(left_id) {
+      result.faults.size + result.tickets.size == room and every id in result.tickets {
+        state.tickets.row(id) is some(taken) and not is_more_pressing(left, taken)
+      }
+    }
+  }
+
+  faults = state.faults.all_by(it => it.queue).under(("open", area)).limit(room).keys()
+  lamp_room = room - faults.size
+  tickets = state.tickets.all_by(it => it.queue).under(("open", area)).limit(lamp_room).keys()
+  Jobs { faults, tickets }
+}
+
+fn add_faults(edit state: State, edit tx: Tx, round_id: Str, ids: [Text]) {
+  claim history.is_kept(old state, state)
+  claim every id: Text {
+    was = (old state).faults.row(id)
+    state.faults.row(id) == if ids.has(id) { was.map(it => it.planned_on(round_id)) } else { was }
+  }
+
+  for done, id in ids {
+    invariant every other: Text {
+      was = (old state).faults.row(other)
+      state.faults.row(other)
+        == if ids[..done].has(other) { was.map(it => it.planned_on(round_id)) } else { was }
+    }
 
     fault = state.faults.get(id) else panic("the index has just found it")
     state.faults.put(id, fault.planned_on(round_id))
     history.record(edit state, edit tx, id, :planned)
   }
-
-  ids.size
 }
 
-// Returns how many it added.
-fn add_tickets(edit state: State, edit tx: Tx, round_id: Str, area: Str, room: Int) -> Int {
-  claim only_plans_tickets(old state, state, round_id, area) and history.is_kept(old state, state)
+fn add_tickets(edit state: State, edit tx: Tx, round_id: Str, ids: [Text]) {
+  claim history.is_kept(old state, state)
+  claim every id: Text {
+    was = (old state).tickets.row(id)
+    state.tickets.row(id) == if ids.has(id) { was.map(it => it.planned_on(round_id)) } else { was }
+  }
 
-  ids = state.tickets.all_by(it => it.queue).under(("open", area)).limit(room).keys()
-  for id in ids {
-    invariant only_plans_tickets(old state, state, round_id, area)
+  for done, id in ids {
+    invariant every other: Text {
+      was = (old state).tickets.row(other)
+      state.tickets.row(other)
+        == if ids[..done].has(other) { was.map(it => it.planned_on(round_id)) } else { was }
+    }
 
     ticket = state.tickets.get(id) else panic("the index has just found it")
     state.tickets.put(id, ticket.planned_on(round_id))
     history.record(edit state, edit tx, id, :planned)
   }
-
-  ids.size
 }
 
-spec fn only_plans_faults(before: State, after: State, round_id: Str, area: Str) -> Bool {
-  every id: Text {
-    after.faults.row(id) == before.faults.row(id)
-      or (before.faults.row(id) is some(was)
-        and was.status is :open
-        and was.area == area
-        and after.faults.row(id) == was.planned_on(round_id))
-  }
+spec fn waiting_fault(state: State, area: Str, id: Str) -> Fault? {
+  fault = try state.faults.row(id)
+  if fault.status is :open and fault.area == area { fault } else { none }
 }
 
-spec fn only_plans_tickets(before: State, after: State, round_id: Str, area: Str) -> Bool {
-  every id: Text {
-    after.tickets.row(id) == before.tickets.row(id)
-      or (before.tickets.row(id) is some(was)
-        and was.status is :open
-        and was.area == area
-        and after.tickets.row(id) == was.planned_on(round_id))
+spec fn waiting_ticket(state: State, area: Str, id: Str) -> Ticket? {
+  ticket = try state.tickets.row(id)
+  if ticket.status is :open and ticket.area == area { ticket } else { none }
+}
+
+spec fn is_more_pressing(ticket: Ticket, other: Ticket) -> Bool {
+  if ticket.urgency == other.urgency {
+    ticket.deadline < other.deadline
+  } else {
+    ticket.urgency is :urgent
   }
 }
