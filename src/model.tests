@@ -3,36 +3,45 @@
 
 import random
 import time
-import server/scenarios { day, kill, move_clock, start, wait }
-import ./city { add_lamp, column, with_city, City, Worker }
+import server/scenarios { Reply, day, kill, move_clock, start, wait }
+import ./city { add_feeder, add_lamp, admin, column, hire, refusal, with_city, City, Worker }
 
 with scenarios
 
 table Lamp | code: Str {
   a1       | "A1"
   a2       | "A2"
+  a3       | "A3"
   b1       | "B1"
+  b2       | "B2"
+  c1       | "C1"
 }
 
 table Feeder | code: Str {
   a          | "A"
   b          | "B"
+  c          | "C"
 }
 
+type Area = north | south
 type Crew = red | blue
 type RoundSize = Int where 1 <= it <= 3
 
 type Step =
   | report(Lamp, Bool)
   | fault(Feeder)
-  | restore(Feeder)
-  | rewire(Lamp, Feeder)
-  | plan(Crew, RoundSize)
+  | restore(Feeder, Crew?)  // by a dispatcher, if it names no crew
+  | move_lamp(Lamp, Place)
+  | move_feeder(Feeder, Area)
+  | plan(Crew, Area, RoundSize)
   | repair(Crew, Lamp)
   | check(Lamp, Bool)
   | end(Crew)
+  | replace(Crew)
   | next_day
   | crash
+
+data Place { feeder: Feeder, area: Area }
 
 data Ticket {
   id: Text,
@@ -40,27 +49,41 @@ data Ticket {
   deadline: Moment,
   is_urgent: Bool,
   needs_check: Bool = false,
-  crew: Crew? = none,
+  round: Text? = none,
 }
 
-data Fault { id: Text, feeder: Feeder, crew: Crew? = none }
+data Fault { id: Text, feeder: Feeder, round: Text? = none }
+data Round { id: Text, crew: Crew }
 
-// The tickets and faults are the live ones, oldest first.
+// The tickets, faults and rounds are the live ones, oldest first. A job has no area of its own
+// here, so it can't have a stale one.
 data Model {
-  wiring: List<Feeder> = [:a, :a, :b],
+  workers: List<Worker>,
+  places: List<Place>,
+  feeder_areas: List<Area> = [:north, :north, :south],
   tickets: List<Ticket> = [],
   closed: List<Text> = [],
   faults: List<Fault> = [],
-  rounds: Map<Crew, Text> = Map(),
+  rounds: List<Round> = [],
 }
 
-fn Model.is_out(self, lamp: Lamp) -> Bool { @faults.any(it => it.feeder == @wiring[Int(lamp)]) }
+fn Model.worker(self, crew: Crew) -> Worker { @workers[Int(crew)] }
+fn Model.place(self, ticket: Ticket) -> Place { @places[Int(ticket.lamp)] }
+fn Model.area(self, fault: Fault) -> Area { @feeder_areas[Int(fault.feeder)] }
+
+fn Model.is_out(self, ticket: Ticket) -> Bool {
+  @faults.any(it => it.feeder == @place(ticket).feeder)
+}
+
+fn Model.is_sent(self, crew: Crew, round: Text?) -> Bool {
+  @rounds.any(it => round == it.id and it.crew == crew)
+}
 
 fn Model.status(self, ticket: Ticket) -> Str {
-  if @is_out(ticket.lamp) { return "held" }
+  if @is_out(ticket) { return "held" }
   if ticket.needs_check {
     "awaiting_check"
-  } else if ticket.crew is none {
+  } else if ticket.round is none {
     "open"
   } else {
     "planned"
@@ -71,99 +94,149 @@ fn Model.by_urgency(self) -> List<Ticket> {
   @tickets.sorted_by(it => (not it.is_urgent, it.deadline))
 }
 
-fn Model.stops(self, crew: Crew) -> List<Text> {
-  @faults.filter(it => it.crew == crew).map(it => "{it.feeder.code}")
-    + @by_urgency().filter(it => it.crew == crew).map(it => "{it.lamp.code}")
+fn Model.stops(self, round: Str) -> List<Text> {
+  @faults.filter(it => it.round == round).map(it => "{it.feeder.code}")
+    + @by_urgency().filter(it => it.round == round).map(it => "{it.lamp.code}")
 }
 
-// Returns false if there's nothing to plan.
-fn Model.plan(edit self, crew: Crew, size: Int) -> Bool {
-  waiting = @faults.filter(it => it.crew is none).map(it => it.id)
-    + @by_urgency().filter(it => @status(it) == "open").map(it => it.id)
-
-  chosen = waiting.first_items(size)
-  for edit fault in @faults {
-    if chosen.has(fault.id) { fault.crew = crew }
-  }
-
-  for edit ticket in @tickets {
-    if chosen.has(ticket.id) { ticket.crew = crew }
-  }
-
-  not chosen.is_empty()
+// Returns the ids of the area's open jobs, most pressing first.
+fn Model.queue(self, area: Area) -> List<Text> {
+  @faults.filter(it => it.round is none and @area(it) == area).map(it => it.id)
+    + @by_urgency().filter(it => @status(it) == "open" and @place(it).area == area).map(it => it.id)
 }
 
-fn Model.end(edit self, crew: Crew) {
-  _ = @rounds.swap_remove(crew)
-  for edit fault in @faults {
-    if fault.crew == crew { fault.crew = none }
+fn Model.end_rounds(edit self, is_over: fn(Round) -> Bool) {
+  for round in @rounds.filter(is_over) {
+    for edit fault in @faults {
+      if fault.round == round.id { fault.round = none }
+    }
+
+    for edit ticket in @tickets {
+      if ticket.round == round.id { ticket.round = none }
+    }
   }
 
-  for edit ticket in @tickets {
-    if ticket.crew == crew { ticket.crew = none }
+  @rounds.retain(it => not is_over(it))
+}
+
+fn deadline_in(reply: Reply) -> Moment {
+  time.parse(reply.text_at("deadline")) else panic("it's a time")
+}
+
+fn Model.report(edit self, city: City, lamp: Lamp, is_urgent: Bool) {
+  reply = city.send_report(lamp.code, if is_urgent { "urgent" } else { "routine" })
+  id = reply.text_at("id")
+  if @tickets.find_where(it => it.lamp == lamp) is some(at) {
+    expect reply.status() == 200 and id == @tickets[at].id
+    if is_urgent { @tickets[at].is_urgent = true }
+  } else {
+    expect reply.status() == 201
+    @tickets.push(Ticket { id, lamp, deadline: deadline_in(reply), is_urgent })
   }
 }
 
-fn worker(city: City, crew: Crew) -> Worker {
-  if crew is :red { city.crew } else { city.other_crew }
+fn Model.report_fault(edit self, city: City, feeder: Feeder) {
+  id = city.report_fault(feeder.code)
+  match @faults.find_where(it => it.feeder == feeder) {
+    some(at) => { expect id == @faults[at].id }
+    none => @faults.push(Fault { id, feeder })
+  }
 }
 
-fn take_step(edit model: Model, city: City, step: Step) {
+fn Model.restore(edit self, city: City, feeder: Feeder, by: Crew?) {
+  at = @faults.find_where(it => it.feeder == feeder) else return
+  fault = @faults[at]
+  match by {
+    none => { expect city.restore(fault.id).status() == 200 }
+    some(crew) if @is_sent(crew, fault.round) => {
+      expect @worker(crew).restore(fault.id).status() == 200
+    }
+    some(crew) => {
+      expect refusal(@worker(crew).restore(fault.id)) == "403 not_your_round"
+      return
+    }
+  }
+
+  _ = @faults.remove(at)
+}
+
+fn Model.plan(edit self, city: City, crew: Crew, area: Area, size: RoundSize) {
+  reply = city.send_plan(@worker(crew), area.name, size)
+  chosen = copy @queue(area).first_items(size)
+  if @rounds.any(it => it.crew == crew) {
+    expect refusal(reply) == "409 crew_busy"
+  } else if chosen.is_empty() {
+    expect refusal(reply) == "409 nothing_to_plan"
+  } else {
+    expect reply.int_at("stops_planned") == chosen.size
+    id = reply.text_at("id")
+    @rounds.push(Round { id, crew })
+    for edit fault in @faults {
+      if chosen.has(fault.id) { fault.round = id }
+    }
+
+    for edit ticket in @tickets {
+      if chosen.has(ticket.id) { ticket.round = id }
+    }
+  }
+}
+
+fn Model.repair(edit self, crew: Crew, lamp: Lamp) {
+  at = @tickets.find_where(it => it.lamp == lamp) else return
+  ticket = @tickets[at]
+  reply = @worker(crew).repair(ticket.id)
+  if @is_sent(crew, ticket.round) {
+    expect reply.status() == 200
+    @tickets[at] = Ticket { ..ticket, round: none, needs_check: true }
+  } else {
+    expect reply.status() == if ticket.needs_check { 409 } else { 403 }
+  }
+}
+
+fn Model.check(edit self, city: City, lamp: Lamp, is_lit: Bool) {
+  at = @tickets.find_where(it => it.lamp == lamp) else return
+  can_check = @status(@tickets[at]) == "awaiting_check"
+  expect city.check(@tickets[at].id, is_lit).status() == if can_check { 200 } else { 409 }
+  if not can_check { return }
+
+  @tickets[at].needs_check = false
+  if is_lit { @closed.push(@tickets.remove(at).id) }
+}
+
+// Removes a crew, and hires another in its place.
+fn Model.replace(edit self, crew: Crew) {
+  removed = @worker(crew)
+  expect admin().delete("/people/{removed.id}").status() == 204
+  expect removed.client.get("/rounds").status() == 401
+  @workers[Int(crew)] = hire(crew.name, "crew")
+  @end_rounds(it => it.crew == crew)
+}
+
+fn Model.take_step(edit self, city: City, step: Step) {
   match step {
-    :report(lamp, is_urgent) => {
-      reply = city.send_report(lamp.code, if is_urgent { "urgent" } else { "routine" })
-      if model.tickets.find_where(it => it.lamp == lamp) is some(at) {
-        expect reply.status() == 200 and reply.text_at("id") == model.tickets[at].id
-        if is_urgent { model.tickets[at].is_urgent = true }
-      } else {
-        expect reply.status() == 201
-        deadline = time.parse(reply.text_at("deadline")) else panic("it's a time")
-        model.tickets.push(Ticket { id: reply.text_at("id"), lamp, deadline, is_urgent })
-      }
+    :report(lamp, is_urgent) => @report(city, lamp, is_urgent)
+    :fault(feeder) => @report_fault(city, feeder)
+    :restore(feeder, by) => @restore(city, feeder, by)
+    :move_lamp(lamp, place) => {
+      add_lamp(lamp.code, place.feeder.code, place.area.name)
+      @places[Int(lamp)] = place
     }
-    :fault(feeder) => {
-      id = city.report_fault(feeder.code)
-      match model.faults.find_where(it => it.feeder == feeder) {
-        some(at) => { expect id == model.faults[at].id }
-        none => model.faults.push(Fault { id, feeder })
-      }
+    :move_feeder(feeder, area) => {
+      add_feeder(feeder.code, area.name)
+      @feeder_areas[Int(feeder)] = area
     }
-    :restore(feeder) => if model.faults.find_where(it => it.feeder == feeder) is some(at) {
-      expect city.restore(model.faults.remove(at).id).status() == 200
+    :plan(crew, area, size) => @plan(city, crew, area, size)
+    :repair(crew, lamp) => @repair(crew, lamp)
+    :check(lamp, is_lit) => @check(city, lamp, is_lit)
+    :end(crew) => if @rounds.first_where(it => it.crew == crew)?.id is some(id) {
+      expect city.end(id).status() == 204
+      @end_rounds(it => it.id == id)
     }
-    :rewire(lamp, feeder) => {
-      add_lamp(lamp.code, feeder.code, "north")
-      model.wiring[Int(lamp)] = feeder
-    }
-    :plan(crew, size) => {
-      reply = city.send_plan(worker(city, crew), "north", size)
-      if model.rounds.has(crew) {
-        expect reply.text_at("error") == "crew_busy"
-      } else if model.plan(crew, size) {
-        model.rounds[crew] = reply.text_at("id")
-      } else {
-        expect reply.text_at("error") == "nothing_to_plan"
-      }
-    }
-    :repair(crew, lamp) => if model.tickets.find_where(it => it.lamp == lamp) is some(at) {
-      edit ticket = model.tickets[at]
-      expect (worker(city, crew).repair(ticket.id).status() == 200) == (ticket.crew == crew)
-      if ticket.crew == crew { ticket = Ticket { ..ticket, crew: none, needs_check: true } }
-    }
-    :check(lamp, is_lit) => if model.tickets.find_where(it => it.lamp == lamp) is some(at) {
-      can_check = model.status(model.tickets[at]) == "awaiting_check"
-      expect city.check(model.tickets[at].id, is_lit).status() == if can_check { 200 } else { 409 }
-      if can_check { model.tickets[at].needs_check = false }
-      if can_check and is_lit { model.closed.push(model.tickets.remove(at).id) }
-    }
-    :end(crew) => if model.rounds.get(crew) is some(round) {
-      expect city.end(round).status() == 204
-      model.end(crew)
-    }
+    :replace(crew) => @replace(crew)
     :next_day => {
       move_clock(day)
       wait(5s)
-      for crew in Crew.all { model.end(crew) }
+      @end_rounds(_ => true)
     }
     :crash => {
       kill()
@@ -172,52 +245,91 @@ fn take_step(edit model: Model, city: City, step: Step) {
   }
 
   // A lamp without power is on no round, and will need a check when the power is back.
-  for at in 0..model.tickets.size {
-    if model.is_out(model.tickets[at].lamp) {
-      model.tickets[at] = Ticket { ..model.tickets[at], crew: none, needs_check: true }
+  for at in 0..@tickets.size {
+    if @is_out(@tickets[at]) {
+      @tickets[at] = Ticket { ..@tickets[at], round: none, needs_check: true }
     }
   }
 }
 
-fn compare(model: Model, city: City) {
-  for ticket in model.tickets {
+fn ids_in(reply: Reply) -> List<Text> { column(reply, "items", "id") }
+
+fn Model.compare(self, city: City) {
+  for ticket in @tickets {
     reply = city.ticket(ticket.id)
-    expect reply.text_at("status") == model.status(ticket)
-    expect time.parse(reply.text_at("deadline")) == ticket.deadline
+    expect reply.text_at("status") == @status(ticket) and deadline_in(reply) == ticket.deadline
+    expect reply.text_at("area") == @place(ticket).area.name
   }
 
-  closed = column(city.clerk.get("/tickets?status=closed"), "items", "id")
-  expect closed.sorted() == model.closed.sorted()
-  expect city.dispatcher.get("/rounds").int_at("items.size") == model.rounds.size
-  for crew, round in model.rounds { expect city.stops(round) == model.stops(crew) }
+  for fault in @faults {
+    reply = city.fault(fault.id)
+    expect reply.text_at("status") == if fault.round is none { "open" } else { "planned" }
+    expect reply.text_at("area") == @area(fault).name
+    expect reply.int_at("held_tickets") == @tickets.count(it => @place(it).feeder == fault.feeder)
+  }
+
+  for area in Area.all {
+    faults = ids_in(city.clerk.get("/faults?area={area.name}"))
+    expect faults + ids_in(city.clerk.get("/tickets?area={area.name}")) == @queue(area)
+  }
+
+  expect ids_in(city.clerk.get("/tickets?status=closed")).sorted() == @closed.sorted()
+  expect ids_in(city.dispatcher.get("/rounds")).reversed() == @rounds.map(it => it.id)
+  for round in @rounds { expect city.stops(round.id) == @stops(round.id) }
+  for crew in Crew.all {
+    expect ids_in(@worker(crew).client.get("/rounds")).reversed()
+      == @rounds.filter(it => it.crew == crew).map(it => it.id)
+  }
 }
 
 // Faults are rarer than restorations, so that lamps have power for most of a run.
 fn draw_step(edit rng: random.Rng) -> Step {
-  (lamp, feeder, crew) = (Lamp.all[rng.below(3)], Feeder.all[rng.below(2)], Crew.all[rng.below(2)])
-  match rng.below(24) {
-    0..=3 => :report(lamp, rng.below(3) == 0)
-    4 => :fault(feeder)
-    5..=6 => :restore(feeder)
-    7 => :rewire(lamp, feeder)
-    8..=11 => :plan(crew, 1 + rng.below(3))
-    12..=15 => :repair(crew, lamp)
-    16..=19 => :check(lamp, rng.below(2) == 0)
-    20..=21 => :end(crew)
-    22 => :next_day
+  (lamp, feeder) = (Lamp.all[rng.below(6)], Feeder.all[rng.below(3)])
+  (crew, area) = (Crew.all[rng.below(2)], Area.all[rng.below(2)])
+  match rng.below(40) {
+    0..=5 => :report(lamp, rng.below(3) == 0)
+    6..=7 => :fault(feeder)
+    8..=9 => :restore(feeder, none)
+    10..=13 => :restore(feeder, crew)
+    14..=15 => :move_lamp(lamp, Place { feeder, area })
+    16 => :move_feeder(feeder, area)
+    17..=22 => :plan(crew, area, 1 + rng.below(3))
+    23..=28 => :repair(crew, lamp)
+    29..=34 => :check(lamp, rng.below(2) == 0)
+    35..=36 => :end(crew)
+    37 => :replace(crew)
+    38 => :next_day
     else => :crash
   }
+}
+
+// Registers the model's lamps. Feeders A and B each supply both areas.
+fn new_model(city: City) -> Model {
+  places: List<Place> = [
+    Place { feeder: :a, area: :north },
+    Place { feeder: :a, area: :north },
+    Place { feeder: :a, area: :south },
+    Place { feeder: :b, area: :north },
+    Place { feeder: :b, area: :south },
+    Place { feeder: :c, area: :south },
+  ]
+
+  for at, place in places {
+    add_lamp(Lamp.all[at].code, place.feeder.code, place.area.name)
+  }
+
+  Model { workers: [city.crew, city.other_crew], places }
 }
 
 // Each run is long, since short ones seldom leave a round with more jobs than it has room for.
 test "the server agrees with a plain model" (seed: u32) {
   set_time_limit(5m)
   with_city(city => {
-    var model = Model {}, rng = random.new(seed)
-    for _ in 0..120 {
+    var model = new_model(city), rng = random.new(seed)
+    for _ in 0..200 {
       move_clock(1m)
-      take_step(edit model, city, draw_step(edit rng))
-      compare(model, city)
+      model.take_step(city, draw_step(edit rng))
+      model.compare(city)
     }
   })
 }
