@@ -33,27 +33,32 @@ type Step =
   | restore(Feeder, Crew?)  // by a dispatcher, if it names no crew
   | move_lamp(Lamp, Place)
   | move_feeder(Feeder, Area)
-  | plan(Crew, Area, RoundSize)
+  | plan(Crew, Area, RoundSize, Shift)
   | repair(Crew, Lamp)
   | check(Lamp, Bool)
   | end(Crew)
   | replace(Crew)
-  | next_day
+  | pass(Duration)
   | crash
 
 data Place { feeder: Feeder, area: Area }
+
+// Shifts are made of whole watches, counted from the one that's under way, so they often touch.
+const watch = 4h
+data Shift { first_watch: Int, watches: Int }
 
 data Ticket {
   id: Text,
   lamp: Lamp,
   deadline: Moment,
   is_urgent: Bool,
+  reports: Int = 1,
   needs_check: Bool = false,
   round: Text? = none,
 }
 
-data Fault { id: Text, feeder: Feeder, round: Text? = none }
-data Round { id: Text, crew: Crew }
+data Fault { id: Text, feeder: Feeder, deadline: Moment, reports: Int = 1, round: Text? = none }
+data Round { id: Text, crew: Crew, starts: Moment, ends: Moment }
 
 // The tickets, faults and rounds are the live ones, oldest first. A job has no area of its own
 // here, so it can't have a stale one.
@@ -123,23 +128,35 @@ fn deadline_in(reply: Reply) -> Moment {
   time.parse(reply.text_at("deadline")) else panic("it's a time")
 }
 
+// Returns a new job's deadline, after checking that it's this long after the report.
+fn new_deadline(reply: Reply, sent_at: Moment, allowed: Duration) -> Moment {
+  expect sent_at.round_down(1ms) <= deadline_in(reply) - allowed <= Clock.now()
+  deadline_in(reply)
+}
+
 fn Model.report(edit self, city: City, lamp: Lamp, is_urgent: Bool) {
+  sent_at = Clock.now()
   reply = city.send_report(lamp.code, if is_urgent { "urgent" } else { "routine" })
   id = reply.text_at("id")
   if @tickets.find_where(it => it.lamp == lamp) is some(at) {
     expect reply.status() == 200 and id == @tickets[at].id
+    @tickets[at].reports += 1
     if is_urgent { @tickets[at].is_urgent = true }
   } else {
     expect reply.status() == 201
-    @tickets.push(Ticket { id, lamp, deadline: deadline_in(reply), is_urgent })
+    deadline = new_deadline(reply, sent_at, if is_urgent { day } else { day * 7 })
+    @tickets.push(Ticket { id, lamp, deadline, is_urgent })
   }
 }
 
 fn Model.report_fault(edit self, city: City, feeder: Feeder) {
+  sent_at = Clock.now()
   id = city.report_fault(feeder.code)
-  match @faults.find_where(it => it.feeder == feeder) {
-    some(at) => { expect id == @faults[at].id }
-    none => @faults.push(Fault { id, feeder })
+  if @faults.find_where(it => it.feeder == feeder) is some(at) {
+    expect id == @faults[at].id
+    @faults[at].reports += 1
+  } else {
+    @faults.push(Fault { id, feeder, deadline: new_deadline(city.fault(id), sent_at, day) })
   }
 }
 
@@ -160,17 +177,19 @@ fn Model.restore(edit self, city: City, feeder: Feeder, by: Crew?) {
   _ = @faults.remove(at)
 }
 
-fn Model.plan(edit self, city: City, crew: Crew, area: Area, size: RoundSize) {
-  reply = city.send_plan(@worker(crew), area.name, size)
+fn Model.plan(edit self, city: City, crew: Crew, area: Area, size: RoundSize, shift: Shift) {
+  starts = Clock.now().round_down(watch) + watch * shift.first_watch
+  ends = starts + watch * shift.watches
+  reply = city.send_shift(@worker(crew), area.name, starts, ends, size)
   chosen = copy @queue(area).first_items(size)
-  if @rounds.any(it => it.crew == crew) {
+  if @rounds.any(it => it.crew == crew and max(it.starts, starts) < min(it.ends, ends)) {
     expect refusal(reply) == "409 crew_busy"
   } else if chosen.is_empty() {
     expect refusal(reply) == "409 nothing_to_plan"
   } else {
     expect reply.int_at("stops_planned") == chosen.size
     id = reply.text_at("id")
-    @rounds.push(Round { id, crew })
+    @rounds.push(Round { id, crew, starts, ends })
     for edit fault in @faults {
       if chosen.has(fault.id) { fault.round = id }
     }
@@ -212,6 +231,14 @@ fn Model.replace(edit self, crew: Crew) {
   @end_rounds(it => it.crew == crew)
 }
 
+// Stops just after a whole minute, so that no round comes to its end in the middle of a step.
+fn Model.pass(edit self, duration: Duration) {
+  now = (Clock.now() + duration).round_down(1m)
+  move_clock(now - Clock.now())
+  wait(5s)
+  @end_rounds(it => it.ends + 1h <= now)
+}
+
 fn Model.take_step(edit self, city: City, step: Step) {
   match step {
     :report(lamp, is_urgent) => @report(city, lamp, is_urgent)
@@ -225,7 +252,7 @@ fn Model.take_step(edit self, city: City, step: Step) {
       add_feeder(feeder.code, area.name)
       @feeder_areas[Int(feeder)] = area
     }
-    :plan(crew, area, size) => @plan(city, crew, area, size)
+    :plan(crew, area, size, shift) => @plan(city, crew, area, size, shift)
     :repair(crew, lamp) => @repair(crew, lamp)
     :check(lamp, is_lit) => @check(city, lamp, is_lit)
     :end(crew) => if @rounds.first_where(it => it.crew == crew)?.id is some(id) {
@@ -233,11 +260,7 @@ fn Model.take_step(edit self, city: City, step: Step) {
       @end_rounds(it => it.id == id)
     }
     :replace(crew) => @replace(crew)
-    :next_day => {
-      move_clock(day)
-      wait(5s)
-      @end_rounds(_ => true)
-    }
+    :pass(duration) => @pass(duration)
     :crash => {
       kill()
       start([])
@@ -259,12 +282,15 @@ fn Model.compare(self, city: City) {
     reply = city.ticket(ticket.id)
     expect reply.text_at("status") == @status(ticket) and deadline_in(reply) == ticket.deadline
     expect reply.text_at("area") == @place(ticket).area.name
+    expect reply.text_at("urgency") == if ticket.is_urgent { "urgent" } else { "routine" }
+    expect reply.int_at("reports") == ticket.reports
   }
 
   for fault in @faults {
     reply = city.fault(fault.id)
     expect reply.text_at("status") == if fault.round is none { "open" } else { "planned" }
     expect reply.text_at("area") == @area(fault).name
+    expect deadline_in(reply) == fault.deadline and reply.int_at("reports") == fault.reports
     expect reply.int_at("held_tickets") == @tickets.count(it => @place(it).feeder == fault.feeder)
   }
 
@@ -286,19 +312,21 @@ fn Model.compare(self, city: City) {
 fn draw_step(edit rng: random.Rng) -> Step {
   (lamp, feeder) = (Lamp.all[rng.below(6)], Feeder.all[rng.below(3)])
   (crew, area) = (Crew.all[rng.below(2)], Area.all[rng.below(2)])
-  match rng.below(40) {
+  shift = Shift { first_watch: rng.below(3), watches: 1 + rng.below(2) }
+  match rng.below(42) {
     0..=5 => :report(lamp, rng.below(3) == 0)
     6..=7 => :fault(feeder)
     8..=9 => :restore(feeder, none)
     10..=13 => :restore(feeder, crew)
     14..=15 => :move_lamp(lamp, Place { feeder, area })
     16 => :move_feeder(feeder, area)
-    17..=22 => :plan(crew, area, 1 + rng.below(3))
+    17..=22 => :plan(crew, area, 1 + rng.below(3), shift)
     23..=28 => :repair(crew, lamp)
     29..=34 => :check(lamp, rng.below(2) == 0)
     35..=36 => :end(crew)
     37 => :replace(crew)
-    38 => :next_day
+    38..=39 => :pass(1h * (1 + rng.below(4)))
+    40 => :pass(day * (1 + rng.below(7)))
     else => :crash
   }
 }
@@ -327,7 +355,7 @@ test "the server agrees with a plain model" (seed: u32) {
   with_city(city => {
     var model = new_model(city), rng = random.new(seed)
     for _ in 0..200 {
-      move_clock(1m)
+      model.pass(1m)
       model.take_step(city, draw_step(edit rng))
       model.compare(city)
     }
