@@ -51,24 +51,24 @@ pub data City {
   other_crew: Worker,
 }
 
-// Runs a scene in a city whose lamps are named after their feeders. A1, A2 and B1 are in the north,
-// and C1 is in the south.
-pub fn with_city(scene: fn(City)) {
-  with_server(() => {
-    for (feeder, area, lamps) in [("A", "north", 2), ("B", "north", 1), ("C", "south", 1)] {
-      add_feeder(feeder, area)
-      for number in 1..=lamps { add_lamp("{feeder}{number}", feeder, area) }
-    }
+// Sets up a city whose lamps are named after their feeders. A1, A2 and B1 are in the north, and C1
+// is in the south.
+pub fn new_city() -> City {
+  for (feeder, area, lamps) in [("A", "north", 2), ("B", "north", 1), ("C", "south", 1)] {
+    add_feeder(feeder, area)
+    for number in 1..=lamps { add_lamp("{feeder}{number}", feeder, area) }
+  }
 
-    scene(City {
-      clerk: hire("cleo", "clerk").client,
-      dispatcher: hire("dee", "dispatcher").client,
-      inspector: hire("ivan", "inspector").client,
-      crew: hire("red", "crew"),
-      other_crew: hire("blue", "crew"),
-    })
-  })
+  City {
+    clerk: hire("cleo", "clerk").client,
+    dispatcher: hire("dee", "dispatcher").client,
+    inspector: hire("ivan", "inspector").client,
+    crew: hire("red", "crew"),
+    other_crew: hire("blue", "crew"),
+  }
 }
+
+pub fn with_city(scene: fn(City)) { with_server(() => scene(new_city())) }
 
 // Returns one field of each item in a reply's list.
 pub fn column(reply: Reply, list: Str, field: Str) -> List<Text> {

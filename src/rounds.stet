@@ -4,7 +4,7 @@ import error
 import json { Json }
 import server/http { Request, SignedIn }
 import server/verbs { Verbs }
-import ./access
+import ./access { Role }
 import ./paging { Listing, PageSize }
 import ./round { Round, Status }
 import ./state { database, State }
@@ -89,27 +89,38 @@ fn lamp_stops(state: State, round_id: Str) -> List<LampStop> {
 
 data Filter is http.Query { status: Status = :active, from: Text = "", limit: PageSize = 50 }
 
-// Lists the newest first.
 fn list(caller: SignedIn<Text>, request: Request, filter: Filter) -> Listing<RoundView> {
   access.permit(caller.role, :see_rounds)
-  database.read(request, state => {
-    rows = if access.covers_every_crew(caller.role) {
-      state.rounds.all_with_key(it => it.status, filter.status.name)
-    } else {
-      state.rounds.all_with_key(it => it.crew, (caller.id, filter.status.name))
-    }
+  database.read(request, state => list_for(state, caller.role, caller.id, filter))
+}
 
-    paging.listing(
-      rows.reversed().page(filter.from, filter.limit, (id, round) => view(state, id, round))
-    )
-  })
+// Lists the newest first.
+fn list_for(state: State, rank: Int, caller: Str, filter: Filter) -> Listing<RoundView> {
+  claim every round in result.items { may_see(rank, caller, round.crew) }
+
+  rows = if access.covers_every_crew(rank) {
+    state.rounds.all_with_key(it => it.status, filter.status.name)
+  } else {
+    state.rounds.all_with_key(it => it.crew, (caller, filter.status.name))
+  }
+
+  page = rows.reversed().page(filter.from, filter.limit, (id, round) => (copy id, copy round))
+  Listing { items: page.items.map(((id, round)) => view(state, id, round)), next: page.next }
 }
 
 fn show(caller: SignedIn<Text>, request: Request, id: Str) -> RoundView {
   access.permit(caller.role, :see_rounds)
-  database.read(request, state => {
-    round = error.found(state.rounds.get(id))
-    access.permit_for_crew(caller.role, caller.id, round.crew)
-    view(state, id, round)
-  })
+  database.read(request, state => show_to(state, caller.role, caller.id, id))
+}
+
+fn show_to(state: State, rank: Int, caller: Str, id: Str) -> RoundView {
+  claim succeeds == (state.rounds.row(id) is some(round) and may_see(rank, caller, round.crew))
+
+  round = error.found(state.rounds.get(id))
+  access.permit_for_crew(rank, caller, round.crew)
+  view(state, id, round)
+}
+
+spec fn may_see(rank: Int, caller: Str, crew: Str) -> Bool {
+  rank == Role.dispatcher.rank or caller == crew
 }

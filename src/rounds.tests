@@ -1,6 +1,7 @@
 import tasks
 import server/scenarios { move_clock }
-import ./city { add_lamp, column, refusal, with_city }
+import server/two_worlds
+import ./city { add_lamp, column, hire, new_city, refusal, with_city, with_server }
 
 with scenarios
 
@@ -28,6 +29,28 @@ test "a crew sees only its own rounds, and a dispatcher sees them all" {
     expect column(city.dispatcher.get("/rounds"), "items", "id") == [other, own]
     expect refusal(city.crew.client.get("/rounds/{other}")) == "403 not_your_round"
     expect city.dispatcher.get("/rounds/nothing").status() == 404
+  })
+}
+
+// That a ticket is planned, and its round's id, are no secret.
+test "only a dispatcher and its own crew can learn whose a round is, or when its shift is" {
+  set_time_limit(5m)
+  two_worlds.run(with_server, worlds => {
+    city = new_city()
+    (green, ticket, now) = (hire("green", "crew"), city.report("A1"), Clock.now())
+    planned = worlds.secretly_either(
+      owner: city.dispatcher,
+      outsiders: [city.other_crew.client, city.clerk, city.inspector],
+      () => city.send_shift(city.crew, "north", now, now + 8h),
+      () => city.send_shift(green, "north", now + 1h, now + 7h),
+    )
+
+    expect planned.status() == 201
+    for outsider in [city.other_crew.client, city.clerk, city.inspector] {
+      expect outsider.post("/tickets/{ticket}/repair", `{}`).status() == 403
+    }
+
+    worlds.also_get(["/rounds/{planned.text_at("id")}", "/rounds?status=ended"])
   })
 }
 
