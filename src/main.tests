@@ -87,6 +87,32 @@ test "whatever fails, a restoration and the release of its tickets are saved tog
   })
 }
 
+test "whatever fails, a crew's removal and the return of its stops are saved together" {
+  with_city(city => {
+    (ticket, fault) = (city.report("A1"), city.report_fault("B"))
+    round = city.plan(city.crew, "north")
+    reply = simulate(() => admin().delete("/people/{city.crew.id}"))
+
+    is_saved = city.crew.client.get("/rounds").status() == 401
+    if reply.end is :status(204) { expect is_saved }
+    expect city.stops(round).is_empty() == is_saved
+    status = if is_saved { "open" } else { "planned" }
+    expect city.statuses([ticket]) == [status] and city.fault(fault).text_at("status") == status
+  })
+}
+
+test "a repair that races the end of its round is either kept or refused" {
+  with_city(city => {
+    ticket = city.report("A1")
+    round = city.plan(city.crew, "north")
+    (repair, end) =
+      simulate(only: [], () => tasks.all(() => city.crew.repair(ticket), () => city.end(round)))
+    expect end.status() == 204
+    expect (repair.status(), city.ticket(ticket).text_at("status"))
+      == if repair.status() == 200 { (200, "awaiting_check") } else { (403, "open") }
+  })
+}
+
 test "a lamp that's reported as its feeder goes down ends up held" {
   with_city(city => {
     (ticket, _) =

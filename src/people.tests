@@ -1,5 +1,6 @@
+import tasks
 import server/scenarios { anonymous, count_writes_containing, kill, start }
-import ./city { admin, body, hire, refusal, with_server }
+import ./city { admin, body, hire, refusal, with_city, with_server }
 
 with scenarios
 
@@ -56,5 +57,26 @@ test "a removed person's token stops working" {
     expect admin().delete("/people/{dee.id}").status() == 204
     expect dee.client.get("/people").status() == 401
     expect admin().delete("/people/{dee.id}").status() == 404
+  })
+}
+
+// A report that was saved after the removal would have no name to record.
+test "a request that's under way as its token is revoked saves nothing afterwards" {
+  with_city(city => {
+    cal = hire("cal", "clerk")
+    (report, removal) = simulate(only: [], () => {
+      tasks.all(
+        () => cal.client.post("/tickets", `{"lamp":"A1"}`),
+        () => admin().delete("/people/{cal.id}"),
+      )
+    })
+
+    expect removal.status() == 204
+    if report.status() == 201 {
+      history = city.clerk.get("/tickets/{report.text_at("id")}/history")
+      expect history.text_at("items.0.by_name") == "cal"
+    } else {
+      expect report.status() == 401 and city.lamps_listed("") == []
+    }
   })
 }

@@ -1,5 +1,6 @@
-// Takes the largest feeder, with the longest codes and texts, through a fault on the built server.
-// The program's path is in PROGRAM, a free port in PORT, and its address in URL.
+// Takes the largest feeder, with the longest codes and texts, through a crew's removal and a fault
+// on the built server. The program's path is in PROGRAM, a free port in PORT, and its address in
+// URL.
 
 import exec
 import json
@@ -56,6 +57,12 @@ fn list(as_whom: web.Client, table: Str, status: Str) -> List<json.Tree> {
   }
 }
 
+fn plan(dispatcher: web.Client, crew: Str, area: Str, starts: Moment, length: Duration) {
+  shift = json.object().put("starts", "{starts}").put("ends", "{starts + length}")
+  body = shift.put("crew", crew).put("area", area).put("max_stops", round_size).finish()
+  _ = post(dispatcher, "/rounds", body)
+}
+
 fn count_lamp_stops(dispatcher: web.Client) -> Int {
   list(dispatcher, "rounds", "active").sum(round => round.at("lamp_stops").items().count())
 }
@@ -88,17 +95,19 @@ fn main() {
 
   check("one lamp too many is refused", put(admin, "/lamps/{code(lamps)}", lamp) == 409)
 
+  // One crew takes every lamp, in a week of shifts without a break, and is then removed.
   now = Clock.now()
-  for _ in 0..lamps / round_size {
-    (crew, _) = hire(admin, "crew")
-    shift = json.object().put("starts", "{now}").put("ends", "{now + 24h}")
-    _ = post(
-      dispatcher,
-      "/rounds",
-      shift.put("crew", crew).put("area", area).put("max_stops", round_size).finish(),
-    )
-  }
+  (busiest, _) = hire(admin, "crew")
+  for shift in 0..lamps / round_size { plan(dispatcher, busiest, area, now + 8h * shift, 8h) }
+  check("one crew has every lamp", count_lamp_stops(dispatcher) == lamps)
 
+  removal_began = Clock.monotonic()
+  removal = admin.send("/people/{busiest}", web.Request { method: "DELETE" })
+  Console.print("returning {lamps} stops took {Clock.monotonic() - removal_began}")
+  check("the crew is removed", removal.status() == 204)
+  check("every ticket is open again", list(clerk, "tickets", "open").size == lamps)
+
+  for _ in 0..lamps / round_size { plan(dispatcher, hire(admin, "crew").0, area, now, 24h) }
   check("every lamp is on a round", count_lamp_stops(dispatcher) == lamps)
 
   began = Clock.monotonic()
