@@ -7,6 +7,8 @@ SPEC.md leaves these open. Each has the answer that the service gives today.
   lamp. Time spent held back counts.
 - **Should an urgent repeat report shorten the deadline?** It doesn't. The ticket becomes urgent, so
   it's planned sooner, but its deadline is the first report's.
+- **Should a planned job leave its round when its lamp or feeder is moved to another area?** It
+  doesn't. The crew that was sent still goes, and sees the new location.
 - **Who issues tokens, and who keeps the list of lamps and feeders?** A fifth role, the admin, who
   does nothing else.
 - **Who reports a feeder fault, and who ends it?** A clerk or a dispatcher reports it. The crew that
@@ -21,6 +23,11 @@ SPEC.md leaves these open. Each has the answer that the service gives today.
 5. No job is forgotten. It isn't deleted, held back once its feeder works, or left on a round that
    has ended.
 6. Everyone acts only within their role, and a crew only on its own stops.
+7. A closed ticket or a restored fault never changes, and an urgent ticket never becomes routine.
+8. A live job is in the same area as its lamp or its feeder, and is only planned into a round there.
+   It stays on that round until it's done or held back, or the round ends.
+9. A round keeps the crew, area and shift that it was planned with, and once it ends it stays ended.
+10. An active round has a crew, and a crew's active rounds never overlap.
 
 ## Other rules
 - A crew is one person to the service, with one token. A role can't be changed and a token can't be
@@ -29,8 +36,7 @@ SPEC.md leaves these open. Each has the answer that the service gives today.
 - Ids of lamps and feeders, and areas, are 1 to 64 ASCII letters, digits, hyphens or underscores,
   and case matters. A name or a location has at most 200 characters, and a note 1,000.
 - A feeder supplies at most 2,000 lamps. Lamps and feeders can be edited, but not removed.
-- A ticket or a fault that's still live follows its lamp or feeder to another area, but stays on any
-  round that it's on.
+- A closed ticket or a restored fault keeps the area that it had, even if its lamp or feeder moves.
 - Moving a lamp onto a feeder that's down holds its ticket, and moving it off sends it for a check.
 - A lamp that's reported while its feeder is down gets a ticket that's held from the start. A lamp
   that nobody reported gets none.
@@ -39,7 +45,7 @@ SPEC.md leaves these open. Each has the answer that the service gives today.
 - A lamp can't be repaired or checked while its feeder is down.
 - A feeder fault doesn't take the place of the stops that it withdraws. It waits to be planned, at
   the head of its own area's queue, and those stops don't return to their round.
-- A shift lasts at most 24 hours, and has to be under way or start within 7 days. A crew's active
-  rounds can't overlap, even if one has no stops left. A round with no jobs is refused.
+- A shift lasts at most 24 hours, and has to be under way or start within 7 days. A round keeps
+  its crew busy even if it has no stops left. A round with no jobs is refused.
 - A round ends by itself an hour after its shift. Until then its crew can record repairs, even
   before the shift starts.

@@ -12,7 +12,7 @@ fn check_rounds(before: State, after: State, edit tx: Tx) {
     none => tx.role == Role.dispatcher.rank
   })
 
-  kept_roles = tx.keeps_rule("only a dispatcher plans a round, or ends it early", right_roles)
+  kept_roles = tx.keeps_rule("a round is planned and ended by the right role", right_roles)
   proved require kept_roles
 
   real_shifts = after.rounds.all_changes(before.rounds, (_, was, round) => {
@@ -121,7 +121,7 @@ fn State.may_move(self, from: Text?, to: Text?, area: Str, is_open: Bool) -> Boo
   }
 }
 
-// `may_end` says when each of these may.
+// The roles whose changes can put a stop back in the queue. `may_end` says when each can.
 fn may_end_rounds(rank: Int) -> Bool {
   rank == Role.dispatcher.rank or rank == Role.admin.rank or rank == 0
 }

@@ -343,12 +343,12 @@ fn State.end_round(edit self) {
   @reopen_fault("D")
 }
 
-const dispatchers_plan = "only a dispatcher plans a round, or ends it early"
+const right_role = "a round is planned and ended by the right role"
 
 test "only a dispatcher plans a round" {
   role = each(Role.all)
   expect broken_by(role, state => state.rounds.put("new", shift_of("crew", 1h, 2h)))
-    == if role is :dispatcher { "" } else { dispatchers_plan }
+    == if role is :dispatcher { "" } else { right_role }
 }
 
 test "a round is ended by a dispatcher, or by an admin who removes its crew" {
@@ -361,13 +361,13 @@ test "a round is ended by a dispatcher, or by an admin who removes its crew" {
     state.people.remove(removed)
   })
 
-  expect broken == if removed == "crew" { "" } else { dispatchers_plan }
+  expect broken == if removed == "crew" { "" } else { right_role }
 }
 
 test "the server doesn't end a round until an hour after its shift" {
   now = start + each(0h, 2h - 1ms, 2h, 1000h)
   expect broken_in(saved_state.fake_tx("", now), state => state.end_round())
-    == if now >= start + 2h { "" } else { dispatchers_plan }
+    == if now >= start + 2h { "" } else { right_role }
 }
 
 const no_overlap = "a crew's active rounds don't overlap"
