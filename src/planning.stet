@@ -121,13 +121,7 @@ fn add_faults(edit state: State, edit tx: Tx, round_id: Str, ids: [Text]) {
     state.faults.row(id) == if ids.has(id) { was.map(it => it.planned_on(round_id)) } else { was }
   }
 
-  for done, id in ids {
-    invariant every other: Text {
-      was = (old state).faults.row(other)
-      state.faults.row(other)
-        == if ids[..done].has(other) { was.map(it => it.planned_on(round_id)) } else { was }
-    }
-
+  for id in ids {
     fault = state.faults.get(id) else panic("the index has just found it")
     state.faults.put(id, fault.planned_on(round_id))
     history.record(edit state, edit tx, id, :planned)
@@ -141,13 +135,7 @@ fn add_tickets(edit state: State, edit tx: Tx, round_id: Str, ids: [Text]) {
     state.tickets.row(id) == if ids.has(id) { was.map(it => it.planned_on(round_id)) } else { was }
   }
 
-  for done, id in ids {
-    invariant every other: Text {
-      was = (old state).tickets.row(other)
-      state.tickets.row(other)
-        == if ids[..done].has(other) { was.map(it => it.planned_on(round_id)) } else { was }
-    }
-
+  for id in ids {
     ticket = state.tickets.get(id) else panic("the index has just found it")
     state.tickets.put(id, ticket.planned_on(round_id))
     history.record(edit state, edit tx, id, :planned)
