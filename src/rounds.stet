@@ -115,6 +115,7 @@ fn show(caller: SignedIn<Text>, request: Request, id: Str) -> RoundView {
 
 fn show_to(state: State, rank: Int, caller: Str, id: Str) -> RoundView {
   claim succeeds == (state.rounds.row(id) is some(round) and may_see(rank, caller, round.crew))
+  claim if succeeds { result.id == id and may_see(rank, caller, result.crew) }
 
   round = error.found(state.rounds.get(id))
   access.permit_for_crew(rank, caller, round.crew)
