@@ -1,74 +1,20 @@
 // Takes the largest feeder, with the longest codes and texts, through a crew's removal and a fault
-// on the built server. The program's path is in PROGRAM, a free port in PORT, and its address in
-// URL.
+// on the built server.
 
 import exec
 import json
-import settings
 import tasks
 import web
+import ./built { admin_token, check, client, count_lamp_stops, hire, list, post, put, start }
 
-const admin_token: Literal = "an-admin-token-for-this-script"
 const lamps = 2_000
 const round_size = 100
 const callers = 16
-
-fn start() -> exec.Child {
-  program = settings.program("PROGRAM") else panic("PROGRAM isn't set")
-  options = exec.Start {
-    output: :pipe,
-    settings: [exec.EnvVar { name: "ADMIN_TOKENS", value: "root:{admin_token}" }],
-    overrides: exec.any_environment(),
-  }
-
-  :started(server) = exec.start(program, options) else panic("the server didn't start")
-  if Exec.stream(server, :output)?.next() is none { panic("the server didn't start") }
-  server
-}
-
-fn client(token: Str) -> web.Client {
-  url = settings.url("URL") else panic("URL isn't set")
-  web.Client { site: web.site(url), auth: web.bearer_from_secret(copy token, url) }
-}
-
-// Returns the new person's id, and a client that's signed in as them.
-fn hire(admin: web.Client, role: Str) -> (Text, web.Client) {
-  hired = post(admin, "/people", json.object().put("name", role).put("role", role).finish())
-  (hired.at("id").text(), client(hired.at("token").text()))
-}
-
-fn post(as_whom: web.Client, path: Url, body: Text) -> json.Tree {
-  as_whom.post_json<json.Tree>(path, body)
-}
-
-// Returns the status.
-fn put(admin: web.Client, path: Url, body: Text) -> Int {
-  sent = admin.send(path, web.Request { method: "PUT", body: :json(body) })
-  sent.status() else panic("the server didn't answer")
-}
-
-// Returns the items on every page of a list.
-fn list(as_whom: web.Client, table: Str, status: Str) -> List<json.Tree> {
-  var items = List<json.Tree>(), from = ""
-  loop {
-    page = as_whom.get_json<json.Tree>("/{table}?status={status}&limit=200&from={from}")
-    for item in page.at("items").items() { items.push(item.tree()) }
-    from = page.at("next").opt_text() else return items
-  }
-}
 
 fn plan(dispatcher: web.Client, crew: Str, area: Str, starts: Moment, length: Duration) {
   shift = json.object().put("starts", "{starts}").put("ends", "{starts + length}")
   body = shift.put("crew", crew).put("area", area).put("max_stops", round_size).finish()
   _ = post(dispatcher, "/rounds", body)
-}
-
-fn count_lamp_stops(dispatcher: web.Client) -> Int {
-  list(dispatcher, "rounds", "active").sum(round => round.at("lamp_stops").items().count())
-}
-
-fn check(what: Literal, holds: Bool) {
-  if not holds { panic(what) }
 }
 
 fn code(number: Int) -> Text { number.zero_pad(64) }

@@ -1,0 +1,61 @@
+// What the scripts share. Each runs the built server, whose path is in PROGRAM, with a free port in
+// PORT and its address in URL.
+
+import exec
+import json
+import settings
+import web
+
+pub const admin_token: Literal = "an-admin-token-for-this-script"
+
+pub fn start() -> exec.Child {
+  program = settings.program("PROGRAM") else panic("PROGRAM isn't set")
+  options = exec.Start {
+    output: :pipe,
+    settings: [exec.EnvVar { name: "ADMIN_TOKENS", value: "root:{admin_token}" }],
+    overrides: exec.any_environment(),
+  }
+
+  :started(server) = exec.start(program, options) else panic("the server didn't start")
+  if Exec.stream(server, :output)?.next() is none { panic("the server didn't start") }
+  server
+}
+
+pub fn client(token: Str) -> web.Client {
+  url = settings.url("URL") else panic("URL isn't set")
+  web.Client { site: web.site(url), auth: web.bearer_from_secret(copy token, url) }
+}
+
+// Returns the new person's id, and a client that's signed in as them.
+pub fn hire(admin: web.Client, role: Str) -> (Text, web.Client) {
+  hired = post(admin, "/people", json.object().put("name", role).put("role", role).finish())
+  (hired.at("id").text(), client(hired.at("token").text()))
+}
+
+pub fn post(as_whom: web.Client, path: Url, body: Text) -> json.Tree {
+  as_whom.post_json<json.Tree>(path, body)
+}
+
+// Returns the status.
+pub fn put(admin: web.Client, path: Url, body: Text) -> Int {
+  sent = admin.send(path, web.Request { method: "PUT", body: :json(body) })
+  sent.status() else panic("the server didn't answer")
+}
+
+// Returns the items on every page of a list.
+pub fn list(as_whom: web.Client, table: Str, status: Str) -> List<json.Tree> {
+  var items = List<json.Tree>(), from = ""
+  loop {
+    page = as_whom.get_json<json.Tree>("/{table}?status={status}&limit=200&from={from}")
+    for item in page.at("items").items() { items.push(item.tree()) }
+    from = page.at("next").opt_text() else return items
+  }
+}
+
+pub fn count_lamp_stops(dispatcher: web.Client) -> Int {
+  list(dispatcher, "rounds", "active").sum(round => round.at("lamp_stops").items().count())
+}
+
+pub fn check(what: Literal, holds: Bool) {
+  if not holds { panic(what) }
+}
