@@ -7,6 +7,7 @@ import settings
 import web
 
 pub const admin_token: Literal = "an-admin-token-for-this-script"
+pub const round_size = 100
 
 pub fn start() -> exec.Child {
   program = settings.program("PROGRAM") else panic("PROGRAM isn't set")
@@ -36,10 +37,25 @@ pub fn post(as_whom: web.Client, path: Url, body: Text) -> json.Tree {
   as_whom.post_json<json.Tree>(path, body)
 }
 
-// Returns the status.
+// Returns the status, as `put` and `remove` do.
+pub fn try_post(as_whom: web.Client, path: Url, body: Text) -> Int {
+  status_of(as_whom.send(path, web.Request { method: "POST", body: :json(body) }))
+}
+
 pub fn put(admin: web.Client, path: Url, body: Text) -> Int {
-  sent = admin.send(path, web.Request { method: "PUT", body: :json(body) })
-  sent.status() else panic("the server didn't answer")
+  status_of(admin.send(path, web.Request { method: "PUT", body: :json(body) }))
+}
+
+pub fn remove(admin: web.Client, person: Str) -> Int {
+  status_of(admin.send("/people/{person}", web.Request { method: "DELETE" }))
+}
+
+fn status_of(sent: web.SendResult) -> Int { sent.status() else panic("the server didn't answer") }
+
+// Returns the body that asks for a round of the largest size.
+pub fn full_round(crew: Str, area: Str, starts: Moment, length: Duration) -> Text {
+  shift = json.object().put("starts", "{starts}").put("ends", "{starts + length}")
+  shift.put("crew", crew).put("area", area).put("max_stops", round_size).finish()
 }
 
 // Returns the items on every page of a list.

@@ -5,16 +5,16 @@ import exec
 import json
 import tasks
 import web
-import ./built { admin_token, check, client, count_lamp_stops, hire, list, post, put, start }
+import ./built {
+  admin_token, check, client, count_lamp_stops, hire, list, post, put, start, full_round, remove,
+  round_size,
+}
 
 const lamps = 2_000
-const round_size = 100
 const callers = 16
 
 fn plan(dispatcher: web.Client, crew: Str, area: Str, starts: Moment, length: Duration) {
-  shift = json.object().put("starts", "{starts}").put("ends", "{starts + length}")
-  body = shift.put("crew", crew).put("area", area).put("max_stops", round_size).finish()
-  _ = post(dispatcher, "/rounds", body)
+  _ = post(dispatcher, "/rounds", full_round(crew, area, starts, length))
 }
 
 fn code(number: Int) -> Text { number.zero_pad(64) }
@@ -48,9 +48,9 @@ fn main() {
   check("one crew has every lamp", count_lamp_stops(dispatcher) == lamps)
 
   removal_began = Clock.monotonic()
-  removal = admin.send("/people/{busiest}", web.Request { method: "DELETE" })
+  removal = remove(admin, busiest)
   Console.print("returning {lamps} stops took {Clock.monotonic() - removal_began}")
-  check("the crew is removed", removal.status() == 204)
+  check("the crew is removed", removal == 204)
   check("every ticket is open again", list(clerk, "tickets", "open").size == lamps)
 
   for _ in 0..lamps / round_size { plan(dispatcher, hire(admin, "crew").0, area, now, 24h) }
