@@ -68,6 +68,29 @@ fn check_crews(before: State, after: State, edit tx: Tx) {
   }
 }
 
+// Removing a crew ends all of its rounds in one change, which has to be small enough to finish.
+fn check_workloads(before: State, after: State, edit tx: Tx) {
+  few_rounds = after.rounds.all_changes(before.rounds, (_, was, round) => {
+    was is not none
+      or (round is some(new) and after.rounds.count_by(it => it.crew, (new.crew, "active")) <= 50)
+  })
+
+  kept_rounds = tx.keeps_rule("a crew has at most 50 active rounds", few_rounds)
+  proved require kept_rounds
+
+  few_stops = after.tickets.all_new_values(
+    before.tickets,
+    it => it.round,
+    id => after.fits_its_stops(id),
+  ) and after.faults.all_new_values(before.faults, it => it.round, id => after.fits_its_stops(id))
+  tx.guard_rule("a round has at most 100 stops", few_stops)
+}
+
+fn State.fits_its_stops(self, round_id: Text?) -> Bool {
+  id = round_id else return true
+  @tickets.count_by(it => it.round, id) + @faults.count_by(it => it.round, id) <= 100
+}
+
 fn State.has_crew_to_itself(self, id: Str, round: Round) -> Bool {
   @rounds.all_with_key(it => it.crew, (round.crew, "active")).to_list().all(((other_id, other)) => {
     other_id == id or other.ends <= round.starts or round.ends <= other.starts

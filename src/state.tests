@@ -83,7 +83,10 @@ fn broken_by(role: Role, make_edit: fn(edit State)) -> Text {
 }
 
 fn broken_in(take change: Tx, make_edit: fn(edit State)) -> Text {
-  before = sample()
+  broken_from(sample(), change, make_edit)
+}
+
+fn broken_from(before: State, take change: Tx, make_edit: fn(edit State)) -> Text {
   var after = copy before, tx = change
   make_edit(edit after)
   saved_state.run_rules(before, after, edit tx)
@@ -397,6 +400,31 @@ test "one change can't book a crew twice" {
   })
 
   expect broken == if second == "crew" { no_overlap } else { "" }
+}
+
+test "a crew has at most 50 active rounds" {
+  added = each(49, 50)  // It has one already, and one that has ended.
+  broken = broken_by(:dispatcher, state => {
+    for hour in 1..=added {
+      state.rounds.put("{hour}", shift_of("crew", 1h * hour, 1h * hour + 1h))
+    }
+  })
+
+  expect broken == if added == 49 { "" } else { "a crew has at most 50 active rounds" }
+}
+
+test "a round has at most 100 stops" {
+  added = each(97, 98)  // It has a lamp and a feeder already.
+  var before = sample()
+  for number in 0..added {
+    lamp = "new{number}"
+    before.lamps.put(lamp, lamp_on("A"))
+    before.tickets.put(lamp, ticket_for(lamp, "A").planned_on("crew"))
+  }
+
+  dispatcher = saved_state.fake_tx("dispatcher", start, Role.dispatcher.rank)
+  expect broken_from(before, dispatcher, state => state.plan(each("A1", "B"), "crew"))
+    == if added == 97 { "" } else { "a round has at most 100 stops" }
 }
 
 test "no round is left waiting for someone who isn't a crew" {
