@@ -28,6 +28,7 @@ SPEC.md leaves these open. Each has the answer that the service gives today.
    It stays on that round until it's done or held back, or the round ends.
 9. A round keeps the crew, area and shift that it was planned with, and once it ends it stays ended.
 10. An active round has a crew, and a crew's active rounds never overlap.
+11. A crew has at most 50 active rounds, each of at most 100 stops, so it can always be removed.
 
 ## Other rules
 - A crew is one person to the service, with one token. A role can't be changed and a token can't be

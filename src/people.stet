@@ -15,7 +15,9 @@ import ./state { database, Name, Person }
 pub fn add_routes(edit router: http.Router<Text>) {
   router.read("GET /people", list)
   router.write("POST /people", add)
-  router.write("DELETE /people/:id", remove)
+
+  // For the busiest crew this comes close to the usual limit, and a slow machine mustn't refuse it.
+  router.with(http.Options { cpu: 3s }, group => group.write("DELETE /people/:id", remove))
 }
 
 pub fn sign_in(admins: config.Tokens, request: http.SignInRequest) -> auth.SignIn<Text> {

@@ -16,6 +16,9 @@ import ./ticket { Ticket }
 const longest_shift = 24h
 const furthest_ahead = 168h
 
+// Removing a crew ends all of its rounds at once, while other writers wait.
+const max_rounds_per_crew = 50
+
 pub fn add_routes(edit router: http.Router<Text>) { router.write("POST /rounds", plan) }
 
 type RoundSize = Int where 1 <= it <= 100
@@ -77,6 +80,13 @@ fn check_crew(state: State, round: Round) {
   booked = state.rounds.all_with_key(it => it.crew, (round.crew, "active")).values()
   if booked.any(other => other.overlaps(round)) {
     fail error.conflict("That crew already has a round at that time.", code: "crew_busy")
+  }
+
+  if state.rounds.count_by(it => it.crew, (round.crew, "active")) >= max_rounds_per_crew {
+    fail error.conflict(
+      "A crew has at most {max_rounds_per_crew} active rounds.",
+      code: "too_many_rounds",
+    )
   }
 }
 

@@ -1,6 +1,6 @@
 import tasks
 import server/scenarios { day, move_clock }
-import ./city { admin, hire, refusal, with_city, Worker }
+import ./city { add_lamp, admin, hire, refusal, with_city, Worker }
 
 with scenarios
 
@@ -49,6 +49,26 @@ test "a crew has one round at a time" {
     expect city.send_shift(city.crew, "north", now, now + 8h).status() == 201
     expect refusal(city.send_shift(city.crew, "south", now + 7h, now + 9h)) == "409 crew_busy"
     expect city.send_shift(city.crew, "south", now + 8h, now + 9h).status() == 201
+  })
+}
+
+test "a crew has at most 50 active rounds, and one that ends makes room for another" {
+  with_city(city => {
+    now = Clock.now()
+    for hour in 0..=50 {
+      add_lamp("L{hour}", "A", "north")
+      _ = city.report("L{hour}")
+    }
+
+    rounds = List.filled_by(50, hour => {
+      starts = now + 1h * hour
+      city.send_shift(city.crew, "north", starts, starts + 1h, max_stops: 1).text_at("id")
+    })
+
+    (starts, ends) = (now + 50h, now + 51h)
+    expect refusal(city.send_shift(city.crew, "north", starts, ends)) == "409 too_many_rounds"
+    expect city.end(rounds[0]).status() == 204
+    expect city.send_shift(city.crew, "north", starts, ends).status() == 201
   })
 }
 
