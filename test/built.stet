@@ -9,11 +9,14 @@ import web
 pub const admin_token: Literal = "an-admin-token-for-this-script"
 pub const round_size = 100
 
-pub fn start() -> exec.Child {
+pub fn start(memory: Setting = "1G") -> exec.Child {
   program = settings.program("PROGRAM") else panic("PROGRAM isn't set")
   options = exec.Start {
     output: :pipe,
-    settings: [exec.EnvVar { name: "ADMIN_TOKENS", value: "root:{admin_token}" }],
+    settings: [
+      exec.EnvVar { name: "ADMIN_TOKENS", value: "root:{admin_token}" },
+      exec.EnvVar { name: "STET_MEMORY", value: memory },
+    ],
     overrides: exec.any_environment(),
   }
 
