@@ -5,40 +5,39 @@ import exec
 import json
 import tasks
 import web
-import ./built { admin_token, check, client, count_lamp_stops, full_round, hire, post, put, remove }
-import ./built { start, try_post }
+import ./built { admin_token, check, client, count_lamp_stops, full_round, hire, list, post, put }
+import ./built { remove, start, try_post }
 
-const feeders = 20
+const streets = 20
 const callers = 8
 
-fn add_feeder(admin: web.Client, feeder: Str) -> Int {
-  put(admin, "/feeders/{feeder}", `{"area":"north","location":"Elm St"}`)
+data Staff { admin: web.Client, clerk: web.Client, dispatcher: web.Client }
+
+// These return the status.
+fn Staff.add_feeder(self, feeder: Str) -> Int {
+  details = json.object().put("area", "north").put("location", "Elm St")
+  put(@admin, "/feeders/{feeder}", details.finish())
 }
 
-fn add_lamp(admin: web.Client, lamp: Str, feeder: Str) -> Int {
-  details = json.object().put("feeder", feeder).put("area", "north").put("location", "Elm St")
-  put(admin, "/lamps/{lamp}", details.finish())
+fn Staff.add_lamp(self, lamp: Str, feeder: Str, location: Str = "Elm St") -> Int {
+  details = json.object().put("feeder", feeder).put("area", "north").put("location", location)
+  put(@admin, "/lamps/{lamp}", details.finish())
 }
 
-fn report_lamp(clerk: web.Client, lamp: Str, note: Str = "") -> Int {
-  try_post(clerk, "/tickets", json.object().put("lamp", lamp).put("note", note).finish())
+fn Staff.report_lamp(self, lamp: Str, note: Str = "") -> Int {
+  try_post(@clerk, "/tickets", json.object().put("lamp", lamp).put("note", note).finish())
 }
 
-fn report_fault(clerk: web.Client, feeder: Str, note: Str = "") -> Int {
-  try_post(clerk, "/faults", json.object().put("feeder", feeder).put("note", note).finish())
+fn Staff.report_fault(self, feeder: Str, note: Str = "") -> Int {
+  try_post(@clerk, "/faults", json.object().put("feeder", feeder).put("note", note).finish())
 }
 
-// Requests that are under way take memory too, so a refusal only counts once many have come in a
-// row from a single caller.
-fn repeat_until_full(send: fn() -> Int) {
-  _ = tasks.map_index(callers, _ => {
-    while is_saved(send()) {}
-  })
-
-  var refusals = 0
-  while refusals < 50 {
-    refusals = if is_saved(send()) { 0 } else { refusals + 1 }
-  }
+// Restores the only feeder that's down, and reports it again.
+fn Staff.flap(self, note: Str) -> Int {
+  [fault] = list(@dispatcher, "faults", "open") else panic("one feeder is down")
+  remark = json.object().put("note", note).finish()
+  status = try_post(@dispatcher, "/faults/{fault.at("id").text()}/restore", remark)
+  if status == 200 { @report_fault(fault.at("feeder").text(), note) } else { status }
 }
 
 fn is_saved(status: Int) -> Bool {
@@ -46,29 +45,65 @@ fn is_saved(status: Int) -> Bool {
   status != 507
 }
 
+// Memory in use goes up and down a little, so one refusal doesn't show that it's full. `send` is
+// passed a new number each time.
+fn repeat_until_full<E>(send: fn(Int) -> Int fails E) {
+  var sent = 0, refusals = 0
+  while refusals < 50 {
+    refusals = if is_saved(send(sent)) { 0 } else { refusals + 1 }
+    sent += 1
+  }
+}
+
+// Sends each write that can add data again and again, for as long as it's accepted.
+fn fill_memory(staff: Staff) {
+  long = "💡".repeat(1_000)
+  _ = tasks.map_index(callers, _ => {
+    while is_saved(staff.report_lamp("L0", long)) {}
+  })
+
+  short = "x".repeat(200)
+  repeat_until_full(_ => staff.report_lamp("L0", short))
+  repeat_until_full(_ => staff.report_fault("down", short))
+  repeat_until_full(_ => staff.flap(short))
+  repeat_until_full(number => staff.add_feeder("new{number}"))
+  repeat_until_full(number => staff.add_lamp("new{number}", "new{number % 2}", short))
+  person = json.object().put("name", short).put("role", "clerk").finish()
+  repeat_until_full(_ => try_post(staff.admin, "/people", person))
+}
+
 fn main() {
   var server = start(memory: "64M")
   admin = client(admin_token)
   ((clerk_id, clerk), (_, dispatcher)) = (hire(admin, "clerk"), hire(admin, "dispatcher"))
-  for number in 0..feeders {
-    check("a feeder is saved", add_feeder(admin, "F{number}") == 200)
-    check("a lamp is saved", add_lamp(admin, "L{number}", "F{number}") == 200)
-    check("a lamp is reported", report_lamp(clerk, "L{number}") == 201)
+  staff = Staff { admin, clerk, dispatcher }
+
+  for feeder in ["down", "new0", "new1"] {
+    check("a feeder is saved", staff.add_feeder(feeder) == 200)
   }
 
-  _ = post(dispatcher, "/rounds", full_round(hire(admin, "crew").0, "north", Clock.now(), 8h))
-  check("every lamp is a stop", count_lamp_stops(dispatcher) == feeders)
-  check("a feeder is down", add_feeder(admin, "down") == 200 and report_fault(clerk, "down") == 201)
-
-  (long, short) = ("💡".repeat(1_000), "x".repeat(300))
-  repeat_until_full(() => report_lamp(clerk, "L0", long))
-  repeat_until_full(() => report_fault(clerk, "down", short))
-
-  for number in 0..feeders {
-    check("a new fault is saved", report_fault(clerk, "F{number}") == 201)
+  for street in 0..streets {
+    check("a feeder is saved", staff.add_feeder("F{street}") == 200)
+    for lamp in ["L{street}", "M{street}"] {
+      check("a lamp is saved", staff.add_lamp(lamp, "F{street}") == 200)
+      check("a lamp is reported", staff.report_lamp(lamp) == 201)
+    }
   }
 
-  check("every stop is withdrawn", count_lamp_stops(dispatcher) == 0)
-  check("the clerk is removed", remove(admin, clerk_id) == 204)
+  round = full_round(hire(staff.admin, "crew").0, "north", Clock.now(), 8h)
+  _ = post(staff.dispatcher, "/rounds", round)
+  check("every lamp is a stop", count_lamp_stops(staff.dispatcher) == 2 * streets)
+  check("a feeder is down", staff.report_fault("down") == 201)
+
+  fill_memory(staff)
+
+  // A lamp loses its power by being moved to a feeder that's down, or by a fault on its own.
+  for street in 0..streets {
+    check("a lamp is moved", staff.add_lamp("M{street}", "down", "💡".repeat(200)) == 200)
+    check("a new fault is saved", staff.report_fault("F{street}") == 201)
+  }
+
+  check("every stop is withdrawn", count_lamp_stops(staff.dispatcher) == 0)
+  check("the clerk is removed", remove(staff.admin, clerk_id) == 204)
   check("the server stops cleanly", exec.stop(server, :term, 10s) is :exited(0))
 }
