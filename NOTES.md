@@ -46,6 +46,8 @@ SPEC.md leaves these open. Each has the answer that the service gives today.
 - A lamp can't be repaired or checked while its feeder is down.
 - A feeder fault doesn't take the place of the stops that it withdraws. It waits to be planned, at
   the head of its own area's queue, and those stops don't return to their round.
+- Once memory is three quarters full, a write that adds data gets 507. A small reserve is kept for a
+  new fault, for moving a reported lamp onto a feeder that's down, and for removing a person.
 - A shift lasts at most 24 hours, and has to be under way or start within 7 days. A round keeps
   its crew busy even if it has no stops left. A round with no jobs is refused.
 - A round ends by itself an hour after its shift. Until then its crew can record repairs, even

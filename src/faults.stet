@@ -65,7 +65,6 @@ data Report is Json { feeder: Code, note: Note = "" }
 fn report(caller: SignedIn<Text>, request: Request, sent: Report) -> Response {
   database.write(request, caller, (state, tx) => {
     access.permit(tx.role, :report_fault)
-    tx.allow_when_full()  // Refusing this would leave crews driving to lamps that have no power.
     (id, fault) = take_report(edit state, edit tx, sent)
     http.json_of(if fault.reports == 1 { 201 } else { 200 }, view(state, id, fault, tx.now))
   })
@@ -96,6 +95,7 @@ fn take_report(edit state: State, edit tx: Tx, sent: Report) -> (Text, Fault) {
     status: :open,
   }
 
+  tx.allow_when_full()  // A repeat doesn't get this, or repeats could use up the reserve.
   state.faults.insert(id, opened)
   history.record(edit state, edit tx, id, :reported, sent.note)
   follow_feeder(edit state, edit tx, sent.feeder)
@@ -133,6 +133,9 @@ pub fn follow_feeder(edit state: State, edit tx: Tx, feeder: Str) {
   } else {
     state.tickets.all_with_key(it => it.held_on, feeder).keys()
   }
+
+  // Refusing to hold these would leave crews driving to lamps that have no power.
+  if is_down and not ids.is_empty() { tx.allow_when_full() }
 
   for done, id in ids {
     invariant every other: Text {

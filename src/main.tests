@@ -3,7 +3,7 @@
 import tasks
 import server/access_test { Customer }
 import server/request_search
-import server/scenarios { TestClient, anonymous, set_disk_fault }
+import server/scenarios { TestClient, anonymous }
 import ./city { add_feeder, add_lamp, admin, body, hire, with_city, with_server, City }
 
 with scenarios
