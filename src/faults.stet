@@ -71,9 +71,18 @@ fn report(caller: SignedIn<Text>, request: Request, sent: Report) -> Response {
 }
 
 fn take_report(edit state: State, edit tx: Tx, sent: Report) -> (Text, Fault) {
-  // No report of a known feeder is refused or lost.
+  // No report of a known feeder is refused or lost, and a repeat joins the fault that's there.
   claim succeeds == ((old state).feeders.row(sent.feeder) is not none)
   claim if succeeds { state.has_live_fault(sent.feeder) }
+  claim if succeeds {
+    (id, fault) = result
+    was = (old state).faults.row(id)
+    state.faults.row(id) == fault
+      and fault.feeder == sent.feeder
+      and fault.status is not :restored
+      and fault.reports == (was?.reports else 0) + 1
+      and (was is not none) == (old state).has_live_fault(sent.feeder)
+  }
 
   feeder = state.feeders.get(sent.feeder)
     else fail error.new(422, "That feeder isn't in the register.", code: "unknown_feeder")
