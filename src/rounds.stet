@@ -52,6 +52,17 @@ fn view(state: State, id: Str, round: Round) -> RoundView {
     (state.faults.row(job)?.round == id) == any stop in result.feeder_stops { stop.fault == job }
   }
 
+  // No crew is sent to the wrong place.
+  claim every stop in result.lamp_stops {
+    state.tickets.row(stop.ticket)?.lamp == stop.lamp
+      and state.lamps.row(stop.lamp)?.location == stop.location
+  }
+
+  claim every stop in result.feeder_stops {
+    state.faults.row(stop.fault)?.feeder == stop.feeder
+      and state.feeders.row(stop.feeder)?.location == stop.location
+  }
+
   RoundView {
     id,
     crew: round.crew,
@@ -97,6 +108,7 @@ fn list(caller: SignedIn<Text>, request: Request, filter: Filter) -> Listing<Rou
 // Lists the newest first.
 fn list_for(state: State, rank: Int, caller: Str, filter: Filter) -> Listing<RoundView> {
   claim every round in result.items { may_see(rank, caller, round.crew) }
+  claim every shown in result.items { is_view_of_its_round(state, shown) }
 
   rows = if access.covers_every_crew(rank) {
     state.rounds.all_with_key(it => it.status, filter.status.name)
@@ -116,6 +128,7 @@ fn show(caller: SignedIn<Text>, request: Request, id: Str) -> RoundView {
 fn show_to(state: State, rank: Int, caller: Str, id: Str) -> RoundView {
   claim succeeds == (state.rounds.row(id) is some(round) and may_see(rank, caller, round.crew))
   claim if succeeds { result.id == id and may_see(rank, caller, result.crew) }
+  claim if succeeds { is_view_of_its_round(state, result) }
 
   round = error.found(state.rounds.get(id))
   access.permit_for_crew(rank, caller, round.crew)
@@ -124,4 +137,9 @@ fn show_to(state: State, rank: Int, caller: Str, id: Str) -> RoundView {
 
 spec fn may_see(rank: Int, caller: Str, crew: Str) -> Bool {
   rank == Role.dispatcher.rank or caller == crew
+}
+
+// What's claimed of `view` holds of what's sent only if nothing changes it on the way.
+spec fn is_view_of_its_round(state: State, shown: RoundView) -> Bool {
+  state.rounds.row(shown.id) is some(round) and shown == view(state, shown.id, round)
 }
