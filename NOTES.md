@@ -8,7 +8,19 @@ SPEC.md leaves these open. Each has the answer that the service gives today.
 - **Should an urgent repeat report shorten the deadline?** It doesn't. The ticket becomes urgent, so
   it's planned sooner, but its deadline is the first report's.
 - **Should a planned job leave its round when its lamp or feeder is moved to another area?** It
-  doesn't. The crew that was sent still goes, and sees the new location.
+  doesn't. The crew that was sent still goes, and sees the new location. The new area can't plan it
+  until that round ends.
+- **Should a round for a later day take a job that's due before its shift?** It does, and the job
+  stays there even if it becomes urgent. So next week's round can take a fault that's due tomorrow,
+  and today's round can't have it until a dispatcher ends that one. Planning could skip such jobs,
+  or let an earlier round take them over.
+- **Should an overdue routine lamp ever go ahead of an urgent one?** It doesn't, so it waits for as
+  long as urgent lamps fill the rounds. Lamps could go by deadline alone.
+- **How long is history kept, and how much may one person write?** Forever, in memory, with no
+  quota. So one clerk's token can fill the store with long notes, and then most writes get 507.
+  History could move to disk or expire, or each person could have a daily limit.
+- **Are 50 active rounds enough for a crew?** The 51st is refused. That's seven rounds a day for
+  the week that can be planned. Without a limit, removing a crew would have to be done in steps.
 - **Who issues tokens, and who keeps the list of lamps and feeders?** A fifth role, the admin, who
   does nothing else.
 - **Who reports a feeder fault, and who ends it?** A clerk or a dispatcher reports it. The crew that
