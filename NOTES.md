@@ -1,48 +1,40 @@
 # Notes
 
 ## Open questions
-SPEC.md leaves these open. Each has the answer that the service gives today.
-
-- **How long does a repair get?** 24 hours for an urgent lamp or a feeder, and 7 days for a routine
-  lamp. Time spent held back counts.
-- **Should an urgent repeat report shorten the deadline?** It doesn't. The ticket becomes urgent, so
-  it's planned sooner, but its deadline is the first report's.
-- **Should a planned job leave its round when its lamp or feeder is moved to another area?** It
-  doesn't. The crew that was sent still goes, and sees the new location. The new area can't plan it
-  until that round ends.
-- **Should a round for a later day take a job that's due before its shift?** It does, and the job
-  stays there even if it becomes urgent. So next week's round can take a fault that's due tomorrow,
-  and today's round can't have it until a dispatcher ends that one. Planning could skip such jobs,
-  or let an earlier round take them over.
-- **Should an overdue routine lamp ever go ahead of an urgent one?** It doesn't, so it waits for as
-  long as urgent lamps fill the rounds. Lamps could go by deadline alone.
-- **How long is history kept, and how much may one person write?** Forever, in memory, with no
-  quota. So one clerk's token can fill the store with long notes, and then most writes get 507.
-  History could move to disk or expire, or each person could have a daily limit.
-- **Are 50 active rounds enough for a crew?** The 51st is refused. That's seven rounds a day for
-  the week that can be planned. Without a limit, removing a crew would have to be done in steps.
-- **Who issues tokens, and who keeps the list of lamps and feeders?** A fifth role, the admin, who
-  does nothing else.
-- **Who reports a feeder fault, and who ends it?** A clerk or a dispatcher reports it. The crew that
-  was sent to it restores it, or a dispatcher does, as when the power company made the repair.
+None.
 
 ## Rules that must always hold
 1. No crew is sent to a lamp whose feeder is down, even if the stop was already planned.
 2. A ticket closes only when an inspector has seen the lamp lit. Neither a repair nor a restored
    feeder closes it, and when its feeder is restored it awaits a check.
-3. A ticket's deadline never moves: not for a repeat report, a feeder fault or a failed check.
+3. A job's deadline never moves: not for a repeat report, a feeder fault, a failed check or a
+   takeover.
 4. A lamp has one ticket at a time, and a feeder one fault. A repeat report joins it.
 5. No job is forgotten. It isn't deleted, held back once its feeder works, or left on a round that
    has ended.
 6. Everyone acts only within their role, and a crew only on its own stops.
 7. A closed ticket or a restored fault never changes, and an urgent ticket never becomes routine.
 8. A live job is in the same area as its lamp or its feeder, and is only planned into a round there.
-   It stays on that round until it's done or held back, or the round ends.
+   It's on one round at most, and stays there until it's done, held back or taken over, or the round
+   ends.
 9. A round keeps the crew, area and shift that it was planned with, and once it ends it stays ended.
 10. An active round has a crew, and a crew's active rounds never overlap.
 11. A crew has at most 50 active rounds, each of at most 100 stops, so it can always be removed.
+12. A job goes straight from one round to another only when a dispatcher plans a new round that
+    takes it over, so never to a later or overlapping shift. All three of these have to hold:
+    - The job is in the new round's area now, whatever the area of the round that it's on.
+    - That round's shift starts at or after the end of the new round's shift.
+    - The job is a feeder fault, a lamp that's urgent now, or a routine lamp whose deadline is no
+      later than the start of that later shift.
 
 ## Other rules
+- An urgent lamp or a feeder is due 24 hours after its report, and a routine lamp 7 days. Time spent
+  held back counts.
+- An urgent repeat report makes a ticket urgent, so it's planned sooner, but it keeps its deadline.
+- A clerk or a dispatcher reports a feeder fault. The crew whose round it's on restores it, or a
+  dispatcher does, as when the power company made the repair.
+- A fifth role, the admin, issues tokens and keeps the list of lamps and feeders, and does nothing
+  else.
 - A crew is one person to the service, with one token. A role can't be changed and a token can't be
   replaced, so an admin removes the person and adds another.
 - Removing a crew ends its rounds.
@@ -58,9 +50,25 @@ SPEC.md leaves these open. Each has the answer that the service gives today.
 - A lamp can't be repaired or checked while its feeder is down.
 - A feeder fault doesn't take the place of the stops that it withdraws. It waits to be planned, at
   the head of its own area's queue, and those stops don't return to their round.
+- History is kept forever, with no quota, since it's the city's record and its writers are staff.
 - Once memory is three quarters full, a write that adds data gets 507. A small reserve is kept for a
   new fault, for moving a reported lamp onto a feeder that's down, and for removing a person.
 - A shift lasts at most 24 hours, and has to be under way or start within 7 days. A round keeps
-  its crew busy even if it has no stops left. A round with no jobs is refused.
+  its crew busy even if it has no stops left.
+- A crew's 51st active round is refused.
+- A new round chooses from one queue, of its area's open jobs and those that it may take over:
+  faults, urgent lamps, then routine ones, each by earliest deadline, and then by first report.
+  Being open or planned makes no difference. An urgent lamp goes ahead of an overdue routine one.
+- `max_stops` counts both kinds, and a job that doesn't fit stays where it was. A round with neither
+  kind is refused, and a refused plan moves nothing.
+- A round for a later day takes a job even if it's due before that shift, since no earlier crew may
+  turn up.
+- A job that's taken over stays `planned`, and only the new round's crew may repair or restore it,
+  though a dispatcher may still restore a fault. Its history gains one event, `taken_over`, by the
+  dispatcher, which names no crew or shift. If the new round ends first, the job is `open`, and
+  doesn't go back.
+- A round that loses a job in that way stays active, even with no stops, and isn't filled up again.
+- A planned job stays on its round when its lamp or feeder moves to another area, unless it's taken
+  over. The crew that was sent still goes, and sees the new location.
 - A round ends by itself an hour after its shift. Until then its crew can record repairs, even
   before the shift starts.
