@@ -120,15 +120,18 @@ fn check_stops(before: State, after: State, edit tx: Tx) {
 
   stops_stay = after.tickets.all_changes(before.tickets, (_, was, row) => {
     row is some(ticket)
-      and after.may_move(was?.round, ticket.round, ticket.area, is_open: ticket.status is :open)
+      and (after.may_move(was?.round, ticket.round, ticket.area, is_open: ticket.status is :open)
+        or (is_earlier_plan(before, after, was?.round, ticket.round, ticket.area, tx)
+          and before.cannot_wait_for(was?.round, ticket)))
   })
     and after.faults.all_changes(before.faults, (_, was, row) => {
       row is some(fault)
-        and after.may_move(was?.round, fault.round, fault.area, is_open: fault.status is :open)
+        and (after.may_move(was?.round, fault.round, fault.area, is_open: fault.status is :open)
+          or is_earlier_plan(before, after, was?.round, fault.round, fault.area, tx))
     })
 
   kept_stops = tx.keeps_rule(
-    "a job joins a round in its own area, and stays until it's done, held or the round ends",
+    "a job joins a round in its area, and stays to its end unless it's done, held or taken over",
     stops_stay,
   )
   proved require kept_stops
@@ -142,6 +145,24 @@ fn State.may_move(self, from: Text?, to: Text?, area: Str, is_open: Bool) -> Boo
     (some(left), none) => not is_open or @rounds.get(left)?.status != :active
     else => from == to
   }
+}
+
+// A job only goes straight to another round when a dispatcher plans that one in the job's area, for
+// a shift that's over by the time the other's starts. The round that it leaves stays as it was.
+fn is_earlier_plan(before: State, after: State, from: Text?, to: Text?, area: Str, tx: Tx) -> Bool {
+  (some(left_id), some(joined_id)) = (from, to) else return false
+  left = before.rounds.get(left_id) else return false
+  joined = after.rounds.get(joined_id) else return false
+  tx.role == Role.dispatcher.rank
+    and not before.rounds.has(joined_id)
+    and joined.area == area
+    and joined.ends <= left.starts
+    and after.rounds.get(left_id) == left
+}
+
+fn State.cannot_wait_for(self, round_id: Text?, ticket: Ticket) -> Bool {
+  id = round_id else return false
+  ticket.urgency is :urgent or (@rounds.get(id) is some(round) and ticket.deadline <= round.starts)
 }
 
 // The roles whose changes can put a stop back in the queue. `may_end` says when each can.

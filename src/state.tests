@@ -208,15 +208,15 @@ test "no job is left on a round that has ended" {
 }
 
 const stays_put =
-  "a job joins a round in its own area, and stays until it's done, held or the round ends"
+  "a job joins a round in its area, and stays to its end unless it's done, held or taken over"
 
-test "nobody moves a planned job to another round" {
+test "nobody moves a planned job to another round at the same time" {
   role = each(Role.all)
   expect broken_by(role, state => state.edit_ticket("A6", it => it.round = "crew")) == stays_put
   expect broken_by(role, state => state.edit_fault("E", it => it.round = "crew")) == stays_put
 }
 
-// Plans a ticket or a fault that's open in the sample.
+// Puts one of the sample's tickets or faults on a round.
 fn State.plan(edit self, job: Str, round: Str) {
   if @tickets.has(job) {
     @edit_ticket(job, it => it = it.planned_on(round))
@@ -241,6 +241,68 @@ test "a job is only planned into a round in its own area" {
   })
 
   expect broken == if area == "north" { "" } else { stays_put }
+}
+
+// The routine lamp A5, the urgent lamp A6 and feeder D are on a round that starts at this time.
+fn sample_with_later_round(starts: Duration) -> State {
+  var state = sample()
+  state.rounds.put("later", Round { ..shift_of("other", starts, starts + 8h), area: "south" })
+  for job in ["A5", "A6", "D"] { state.plan(job, "later") }
+  state
+}
+
+fn change_by(role: Role) -> Tx { saved_state.fake_tx(role.name, start, role.rank) }
+
+fn State.take_over(edit self, job: Str, take round: Round) {
+  @rounds.put("new", round)
+  @plan(job, "new")
+}
+
+test "a job is only taken over by a shift that ends by the time its own starts" {
+  (job, before) = (each("A6", "D"), sample_with_later_round(16h))
+  for (from, until, broken) in [
+    (1h, 2h, ""),
+    (8h, 16h, ""),
+    (8h, 16h + 1ms, stays_put),
+    (16h, 24h, stays_put),
+    (24h, 32h, stays_put),
+  ] {
+    round = shift_of("crew", from, until)
+    expect broken_from(before, change_by(:dispatcher), state => state.take_over(job, round))
+      == broken
+  }
+}
+
+test "a routine lamp is only taken over if it's due by the time its shift starts" {
+  starts = each(168h - 1ms, 168h, 168h + 1ms)
+  broken = broken_from(sample_with_later_round(starts), change_by(:dispatcher), state => {
+    state.take_over("A5", shift_of("crew", 1h, 2h))
+  })
+
+  expect broken == if starts >= 168h { "" } else { stays_put }
+}
+
+test "a job is only taken over by a dispatcher, for a round in the job's area" {
+  (role, area) = (each(Role.all), each("north", "south"))
+  broken = broken_from(sample_with_later_round(168h), change_by(role), state => {
+    state.take_over(each("A5", "A6", "D"), Round { ..shift_of("crew", 1h, 2h), area })
+  })
+
+  expect broken == if role is :dispatcher and area == "north" { "" } else { stays_put }
+}
+
+test "a job isn't taken over by a round that was already planned" {
+  (job, before) = (each("A5", "A6", "D"), sample_with_later_round(168h))
+  expect broken_from(before, change_by(:dispatcher), state => state.plan(job, "crew")) == stays_put
+}
+
+test "taking a round's jobs over doesn't end it" {
+  broken = broken_from(sample_with_later_round(168h), change_by(:dispatcher), state => {
+    for job in ["A5", "A6", "D"] { state.take_over(job, shift_of("crew", 1h, 2h)) }
+    expect state.rounds.update("later", it => it.status = :ended)
+  })
+
+  expect broken == stays_put
 }
 
 test "a stop doesn't go back in the queue while its round is active" {
