@@ -110,6 +110,23 @@ fn Model.queue(self, area: Area) -> List<Text> {
     + @by_urgency().filter(it => @status(it) == "open" and @place(it).area == area).map(it => it.id)
 }
 
+// Returns when a job's round starts, if that's no sooner than `ends`.
+fn Model.starts_after(self, round: Text?, ends: Moment) -> Moment? {
+  @rounds.first_where(it => round == it.id and it.starts >= ends)?.starts
+}
+
+// Returns the ids of the jobs that a new round which ends at this time may take over.
+fn Model.movable(self, area: Area, ends: Moment) -> List<Text> {
+  faults = @faults.filter(it => @area(it) == area and @starts_after(it.round, ends) is not none)
+  tickets = @tickets.filter(it => {
+    @place(it).area == area
+      and @starts_after(it.round, ends) is some(starts)
+      and (it.is_urgent or it.deadline <= starts)
+  })
+
+  faults.map(it => it.id) + tickets.map(it => it.id)
+}
+
 fn Model.end_rounds(edit self, is_over: fn(Round) -> Bool) {
   for round in @rounds.filter(is_over) {
     for edit fault in @faults {
@@ -181,13 +198,16 @@ fn Model.plan(edit self, city: City, crew: Crew, area: Area, size: RoundSize, sh
   starts = Clock.now().round_down(watch) + watch * shift.first_watch
   ends = starts + watch * shift.watches
   reply = city.send_shift(@worker(crew), area.name, starts, ends, size)
-  chosen = copy @queue(area).first_items(size)
+  (open, movable) = (@queue(area), @movable(area, ends))
+  jobs = @faults.map(it => it.id) + @by_urgency().map(it => it.id)
+  chosen = copy jobs.filter(id => open.has(id) or movable.has(id)).first_items(size)
   if @rounds.any(it => it.crew == crew and max(it.starts, starts) < min(it.ends, ends)) {
     expect refusal(reply) == "409 crew_busy"
   } else if chosen.is_empty() {
     expect refusal(reply) == "409 nothing_to_plan"
   } else {
     expect reply.int_at("stops_planned") == chosen.size
+    expect reply.int_at("taken_over") == chosen.count(id => movable.has(id))
     id = reply.text_at("id")
     @rounds.push(Round { id, crew, starts, ends })
     for edit fault in @faults {
@@ -312,7 +332,10 @@ fn Model.compare(self, city: City) {
 fn draw_step(edit rng: random.Rng) -> Step {
   (lamp, feeder) = (Lamp.all[rng.below(6)], Feeder.all[rng.below(3)])
   (crew, area) = (Crew.all[rng.below(2)], Area.all[rng.below(2)])
-  shift = Shift { first_watch: rng.below(3), watches: 1 + rng.below(2) }
+
+  // Some shifts are nearly a week ahead, which is about when a routine lamp is due.
+  first_watch = if rng.below(3) == 0 { 40 + rng.below(3) } else { rng.below(3) }
+  shift = Shift { first_watch, watches: 1 + rng.below(2) }
   match rng.below(42) {
     0..=5 => :report(lamp, rng.below(3) == 0)
     6..=7 => :fault(feeder)

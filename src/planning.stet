@@ -1,4 +1,5 @@
-// The route by which a dispatcher groups an area's most pressing jobs into a round.
+// The route by which a dispatcher groups an area's most pressing jobs into a round, which may take
+// some of them over from later rounds.
 
 import error
 import json { Json }
@@ -9,7 +10,7 @@ import ./access
 import ./fault { Fault }
 import ./history
 import ./round { Round }
-import ./state { database, Code, State }
+import ./state { database, Code, Happening, State }
 import ./ticket { Ticket }
 
 // A round keeps its jobs from other crews, so a mistyped date mustn't park them for months.
@@ -19,7 +20,10 @@ const furthest_ahead = 168h
 // Removing a crew ends all of its rounds at once, while other writers wait.
 const max_rounds_per_crew = 50
 
-pub fn add_routes(edit router: http.Router<Text>) { router.write("POST /rounds", plan) }
+pub fn add_routes(edit router: http.Router<Text>) {
+  // A plan may read every stop in its area, and a slow machine mustn't refuse it for that.
+  router.with(http.Options { cpu: 3s }, group => group.write("POST /rounds", plan))
+}
 
 type RoundSize = Int where 1 <= it <= 100
 
@@ -33,7 +37,7 @@ data Plan is Json {
 
 // This doesn't list the stops. A request that repeats an idempotency key gets its first response
 // again, and a feeder may have gone down since.
-data Planned is Json { id: Text, stops_planned: Int }
+data Planned is Json { id: Text, stops_planned: Int, taken_over: Int }
 
 fn plan(caller: SignedIn<Text>, request: Request, sent: Plan) -> Response {
   database.write(request, caller, (state, tx) => {
@@ -49,16 +53,17 @@ fn plan(caller: SignedIn<Text>, request: Request, sent: Plan) -> Response {
     check_shift(round, tx.now)
     check_crew(state, round)
 
-    jobs = choose_jobs(state, sent.area, sent.max_stops)
+    jobs = choose_jobs(state, round, sent.max_stops)
     if jobs.count() == 0 {
-      fail error.conflict("That area has no open jobs.", code: "nothing_to_plan")
+      fail error.conflict("That area has no jobs to plan or take over.", code: "nothing_to_plan")
     }
 
+    taken_over = jobs.count_planned(state)
     id = tx.new_id()
     state.rounds.insert(id, round)
     add_faults(edit state, edit tx, id, jobs.faults)
     add_tickets(edit state, edit tx, id, jobs.tickets)
-    http.json_of(201, Planned { id, stops_planned: jobs.count() })
+    http.json_of(201, Planned { id, stops_planned: jobs.count(), taken_over })
   })
 }
 
@@ -95,15 +100,20 @@ data Jobs { faults: List<Text>, tickets: List<Text> }
 
 fn Jobs.count(self) -> Int { @faults.size + @tickets.size }
 
+fn Jobs.count_planned(self, state: State) -> Int {
+  @faults.count(id => state.faults.get(id)?.status == :planned)
+    + @tickets.count(id => state.tickets.get(id)?.status == :planned)
+}
+
 // Feeders come first, since each one keeps many lamps dark.
-fn choose_jobs(state: State, area: Str, room: RoundSize) -> Jobs {
+fn choose_jobs(state: State, round: Round, room: RoundSize) -> Jobs {
   claim result.faults.size + result.tickets.size <= room
-  claim every id in result.faults { waiting_fault(state, area, id) is not none }
-  claim every id in result.tickets { waiting_ticket(state, area, id) is not none }
+  claim every id in result.faults { waiting_fault(state, round, id) is not none }
+  claim every id in result.tickets { waiting_ticket(state, round, id) is not none }
 
   // A job is only left out of a full round, and never for one that's less pressing.
   claim every left_id: Text {
-    if waiting_fault(state, area, left_id) is some(left) and not result.faults.has(left_id) {
+    if waiting_fault(state, round, left_id) is some(left) and not result.faults.has(left_id) {
       result.faults.size == room and every id in result.faults {
         state.faults.row(id) is some(taken) and taken.deadline <= left.deadline
       }
@@ -111,17 +121,67 @@ fn choose_jobs(state: State, area: Str, room: RoundSize) -> Jobs {
   }
 
   claim every left_id: Text {
-    if waiting_ticket(state, area, left_id) is some(left) and not result.tickets.has(left_id) {
+    if waiting_ticket(state, round, left_id) is some(left) and not result.tickets.has(left_id) {
       result.faults.size + result.tickets.size == room and every id in result.tickets {
         state.tickets.row(id) is some(taken) and not is_more_pressing(left, taken)
       }
     }
   }
 
-  faults = state.faults.all_by(it => it.queue).under(("open", area)).limit(room).keys()
-  lamp_room = room - faults.size
-  tickets = state.tickets.all_by(it => it.queue).under(("open", area)).limit(lamp_room).keys()
-  Jobs { faults, tickets }
+  faults = choose_faults(state, round, room)
+  Jobs { faults, tickets: choose_tickets(state, round, room - faults.size) }
+}
+
+fn choose_faults(state: State, round: Round, room: Size) -> List<Text> {
+  open = state.faults.all_by(it => it.queue).under(("open", round.area)).limit(room).to_list()
+  var movable = List<Candidate>()
+  for id in state.faults.all_by(it => it.queue).under(("planned", round.area)).keys() {
+    if movable.size == room { break }
+    fault = state.faults.get(id) else panic("the index has just found it")
+    if later_start(state, fault.round, round) is not none {
+      movable.push(fault_candidate(id, fault))
+    }
+  }
+
+  most_pressing(open.map(((id, fault)) => fault_candidate(id, fault)) + movable, room)
+}
+
+fn choose_tickets(state: State, round: Round, room: Size) -> List<Text> {
+  open = state.tickets.all_by(it => it.queue).under(("open", round.area)).limit(room).to_list()
+  var movable = List<Candidate>()
+  for id in state.tickets.all_by(it => it.queue).under(("planned", round.area)).keys() {
+    if movable.size == room { break }
+    ticket = state.tickets.get(id) else panic("the index has just found it")
+    starts = later_start(state, ticket.round, round) else continue
+    if ticket.urgency is :urgent or ticket.deadline <= starts {
+      movable.push(ticket_candidate(id, ticket))
+    }
+  }
+
+  most_pressing(open.map(((id, ticket)) => ticket_candidate(id, ticket)) + movable, room)
+}
+
+// Returns when the round with this id starts, if the new one has ended by then.
+fn later_start(state: State, round_id: Text?, new: Round) -> Moment? {
+  starts = try state.rounds.get(try round_id)?.starts
+  if starts >= new.ends { starts } else { none }
+}
+
+// A job's position among the faults, or among the tickets, whether it's open or planned.
+data Candidate { place: Int, deadline: Moment, id: Text }
+
+fn fault_candidate(id: Str, fault: Fault) -> Candidate {
+  Candidate { place: 0, deadline: fault.deadline, id }
+}
+
+fn ticket_candidate(id: Str, ticket: Ticket) -> Candidate {
+  Candidate { place: ticket.urgency.place, deadline: ticket.deadline, id }
+}
+
+// A tie goes to the lower id, which is the earlier report, as it does in the indexes.
+fn most_pressing(candidates: [Candidate], room: Size) -> List<Text> {
+  queue = candidates.sorted_by(it => (it.place, it.deadline, it.id[..]))
+  queue.first_items(room).map(it => copy it.id)
 }
 
 fn add_faults(edit state: State, edit tx: Tx, round_id: Str, ids: [Text]) {
@@ -134,7 +194,8 @@ fn add_faults(edit state: State, edit tx: Tx, round_id: Str, ids: [Text]) {
   for id in ids {
     fault = state.faults.get(id) else panic("the index has just found it")
     state.faults.put(id, fault.planned_on(round_id))
-    history.record(edit state, edit tx, id, :planned)
+    what: Happening = if fault.status is :planned { :taken_over } else { :planned }
+    history.record(edit state, edit tx, id, what)
   }
 }
 
@@ -148,18 +209,27 @@ fn add_tickets(edit state: State, edit tx: Tx, round_id: Str, ids: [Text]) {
   for id in ids {
     ticket = state.tickets.get(id) else panic("the index has just found it")
     state.tickets.put(id, ticket.planned_on(round_id))
-    history.record(edit state, edit tx, id, :planned)
+    what: Happening = if ticket.status is :planned { :taken_over } else { :planned }
+    history.record(edit state, edit tx, id, what)
   }
 }
 
-spec fn waiting_fault(state: State, area: Str, id: Str) -> Fault? {
+// A job is waiting for a new round in its area if it's open, or if that round may take it over.
+spec fn waiting_fault(state: State, new: Round, id: Str) -> Fault? {
   fault = try state.faults.row(id)
-  if fault.status is :open and fault.area == area { fault } else { none }
+  may_take_over = fault.round is some(round_id)
+    and state.rounds.row(round_id) is some(later)
+    and later.starts >= new.ends
+  if fault.area == new.area and (fault.status is :open or may_take_over) { fault } else { none }
 }
 
-spec fn waiting_ticket(state: State, area: Str, id: Str) -> Ticket? {
+spec fn waiting_ticket(state: State, new: Round, id: Str) -> Ticket? {
   ticket = try state.tickets.row(id)
-  if ticket.status is :open and ticket.area == area { ticket } else { none }
+  may_take_over = ticket.round is some(round_id)
+    and state.rounds.row(round_id) is some(later)
+    and later.starts >= new.ends
+    and (ticket.urgency is :urgent or ticket.deadline <= later.starts)
+  if ticket.area == new.area and (ticket.status is :open or may_take_over) { ticket } else { none }
 }
 
 spec fn is_more_pressing(ticket: Ticket, other: Ticket) -> Bool {

@@ -49,6 +49,7 @@ pub type Happening =
   | planned
   | repaired
   | round_ended
+  | taken_over
 
 // `by` is a person's id. Their name is kept too, since they may be removed. Both are empty for
 // what the server did by itself.

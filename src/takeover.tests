@@ -1,0 +1,201 @@
+// Scenes in which an earlier round takes jobs over from a later one.
+
+import time
+import server/scenarios { Reply, day, move_clock }
+import ./city { add_feeder, add_lamp, column, hire, refusal, with_server, City, Worker }
+
+with scenarios
+
+// Feeders F1 and F2, and lamps L1 to L4 on F2, are all in the north. Shifts count from `began`.
+data Town { city: City, red: Worker, blue: Worker, green: Worker, began: Moment }
+
+fn with_town(scene: fn(Town)) { with_server(() => scene(new_town())) }
+
+fn new_town() -> Town {
+  for feeder in ["F1", "F2"] { add_feeder(feeder, "north") }
+  for number in 1..=4 { add_lamp("L{number}", "F2", "north") }
+
+  (red, blue, green) = (hire("red", "crew"), hire("blue", "crew"), hire("green", "crew"))
+  city = City {
+    clerk: hire("cleo", "clerk").client,
+    dispatcher: hire("dee", "dispatcher").client,
+    inspector: hire("ivan", "inspector").client,
+    crew: red,
+    other_crew: blue,
+  }
+
+  Town { city, red, blue, green, began: Clock.now() }
+}
+
+fn Town.report_urgent(self, lamp: Str) -> Text { @city.send_report(lamp, "urgent").text_at("id") }
+
+fn Town.deadline(self, ticket: Str) -> Moment {
+  time.parse(@city.ticket(ticket).text_at("deadline")) else panic("it's a time")
+}
+
+fn Town.plan(self, crew: Worker, from: Duration, until: Duration, max_stops: Int = 12) -> Reply {
+  @city.send_shift(crew, "north", @began + from, @began + until, max_stops)
+}
+
+fn Town.tonight(self, crew: Worker, max_stops: Int = 12) -> Reply { @plan(crew, 0h, 8h, max_stops) }
+fn Town.stops(self, planned: Reply) -> List<Text> { @city.stops(planned.text_at("id")) }
+
+fn Town.is_active(self, planned: Reply) -> Bool {
+  @city.dispatcher.get("/rounds/{planned.text_at("id")}").text_at("status") == "active"
+}
+
+// Returns a new round's `stops_planned` and `taken_over`.
+fn counts(planned: Reply) -> (Int, Int) {
+  expect planned.status() == 201
+  (planned.int_at("stops_planned"), planned.int_at("taken_over"))
+}
+
+// The ids of three jobs, and the reply to the plan that put them on Red's round in six days.
+data Booked { f1: Text, l1: Text, l2: Text, round: Reply }
+
+fn Town.book_next_week(self) -> Booked {
+  (f1, l1, l2) = (@city.report_fault("F1"), @report_urgent("L1"), @city.report("L2"))
+  round = @plan(@red, 144h, 152h)
+  expect counts(round) == (3, 0)
+  Booked { f1, l1, l2, round }
+}
+
+test "tonight's round takes a fault and an urgent lamp over from next week's" {
+  with_town(town => {
+    Booked { f1, l1, round: later, .. } = town.book_next_week()
+    deadlines = (town.deadline(l1), town.city.fault(f1).text_at("deadline"))
+    tonight = town.tonight(town.blue)
+    expect counts(tonight) == (2, 2)
+    expect town.stops(tonight) == ["F1", "L1"] and town.stops(later) == ["L2"]
+    expect (town.deadline(l1), town.city.fault(f1).text_at("deadline")) == deadlines
+
+    for path in ["/tickets/{l1}", "/faults/{f1}"] {
+      expect town.city.clerk.get(path).text_at("status") == "planned"
+      history = town.city.clerk.get("{path}/history")
+      expect column(history, "items", "what") == ["reported", "planned", "taken_over"]
+      expect history.text_at("items.2.by_name") == "dee" and history.text_at("items.2.note") == ""
+    }
+
+    expect refusal(town.red.repair(l1)) == "403 not_your_round"
+    expect refusal(town.red.restore(f1)) == "403 not_your_round"
+    expect town.blue.repair(l1).status() == 200
+    expect each(town.blue.client, town.city.dispatcher).post("/faults/{f1}/restore", `{}`).status()
+      == 200
+  })
+}
+
+test "open and planned jobs are in one queue, and one that doesn't fit stays where it was" {
+  with_town(town => {
+    later = town.book_next_week().round
+    (l3, l4) = (town.report_urgent("L3"), town.city.report("L4"))
+    blue = town.tonight(town.blue, max_stops: 1)
+    expect counts(blue) == (1, 1)
+    expect town.stops(blue) == ["F1"] and town.stops(later) == ["L1", "L2"]
+
+    green = town.tonight(town.green, max_stops: 2)
+    expect counts(green) == (2, 1) and town.stops(green) == ["L1", "L3"]
+    expect town.city.happenings("/tickets/{l3}") == ["reported", "planned"]
+    expect town.city.statuses([l4]) == ["open"]
+    expect town.stops(blue) == ["F1"] and town.stops(later) == ["L2"]
+  })
+}
+
+test "a job is taken over by a shift that ends as its own starts, but by none that ends later" {
+  with_town(town => {
+    _ = town.report_urgent("L1")
+    later = town.plan(town.red, 8h, 16h)
+    expect refusal(town.plan(town.blue, 0h, 8h + 1s)) == "409 nothing_to_plan"
+    expect refusal(town.plan(town.green, 16h, 24h)) == "409 nothing_to_plan"
+    expect town.stops(town.tonight(town.blue)) == ["L1"]
+    expect town.is_active(later) and town.stops(later) == []
+  })
+}
+
+test "a routine lamp whose shift starts in time is only taken over once it's urgent" {
+  with_town(town => {
+    l2 = town.city.report("L2")
+    deadline = town.deadline(l2)
+    expect counts(town.city.send_shift(town.red, "north", deadline - 1s, deadline + 8h)) == (1, 0)
+    expect refusal(town.tonight(town.blue)) == "409 nothing_to_plan"
+
+    expect town.report_urgent("L2") == l2
+    expect town.stops(town.tonight(town.blue)) == ["L2"]
+    expect town.deadline(l2) == deadline
+    expect time.parse(town.city.ticket(l2).text_at("reported_at")) == deadline - day * 7
+  })
+}
+
+test "a routine lamp is taken over from a shift that starts at its deadline" {
+  with_town(town => {
+    deadline = town.deadline(town.city.report("L2"))
+    expect counts(town.city.send_shift(town.red, "north", deadline, deadline + 8h)) == (1, 0)
+    tonight = town.tonight(town.blue)
+    expect counts(tonight) == (1, 1) and town.stops(tonight) == ["L2"]
+  })
+}
+
+test "a job that was taken over can be held or reopened, and doesn't go back" {
+  with_town(town => {
+    Booked { f1, l1, l2, round: later } = town.book_next_week()
+    tonight = town.tonight(town.blue)
+    _ = town.city.report_fault("F2")
+    expect town.city.statuses([l1, l2]) == ["held", "held"]
+    expect [l1, l2].all(id => town.city.ticket(id).json_at("round") == "null")
+
+    expect town.city.end(tonight.text_at("id")).status() == 204
+    expect town.city.fault(f1).text_at("status") == "open" and town.stops(later) == []
+  })
+}
+
+test "a job that has moved to another area is taken over there" {
+  with_town(town => {
+    _ = town.report_urgent("L1")
+    later = town.plan(town.red, 144h, 152h)
+    add_lamp("L1", "F2", "south")
+    expect town.stops(later) == ["L1"]
+    expect refusal(town.tonight(town.blue)) == "409 nothing_to_plan"
+    expect town.stops(town.city.send_shift(town.blue, "south", town.began, town.began + 8h))
+      == ["L1"]
+  })
+}
+
+test "a refused plan moves nothing, and a crew can take a job over from its own later round" {
+  with_town(town => {
+    Booked { l1, round: later, .. } = town.book_next_week()
+    add_lamp("S1", "F2", "south")
+    _ = town.city.report("S1")
+    expect counts(town.city.send_plan(town.blue, "south")) == (1, 0)
+
+    expect refusal(town.tonight(town.blue)) == "409 crew_busy"
+    expect refusal(town.plan(town.green, 0h, 25h)) == "422 bad_shift"
+    expect town.stops(later) == ["F1", "L1", "L2"]
+    expect town.city.happenings("/tickets/{l1}") == ["reported", "planned"]
+    expect counts(town.tonight(town.red)) == (2, 2)
+  })
+}
+
+test "stops that can't be taken over don't hide one behind them that can" {
+  with_town(town => {
+    for lamp in ["L1", "L2", "L3"] { _ = town.report_urgent(lamp) }
+    expect counts(town.tonight(town.green, max_stops: 2)) == (2, 0)
+    expect counts(town.plan(town.red, 144h, 152h)) == (1, 0)
+    expect town.stops(town.tonight(town.blue, max_stops: 1)) == ["L3"]
+  })
+}
+
+test "of two jobs that are due together the first reported goes first, whichever is planned" {
+  with_town(town => {
+    // A routine lamp that turns urgent keeps its deadline, which a report six days later can share.
+    first = town.city.report("L1")
+    _ = town.report_urgent("L1")
+    is_first_planned = each(true, false)
+    if not is_first_planned { add_lamp("L1", "F2", "south") }
+    move_clock(town.deadline(first) - day - Clock.now())
+    second = town.report_urgent("L2")
+    expect town.deadline(second) == town.deadline(first)
+
+    expect counts(town.plan(town.red, 168h, 176h, max_stops: 1)) == (1, 0)
+    add_lamp("L1", "F2", "north")
+    expect town.stops(town.plan(town.blue, 144h, 152h, max_stops: 1)) == ["L1"]
+  })
+}
