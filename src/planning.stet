@@ -128,37 +128,113 @@ fn choose_jobs(state: State, round: Round, room: RoundSize) -> Jobs {
     }
   }
 
-  faults = choose_faults(state, round, room)
-  Jobs { faults, tickets: choose_tickets(state, round, room - faults.size) }
+  faults = most_pressing(open_faults(state, round, room), movable_faults(state, round, room), room)
+  lamp_room = room - faults.size
+  tickets = most_pressing(
+    open_tickets(state, round, lamp_room),
+    movable_tickets(state, round, lamp_room),
+    lamp_room,
+  )
+  Jobs { faults: faults.map(job => copy job.id), tickets: tickets.map(job => copy job.id) }
 }
 
-fn choose_faults(state: State, round: Round, room: Size) -> List<Text> {
-  open = state.faults.all_by(it => it.queue).under(("open", round.area)).limit(room).to_list()
-  var movable = List<Candidate>()
-  for id in state.faults.all_by(it => it.queue).under(("planned", round.area)).keys() {
-    if movable.size == room { break }
-    fault = state.faults.get(id) else panic("the index has just found it")
-    if later_start(state, fault.round, round) is not none {
-      movable.push(fault_candidate(id, fault))
+fn open_faults(state: State, round: Round, room: Size) -> List<Candidate> {
+  claim every job in result {
+    waiting_fault(state, round, job.id) is some(fault) and job == fault_candidate(job.id, fault)
+  }
+
+  claim every id: Text {
+    if waiting_fault(state, round, id) is some(fault) and fault.status is :open {
+      is_fair_to(fault_candidate(id, fault), result, room)
     }
   }
 
-  most_pressing(open.map(((id, fault)) => fault_candidate(id, fault)) + movable, room)
+  rows = state.faults.all_by(it => it.queue).under(("open", round.area)).limit(room).to_list()
+  rows.map(((id, fault)) => fault_candidate(id, fault))
 }
 
-fn choose_tickets(state: State, round: Round, room: Size) -> List<Text> {
-  open = state.tickets.all_by(it => it.queue).under(("open", round.area)).limit(room).to_list()
-  var movable = List<Candidate>()
-  for id in state.tickets.all_by(it => it.queue).under(("planned", round.area)).keys() {
-    if movable.size == room { break }
+fn movable_faults(state: State, round: Round, room: Size) -> List<Candidate> {
+  claim every job in result {
+    waiting_fault(state, round, job.id) is some(fault) and job == fault_candidate(job.id, fault)
+  }
+
+  claim every id: Text {
+    if waiting_fault(state, round, id) is some(fault) and fault.status is :planned {
+      is_fair_to(fault_candidate(id, fault), result, room)
+    }
+  }
+
+  ids = state.faults.all_by(it => it.queue).under(("planned", round.area)).keys()
+  var found = List<Candidate>()
+  for done, id in ids {
+    invariant found.size <= room
+    invariant every job in found {
+      ids[..done].has(job.id)
+        and waiting_fault(state, round, job.id) is some(row)
+        and job == fault_candidate(job.id, row)
+    }
+
+    invariant every seen in ids[..done] {
+      if waiting_fault(state, round, seen) is some(row) { found.has(fault_candidate(seen, row)) }
+    }
+
+    if found.size == room { break }
+    fault = state.faults.get(id) else panic("the index has just found it")
+    if later_start(state, fault.round, round) is not none { found.push(fault_candidate(id, fault)) }
+  }
+
+  found
+}
+
+fn open_tickets(state: State, round: Round, room: Size) -> List<Candidate> {
+  claim every job in result {
+    waiting_ticket(state, round, job.id) is some(ticket) and job == ticket_candidate(job.id, ticket)
+  }
+
+  claim every id: Text {
+    if waiting_ticket(state, round, id) is some(ticket) and ticket.status is :open {
+      is_fair_to(ticket_candidate(id, ticket), result, room)
+    }
+  }
+
+  rows = state.tickets.all_by(it => it.queue).under(("open", round.area)).limit(room).to_list()
+  rows.map(((id, ticket)) => ticket_candidate(id, ticket))
+}
+
+fn movable_tickets(state: State, round: Round, room: Size) -> List<Candidate> {
+  claim every job in result {
+    waiting_ticket(state, round, job.id) is some(ticket) and job == ticket_candidate(job.id, ticket)
+  }
+
+  claim every id: Text {
+    if waiting_ticket(state, round, id) is some(ticket) and ticket.status is :planned {
+      is_fair_to(ticket_candidate(id, ticket), result, room)
+    }
+  }
+
+  ids = state.tickets.all_by(it => it.queue).under(("planned", round.area)).keys()
+  var found = List<Candidate>()
+  for done, id in ids {
+    invariant found.size <= room
+    invariant every job in found {
+      ids[..done].has(job.id)
+        and waiting_ticket(state, round, job.id) is some(row)
+        and job == ticket_candidate(job.id, row)
+    }
+
+    invariant every seen in ids[..done] {
+      if waiting_ticket(state, round, seen) is some(row) { found.has(ticket_candidate(seen, row)) }
+    }
+
+    if found.size == room { break }
     ticket = state.tickets.get(id) else panic("the index has just found it")
     starts = later_start(state, ticket.round, round) else continue
     if ticket.urgency is :urgent or ticket.deadline <= starts {
-      movable.push(ticket_candidate(id, ticket))
+      found.push(ticket_candidate(id, ticket))
     }
   }
 
-  most_pressing(open.map(((id, ticket)) => ticket_candidate(id, ticket)) + movable, room)
+  found
 }
 
 // Returns when the round with this id starts, if the new one has ended by then.
@@ -179,9 +255,63 @@ fn ticket_candidate(id: Str, ticket: Ticket) -> Candidate {
 }
 
 // A tie goes to the lower id, which is the earlier report, as it does in the indexes.
-fn most_pressing(candidates: [Candidate], room: Size) -> List<Text> {
-  queue = candidates.sorted_by(it => (it.place, it.deadline, it.id[..]))
-  queue.first_items(room).map(it => copy it.id)
+fn most_pressing(open: [Candidate], movable: [Candidate], room: Size) -> List<Candidate> {
+  claim result.size <= room
+  claim every job in result { open.has(job) or movable.has(job) }
+  claim every job: Candidate {
+    if is_fair_to(job, open, room) or is_fair_to(job, movable, room) {
+      is_fair_to(job, result, room)
+    }
+  }
+
+  queue = (open + movable).sorted_by(job => (job.place, job.deadline, job.id[..]))
+  prove every i in 0..queue.size, j in i..queue.size { not is_ahead(queue[j], queue[i]) }
+  prove every job: Candidate {
+    if is_fair_to(job, open, room) or is_fair_to(job, movable, room) {
+      is_fair_to(job, queue.first_items(room), room)
+    }
+  } by {
+    keeps_fairness(job, open, movable, queue, room)
+  }
+
+  copy queue.first_items(room)
+}
+
+proof fn keeps_fairness(
+  job: Candidate,
+  open: [Candidate],
+  movable: [Candidate],
+  queue: [Candidate],
+  room: Size,
+) {
+  require is_permutation(queue, open + movable)
+  require every i in 0..queue.size, j in i..queue.size { not is_ahead(queue[j], queue[i]) }
+  claim if is_fair_to(job, open, room) or is_fair_to(job, movable, room) {
+    is_fair_to(job, queue[..min(room, queue.size)], room)
+  }
+
+  prove queue.count(it => not is_ahead(job, it))
+    == open.count(it => not is_ahead(job, it)) + movable.count(it => not is_ahead(job, it))
+
+  if open.has(job) or movable.has(job) {
+    prove queue.has(job)
+  } else if is_fair_to(job, open, room) or is_fair_to(job, movable, room) {
+    prove queue.count(it => not is_ahead(job, it)) >= room
+    if room > 0 and is_ahead(job, queue[room - 1]) {
+      prove queue[room - 1..].count(it => not is_ahead(job, it)) == 0
+      prove queue[..room - 1].count(it => not is_ahead(job, it)) <= room - 1
+      prove false
+    }
+  }
+}
+
+spec fn is_ahead(job: Candidate, other: Candidate) -> Bool {
+  job.place < other.place or (job.place == other.place and job.deadline < other.deadline)
+}
+
+// The job was chosen, or else the room is full of jobs that are at least as pressing.
+spec fn is_fair_to(job: Candidate, chosen: [Candidate], room: Int) -> Bool {
+  chosen.has(job) or (chosen.size == room and every other in chosen { not is_ahead(job, other) })
 }
 
 fn add_faults(edit state: State, edit tx: Tx, round_id: Str, ids: [Text]) {
