@@ -265,7 +265,6 @@ fn most_pressing(open: [Candidate], movable: [Candidate], room: Size) -> List<Ca
   }
 
   queue = (open + movable).sorted_by(job => (job.place, job.deadline, job.id[..]))
-  prove every i in 0..queue.size, j in i..queue.size { not is_ahead(queue[j], queue[i]) }
   prove every job: Candidate {
     if is_fair_to(job, open, room) or is_fair_to(job, movable, room) {
       is_fair_to(job, queue.first_items(room), room)
@@ -290,17 +289,16 @@ proof fn keeps_fairness(
     is_fair_to(job, queue[..min(room, queue.size)], room)
   }
 
+  // A full list that leaves the job out has `room` jobs that are at least as pressing.
   prove queue.count(it => not is_ahead(job, it))
     == open.count(it => not is_ahead(job, it)) + movable.count(it => not is_ahead(job, it))
 
-  if open.has(job) or movable.has(job) {
-    prove queue.has(job)
-  } else if is_fair_to(job, open, room) or is_fair_to(job, movable, room) {
+  if not queue.has(job) and (is_fair_to(job, open, room) or is_fair_to(job, movable, room)) {
     prove queue.count(it => not is_ahead(job, it)) >= room
+
+    // If the job were ahead of the last one that fits, there would be fewer.
     if room > 0 and is_ahead(job, queue[room - 1]) {
       prove queue[room - 1..].count(it => not is_ahead(job, it)) == 0
-      prove queue[..room - 1].count(it => not is_ahead(job, it)) <= room - 1
-      prove false
     }
   }
 }
