@@ -6,8 +6,11 @@ import ./main
 
 const admin_token = "an-admin-token-for-tests"
 
-pub fn with_server(scene: fn()) {
-  scenarios.run(main.main, settings: ["ADMIN_TOKENS=root:{admin_token}"], scene)
+pub fn with_server(scene: fn()) { with_saved_data([], scene) }
+
+// Starts the server on a disk that has these files.
+pub fn with_saved_data(files: [(Str, [u8])], scene: fn()) {
+  scenarios.run(main.main, settings: ["ADMIN_TOKENS=root:{admin_token}"], files: files, scene)
 }
 
 pub fn admin() -> TestClient {

@@ -1,8 +1,10 @@
 // Scenes in which an earlier round takes jobs over from a later one.
 
 import time
-import server/scenarios { Reply, day, move_clock }
-import ./city { add_feeder, add_lamp, column, hire, refusal, with_server, City, Worker }
+import server/scenarios { Reply, day, kill, move_clock, start }
+import ./city {
+  add_feeder, add_lamp, column, hire, refusal, with_saved_data, with_server, City, Worker,
+}
 
 with scenarios
 
@@ -197,5 +199,23 @@ test "of two jobs that are due together the first reported goes first, whichever
     expect counts(town.plan(town.red, 168h, 176h, max_stops: 1)) == (1, 0)
     add_lamp("L1", "F2", "north")
     expect town.stops(town.plan(town.blue, 144h, 152h, max_stops: 1)) == ["L1"]
+  })
+}
+
+// The last version without takeovers saved these in a scene, after the steps of `book_next_week`.
+const old_files: [(Str, [u8])] = embed "../test/before_takeover/"
+
+test "a round that an earlier version saved gives up its jobs in the same way" {
+  with_saved_data(old_files, () => {
+    town = new_town()
+    later = town.city.dispatcher.get("/rounds").text_at("items.0.id")
+    expect refusal(town.plan(town.blue, 0h, 25h)) == "422 bad_shift"
+    expect town.city.stops(later) == ["F1", "L1", "L2"]
+
+    tonight = town.tonight(town.blue)
+    expect counts(tonight) == (2, 2)
+    kill()
+    start([])
+    expect town.stops(tonight) == ["F1", "L1"] and town.city.stops(later) == ["L2"]
   })
 }

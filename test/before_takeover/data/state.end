@@ -1,0 +1,2 @@
+
+2589592792 5585 19 2 2545
