@@ -1,7 +1,9 @@
 // Scenes in which an earlier round takes jobs over from a later one.
 
+import tasks
 import time
 import server/scenarios { Reply, day, kill, move_clock, start }
+import server/two_worlds
 import ./city {
   add_feeder, add_lamp, column, hire, refusal, with_saved_data, with_server, City, Worker,
 }
@@ -217,5 +219,91 @@ test "a round that an earlier version saved gives up its jobs in the same way" {
     kill()
     start([])
     expect town.stops(tonight) == ["F1", "L1"] and town.city.stops(later) == ["L2"]
+  })
+}
+
+test "of two rounds for tonight that are planned together, only one takes a job over" {
+  with_town(town => {
+    Booked { l1, round: later, .. } = town.book_next_week()
+    crews = [town.blue, town.green]
+    replies = simulate(only: [], () => tasks.map_index(2, i => town.tonight(crews[i])))
+    [won, lost] = replies.sorted_by(reply => reply.status()) else panic("there are two")
+    expect counts(won) == (2, 2) and refusal(lost) == "409 nothing_to_plan"
+    expect town.stops(won) == ["F1", "L1"] and town.stops(later) == ["L2"]
+    expect town.city.happenings("/tickets/{l1}") == ["reported", "planned", "taken_over"]
+  })
+}
+
+test "whichever of two rounds is planned first, the job ends up on the earlier shift" {
+  with_town(town => {
+    later = town.book_next_week().round
+    (tonight, tomorrow) = simulate(only: [], () => {
+      tasks.all(() => town.tonight(town.blue), () => town.plan(town.green, 24h, 32h))
+    })
+
+    expect town.stops(tonight) == ["F1", "L1"] and town.stops(later) == ["L2"]
+    if tomorrow.status() == 201 {
+      expect town.stops(tomorrow) == []
+    } else {
+      expect refusal(tomorrow) == "409 nothing_to_plan"
+    }
+  })
+}
+
+test "a lamp that's repaired as it's taken over is either done or on the new round" {
+  with_town(town => {
+    l1 = town.book_next_week().l1
+    (repair, tonight) =
+      simulate(only: [], () => tasks.all(() => town.red.repair(l1), () => town.tonight(town.blue)))
+
+    if repair.status() == 200 {
+      expect town.stops(tonight) == ["F1"] and town.city.statuses([l1]) == ["awaiting_check"]
+    } else {
+      expect refusal(repair) == "403 not_your_round" and town.stops(tonight) == ["F1", "L1"]
+    }
+  })
+}
+
+test "whatever fails, a new round and the jobs that it takes over are saved together" {
+  with_town(town => {
+    Booked { l1, round: later, .. } = town.book_next_week()
+    reply = simulate(() => town.tonight(town.blue))
+
+    rounds = column(town.blue.client.get("/rounds"), "items", "id")
+    is_saved = not rounds.is_empty()
+    if reply.end is :status(201) { expect is_saved }
+    expect town.city.happenings("/tickets/{l1}").has("taken_over") == is_saved
+    if is_saved {
+      expect town.city.stops(rounds[0]) == ["F1", "L1"] and town.stops(later) == ["L2"]
+    } else {
+      expect town.stops(later) == ["F1", "L1", "L2"]
+    }
+  })
+}
+
+test "a crew that loses a job doesn't learn which crew or shift took it" {
+  set_time_limit(5m)
+  two_worlds.run(with_server, worlds => {
+    town = new_town()
+    Booked { f1, l1, l2, .. } = town.book_next_week()
+    planned = worlds.secretly_either(
+      owner: town.city.dispatcher,
+      outsiders: [town.red.client, town.city.clerk, town.city.inspector],
+      () => town.tonight(town.blue),
+      () => town.plan(town.green, 24h, 30h),
+    )
+
+    expect counts(planned) == (2, 2)
+    for outsider in [town.red.client, town.city.clerk, town.city.inspector] {
+      expect outsider.post("/tickets/{l1}/repair", `{}`).status() == 403
+      expect outsider.post("/faults/{f1}/restore", `{}`).status() == 403
+    }
+
+    expect town.red.repair(l2).status() == 200 and town.city.check(l2, is_lit: true).status() == 200
+    worlds.also_get([
+      "/tickets/{l1}/history",
+      "/faults/{f1}/history",
+      "/rounds/{planned.text_at("id")}",
+    ])
   })
 }
