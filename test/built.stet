@@ -4,10 +4,12 @@
 import exec
 import json
 import settings
+import tasks
 import web
 
 pub const admin_token: Literal = "an-admin-token-for-this-script"
 pub const round_size = 100
+const callers = 20
 
 pub fn start(memory: Setting = "1G") -> exec.Child {
   program = settings.program("PROGRAM") else panic("PROGRAM isn't set")
@@ -54,6 +56,20 @@ pub fn remove(admin: web.Client, person: Str) -> Int {
 }
 
 fn status_of(sent: web.SendResult) -> Int { sent.status() else panic("the server didn't answer") }
+
+// Registers a feeder with enough lamps for one round, and reports them all.
+pub fn darken_street(admin: web.Client, clerk: web.Client, feeder: Str) {
+  place = json.object().put("area", "north").put("location", "Elm St")
+  check("a feeder is saved", put(admin, "/feeders/{feeder}", (copy place).finish()) == 200)
+  details = place.put("feeder", feeder).finish()
+  _ = tasks.map_index(callers, first => {
+    for number in first..round_size by callers {
+      lamp = "{feeder}-{number}"
+      check("a lamp is saved", put(admin, "/lamps/{lamp}", details) == 200)
+      _ = post(clerk, "/tickets", json.object().put("lamp", lamp).finish())
+    }
+  })
+}
 
 // Returns the body that asks for a round of the largest size.
 pub fn full_round(crew: Str, area: Str, starts: Moment, length: Duration) -> Text {

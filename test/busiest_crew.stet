@@ -1,30 +1,12 @@
 // Gives one crew as many full rounds as the built server will let it have, and then removes it.
 
 import exec
-import json
-import tasks
-import web
-import ./built { admin_token, check, client, count_lamp_stops, full_round, hire, post, put, remove }
-import ./built { round_size, start, try_post }
+import ./built { admin_token, check, client, count_lamp_stops, darken_street, full_round, hire }
+import ./built { remove, round_size, start, try_post }
 
 // A week of these is 672 rounds, which is far more than one change could end.
 const shift = 15m
 const shifts = 672
-const callers = 20
-
-// Registers a feeder with enough lamps for one round, and reports them all.
-fn darken_street(admin: web.Client, clerk: web.Client, feeder: Str) {
-  place = json.object().put("area", "north").put("location", "Elm St")
-  check("a feeder is saved", put(admin, "/feeders/{feeder}", (copy place).finish()) == 200)
-  details = place.put("feeder", feeder).finish()
-  _ = tasks.map_index(callers, first => {
-    for number in first..round_size by callers {
-      lamp = "{feeder}-{number}"
-      check("a lamp is saved", put(admin, "/lamps/{lamp}", details) == 200)
-      _ = post(clerk, "/tickets", json.object().put("lamp", lamp).finish())
-    }
-  })
-}
 
 fn main() {
   var server = start()

@@ -1,0 +1,37 @@
+// Plans for tonight on the built server, with 10,000 stops already planned in the same area.
+
+import exec
+import web
+import ./built { admin_token, check, client, count_lamp_stops, darken_street, full_round, hire }
+import ./built { post, round_size, start, try_post }
+
+const streets = 100
+
+fn book(admin: web.Client, dispatcher: web.Client, starts: Moment) -> Int {
+  planned = post(dispatcher, "/rounds", full_round(hire(admin, "crew").0, "north", starts, 8h))
+  check("a round is full", planned.at("stops_planned").int() == round_size)
+  planned.at("taken_over").int()
+}
+
+fn main() {
+  var server = start()
+  admin = client(admin_token)
+  ((_, clerk), (_, dispatcher)) = (hire(admin, "clerk"), hire(admin, "dispatcher"))
+
+  // Only the last street's shift is after its deadline, so a plan has to read past all the others.
+  now = Clock.now()
+  for street in 1..=streets {
+    darken_street(admin, clerk, "F{street}")
+    starts = if street < streets { now + 144h } else { Clock.now() + 168h }
+    check("a later round takes nothing over", book(admin, dispatcher, starts) == 0)
+  }
+
+  began = Clock.monotonic()
+  check("the last street is taken over", book(admin, dispatcher, now) == round_size)
+  Console.print("planning past {streets * round_size} stops took {Clock.monotonic() - began}")
+
+  another = full_round(hire(admin, "crew").0, "north", now, 8h)
+  check("the others can wait", try_post(dispatcher, "/rounds", another) == 409)
+  check("no stop is lost or doubled", count_lamp_stops(dispatcher) == streets * round_size)
+  check("the server stops cleanly", exec.stop(server, :term, 10s) is :exited(0))
+}
