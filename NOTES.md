@@ -53,8 +53,8 @@ None.
 - History is kept forever, with no quota, since it's the city's record and its writers are staff.
 - Once memory is three quarters full, a write that adds data gets 507. A small reserve is kept for a
   new fault, for moving a reported lamp onto a feeder that's down, and for removing a person.
-- A shift lasts at most 24 hours, and has to be under way or start within 7 days. A round keeps
-  its crew busy even if it has no stops left.
+- A shift lasts at most 24 hours, and has to be under way or start within 7 days. That's by the
+  server's clock, in whole milliseconds. A round keeps its crew busy even if it has no stops left.
 - A crew's 51st active round is refused.
 - A new round chooses from one queue, of its area's open jobs and those that it may take over:
   faults, urgent lamps, then routine ones, each by earliest deadline, and then by first report.

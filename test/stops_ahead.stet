@@ -3,7 +3,7 @@
 import exec
 import web
 import ./built { admin_token, check, client, count_lamp_stops, darken_street, full_round, hire }
-import ./built { post, round_size, start, try_post }
+import ./built { list, post, round_size, start, try_post }
 
 const streets = 100
 
@@ -13,16 +13,23 @@ fn book(admin: web.Client, dispatcher: web.Client, starts: Moment) -> Int {
   planned.at("taken_over").int()
 }
 
+// A routine deadline is also as far ahead as a shift may start, so this asks the server for it. Our
+// own clock is finer than the server's whole milliseconds, and could be just over that limit.
+fn last_open_deadline(clerk: web.Client) -> Moment {
+  deadlines = list(clerk, "tickets", "open").map(it => it.at("deadline").decode<Moment>())
+  deadlines.max() else panic("a street is dark")
+}
+
 fn main() {
   var server = start()
   admin = client(admin_token)
   ((_, clerk), (_, dispatcher)) = (hire(admin, "clerk"), hire(admin, "dispatcher"))
 
-  // Only the last street's shift is after its deadline, so a plan has to read past all the others.
+  // Only the last street is due by the start of its shift, so a plan has to read past the others.
   now = Clock.now()
   for street in 1..=streets {
     darken_street(admin, clerk, "F{street}")
-    starts = if street < streets { now + 144h } else { Clock.now() + 168h }
+    starts = if street < streets { now + 144h } else { last_open_deadline(clerk) }
     check("a later round takes nothing over", book(admin, dispatcher, starts) == 0)
   }
 
