@@ -7,32 +7,40 @@ None.
 1. No crew is sent to a lamp whose feeder is down, even if the stop was already planned.
 2. A ticket closes only when an inspector has seen the lamp lit. Neither a repair nor a restored
    feeder closes it, and when its feeder is restored it awaits a check.
-3. A job's deadline never moves: not for a repeat report, a feeder fault, a failed check or a
-   takeover.
+3. A job's deadline never moves: not for a repeat report, a feeder fault, a failed check, a
+   takeover or any other change to a round.
 4. A lamp has one ticket at a time, and a feeder one fault. A repeat report joins it.
 5. No job is forgotten. It isn't deleted, held back once its feeder works, or left on a round that
    has ended.
-6. Everyone acts only within their role, and a crew only on its own stops.
+6. Everyone acts only within their role, and a crew only on its own stops. A crew only reports a
+   feeder that supplies one of the lamps now on its rounds.
 7. A closed ticket or a restored fault never changes, and an urgent ticket never becomes routine.
 8. A live job is in the same area as its lamp or its feeder, and is only planned into a round there.
-   It's on one round at most, and stays there until it's done, held back or taken over, or the round
-   ends.
+   It's on one round at most, and stays there until it's done, held back, handed back or taken
+   over, or the round ends.
 9. A round keeps the crew, area and shift that it was planned with, and once it ends it stays ended.
 10. An active round has a crew, and a crew's active rounds never overlap.
 11. A crew has at most 50 active rounds, each of at most 100 stops, so it can always be removed.
-12. A job goes straight from one round to another only when a dispatcher plans a new round that
-    takes it over, so never to a later or overlapping shift. All three of these have to hold:
-    - The job is in the new round's area now, whatever the area of the round that it's on.
-    - That round's shift starts at or after the end of the new round's shift.
+12. A job goes straight from one round to another only when a dispatcher has a round take it over,
+    by planning it, filling it or naming the job. So it never goes to a later or overlapping shift.
+    All three of these have to hold:
+    - The job is in the taking round's area now, whatever the area of the round that it's on.
+    - The shift of the round that it's on starts at or after the end of the taking round's shift.
     - The job is a feeder fault, a lamp that's urgent now, or a routine lamp whose deadline is no
       later than the start of that later shift.
+13. Only a job's crew or a dispatcher hands it back, with a note that isn't blank.
+14. Filling never gives a round a job that was ever handed back from it. Naming the job may.
+15. No job joins a round whose shift has reached its end.
 
 ## Other rules
 - An urgent lamp or a feeder is due 24 hours after its report, and a routine lamp 7 days. Time spent
   held back counts.
 - An urgent repeat report makes a ticket urgent, so it's planned sooner, but it keeps its deadline.
-- A clerk or a dispatcher reports a feeder fault. The crew whose round it's on restores it, or a
-  dispatcher does, as when the power company made the repair.
+- A clerk or a dispatcher reports a fault on any feeder. The crew whose round it's on restores it,
+  or a dispatcher does, as when the power company made the repair.
+- A lamp on any of a crew's active rounds lets it report that lamp's feeder, even before the shift
+  or in the hour after it. A feeder that's down has no lamp on a round, so a crew can't repeat a
+  report, even if the fault is its own stop.
 - A fifth role, the admin, issues tokens and keeps the list of lamps and feeders, and does nothing
   else.
 - A crew is one person to the service, with one token. A role can't be changed and a token can't be
@@ -67,8 +75,14 @@ None.
   though a dispatcher may still restore a fault. Its history gains one event, `taken_over`, by the
   dispatcher, which names no crew or shift. If the new round ends first, the job is `open`, and
   doesn't go back.
-- A round that loses a job in that way stays active, even with no stops, and isn't filled up again.
+- A round that loses a job stays active, even with no stops. Only a dispatcher fills it up again.
+- A job that's handed back keeps its place in the queue, so any other round may take it at once,
+  even one of the same crew's. A dispatcher's hand-back counts just as the crew's does.
+- A job's `hand_back_note` stays through later rounds, and after it's closed or restored. A lamp's
+  next ticket, or a feeder's next fault, starts with none, and no round passes over it.
+- A named job that's already on the round is skipped, even if it has since moved to another area.
+  The limit of 100 ids counts those that are skipped.
 - A planned job stays on its round when its lamp or feeder moves to another area, unless it's taken
   over. The crew that was sent still goes, and sees the new location.
-- A round ends by itself an hour after its shift. Until then its crew can record repairs, even
-  before the shift starts.
+- A round ends by itself an hour after its shift. Until then its crew can record repairs and hand
+  stops back, even before the shift starts.
