@@ -43,6 +43,7 @@ table may(role: Role, action: Action) -> Bool {
   :admin                | :keep_register  => true
   :clerk                | :report_lamp    => true
   :clerk or :dispatcher | :report_fault   => true
+  :crew                 | :report_fault   => true
   :crew or :dispatcher  | :restore_feeder => true
   :inspector            | :check_lamp     => true
   :dispatcher           | :plan_rounds    => true

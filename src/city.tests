@@ -30,6 +30,10 @@ pub data Worker { id: Text, client: TestClient }
 pub fn Worker.repair(self, ticket: Str) -> Reply { @client.post("/tickets/{ticket}/repair", `{}`) }
 pub fn Worker.restore(self, fault: Str) -> Reply { @client.post("/faults/{fault}/restore", `{}`) }
 
+pub fn Worker.report_fault(self, feeder: Str) -> Reply {
+  @client.post("/faults", body([("feeder", feeder)]))
+}
+
 pub fn hire(name: Str, role: Str) -> Worker {
   reply = admin().post("/people", body([("name", name), ("role", role)]))
   Worker { id: reply.text_at("id"), client: as_user(name).with_login(reply) }
@@ -62,6 +66,10 @@ pub fn new_city() -> City {
     for number in 1..=lamps { add_lamp("{feeder}{number}", feeder, area) }
   }
 
+  hire_staff()
+}
+
+fn hire_staff() -> City {
   City {
     clerk: hire("cleo", "clerk").client,
     dispatcher: hire("dee", "dispatcher").client,
@@ -72,6 +80,21 @@ pub fn new_city() -> City {
 }
 
 pub fn with_city(scene: fn(City)) { with_server(() => scene(new_city())) }
+
+// A larger city, in which feeder F1 supplies L1 to L3 and S1, and F2 supplies L4 to L6. Only S1 is
+// in the south. The scene is also given the two crews, Red and Blue.
+pub fn with_streets(scene: fn(City, Worker, Worker)) {
+  with_server(() => {
+    for feeder in ["F1", "F2"] { add_feeder(feeder, "north") }
+    for number in 1..=6 {
+      add_lamp("L{number}", if number <= 3 { "F1" } else { "F2" }, "north")
+    }
+
+    add_lamp("S1", "F1", "south")
+    city = hire_staff()
+    scene(city, city.crew, city.other_crew)
+  })
+}
 
 // Returns one field of each item in a reply's list.
 pub fn column(reply: Reply, list: Str, field: Str) -> List<Text> {
@@ -134,6 +157,12 @@ pub fn City.send_plan(self, crew: Worker, area: Str, max_stops: Int = 12) -> Rep
 
 // Returns the round's id.
 pub fn City.plan(self, crew: Worker, area: Str) -> Text { @send_plan(crew, area).text_at("id") }
+
+// The same, for a round in the north whose shift is hours 144 to 152.
+pub fn City.plan_next_week(self, crew: Worker) -> Text {
+  now = Clock.now()
+  @send_shift(crew, "north", now + 144h, now + 152h).text_at("id")
+}
 
 // Returns the feeders and then the lamps that a round still has to visit.
 pub fn City.stops(self, round: Str) -> List<Text> {

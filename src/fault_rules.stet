@@ -8,7 +8,8 @@ fn check_faults(before: State, after: State, edit tx: Tx) {
   proved require kept_faults
 
   fault_steps_in_order = after.faults.all_changes(before.faults, (_, was, fault) => {
-    may_step_fault(was?.status, fault?.status, tx.role, before.is_crew_of(was?.round, tx))
+    is_its_crew = before.is_crew_of(was?.round, tx)
+    may_step_fault(was?.status, fault?.status, tx.role, is_its_crew, before.may_report(fault, tx))
   })
 
   kept_fault_steps =
@@ -24,11 +25,11 @@ fn check_faults(before: State, after: State, edit tx: Tx) {
   proved require kept_one_fault
 
   only_joins = after.faults.all_changes(before.faults, (_, was, fault) => {
-    keeps_fault_reports(was, fault, tx.role)
+    keeps_fault_reports(was, fault, before.may_report(fault, tx))
   })
 
   kept_reports = tx.keeps_rule(
-    "only a clerk's or a dispatcher's report adds to a fault's count, and it never falls",
+    "only someone who may report a fault adds to its count, and it never falls",
     only_joins,
   )
   proved require kept_reports
@@ -51,18 +52,29 @@ fn keeps_fault(before: Fault?, after: Fault?) -> Bool {
     and fault.deadline == was.deadline
 }
 
-fn keeps_fault_reports(before: Fault?, after: Fault?, rank: Int) -> Bool {
+fn keeps_fault_reports(before: Fault?, after: Fault?, may_report: Bool) -> Bool {
   was = before else return true
   fault = after else return false
-  fault.reports == was.reports or (may_report_faults(rank) and fault.reports > was.reports)
+  fault.reports == was.reports or (may_report and fault.reports > was.reports)
 }
 
-fn may_report_faults(rank: Int) -> Bool { rank == Role.clerk.rank or rank == Role.dispatcher.rank }
+fn State.may_report(self, row: Fault?, tx: Tx) -> Bool {
+  fault = row else return false
+  tx.role == Role.clerk.rank
+    or tx.role == Role.dispatcher.rank
+    or (tx.role == Role.crew.rank and @supplies_stop_of(tx.user_id, fault.feeder))
+}
 
-fn may_step_fault(from: fault.Status?, to: fault.Status?, rank: Int, is_its_crew: Bool) -> Bool {
+fn may_step_fault(
+  from: fault.Status?,
+  to: fault.Status?,
+  rank: Int,
+  is_its_crew: Bool,
+  may_report: Bool,
+) -> Bool {
   is_dispatcher = rank == Role.dispatcher.rank
   match (from, to) {
-    (none, some(:open)) => may_report_faults(rank)
+    (none, some(:open)) => may_report
     (some(:open), some(:planned)) => is_dispatcher
     (some(:planned), some(:open)) => may_end_rounds(rank)
     (some(:open | :planned), some(:restored)) => is_dispatcher or is_its_crew

@@ -6,7 +6,7 @@ import json { Json }
 import server/http { Request, Response, SignedIn }
 import server/saved_state { Tx }
 import server/verbs { Verbs }
-import ./access
+import ./access { Role }
 import ./fault { Fault, Status }
 import ./history { EventView, Note, Remark }
 import ./paging { Listing, PageSize, Wanted }
@@ -65,9 +65,17 @@ data Report is Json { feeder: Code, note: Note = "" }
 fn report(caller: SignedIn<Text>, request: Request, sent: Report) -> Response {
   database.write(request, caller, (state, tx) => {
     access.permit(tx.role, :report_fault)
+    if tx.role == Role.crew.rank { permit_crew_report(state, tx.user_id, sent.feeder) }
     (id, fault) = take_report(edit state, edit tx, sent)
     http.json_of(if fault.reports == 1 { 201 } else { 200 }, view(state, id, fault, tx.now))
   })
+}
+
+// A feeder that isn't registered gets the same refusal whoever reports it.
+fn permit_crew_report(state: State, crew: Str, feeder: Str) {
+  if state.feeders.has(feeder) and not state.supplies_stop_of(crew, feeder) {
+    fail error.forbidden("That feeder supplies no lamp on your rounds.", code: "not_your_round")
+  }
 }
 
 fn take_report(edit state: State, edit tx: Tx, sent: Report) -> (Text, Fault) {

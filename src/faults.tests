@@ -1,5 +1,5 @@
-import server/scenarios { day, move_clock }
-import ./city { add_feeder, add_lamp, column, refusal, with_city }
+import server/scenarios { day, move_clock, wait }
+import ./city { add_feeder, add_lamp, column, refusal, with_city, with_streets }
 
 with scenarios
 
@@ -63,5 +63,49 @@ test "a fault follows its feeder to another area" {
     fault = city.report_fault("A")
     add_feeder("A", "south")
     expect column(city.clerk.get("/faults?area=south"), "items", "id") == [fault]
+  })
+}
+
+test "a crew reports the feeder of one of its stops, and the fault waits to be planned" {
+  with_streets((city, red, blue) => {
+    tickets = List.filled_by(6, i => city.report("L{i + 1}"))
+    round = city.send_plan(red, "north", max_stops: 4).text_at("id")
+    expect refusal(blue.report_fault("F1")) == "403 not_your_round"
+
+    fault = red.report_fault("F1")
+    expect fault.status() == 201 and fault.text_at("status") == "open"
+    expect city.statuses(tickets) == ["held", "held", "held", "planned", "open", "open"]
+    expect city.stops(round) == ["L4"]
+    expect city.clerk.get("/faults/{fault.text_at("id")}/history").text_at("items.0.by") == red.id
+  })
+}
+
+test "a lamp lets its crew report the feeder for just as long as it's on the round" {
+  with_streets((city, red, _) => {
+    ticket = city.report("L1")
+    round = city.plan(red, "north")
+    expect refusal(red.report_fault("F2")) == "403 not_your_round"
+    expect refusal(red.report_fault("F9")) == "422 unknown_feeder"
+
+    match each(0..4) {
+      0 => { expect red.repair(ticket).status() == 200 }
+      1 => { expect city.end(round).status() == 204 }
+      2 => add_lamp("L1", "F2", "north")
+      else => {
+        move_clock(9h)
+        wait(5s)
+      }
+    }
+
+    expect refusal(red.report_fault("F1")) == "403 not_your_round"
+  })
+}
+
+test "a stop on a later round lets a crew report its feeder, but a stop at the feeder doesn't" {
+  with_streets((city, red, _) => {
+    _ = (city.report("L1"), city.plan_next_week(red))
+    expect red.report_fault("F1").status() == 201
+    expect city.stops(city.plan(red, "north")) == ["F1"]
+    expect refusal(red.report_fault("F1")) == "403 not_your_round"
   })
 }

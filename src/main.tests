@@ -29,7 +29,8 @@ test "each route takes exactly the roles that it's for" {
       ("GET /tickets/x/history", "", everyone),
       ("POST /tickets/x/repair", `{}`, "crew"),
       ("POST /tickets/x/check", `{"is_lit":true}`, "inspector"),
-      ("POST /faults", `{"feeder":"A"}`, "clerk dispatcher"),
+      ("POST /faults", `{"feeder":"A"}`, "clerk dispatcher"),  // No crew has a lamp on A.
+      ("POST /faults", `{"feeder":"x"}`, "clerk dispatcher crew"),
       ("GET /faults", "", everyone),
       ("GET /faults/x", "", everyone),
       ("GET /faults/x/history", "", everyone),

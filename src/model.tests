@@ -29,7 +29,7 @@ type RoundSize = Int where 1 <= it <= 3
 
 type Step =
   | report(Lamp, Bool)
-  | fault(Feeder)
+  | fault(Feeder, Crew?)    // by a clerk, if it names no crew
   | restore(Feeder, Crew?)  // by a dispatcher, if it names no crew
   | move_lamp(Lamp, Place)
   | move_feeder(Feeder, Area)
@@ -166,9 +166,18 @@ fn Model.report(edit self, city: City, lamp: Lamp, is_urgent: Bool) {
   }
 }
 
-fn Model.report_fault(edit self, city: City, feeder: Feeder) {
+fn Model.report_fault(edit self, city: City, feeder: Feeder, by: Crew?) {
   sent_at = Clock.now()
-  id = city.report_fault(feeder.code)
+  id = match by {
+    none => city.report_fault(feeder.code)
+    some(crew) if @tickets.any(it => @place(it).feeder == feeder and @is_sent(crew, it.round)) =>
+      @worker(crew).report_fault(feeder.code).text_at("id")
+    some(crew) => {
+      expect refusal(@worker(crew).report_fault(feeder.code)) == "403 not_your_round"
+      return
+    }
+  }
+
   if @faults.find_where(it => it.feeder == feeder) is some(at) {
     expect id == @faults[at].id
     @faults[at].reports += 1
@@ -262,7 +271,7 @@ fn Model.pass(edit self, duration: Duration) {
 fn Model.take_step(edit self, city: City, step: Step) {
   match step {
     :report(lamp, is_urgent) => @report(city, lamp, is_urgent)
-    :fault(feeder) => @report_fault(city, feeder)
+    :fault(feeder, by) => @report_fault(city, feeder, by)
     :restore(feeder, by) => @restore(city, feeder, by)
     :move_lamp(lamp, place) => {
       add_lamp(lamp.code, place.feeder.code, place.area.name)
@@ -336,9 +345,9 @@ fn draw_step(edit rng: random.Rng) -> Step {
   // Some shifts are nearly a week ahead, which is about when a routine lamp is due.
   first_watch = if rng.below(3) == 0 { 40 + rng.below(3) } else { rng.below(3) }
   shift = Shift { first_watch, watches: 1 + rng.below(2) }
-  match rng.below(42) {
+  match rng.below(44) {
     0..=5 => :report(lamp, rng.below(3) == 0)
-    6..=7 => :fault(feeder)
+    6..=7 => :fault(feeder, none)
     8..=9 => :restore(feeder, none)
     10..=13 => :restore(feeder, crew)
     14..=15 => :move_lamp(lamp, Place { feeder, area })
@@ -350,6 +359,7 @@ fn draw_step(edit rng: random.Rng) -> Step {
     37 => :replace(crew)
     38..=39 => :pass(1h * (1 + rng.below(4)))
     40 => :pass(day * (1 + rng.below(7)))
+    41..=42 => :fault(feeder, crew)
     else => :crash
   }
 }

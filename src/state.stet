@@ -84,6 +84,20 @@ pub fn State.crew_of(self, round_id: Text?) -> Text? {
   round.crew
 }
 
+// Returns whether the feeder supplies one of the lamps that are now on this crew's rounds.
+pub fn State.supplies_stop_of(self, crew: Str, feeder: Str) -> Bool {
+  claim result == any id: Text {
+    @tickets.row(id) is some(ticket)
+      and ticket.feeder == feeder
+      and ticket.round is some(round)
+      and @rounds.row(round)?.crew == crew
+  }
+
+  @tickets.all_with_key(it => it.not_held_on, feeder).values().any(ticket => {
+    ticket.round is some(round) and @rounds.get(round)?.crew == crew
+  })
+}
+
 pub fn State.is_down(self, feeder: Str) -> Bool {
   claim result == @has_live_fault(feeder)
 

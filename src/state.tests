@@ -342,7 +342,7 @@ test "only a clerk's report makes a ticket urgent, and nothing makes it routine"
 }
 
 test "only a clerk or a dispatcher repeats a fault's report" {
-  rule = "only a clerk's or a dispatcher's report adds to a fault's count, and it never falls"
+  rule = "only someone who may report a fault adds to its count, and it never falls"
   (role, added) = (each(Role.all), each(-1, 1))
   expect broken_by(role, state => state.edit_fault("B", it => it.reports += added))
     == if role is (:clerk | :dispatcher) and added == 1 { "" } else { rule }
@@ -525,12 +525,27 @@ test "a new fault's clock starts with its report, and runs for a day" {
     == if (reported, due) == (0h, 24h) { "" } else { "a new fault is due in a day" }
 }
 
-test "only a clerk opens a ticket, and only a clerk or a dispatcher a fault" {
+test "only a clerk opens a ticket, and only a clerk or a dispatcher a fault that's near no stop" {
   role = each(Role.all)
   expect broken_by(role, state => state.tickets.put("2", ticket_for("A4", "A")))
     == if role is :clerk { "" } else { in_order }
   expect broken_by(role, state => state.faults.put("2", fault_on("F")))
     == if role is (:clerk | :dispatcher) { "" } else { fault_in_order }
+}
+
+test "a crew only opens a fault on a feeder that supplies one of its own stops" {
+  (role, round) = (each(Role.all), each<Text?>("crew", "other", none))
+  var before = sample()
+  before.lamps.put("F1", lamp_on("F"))
+  ticket = ticket_for("F1", "F")
+  before.tickets.put("F1", if round is some(id) { ticket.planned_on(id) } else { ticket })
+  broken = broken_from(before, change_by(role), state => {
+    state.faults.put("2", fault_on("F"))
+    state.edit_ticket("F1", it => it = it.with_status(:held))
+  })
+
+  is_allowed = role is (:clerk | :dispatcher) or (role is :crew and round == "crew")
+  expect broken == if is_allowed { "" } else { fault_in_order }
 }
 
 test "a round can't keep its jobs from other crews for more than a shift in the coming week" {
