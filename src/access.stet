@@ -35,6 +35,7 @@ pub type Action =
   | plan_rounds
   | see_rounds
   | repair_lamp
+  | hand_back
 
 table may(role: Role, action: Action) -> Bool {
   _                     | :look_up        => true
@@ -49,6 +50,7 @@ table may(role: Role, action: Action) -> Bool {
   :dispatcher           | :plan_rounds    => true
   :crew or :dispatcher  | :see_rounds     => true
   :crew                 | :repair_lamp    => true
+  :crew or :dispatcher  | :hand_back      => true
   _                     | _               => false
 }
 

@@ -34,6 +34,11 @@ pub fn Worker.report_fault(self, feeder: Str) -> Reply {
   @client.post("/faults", body([("feeder", feeder)]))
 }
 
+// `path` is that of a ticket or a fault.
+pub fn Worker.hand_back(self, path: Str, note: Str) -> Reply {
+  @client.post("{path}/hand_back", body([("note", note)]))
+}
+
 pub fn hire(name: Str, role: Str) -> Worker {
   reply = admin().post("/people", body([("name", name), ("role", role)]))
   Worker { id: reply.text_at("id"), client: as_user(name).with_login(reply) }
@@ -164,10 +169,16 @@ pub fn City.plan_next_week(self, crew: Worker) -> Text {
   @send_shift(crew, "north", now + 144h, now + 152h).text_at("id")
 }
 
+pub fn City.round(self, id: Str) -> Reply { @dispatcher.get("/rounds/{id}") }
+
 // Returns the feeders and then the lamps that a round still has to visit.
 pub fn City.stops(self, round: Str) -> List<Text> {
-  reply = @dispatcher.get("/rounds/{round}")
+  reply = @round(round)
   column(reply, "feeder_stops", "feeder") + column(reply, "lamp_stops", "lamp")
 }
 
 pub fn City.end(self, round: Str) -> Reply { @dispatcher.post("/rounds/{round}/end", "") }
+
+pub fn City.hand_back(self, path: Str, note: Str) -> Reply {
+  @dispatcher.post("{path}/hand_back", body([("note", note)]))
+}

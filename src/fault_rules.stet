@@ -76,7 +76,7 @@ fn may_step_fault(
   match (from, to) {
     (none, some(:open)) => may_report
     (some(:open), some(:planned)) => is_dispatcher
-    (some(:planned), some(:open)) => may_end_rounds(rank)
+    (some(:planned), some(:open)) => may_end_rounds(rank) or is_its_crew
     (some(:open | :planned), some(:restored)) => is_dispatcher or is_its_crew
     else => from == to
   }

@@ -26,7 +26,7 @@ pub fn add_routes(edit router: http.Router<Text>) {
   })
 }
 
-data FaultView {
+pub data FaultView {
   id: Text,
   feeder: Text,
   location: Text,
@@ -38,11 +38,12 @@ data FaultView {
   reported_at: Moment,
   deadline: Moment,
   is_overdue: Bool,
+  hand_back_note: Text?,
 }
 
 FaultView is Json { writes_null = true }
 
-fn view(state: State, id: Str, fault: Fault, now: Moment) -> FaultView {
+pub fn view(state: State, id: Str, fault: Fault, now: Moment) -> FaultView {
   held = state.tickets.count_by(it => it.held_on, fault.feeder)
   FaultView {
     id,
@@ -56,6 +57,7 @@ fn view(state: State, id: Str, fault: Fault, now: Moment) -> FaultView {
     reported_at: fault.reported_at,
     deadline: fault.deadline,
     is_overdue: fault.is_overdue(now),
+    hand_back_note: state.hand_back_notes.get(id),
   }
 }
 

@@ -10,6 +10,7 @@ import server/saved_state
 import ./checks
 import ./ending
 import ./faults
+import ./hand_backs
 import ./people
 import ./planning
 import ./register
@@ -27,6 +28,7 @@ fn add_routes(edit router: http.Router<Text>) {
   planning.add_routes(edit router)
   rounds.add_routes(edit router)
   repairs.add_routes(edit router)
+  hand_backs.add_routes(edit router)
   ending.add_routes(edit router)
   router.health("/healthz", () => true)
 }

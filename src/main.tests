@@ -28,6 +28,7 @@ test "each route takes exactly the roles that it's for" {
       ("GET /tickets/x", "", everyone),
       ("GET /tickets/x/history", "", everyone),
       ("POST /tickets/x/repair", `{}`, "crew"),
+      ("POST /tickets/x/hand_back", `{"note":"x"}`, "dispatcher crew"),
       ("POST /tickets/x/check", `{"is_lit":true}`, "inspector"),
       ("POST /faults", `{"feeder":"A"}`, "clerk dispatcher"),  // No crew has a lamp on A.
       ("POST /faults", `{"feeder":"x"}`, "clerk dispatcher crew"),
@@ -35,6 +36,7 @@ test "each route takes exactly the roles that it's for" {
       ("GET /faults/x", "", everyone),
       ("GET /faults/x/history", "", everyone),
       ("POST /faults/x/restore", `{}`, "dispatcher crew"),
+      ("POST /faults/x/hand_back", `{"note":"x"}`, "dispatcher crew"),
       ("POST /rounds", plan, "dispatcher"),
       ("GET /rounds", "", "dispatcher crew"),
       ("GET /rounds/x", "", "dispatcher crew"),

@@ -1,6 +1,7 @@
 // Runs generated days of work on the server and on a plain model, and compares them after each
 // step. The model is written from SPEC.md and NOTES.md, and shares no code with the server.
 
+import json
 import random
 import time
 import server/scenarios { Reply, day, kill, move_clock, start, wait }
@@ -35,11 +36,15 @@ type Step =
   | move_feeder(Feeder, Area)
   | plan(Crew, Area, RoundSize, Shift)
   | repair(Crew, Lamp)
+  | hand_back(Job, Crew?)  // by a dispatcher, if it names no crew
   | check(Lamp, Bool)
   | end(Crew)
   | replace(Crew)
   | pass(Duration)
   | crash
+
+// A lamp's live ticket, or a feeder's live fault.
+type Job = lamp(Lamp) | feeder(Feeder)
 
 data Place { feeder: Feeder, area: Area }
 
@@ -59,6 +64,7 @@ data Ticket {
 
 data Fault { id: Text, feeder: Feeder, deadline: Moment, reports: Int = 1, round: Text? = none }
 data Round { id: Text, crew: Crew, starts: Moment, ends: Moment }
+data HandBack { job: Text, round: Text, note: Text }
 
 // The tickets, faults and rounds are the live ones, oldest first. A job has no area of its own
 // here, so it can't have a stale one.
@@ -70,6 +76,7 @@ data Model {
   closed: List<Text> = [],
   faults: List<Fault> = [],
   rounds: List<Round> = [],
+  hand_backs: List<HandBack> = [],
 }
 
 fn Model.worker(self, crew: Crew) -> Worker { @workers[Int(crew)] }
@@ -93,6 +100,33 @@ fn Model.status(self, ticket: Ticket) -> Str {
   } else {
     "planned"
   }
+}
+
+fn Model.id_of(self, job: Job) -> Text? {
+  match job {
+    :lamp(lamp) => @tickets.first_where(it => it.lamp == lamp)?.id
+    :feeder(feeder) => @faults.first_where(it => it.feeder == feeder)?.id
+  }
+}
+
+fn Model.round_of(self, job: Str) -> Text? {
+  @tickets.first_where(it => it.id == job)?.round
+    else @faults.first_where(it => it.id == job)?.round
+}
+
+fn Model.put_on(edit self, round: Text?, jobs: [Text]) {
+  for edit fault in @faults {
+    if jobs.has(fault.id) { fault.round = round }
+  }
+
+  for edit ticket in @tickets {
+    if jobs.has(ticket.id) { ticket.round = round }
+  }
+}
+
+// Returns a job's `hand_back_note`, as JSON.
+fn Model.note(self, job: Str) -> Text {
+  json.quote(@hand_backs.last_where(it => it.job == job)?.note else return "null")
 }
 
 fn Model.by_urgency(self) -> List<Ticket> {
@@ -219,13 +253,7 @@ fn Model.plan(edit self, city: City, crew: Crew, area: Area, size: RoundSize, sh
     expect reply.int_at("taken_over") == chosen.count(id => movable.has(id))
     id = reply.text_at("id")
     @rounds.push(Round { id, crew, starts, ends })
-    for edit fault in @faults {
-      if chosen.has(fault.id) { fault.round = id }
-    }
-
-    for edit ticket in @tickets {
-      if chosen.has(ticket.id) { ticket.round = id }
-    }
+    @put_on(id, chosen)
   }
 }
 
@@ -238,6 +266,29 @@ fn Model.repair(edit self, crew: Crew, lamp: Lamp) {
     @tickets[at] = Ticket { ..ticket, round: none, needs_check: true }
   } else {
     expect reply.status() == if ticket.needs_check { 409 } else { 403 }
+  }
+}
+
+fn Model.hand_back(edit self, city: City, job: Job, by: Crew?) {
+  id = @id_of(job) else return
+  path = if job is :lamp(_) { "/tickets/{id}" } else { "/faults/{id}" }
+  note = "Note {@hand_backs.size}"
+  reply = if by is some(crew) {
+    @worker(crew).hand_back(path, note)
+  } else {
+    city.hand_back(path, note)
+  }
+
+  match @round_of(id) {
+    none => { expect refusal(reply) == "409 not_planned" }
+    some(round) if by is some(crew) and not @is_sent(crew, round) => {
+      expect refusal(reply) == "403 not_your_round"
+    }
+    some(round) => {
+      expect reply.status() == 200
+      @hand_backs.push(HandBack { job: id, round, note })
+      @put_on(none, [id])
+    }
   }
 }
 
@@ -283,6 +334,7 @@ fn Model.take_step(edit self, city: City, step: Step) {
     }
     :plan(crew, area, size, shift) => @plan(city, crew, area, size, shift)
     :repair(crew, lamp) => @repair(crew, lamp)
+    :hand_back(job, by) => @hand_back(city, job, by)
     :check(lamp, is_lit) => @check(city, lamp, is_lit)
     :end(crew) => if @rounds.first_where(it => it.crew == crew)?.id is some(id) {
       expect city.end(id).status() == 204
@@ -313,6 +365,7 @@ fn Model.compare(self, city: City) {
     expect reply.text_at("area") == @place(ticket).area.name
     expect reply.text_at("urgency") == if ticket.is_urgent { "urgent" } else { "routine" }
     expect reply.int_at("reports") == ticket.reports
+    expect reply.json_at("hand_back_note") == @note(ticket.id)
   }
 
   for fault in @faults {
@@ -321,6 +374,7 @@ fn Model.compare(self, city: City) {
     expect reply.text_at("area") == @area(fault).name
     expect deadline_in(reply) == fault.deadline and reply.int_at("reports") == fault.reports
     expect reply.int_at("held_tickets") == @tickets.count(it => @place(it).feeder == fault.feeder)
+    expect reply.json_at("hand_back_note") == @note(fault.id)
   }
 
   for area in Area.all {
@@ -337,6 +391,10 @@ fn Model.compare(self, city: City) {
   }
 }
 
+fn draw_job(edit rng: random.Rng) -> Job {
+  if rng.below(3) == 0 { :feeder(Feeder.all[rng.below(3)]) } else { :lamp(Lamp.all[rng.below(6)]) }
+}
+
 // Faults are rarer than restorations, so that lamps have power for most of a run.
 fn draw_step(edit rng: random.Rng) -> Step {
   (lamp, feeder) = (Lamp.all[rng.below(6)], Feeder.all[rng.below(3)])
@@ -345,7 +403,7 @@ fn draw_step(edit rng: random.Rng) -> Step {
   // Some shifts are nearly a week ahead, which is about when a routine lamp is due.
   first_watch = if rng.below(3) == 0 { 40 + rng.below(3) } else { rng.below(3) }
   shift = Shift { first_watch, watches: 1 + rng.below(2) }
-  match rng.below(44) {
+  match rng.below(50) {
     0..=5 => :report(lamp, rng.below(3) == 0)
     6..=7 => :fault(feeder, none)
     8..=9 => :restore(feeder, none)
@@ -360,6 +418,8 @@ fn draw_step(edit rng: random.Rng) -> Step {
     38..=39 => :pass(1h * (1 + rng.below(4)))
     40 => :pass(day * (1 + rng.below(7)))
     41..=42 => :fault(feeder, crew)
+    43..=46 => :hand_back(draw_job(edit rng), crew)
+    47..=48 => :hand_back(draw_job(edit rng), none)
     else => :crash
   }
 }

@@ -118,27 +118,29 @@ fn check_stops(before: State, after: State, edit tx: Tx) {
     proved require if before.stops_are_on_active_rounds() { no_stranded_stops }
   }
 
-  stops_stay = after.tickets.all_changes(before.tickets, (_, was, row) => {
+  stops_stay = after.tickets.all_changes(before.tickets, (id, was, row) => {
     row is some(ticket)
       and (after.may_move(was?.round, ticket.round, ticket.area, is_open: ticket.status is :open)
+        or (ticket.status is :open and is_hand_back(before, after, id, was?.round, tx))
         or (is_earlier_plan(before, after, was?.round, ticket.round, ticket.area, tx)
           and before.cannot_wait_for(was?.round, ticket)))
   })
-    and after.faults.all_changes(before.faults, (_, was, row) => {
+    and after.faults.all_changes(before.faults, (id, was, row) => {
       row is some(fault)
         and (after.may_move(was?.round, fault.round, fault.area, is_open: fault.status is :open)
+          or (fault.status is :open and is_hand_back(before, after, id, was?.round, tx))
           or is_earlier_plan(before, after, was?.round, fault.round, fault.area, tx))
     })
 
   kept_stops = tx.keeps_rule(
-    "a job joins a round in its area, and stays to its end unless it's done, held or taken over",
+    "a job joins a round in its area, and stays until it's done, held, handed back or taken over",
     stops_stay,
   )
   proved require kept_stops
 }
 
 // `from` and `to` are the job's round before and after. It may leave a round at any time by being
-// done or held back, but only goes back in the queue when that round ends.
+// done or held back. Unless it's handed back, it only goes back in the queue when that round ends.
 fn State.may_move(self, from: Text?, to: Text?, area: Str, is_open: Bool) -> Bool {
   match (from, to) {
     (none, some(joined)) => @rounds.get(joined)?.area == area
@@ -165,7 +167,7 @@ fn State.cannot_wait_for(self, round_id: Text?, ticket: Ticket) -> Bool {
   ticket.urgency is :urgent or (@rounds.get(id) is some(round) and ticket.deadline <= round.starts)
 }
 
-// The roles whose changes can put a stop back in the queue. `may_end` says when each can.
+// The roles whose changes can put a round's stops back in the queue. `may_end` says when each can.
 fn may_end_rounds(rank: Int) -> Bool {
   rank == Role.dispatcher.rank or rank == Role.admin.rank or rank == 0
 }

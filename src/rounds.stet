@@ -15,15 +15,26 @@ pub fn add_routes(edit router: http.Router<Text>) {
   router.read("GET /rounds/:id", show)
 }
 
-data FeederStop is Json { fault: Text, feeder: Text, location: Text, deadline: Moment }
+data FeederStop {
+  fault: Text,
+  feeder: Text,
+  location: Text,
+  deadline: Moment,
+  hand_back_note: Text?,
+}
 
-data LampStop is Json {
+FeederStop is Json { writes_null = true }
+
+data LampStop {
   ticket: Text,
   lamp: Text,
   location: Text,
   urgency: Urgency,
   deadline: Moment,
+  hand_back_note: Text?,
 }
+
+LampStop is Json { writes_null = true }
 
 // The stops are those that the crew still has to make, in order, with the feeders first.
 data RoundView is Json {
@@ -82,6 +93,7 @@ fn feeder_stops(state: State, round_id: Str) -> List<FeederStop> {
       feeder: fault.feeder,
       location: state.feeder_of(fault).location,
       deadline: fault.deadline,
+      hand_back_note: state.hand_back_notes.get(id),
     }
   })
 }
@@ -94,6 +106,7 @@ fn lamp_stops(state: State, round_id: Str) -> List<LampStop> {
       location: state.lamp_of(ticket).location,
       urgency: ticket.urgency,
       deadline: ticket.deadline,
+      hand_back_note: state.hand_back_notes.get(id),
     }
   })
 }

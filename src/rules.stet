@@ -5,7 +5,17 @@ part of state
 pub State is saved_state.Stored {
   fn rules(before: State, after: State, edit tx: Tx) {
     // A new table won't compile until it's listed here.
-    State { people, feeders, lamps, tickets: _, faults: _, rounds: _, history } = after
+    State {
+      people,
+      feeders,
+      lamps,
+      tickets: _,
+      faults: _,
+      rounds: _,
+      history,
+      hand_backs: _,
+      hand_back_notes: _,
+    } = after
 
     is_admin = tx.role == Role.admin.rank
     only_admins = people.all_changes(before.people, (_, _, _) => is_admin)
@@ -31,6 +41,7 @@ pub State is saved_state.Stored {
     check_rounds(before, after, edit tx)
     check_crews(before, after, edit tx)
     check_workloads(before, after, edit tx)
+    check_hand_backs(before, after, edit tx)
 
     only_grows = history.all_old_rows(before.history, _ => false)
     kept_history = tx.keeps_rule("history is never rewritten", only_grows)

@@ -1,6 +1,6 @@
 // The stored data, whose rules are in rules.stet. Rows are kept in memory, and each change is
 // synced to disk before its response is sent.
-part rules, ticket_rules, fault_rules, register_rules, round_rules
+part rules, ticket_rules, fault_rules, register_rules, round_rules, hand_back_rules
 
 import error
 import server/saved_state { Tx }
@@ -17,6 +17,12 @@ pub type Name = Text
 pub type Code = Text
   where 1 <= it.size <= 64 and it.bytes.all(b => b.is_letter() or b.is_digit() or b is '-' | '_'),
     "must be 1 to 64 ASCII letters, digits, hyphens or underscores"
+
+// Why a job was handed back.
+pub type Reason = Text
+  where not it.is_blank() and it.char_count() <= 1_000, "must be 1 to 1,000 characters"
+
+pub type Times = Int where it >= 1
 
 // Someone who works with the service. A crew counts as one person, and shares one token.
 pub data Person { name: Name, role: Role, token_hash: Text }
@@ -50,6 +56,7 @@ pub type Happening =
   | repaired
   | round_ended
   | taken_over
+  | handed_back
 
 // `by` is a person's id. Their name is kept too, since they may be removed. Both are empty for
 // what the server did by itself.
@@ -65,6 +72,13 @@ pub data State {
 
   // By the id of a ticket or a fault, and then the event's own.
   history: store.Table<(Text, Text), Event> = store.Table(),
+
+  // How often a job was handed back from a round, by the round's id and then the job's.
+  hand_backs: store.Table<(Text, Text), Times> = store.Table(),
+
+  // Each job's latest note, by its id. It's kept apart from the job's row, since one change may
+  // rewrite thousands of those.
+  hand_back_notes: store.Table<Text, Reason> = store.Table(),
 }
 
 pub State is store.Tables
@@ -82,6 +96,10 @@ pub fn State.feeder_of(self, fault: Fault) -> Feeder {
 pub fn State.crew_of(self, round_id: Text?) -> Text? {
   round = @rounds.get(try round_id) else panic("rounds are never removed")
   round.crew
+}
+
+pub fn State.times_handed_back(self, round: Str, job: Str) -> Int {
+  @hand_backs.get((round, job)) else 0
 }
 
 // Returns whether the feeder supplies one of the lamps that are now on this crew's rounds.

@@ -208,7 +208,7 @@ test "no job is left on a round that has ended" {
 }
 
 const stays_put =
-  "a job joins a round in its area, and stays to its end unless it's done, held or taken over"
+  "a job joins a round in its area, and stays until it's done, held, handed back or taken over"
 
 test "nobody moves a planned job to another round at the same time" {
   role = each(Role.all)
@@ -305,10 +305,73 @@ test "taking a round's jobs over doesn't end it" {
   expect broken == stays_put
 }
 
-test "a stop doesn't go back in the queue while its round is active" {
+test "a stop doesn't go back in the queue while its round is active, unless it's handed back" {
   expect broken_by(:dispatcher, state => state.edit_ticket("A5", it => it = it.with_status(:open)))
     == stays_put
   expect broken_by(:dispatcher, state => state.reopen_fault("D")) == stays_put
+}
+
+// Puts one of the sample's tickets or faults back in the queue.
+fn State.reopen(edit self, job: Str) {
+  if @tickets.has(job) {
+    @edit_ticket(job, it => it = it.with_status(:open))
+  } else {
+    @reopen_fault(job)
+  }
+}
+
+fn State.hand_back(edit self, job: Str, round: Str) {
+  @reopen(job)
+  @hand_backs.put((round, job), @times_handed_back(round, job) + 1)
+  @hand_back_notes.put(job, "Needs the lift")
+}
+
+test "only a dispatcher, or the crew that was sent to a job, hands it back" {
+  role = each(Role.all)
+  for (job, round, rule) in [
+    ("A5", "crew", in_order),
+    ("A6", "other", in_order),
+    ("D", "crew", fault_in_order),
+    ("E", "other", fault_in_order),
+  ] {
+    is_allowed = role is :dispatcher or (role is :crew and round == "crew")
+    expect broken_by(role, state => state.hand_back(job, round))
+      == if is_allowed { "" } else if role is :admin { stays_put } else { rule }
+  }
+}
+
+// The job was handed back from the crew's round, and then put on it again.
+fn sample_with_hand_back(job: Str) -> State {
+  var state = sample()
+  state.hand_back(job, "crew")
+  state.plan(job, "crew")
+  state
+}
+
+test "every hand-back is counted against the round that the job left, and has a note" {
+  (role, job) = (each(Role.crew, :dispatcher), each("A5", "D"))
+  expect broken_by(role, state => state.hand_back(job, "other")) == stays_put
+  expect broken_by(role, state => {
+    state.hand_back(job, "crew")
+    state.hand_back_notes.remove(job)
+  }) == stays_put
+
+  before = sample_with_hand_back(job)
+  expect broken_from(before, change_by(role), state => state.hand_back(job, "crew")) == ""
+  expect broken_from(before, change_by(role), state => state.reopen(job)) == stays_put
+}
+
+test "a hand-back is never forgotten or made up, and nothing else changes its note" {
+  (role, job) = (each(Role.all), each("A5", "D"))
+  broken = broken_from(sample_with_hand_back(job), change_by(role), state => match each(0..5) {
+    0 => state.hand_backs.remove(("crew", job))
+    1 => state.hand_backs.put(("crew", job), 2)
+    2 => state.hand_backs.put(("other", job), 1)
+    3 => state.hand_back_notes.remove(job)
+    else => state.hand_back_notes.put(job, "Road closed")
+  })
+
+  expect broken == "only a hand-back changes the record of hand-backs, or a job's note"
 }
 
 test "a closed ticket or a restored fault never changes" {
@@ -418,7 +481,8 @@ test "only a dispatcher plans a round" {
 
 test "a round is ended by a dispatcher, or by an admin who removes its crew" {
   expect broken_by(:dispatcher, state => state.end_round()) == ""
-  expect broken_by(each(:clerk, :crew, :inspector), state => state.end_round()) == in_order
+  expect broken_by(each(:clerk, :inspector), state => state.end_round()) == in_order
+  expect broken_by(:crew, state => state.end_round()) == right_role
 
   removed = each("crew", "nobody")
   broken = broken_by(:admin, state => {

@@ -74,7 +74,7 @@ fn may_step(from: ticket.Status?, to: ticket.Status?, rank: Int, is_its_crew: Bo
   match (from, to) {
     (none, some(:open | :held)) => rank == Role.clerk.rank
     (some(:open), some(:planned)) => rank == Role.dispatcher.rank
-    (some(:planned), some(:open)) => may_end_rounds(rank)
+    (some(:planned), some(:open)) => may_end_rounds(rank) or is_its_crew
     (some(:planned), some(:awaiting_check)) => is_its_crew
     (some(:awaiting_check), some(:closed | :open)) => rank == Role.inspector.rank
     (some(:open | :planned | :awaiting_check), some(:held)) => true

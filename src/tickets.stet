@@ -32,6 +32,7 @@ pub data TicketView {
   reported_at: Moment,
   deadline: Moment,
   is_overdue: Bool,
+  hand_back_note: Text?,
 }
 
 TicketView is Json { writes_null = true }
@@ -50,6 +51,7 @@ pub fn view(state: State, id: Str, ticket: Ticket, now: Moment) -> TicketView {
     reported_at: ticket.reported_at,
     deadline: ticket.deadline,
     is_overdue: ticket.is_overdue(now),
+    hand_back_note: state.hand_back_notes.get(id),
   }
 }
 
