@@ -1,12 +1,18 @@
-// Which jobs a new round gets: the most pressing of its area's open jobs, and of those that it may
-// take over from later rounds.
+// Which jobs a round gets when it's planned or filled: the most pressing of its area's open jobs,
+// and of those that it may take over from later rounds.
 
 import ./fault { Fault }
-import ./round { Round }
 import ./state { State }
 import ./ticket { Ticket }
 
 pub type RoundSize = Int where 1 <= it <= 100
+
+// The round that jobs are chosen for. A new one has no id yet.
+pub data Taker { id: Text?, area: Text, ends: Moment }
+
+fn Taker.passes_over(self, state: State, job: Str) -> Bool {
+  @id is some(id) and state.hand_backs.has((id, job))
+}
 
 // The ids of the jobs for one round.
 pub data Jobs { faults: List<Text>, tickets: List<Text> }
@@ -19,7 +25,7 @@ pub fn Jobs.count_planned(self, state: State) -> Int {
 }
 
 // Feeders come first, since each one keeps many lamps dark.
-pub fn choose_jobs(state: State, round: Round, room: RoundSize) -> Jobs {
+pub fn choose_jobs(state: State, round: Taker, room: RoundSize) -> Jobs {
   claim result.faults.size + result.tickets.size <= room
   claim every id in result.faults { waiting_fault(state, round, id) is not none }
   claim every id in result.tickets { waiting_ticket(state, round, id) is not none }
@@ -52,7 +58,7 @@ pub fn choose_jobs(state: State, round: Round, room: RoundSize) -> Jobs {
 }
 
 // Returns the most pressing open faults that fit in the room.
-fn open_faults(state: State, round: Round, room: Size) -> List<Candidate> {
+fn open_faults(state: State, round: Taker, room: Size) -> List<Candidate> {
   claim every job in result {
     waiting_fault(state, round, job.id) is some(fault) and job == fault_candidate(job.id, fault)
   }
@@ -63,12 +69,20 @@ fn open_faults(state: State, round: Round, room: Size) -> List<Candidate> {
     }
   }
 
-  rows = state.faults.all_by(it => it.queue).under(("open", round.area)).limit(room).to_list()
-  rows.map(((id, fault)) => fault_candidate(id, fault))
+  // The queue may be long, so this only reads further if too much of its head was passed over.
+  var reach = room
+  loop {
+    rows = state.faults.all_by(it => it.queue).under(("open", round.area)).limit(reach).to_list()
+    found = rows
+      .map(((id, fault)) => fault_candidate(id, fault))
+      .filter(job => not round.passes_over(state, job.id))
+    if found.size >= room or rows.size < reach { return copy found.first_items(room) }
+    reach *= 2
+  }
 }
 
 // The same, for the planned faults that this round may take over.
-fn movable_faults(state: State, round: Round, room: Size) -> List<Candidate> {
+fn movable_faults(state: State, round: Taker, room: Size) -> List<Candidate> {
   claim every job in result {
     waiting_fault(state, round, job.id) is some(fault) and job == fault_candidate(job.id, fault)
   }
@@ -95,13 +109,15 @@ fn movable_faults(state: State, round: Round, room: Size) -> List<Candidate> {
 
     if found.size == room { break }
     fault = state.faults.get(id) else panic("the index has just found it")
-    if later_start(state, fault.round, round) is not none { found.push(fault_candidate(id, fault)) }
+    if round.may_take_over_fault(state, fault) and not round.passes_over(state, id) {
+      found.push(fault_candidate(id, fault))
+    }
   }
 
   found
 }
 
-fn open_tickets(state: State, round: Round, room: Size) -> List<Candidate> {
+fn open_tickets(state: State, round: Taker, room: Size) -> List<Candidate> {
   claim every job in result {
     waiting_ticket(state, round, job.id) is some(ticket) and job == ticket_candidate(job.id, ticket)
   }
@@ -112,11 +128,18 @@ fn open_tickets(state: State, round: Round, room: Size) -> List<Candidate> {
     }
   }
 
-  rows = state.tickets.all_by(it => it.queue).under(("open", round.area)).limit(room).to_list()
-  rows.map(((id, ticket)) => ticket_candidate(id, ticket))
+  var reach = room
+  loop {
+    rows = state.tickets.all_by(it => it.queue).under(("open", round.area)).limit(reach).to_list()
+    found = rows
+      .map(((id, ticket)) => ticket_candidate(id, ticket))
+      .filter(job => not round.passes_over(state, job.id))
+    if found.size >= room or rows.size < reach { return copy found.first_items(room) }
+    reach *= 2
+  }
 }
 
-fn movable_tickets(state: State, round: Round, room: Size) -> List<Candidate> {
+fn movable_tickets(state: State, round: Taker, room: Size) -> List<Candidate> {
   claim every job in result {
     waiting_ticket(state, round, job.id) is some(ticket) and job == ticket_candidate(job.id, ticket)
   }
@@ -143,8 +166,7 @@ fn movable_tickets(state: State, round: Round, room: Size) -> List<Candidate> {
 
     if found.size == room { break }
     ticket = state.tickets.get(id) else panic("the index has just found it")
-    starts = later_start(state, ticket.round, round) else continue
-    if ticket.urgency is :urgent or ticket.deadline <= starts {
+    if round.may_take_over_ticket(state, ticket) and not round.passes_over(state, id) {
       found.push(ticket_candidate(id, ticket))
     }
   }
@@ -152,10 +174,20 @@ fn movable_tickets(state: State, round: Round, room: Size) -> List<Candidate> {
   found
 }
 
-// Returns when the round with this id starts, if the new one has ended by then.
-fn later_start(state: State, round_id: Text?, new: Round) -> Moment? {
+// These two take a job that's in the round's area.
+fn Taker.may_take_over_fault(self, state: State, fault: Fault) -> Bool {
+  later_start(state, fault.round, self) is not none
+}
+
+fn Taker.may_take_over_ticket(self, state: State, ticket: Ticket) -> Bool {
+  starts = later_start(state, ticket.round, self) else return false
+  ticket.urgency is :urgent or ticket.deadline <= starts
+}
+
+// Returns when the round with this id starts, if the taker's shift has ended by then.
+fn later_start(state: State, round_id: Text?, taker: Taker) -> Moment? {
   starts = try state.rounds.get(try round_id)?.starts
-  if starts >= new.ends { starts } else { none }
+  if starts >= taker.ends { starts } else { none }
 }
 
 // A job's position among the faults, or among the tickets, whether it's open or planned.
@@ -227,22 +259,29 @@ spec fn is_fair_to(job: Candidate, chosen: [Candidate], room: Int) -> Bool {
   chosen.has(job) or (chosen.size == room and every other in chosen { not is_ahead(job, other) })
 }
 
-// A job is waiting for a new round in its area if it's open, or if that round may take it over.
-spec fn waiting_fault(state: State, new: Round, id: Str) -> Fault? {
+// A job is waiting for a round in its area if it's open, or if that round may take it over, unless
+// it was ever handed back from that round.
+spec fn waiting_fault(state: State, taker: Taker, id: Str) -> Fault? {
   fault = try state.faults.row(id)
+  if taker.id is some(own) and state.hand_backs.row((own, id)) is not none { return none }
   may_take_over = fault.round is some(round_id)
     and state.rounds.row(round_id) is some(later)
-    and later.starts >= new.ends
-  if fault.area == new.area and (fault.status is :open or may_take_over) { fault } else { none }
+    and later.starts >= taker.ends
+  if fault.area == taker.area and (fault.status is :open or may_take_over) { fault } else { none }
 }
 
-spec fn waiting_ticket(state: State, new: Round, id: Str) -> Ticket? {
+spec fn waiting_ticket(state: State, taker: Taker, id: Str) -> Ticket? {
   ticket = try state.tickets.row(id)
+  if taker.id is some(own) and state.hand_backs.row((own, id)) is not none { return none }
   may_take_over = ticket.round is some(round_id)
     and state.rounds.row(round_id) is some(later)
-    and later.starts >= new.ends
+    and later.starts >= taker.ends
     and (ticket.urgency is :urgent or ticket.deadline <= later.starts)
-  if ticket.area == new.area and (ticket.status is :open or may_take_over) { ticket } else { none }
+  if ticket.area == taker.area and (ticket.status is :open or may_take_over) {
+    ticket
+  } else {
+    none
+  }
 }
 
 spec fn is_more_pressing(ticket: Ticket, other: Ticket) -> Bool {

@@ -1,7 +1,7 @@
 // What the scenes share. They run the real server on a simulated network, disk and clock.
 
 import json
-import server/scenarios { Reply, TestClient, as_user }
+import server/scenarios { Reply, TestClient, as_user, move_clock }
 import ./main
 
 const admin_token = "an-admin-token-for-tests"
@@ -15,6 +15,12 @@ pub fn with_saved_data(files: [(Str, [u8])], scene: fn()) {
 
 pub fn admin() -> TestClient {
   as_user("root").with_header("authorization", "Bearer {admin_token}")
+}
+
+// The clock moves by whole milliseconds, so without rounding it would stop just short.
+pub fn set_clock(to: Moment) {
+  move_clock(to - Clock.now().round_down(1ms))
+  expect Clock.now().round_down(1ms) == to
 }
 
 // Returns a JSON object whose members are all text.
@@ -181,4 +187,14 @@ pub fn City.end(self, round: Str) -> Reply { @dispatcher.post("/rounds/{round}/e
 
 pub fn City.hand_back(self, path: Str, note: Str) -> Reply {
   @dispatcher.post("{path}/hand_back", body([("note", note)]))
+}
+
+pub fn City.fill(self, round: Str, max_stops: Int = 12) -> Reply {
+  @dispatcher.post("/rounds/{round}/fill", json.object().put("max_stops", max_stops).finish())
+}
+
+// Returns a reply's `stops_added` and `taken_over`.
+pub fn counts_added(reply: Reply) -> (Int, Int) {
+  expect reply.status() == 200
+  (reply.int_at("stops_added"), reply.int_at("taken_over"))
 }

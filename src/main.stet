@@ -7,6 +7,7 @@ import system
 import server/config
 import server/http
 import server/saved_state
+import ./adding
 import ./checks
 import ./ending
 import ./faults
@@ -26,6 +27,7 @@ fn add_routes(edit router: http.Router<Text>) {
   faults.add_routes(edit router)
   checks.add_routes(edit router)
   planning.add_routes(edit router)
+  adding.add_routes(edit router)
   rounds.add_routes(edit router)
   repairs.add_routes(edit router)
   hand_backs.add_routes(edit router)

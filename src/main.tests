@@ -40,6 +40,7 @@ test "each route takes exactly the roles that it's for" {
       ("POST /rounds", plan, "dispatcher"),
       ("GET /rounds", "", "dispatcher crew"),
       ("GET /rounds/x", "", "dispatcher crew"),
+      ("POST /rounds/x/fill", `{}`, "dispatcher"),
       ("POST /rounds/x/end", "", "dispatcher"),
     ]
 

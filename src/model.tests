@@ -5,7 +5,9 @@ import json
 import random
 import time
 import server/scenarios { Reply, day, kill, move_clock, start, wait }
-import ./city { add_feeder, add_lamp, admin, column, hire, refusal, with_city, City, Worker }
+import ./city {
+  add_feeder, add_lamp, admin, column, counts_added, hire, refusal, with_city, City, Worker,
+}
 
 with scenarios
 
@@ -35,6 +37,7 @@ type Step =
   | move_lamp(Lamp, Place)
   | move_feeder(Feeder, Area)
   | plan(Crew, Area, RoundSize, Shift)
+  | fill(Size, RoundSize)  // The first number picks one of the live rounds.
   | repair(Crew, Lamp)
   | hand_back(Job, Crew?)  // by a dispatcher, if it names no crew
   | check(Lamp, Bool)
@@ -63,7 +66,7 @@ data Ticket {
 }
 
 data Fault { id: Text, feeder: Feeder, deadline: Moment, reports: Int = 1, round: Text? = none }
-data Round { id: Text, crew: Crew, starts: Moment, ends: Moment }
+data Round { id: Text, crew: Crew, area: Area, starts: Moment, ends: Moment }
 data HandBack { job: Text, round: Text, note: Text }
 
 // The tickets, faults and rounds are the live ones, oldest first. A job has no area of its own
@@ -149,7 +152,7 @@ fn Model.starts_after(self, round: Text?, ends: Moment) -> Moment? {
   @rounds.first_where(it => round == it.id and it.starts >= ends)?.starts
 }
 
-// Returns the ids of the jobs that a new round which ends at this time may take over.
+// Returns the ids of the jobs that a round which ends at this time may take over.
 fn Model.movable(self, area: Area, ends: Moment) -> List<Text> {
   faults = @faults.filter(it => @area(it) == area and @starts_after(it.round, ends) is not none)
   tickets = @tickets.filter(it => {
@@ -159,6 +162,13 @@ fn Model.movable(self, area: Area, ends: Moment) -> List<Text> {
   })
 
   faults.map(it => it.id) + tickets.map(it => it.id)
+}
+
+// Returns the ids of the open jobs and those that may be taken over, most pressing first.
+fn Model.waiting(self, area: Area, ends: Moment) -> List<Text> {
+  (open, movable) = (@queue(area), @movable(area, ends))
+  jobs = @faults.map(it => it.id) + @by_urgency().map(it => it.id)
+  jobs.filter(id => open.has(id) or movable.has(id))
 }
 
 fn Model.end_rounds(edit self, is_over: fn(Round) -> Bool) {
@@ -241,9 +251,8 @@ fn Model.plan(edit self, city: City, crew: Crew, area: Area, size: RoundSize, sh
   starts = Clock.now().round_down(watch) + watch * shift.first_watch
   ends = starts + watch * shift.watches
   reply = city.send_shift(@worker(crew), area.name, starts, ends, size)
-  (open, movable) = (@queue(area), @movable(area, ends))
-  jobs = @faults.map(it => it.id) + @by_urgency().map(it => it.id)
-  chosen = copy jobs.filter(id => open.has(id) or movable.has(id)).first_items(size)
+  movable = @movable(area, ends)
+  chosen = copy @waiting(area, ends).first_items(size)
   if @rounds.any(it => it.crew == crew and max(it.starts, starts) < min(it.ends, ends)) {
     expect refusal(reply) == "409 crew_busy"
   } else if chosen.is_empty() {
@@ -252,9 +261,32 @@ fn Model.plan(edit self, city: City, crew: Crew, area: Area, size: RoundSize, sh
     expect reply.int_at("stops_planned") == chosen.size
     expect reply.int_at("taken_over") == chosen.count(id => movable.has(id))
     id = reply.text_at("id")
-    @rounds.push(Round { id, crew, starts, ends })
+    @rounds.push(Round { id, crew, area, starts, ends })
     @put_on(id, chosen)
   }
+}
+
+fn Model.fill(edit self, city: City, round: Round, size: RoundSize) {
+  reply = city.fill(round.id, size)
+  if Clock.now() >= round.ends {
+    expect refusal(reply) == "409 shift_over"
+    return
+  }
+
+  wanted = @waiting(round.area, round.ends).filter(id => {
+    not @hand_backs.any(it => it.job == id and it.round == round.id)
+  })
+
+  @add(reply, round, wanted.first_items(max(size - @stops(round.id).size, 0)))
+}
+
+fn Model.add(edit self, reply: Reply, round: Round, jobs: [Text]) {
+  expect counts_added(reply) == (jobs.size, jobs.count(id => @round_of(id) is not none))
+  @put_on(round.id, jobs)
+}
+
+fn Model.pick_round(self, pick: Size) -> Round? {
+  if @rounds.is_empty() { none } else { @rounds[pick % @rounds.size] }
 }
 
 fn Model.repair(edit self, crew: Crew, lamp: Lamp) {
@@ -333,6 +365,7 @@ fn Model.take_step(edit self, city: City, step: Step) {
       @feeder_areas[Int(feeder)] = area
     }
     :plan(crew, area, size, shift) => @plan(city, crew, area, size, shift)
+    :fill(pick, size) => if @pick_round(pick) is some(round) { @fill(city, round, size) }
     :repair(crew, lamp) => @repair(crew, lamp)
     :hand_back(job, by) => @hand_back(city, job, by)
     :check(lamp, is_lit) => @check(city, lamp, is_lit)
@@ -403,7 +436,7 @@ fn draw_step(edit rng: random.Rng) -> Step {
   // Some shifts are nearly a week ahead, which is about when a routine lamp is due.
   first_watch = if rng.below(3) == 0 { 40 + rng.below(3) } else { rng.below(3) }
   shift = Shift { first_watch, watches: 1 + rng.below(2) }
-  match rng.below(50) {
+  match rng.below(56) {
     0..=5 => :report(lamp, rng.below(3) == 0)
     6..=7 => :fault(feeder, none)
     8..=9 => :restore(feeder, none)
@@ -420,6 +453,7 @@ fn draw_step(edit rng: random.Rng) -> Step {
     41..=42 => :fault(feeder, crew)
     43..=46 => :hand_back(draw_job(edit rng), crew)
     47..=48 => :hand_back(draw_job(edit rng), none)
+    49..=54 => :fill(rng.below(60), 1 + rng.below(3))
     else => :crash
   }
 }

@@ -7,7 +7,7 @@ import server/http { Request, Response, SignedIn }
 import server/saved_state { Tx }
 import server/verbs { Verbs }
 import ./access
-import ./choosing { choose_jobs, RoundSize }
+import ./choosing { choose_jobs, RoundSize, Taker }
 import ./history
 import ./round { Round }
 import ./state { database, Code, Happening, State }
@@ -50,7 +50,8 @@ fn plan(caller: SignedIn<Text>, request: Request, sent: Plan) -> Response {
     check_shift(round, tx.now)
     check_crew(state, round)
 
-    jobs = choose_jobs(state, round, sent.max_stops)
+    jobs =
+      choose_jobs(state, Taker { id: none, area: round.area, ends: round.ends }, sent.max_stops)
     if jobs.count() == 0 {
       fail error.conflict("That area has no jobs to plan or take over.", code: "nothing_to_plan")
     }
@@ -92,7 +93,7 @@ fn check_crew(state: State, round: Round) {
   }
 }
 
-fn add_faults(edit state: State, edit tx: Tx, round_id: Str, ids: [Text]) {
+pub fn add_faults(edit state: State, edit tx: Tx, round_id: Str, ids: [Text]) {
   claim history.is_kept(old state, state)
   claim every id: Text {
     was = (old state).faults.row(id)
@@ -107,7 +108,7 @@ fn add_faults(edit state: State, edit tx: Tx, round_id: Str, ids: [Text]) {
   }
 }
 
-fn add_tickets(edit state: State, edit tx: Tx, round_id: Str, ids: [Text]) {
+pub fn add_tickets(edit state: State, edit tx: Tx, round_id: Str, ids: [Text]) {
   claim history.is_kept(old state, state)
   claim every id: Text {
     was = (old state).tickets.row(id)

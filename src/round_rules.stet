@@ -137,6 +137,24 @@ fn check_stops(before: State, after: State, edit tx: Tx) {
     stops_stay,
   )
   proved require kept_stops
+
+  in_time = after.tickets.all_new_values(
+    before.tickets,
+    it => it.round,
+    id => not after.is_shift_over(id, tx.now),
+  )
+    and after.faults.all_new_values(
+      before.faults,
+      it => it.round,
+      id => not after.is_shift_over(id, tx.now),
+    )
+  kept_in_time = tx.keeps_rule("no job joins a round whose shift is over", in_time)
+  proved require kept_in_time
+}
+
+fn State.is_shift_over(self, round_id: Text?, now: Moment) -> Bool {
+  id = round_id else return false
+  @rounds.get(id) is some(round) and now >= round.ends
 }
 
 // `from` and `to` are the job's round before and after. It may leave a round at any time by being
@@ -149,14 +167,13 @@ fn State.may_move(self, from: Text?, to: Text?, area: Str, is_open: Bool) -> Boo
   }
 }
 
-// A job only goes straight to another round when a dispatcher plans that one in the job's area, for
+// A job only goes straight to another round when a dispatcher puts it on one in the job's area, for
 // a shift that's over by the time the other's starts. The round that it leaves stays as it was.
 fn is_earlier_plan(before: State, after: State, from: Text?, to: Text?, area: Str, tx: Tx) -> Bool {
   (some(left_id), some(joined_id)) = (from, to) else return false
   left = before.rounds.get(left_id) else return false
   joined = after.rounds.get(joined_id) else return false
   tx.role == Role.dispatcher.rank
-    and not before.rounds.has(joined_id)
     and joined.area == area
     and joined.ends <= left.starts
     and after.rounds.get(left_id) == left

@@ -98,6 +98,11 @@ pub fn State.crew_of(self, round_id: Text?) -> Text? {
   round.crew
 }
 
+// Counts the stops that a round still has to make.
+pub fn State.count_stops(self, round: Str) -> Int {
+  @faults.count_by(it => it.round, round) + @tickets.count_by(it => it.round, round)
+}
+
 pub fn State.times_handed_back(self, round: Str, job: Str) -> Int {
   @hand_backs.get((round, job)) else 0
 }

@@ -291,9 +291,19 @@ test "a job is only taken over by a dispatcher, for a round in the job's area" {
   expect broken == if role is :dispatcher and area == "north" { "" } else { stays_put }
 }
 
-test "a job isn't taken over by a round that was already planned" {
-  (job, before) = (each("A5", "A6", "D"), sample_with_later_round(168h))
-  expect broken_from(before, change_by(:dispatcher), state => state.plan(job, "crew")) == stays_put
+test "a round that's already planned takes a job over under the same conditions" {
+  (role, job, starts) = (each(Role.all), each("A5", "A6", "D"), each(1h - 1ms, 1h, 168h))
+  before = sample_with_later_round(starts)
+  is_allowed = role is :dispatcher and starts >= if job == "A5" { 168h } else { 1h }
+  expect broken_from(before, change_by(role), state => state.plan(job, "crew"))
+    == if is_allowed { "" } else { stays_put }
+}
+
+test "no job joins a round whose shift is over" {
+  (job, now) = (each("A1", "B", "A6", "D"), start + each(1h - 1ms, 1h))
+  dispatcher = saved_state.fake_tx("dispatcher", now, Role.dispatcher.rank)
+  expect broken_from(sample_with_later_round(168h), dispatcher, state => state.plan(job, "crew"))
+    == if now < start + 1h { "" } else { "no job joins a round whose shift is over" }
 }
 
 test "taking a round's jobs over doesn't end it" {
