@@ -1,4 +1,4 @@
-// The route by which a dispatcher adds jobs to a round that's already planned.
+// The routes by which a dispatcher adds jobs to a round that's already planned.
 
 import error
 import json { Json }
@@ -7,11 +7,15 @@ import server/saved_state { Tx }
 import server/verbs { Verbs }
 import ./access
 import ./choosing { choose_jobs, Jobs, RoundSize, Taker }
+import ./naming { Refused }
 import ./planning
-import ./round { Round }
 import ./state { database, State }
 
+const max_stops_per_round = 100
+
 pub fn add_routes(edit router: http.Router<Text>) {
+  router.write("POST /rounds/:id/stops", name_jobs)
+
   // Filling may read every stop in its area, and a slow machine mustn't refuse it for that.
   router.with(http.Options { cpu: 3s }, group => group.write("POST /rounds/:id/fill", fill))
 }
@@ -32,11 +36,41 @@ fn fill_round(edit state: State, edit tx: Tx, id: Str, max_stops: RoundSize) -> 
   round = round_to_add_to(state, id, tx.now)
   room = RoundSize.of(max_stops - state.count_stops(id))
     else return Added { stops_added: 0, taken_over: 0 }
-  jobs = choose_jobs(state, Taker { id, area: round.area, ends: round.ends }, room)
+  jobs = choose_jobs(state, round, room)
   add(edit state, edit tx, id, jobs)
 }
 
-fn round_to_add_to(state: State, id: Str, now: Moment) -> Round {
+type JobIds = List<Text> where 1 <= it.size <= 100, "must list 1 to 100 ids"
+
+data Named is Json { jobs: JobIds }
+
+// The same shape as any other refusal. An `error.Error` is logged, so it can't quote a caller's id.
+data Refusal is Json { error: Text, message: Text }
+
+fn name_jobs(caller: SignedIn<Text>, request: Request, id: Str, sent: Named) -> Response {
+  database.write(request, caller, (state, tx) => {
+    access.permit(tx.role, :plan_rounds)
+    added = add_named(edit state, edit tx, id, sent.jobs) catch Refused(refused) {
+      Refused { job, obstacle } = refused
+      message = "Job \"{job}\" {obstacle.problem}."
+      return http.json(obstacle.status, json.encode(Refusal { error: obstacle.name, message }))
+    }
+
+    http.json_of(200, added)
+  })
+}
+
+fn add_named(edit state: State, edit tx: Tx, id: Str, named: [Text]) -> Added {
+  round = round_to_add_to(state, id, tx.now)
+  jobs = naming.find_jobs(state, round, named)
+  if state.count_stops(id) + jobs.count() > max_stops_per_round {
+    fail error.conflict("A round has at most {max_stops_per_round} stops.", code: "round_full")
+  }
+
+  add(edit state, edit tx, id, jobs)
+}
+
+fn round_to_add_to(state: State, id: Str, now: Moment) -> Taker {
   round = error.found(state.rounds.get(id))
   if round.status is :ended {
     fail error.conflict("That round has already ended.", code: "round_ended")
@@ -46,7 +80,7 @@ fn round_to_add_to(state: State, id: Str, now: Moment) -> Round {
     fail error.conflict("That round's shift is over.", code: "shift_over")
   }
 
-  round
+  Taker { id, area: round.area, ends: round.ends }
 }
 
 fn add(edit state: State, edit tx: Tx, round_id: Str, jobs: Jobs) -> Added {

@@ -175,11 +175,11 @@ fn movable_tickets(state: State, round: Taker, room: Size) -> List<Candidate> {
 }
 
 // These two take a job that's in the round's area.
-fn Taker.may_take_over_fault(self, state: State, fault: Fault) -> Bool {
+pub fn Taker.may_take_over_fault(self, state: State, fault: Fault) -> Bool {
   later_start(state, fault.round, self) is not none
 }
 
-fn Taker.may_take_over_ticket(self, state: State, ticket: Ticket) -> Bool {
+pub fn Taker.may_take_over_ticket(self, state: State, ticket: Ticket) -> Bool {
   starts = later_start(state, ticket.round, self) else return false
   ticket.urgency is :urgent or ticket.deadline <= starts
 }

@@ -193,6 +193,10 @@ pub fn City.fill(self, round: Str, max_stops: Int = 12) -> Reply {
   @dispatcher.post("/rounds/{round}/fill", json.object().put("max_stops", max_stops).finish())
 }
 
+pub fn City.name(self, round: Str, jobs: [Text]) -> Reply {
+  @dispatcher.post("/rounds/{round}/stops", json.object().put("jobs", jobs).finish())
+}
+
 // Returns a reply's `stops_added` and `taken_over`.
 pub fn counts_added(reply: Reply) -> (Int, Int) {
   expect reply.status() == 200

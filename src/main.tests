@@ -41,6 +41,7 @@ test "each route takes exactly the roles that it's for" {
       ("GET /rounds", "", "dispatcher crew"),
       ("GET /rounds/x", "", "dispatcher crew"),
       ("POST /rounds/x/fill", `{}`, "dispatcher"),
+      ("POST /rounds/x/stops", `{"jobs":["x"]}`, "dispatcher"),
       ("POST /rounds/x/end", "", "dispatcher"),
     ]
 

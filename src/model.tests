@@ -38,6 +38,7 @@ type Step =
   | move_feeder(Feeder, Area)
   | plan(Crew, Area, RoundSize, Shift)
   | fill(Size, RoundSize)  // The first number picks one of the live rounds.
+  | name(Size, List<Job>)
   | repair(Crew, Lamp)
   | hand_back(Job, Crew?)  // by a dispatcher, if it names no crew
   | check(Lamp, Bool)
@@ -280,6 +281,33 @@ fn Model.fill(edit self, city: City, round: Round, size: RoundSize) {
   @add(reply, round, wanted.first_items(max(size - @stops(round.id).size, 0)))
 }
 
+// Returns why a round can't be given a live job.
+fn Model.obstacle(self, round: Round, job: Str) -> Text? {
+  if @round_of(job) == round.id or @waiting(round.area, round.ends).has(job) { return none }
+  area = match @tickets.first_where(it => it.id == job) {
+    some(ticket) if @is_out(ticket) => return "409 feeder_down"
+    some(ticket) if ticket.needs_check => return "409 awaiting_check"
+    some(ticket) => @place(ticket).area
+    none => @area(@faults.first_where(it => it.id == job) else panic("the job is live"))
+  }
+
+  if area == round.area { "409 on_another_round" } else { "409 wrong_area" }
+}
+
+fn Model.name(edit self, city: City, round: Round, jobs: [Job]) {
+  ids = jobs.filter_map(job => @id_of(job))
+  reply = city.name(round.id, ids)
+  if ids.is_empty() {
+    expect reply.status() == 400
+  } else if Clock.now() >= round.ends {
+    expect refusal(reply) == "409 shift_over"
+  } else if ids.first_where(id => @obstacle(round, id) is not none) is some(id) {
+    expect refusal(reply) == @obstacle(round, id) and reply.text_at("message").contains(id)
+  } else {
+    @add(reply, round, Set.of(ids).keys().filter(id => @round_of(id) != round.id))
+  }
+}
+
 fn Model.add(edit self, reply: Reply, round: Round, jobs: [Text]) {
   expect counts_added(reply) == (jobs.size, jobs.count(id => @round_of(id) is not none))
   @put_on(round.id, jobs)
@@ -366,6 +394,7 @@ fn Model.take_step(edit self, city: City, step: Step) {
     }
     :plan(crew, area, size, shift) => @plan(city, crew, area, size, shift)
     :fill(pick, size) => if @pick_round(pick) is some(round) { @fill(city, round, size) }
+    :name(pick, jobs) => if @pick_round(pick) is some(round) { @name(city, round, jobs) }
     :repair(crew, lamp) => @repair(crew, lamp)
     :hand_back(job, by) => @hand_back(city, job, by)
     :check(lamp, is_lit) => @check(city, lamp, is_lit)
@@ -436,7 +465,7 @@ fn draw_step(edit rng: random.Rng) -> Step {
   // Some shifts are nearly a week ahead, which is about when a routine lamp is due.
   first_watch = if rng.below(3) == 0 { 40 + rng.below(3) } else { rng.below(3) }
   shift = Shift { first_watch, watches: 1 + rng.below(2) }
-  match rng.below(56) {
+  match rng.below(62) {
     0..=5 => :report(lamp, rng.below(3) == 0)
     6..=7 => :fault(feeder, none)
     8..=9 => :restore(feeder, none)
@@ -454,6 +483,7 @@ fn draw_step(edit rng: random.Rng) -> Step {
     43..=46 => :hand_back(draw_job(edit rng), crew)
     47..=48 => :hand_back(draw_job(edit rng), none)
     49..=54 => :fill(rng.below(60), 1 + rng.below(3))
+    55..=60 => :name(rng.below(60), List.filled_by(1 + rng.below(3), _ => draw_job(edit rng)))
     else => :crash
   }
 }
@@ -481,7 +511,7 @@ test "the server agrees with a plain model" (seed: u32) {
   set_time_limit(5m)
   with_city(city => {
     var model = new_model(city), rng = random.new(seed)
-    for _ in 0..200 {
+    for _ in 0..300 {
       model.pass(1m)
       model.take_step(city, draw_step(edit rng))
       model.compare(city)
