@@ -1,5 +1,9 @@
-import server/scenarios { kill, move_clock, start, wait }
-import ./city { add_lamp, counts_added, refusal, set_clock, with_streets }
+import time
+import server/scenarios { as_user, kill, move_clock, start, wait }
+import ./city {
+  add_lamp, column, counts_added, hire_staff, with_saved_data, Worker, refusal, set_clock,
+  with_streets,
+}
 
 with scenarios
 
@@ -114,5 +118,43 @@ test "a round is only filled until its shift is over" {
     move_clock(1h)
     wait(5s)
     expect refusal(city.fill(round)) == "409 round_ended"
+  })
+}
+
+// The last version without these routes saved this in a scene. It has the lamps of `with_streets`,
+// and a round for tonight with L1 and L2. Its crew, Red, was given this token.
+const old_files: [(Str, [u8])] = embed "../test/before_hand_back/"
+const old_token = "72af42e7204a6e55173d92d57e0e1297"
+
+test "a round that an earlier version saved is changed in the same way" {
+  with_saved_data(old_files, () => {
+    (city, client) =
+      (hire_staff(), as_user("old red").with_header("authorization", "Bearer {old_token}"))
+    round = client.get("/rounds").text_at("items.0.id")
+    saved = city.round(round)
+    red = Worker { id: saved.text_at("crew"), client }
+    began = time.parse(saved.text_at("starts")) else panic("it's a time")
+    for stop in 0..2 {
+      expect saved.json_at("lamp_stops.{stop}.hand_back_note") == "null"
+    }
+
+    set_clock(began + 1m)  // Every scene starts at the same time, so L1 isn't in the past yet.
+    tickets = column(saved, "lamp_stops", "ticket") + [city.report("L3"), city.report("L4")]
+    expect refusal(red.client.post("/rounds/{round}/fill", `{}`)) == "403 wrong_role"
+    expect counts_added(city.fill(round, max_stops: 3)) == (1, 0)
+    expect city.stops(round) == ["L1", "L2", "L3"]
+
+    set_clock(began + 8h)
+    expect refusal(city.fill(round)) == "409 shift_over"
+    expect refusal(city.name(round, tickets[3..])) == "409 shift_over"
+    set_clock(began + 8h + 30m)
+    expect red.hand_back("/tickets/{tickets[0]}", "Out of time").status() == 200
+    kill()
+    start([])
+
+    set_clock(began + 10h)
+    wait(5s)
+    expect refusal(city.fill(round)) == "409 round_ended"
+    expect city.statuses(tickets) == List.filled<Text>(4, "open")
   })
 }

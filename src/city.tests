@@ -80,7 +80,7 @@ pub fn new_city() -> City {
   hire_staff()
 }
 
-fn hire_staff() -> City {
+pub fn hire_staff() -> City {
   City {
     clerk: hire("cleo", "clerk").client,
     dispatcher: hire("dee", "dispatcher").client,
