@@ -197,6 +197,17 @@ pub fn City.name(self, round: Str, jobs: [Text]) -> Reply {
   @dispatcher.post("/rounds/{round}/stops", json.object().put("jobs", jobs).finish())
 }
 
+// Has someone try each way to change a round that they have no part in.
+pub fn expect_no_say(outsider: TestClient, round: Str, ticket: Text) {
+  for (path, sent) in [
+    ("/tickets/{ticket}/hand_back", body([("note", "x")])),
+    ("/rounds/{round}/fill", json.object().finish()),
+    ("/rounds/{round}/stops", json.object().put("jobs", [ticket]).finish()),
+  ] {
+    expect outsider.post(path, sent).status() == 403
+  }
+}
+
 // Returns a reply's `stops_added` and `taken_over`.
 pub fn counts_added(reply: Reply) -> (Int, Int) {
   expect reply.status() == 200

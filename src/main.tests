@@ -143,12 +143,18 @@ fn set_up_district(name: Str) -> Customer {
   }
 
   (first, second) = (city.report("{name}-A1"), city.report("{name}-A2"))
-  (_, fault) = (city.report("{name}-B1"), city.report_fault("{name}-B"))
-  round = city.plan(city.crew, name)
+  (_, round) = (city.report("{name}-B1"), city.plan(city.crew, name))
+  fault = city.crew.report_fault("{name}-B").text_at("id")
+  expect city.fill(round).status() == 200
   expect city.crew.repair(first).status() == 200 and city.crew.restore(fault).status() == 200
   expect city.check(first, is_lit: false).status() == 200 and city.end(round).status() == 204
-  _ = (city.report_fault("{name}-B"), city.plan(city.crew, name))
+  (next_fault, next) = (city.report_fault("{name}-B"), city.plan(city.crew, name))
   expect city.crew.repair(second).status() == 200
+
+  for (path, id) in [("tickets", first), ("faults", next_fault)] {
+    expect city.crew.hand_back("/{path}/{id}", "No lift").status() == 200
+    expect city.name(next, [id]).status() == 200
+  }
 
   Customer {
     people: [

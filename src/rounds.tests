@@ -1,7 +1,7 @@
 import tasks
 import server/scenarios { move_clock }
 import server/two_worlds
-import ./city { add_lamp, column, hire, new_city, refusal, with_city, with_server }
+import ./city { add_lamp, column, expect_no_say, hire, new_city, refusal, with_city, with_server }
 
 with scenarios
 
@@ -48,6 +48,7 @@ test "only a dispatcher and its own crew can learn whose a round is, or when its
     expect planned.status() == 201
     for outsider in [city.other_crew.client, city.clerk, city.inspector] {
       expect outsider.post("/tickets/{ticket}/repair", `{}`).status() == 403
+      expect_no_say(outsider, planned.text_at("id"), ticket)
     }
 
     worlds.also_get(["/rounds/{planned.text_at("id")}", "/rounds?status=ended"])

@@ -5,7 +5,8 @@ import time
 import server/scenarios { Reply, day, kill, move_clock, start }
 import server/two_worlds
 import ./city {
-  add_feeder, add_lamp, column, hire, refusal, with_saved_data, with_server, City, Worker,
+  add_feeder, add_lamp, column, expect_no_say, hire, refusal, with_saved_data, with_server, City,
+  Worker,
 }
 
 with scenarios
@@ -297,6 +298,7 @@ test "a crew that loses a job doesn't learn which crew or shift took it" {
     for outsider in [town.red.client, town.city.clerk, town.city.inspector] {
       expect outsider.post("/tickets/{l1}/repair", `{}`).status() == 403
       expect outsider.post("/faults/{f1}/restore", `{}`).status() == 403
+      expect_no_say(outsider, planned.text_at("id"), l1)
     }
 
     expect town.red.repair(l2).status() == 200 and town.city.check(l2, is_lit: true).status() == 200
