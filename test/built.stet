@@ -77,6 +77,11 @@ pub fn full_round(crew: Str, area: Str, starts: Moment, length: Duration) -> Tex
   shift.put("crew", crew).put("area", area).put("max_stops", round_size).finish()
 }
 
+// Fills a round to the largest size.
+pub fn fill(dispatcher: web.Client, round: Str) -> json.Tree {
+  post(dispatcher, "/rounds/{round}/fill", json.object().put("max_stops", round_size).finish())
+}
+
 // Returns the items on every page of a list.
 pub fn list(as_whom: web.Client, table: Str, status: Str) -> List<json.Tree> {
   var items = List<json.Tree>(), from = ""

@@ -40,6 +40,15 @@ fn Staff.flap(self, note: Str) -> Int {
   if status == 200 { @report_fault(fault.at("feeder").text(), note) } else { status }
 }
 
+// Names the spare lamp for the round, which skips it if it's there already, and hands it back.
+fn Staff.shuffle(self, round: Str, note: Str) -> Int {
+  ticket = @clerk.get_json<json.Tree>("/lamps/spare/tickets").at("items").item(0).at("id").text()
+  status =
+    try_post(@dispatcher, "/rounds/{round}/stops", json.object().put("jobs", [ticket]).finish())
+  remark = json.object().put("note", note).finish()
+  if status == 200 { try_post(@dispatcher, "/tickets/{ticket}/hand_back", remark) } else { status }
+}
+
 fn is_saved(status: Int) -> Bool {
   check("a write is saved, or refused for lack of room", status is 200 | 201 | 507)
   status != 507
@@ -56,7 +65,7 @@ fn repeat_until_full<E>(send: fn(Int) -> Int fails E) {
 }
 
 // Sends each write that can add data again and again, for as long as it's accepted.
-fn fill_memory(staff: Staff) {
+fn fill_memory(staff: Staff, round: Str) {
   long = "💡".repeat(1_000)
   _ = tasks.map_index(callers, _ => {
     while is_saved(staff.report_lamp("L0", long)) {}
@@ -66,6 +75,7 @@ fn fill_memory(staff: Staff) {
   repeat_until_full(_ => staff.report_lamp("L0", short))
   repeat_until_full(_ => staff.report_fault("down", short))
   repeat_until_full(_ => staff.flap(short))
+  repeat_until_full(_ => staff.shuffle(round, short))
   repeat_until_full(number => staff.add_feeder("new{number}"))
   repeat_until_full(number => staff.add_lamp("new{number}", "new{number % 2}", short))
   person = json.object().put("name", short).put("role", "clerk").finish()
@@ -90,17 +100,22 @@ fn main() {
     }
   }
 
-  round = full_round(hire(staff.admin, "crew").0, "north", Clock.now(), 8h)
-  _ = post(staff.dispatcher, "/rounds", round)
+  (crew, as_crew) = hire(staff.admin, "crew")
+  round = full_round(crew, "north", Clock.now(), 8h)
+  round_id = post(staff.dispatcher, "/rounds", round).at("id").text()
   check("every lamp is a stop", count_lamp_stops(staff.dispatcher) == 2 * streets)
+  check("a spare lamp is saved", staff.add_lamp("spare", "F0") == 200)
+  check("it's reported", staff.report_lamp("spare") == 201)
   check("a feeder is down", staff.report_fault("down") == 201)
 
-  fill_memory(staff)
+  fill_memory(staff, round_id)
 
   // A lamp loses its power by being moved to a feeder that's down, or by a fault on its own.
   for street in 0..streets {
     check("a lamp is moved", staff.add_lamp("M{street}", "down", "💡".repeat(200)) == 200)
-    check("a new fault is saved", staff.report_fault("F{street}") == 201)
+    reporter = if street % 2 == 0 { staff.clerk } else { as_crew }
+    report = json.object().put("feeder", "F{street}").finish()
+    check("a new fault is saved", try_post(reporter, "/faults", report) == 201)
   }
 
   check("every stop is withdrawn", count_lamp_stops(staff.dispatcher) == 0)

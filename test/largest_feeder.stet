@@ -7,7 +7,7 @@ import tasks
 import web
 import ./built {
   admin_token, check, client, count_lamp_stops, hire, list, post, put, start, full_round, remove,
-  round_size,
+  round_size, try_post,
 }
 
 const lamps = 2_000
@@ -53,11 +53,15 @@ fn main() {
   check("the crew is removed", removal == 204)
   check("every ticket is open again", list(clerk, "tickets", "open").size == lamps)
 
-  for _ in 0..lamps / round_size { plan(dispatcher, hire(admin, "crew").0, area, now, 24h) }
+  crews = List.filled_by(lamps / round_size, _ => hire(admin, "crew"))
+  for (crew, _) in crews { plan(dispatcher, crew, area, now, 24h) }
   check("every lamp is on a round", count_lamp_stops(dispatcher) == lamps)
 
+  // A crew's report does all that a clerk's does, and first looks for a lamp of its own.
+  report = json.object().put("feeder", feeder).put("note", note).finish()
+  check("a crew with no stop is refused", try_post(hire(admin, "crew").1, "/faults", report) == 403)
   began = Clock.monotonic()
-  fault = post(clerk, "/faults", json.object().put("feeder", feeder).put("note", note).finish())
+  fault = post(crews[crews.size - 1].1, "/faults", report)
   Console.print("holding {lamps} tickets took {Clock.monotonic() - began}")
 
   _ = exec.stop(server, :kill, 0s)
