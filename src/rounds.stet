@@ -11,8 +11,10 @@ import ./state { database, State }
 import ./ticket { Urgency }
 
 pub fn add_routes(edit router: http.Router<Text>) {
-  router.read("GET /rounds", list)
   router.read("GET /rounds/:id", show)
+
+  // The largest page has 20,000 stops, and each may have a long note.
+  router.with(http.Options { cpu: 3s }, group => group.read("GET /rounds", list))
 }
 
 data FeederStop {
