@@ -73,10 +73,23 @@ fn open_faults(state: State, round: Taker, room: Size) -> List<Candidate> {
   var reach = room
   loop {
     rows = state.faults.all_by(it => it.queue).under(("open", round.area)).limit(reach).to_list()
-    found = rows
-      .map(((id, fault)) => fault_candidate(id, fault))
-      .filter(job => not round.passes_over(state, job.id))
-    if found.size >= room or rows.size < reach { return copy found.first_items(room) }
+    head = rows.map(((id, fault)) => fault_candidate(id, fault))
+    prove every job in head {
+      state.faults.row(job.id) is some(fault)
+        and fault.status is :open
+        and fault.area == round.area
+        and job == fault_candidate(job.id, fault)
+    }
+
+    prove every id: Text {
+      if waiting_fault(state, round, id) is some(fault) and fault.status is :open {
+        is_fair_to(fault_candidate(id, fault), head, reach)
+      }
+    }
+
+    prove is_in_order(head)
+    found = round.first_wanted(state, head, room)
+    if found.size == room or head.size < reach { return found }
     reach *= 2
   }
 }
@@ -131,10 +144,23 @@ fn open_tickets(state: State, round: Taker, room: Size) -> List<Candidate> {
   var reach = room
   loop {
     rows = state.tickets.all_by(it => it.queue).under(("open", round.area)).limit(reach).to_list()
-    found = rows
-      .map(((id, ticket)) => ticket_candidate(id, ticket))
-      .filter(job => not round.passes_over(state, job.id))
-    if found.size >= room or rows.size < reach { return copy found.first_items(room) }
+    head = rows.map(((id, ticket)) => ticket_candidate(id, ticket))
+    prove every job in head {
+      state.tickets.row(job.id) is some(ticket)
+        and ticket.status is :open
+        and ticket.area == round.area
+        and job == ticket_candidate(job.id, ticket)
+    }
+
+    prove every id: Text {
+      if waiting_ticket(state, round, id) is some(ticket) and ticket.status is :open {
+        is_fair_to(ticket_candidate(id, ticket), head, reach)
+      }
+    }
+
+    prove is_in_order(head)
+    found = round.first_wanted(state, head, room)
+    if found.size == room or head.size < reach { return found }
     reach *= 2
   }
 }
@@ -169,6 +195,27 @@ fn movable_tickets(state: State, round: Taker, room: Size) -> List<Candidate> {
     if round.may_take_over_ticket(state, ticket) and not round.passes_over(state, id) {
       found.push(ticket_candidate(id, ticket))
     }
+  }
+
+  found
+}
+
+// Returns the first jobs in the queue that fit in the room, without those that are passed over.
+fn Taker.first_wanted(self, state: State, queue: [Candidate], room: Size) -> List<Candidate> {
+  claim result.size <= room
+  claim every job in result { queue.has(job) and not @passes_over(state, job.id) }
+  claim if is_in_order(queue) {
+    every job in queue { @passes_over(state, job.id) or is_fair_to(job, result, room) }
+  }
+
+  var found = List<Candidate>()
+  for done, job in queue {
+    invariant found.size <= room
+    invariant every kept in found { queue[..done].has(kept) and not @passes_over(state, kept.id) }
+    invariant every seen in queue[..done] { @passes_over(state, seen.id) or found.has(seen) }
+
+    if found.size == room { break }
+    if not @passes_over(state, job.id) { found.push(job) }
   }
 
   found
@@ -252,6 +299,10 @@ proof fn keeps_fairness(
 
 spec fn is_ahead(job: Candidate, other: Candidate) -> Bool {
   job.place < other.place or (job.place == other.place and job.deadline < other.deadline)
+}
+
+spec fn is_in_order(queue: [Candidate]) -> Bool {
+  every i in 0..queue.size, j in i..queue.size { not is_ahead(queue[j], queue[i]) }
 }
 
 // The job was chosen, or else the room is full of jobs that are at least as pressing.

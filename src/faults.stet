@@ -57,7 +57,7 @@ pub fn view(state: State, id: Str, fault: Fault, now: Moment) -> FaultView {
     reported_at: fault.reported_at,
     deadline: fault.deadline,
     is_overdue: fault.is_overdue(now),
-    hand_back_note: state.hand_back_notes.get(id),
+    hand_back_note: state.hand_back_note(id),
   }
 }
 
@@ -93,6 +93,9 @@ fn take_report(edit state: State, edit tx: Tx, sent: Report) -> (Text, Fault) {
       and fault.reports == (was?.reports else 0) + 1
       and (was is not none) == (old state).has_live_fault(sent.feeder)
   }
+
+  // The feeder's tickets are held in the same change.
+  claim if succeeds and (old state).holds_follow_feeders() { state.holds_follow_feeders() }
 
   feeder = state.feeders.get(sent.feeder)
     else fail error.new(422, "That feeder isn't in the register.", code: "unknown_feeder")

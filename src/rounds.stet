@@ -95,7 +95,7 @@ fn feeder_stops(state: State, round_id: Str) -> List<FeederStop> {
       feeder: fault.feeder,
       location: state.feeder_of(fault).location,
       deadline: fault.deadline,
-      hand_back_note: state.hand_back_notes.get(id),
+      hand_back_note: state.hand_back_note(id),
     }
   })
 }
@@ -108,7 +108,7 @@ fn lamp_stops(state: State, round_id: Str) -> List<LampStop> {
       location: state.lamp_of(ticket).location,
       urgency: ticket.urgency,
       deadline: ticket.deadline,
-      hand_back_note: state.hand_back_notes.get(id),
+      hand_back_note: state.hand_back_note(id),
     }
   })
 }

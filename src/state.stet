@@ -103,6 +103,12 @@ pub fn State.count_stops(self, round: Str) -> Int {
   @faults.count_by(it => it.round, round) + @tickets.count_by(it => it.round, round)
 }
 
+pub fn State.hand_back_note(self, job: Str) -> Text? {
+  claim result == @hand_back_notes.row(job)
+
+  @hand_back_notes.get(job)
+}
+
 pub fn State.times_handed_back(self, round: Str, job: Str) -> Int {
   @hand_backs.get((round, job)) else 0
 }

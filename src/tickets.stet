@@ -51,7 +51,7 @@ pub fn view(state: State, id: Str, ticket: Ticket, now: Moment) -> TicketView {
     reported_at: ticket.reported_at,
     deadline: ticket.deadline,
     is_overdue: ticket.is_overdue(now),
-    hand_back_note: state.hand_back_notes.get(id),
+    hand_back_note: state.hand_back_note(id),
   }
 }
 
