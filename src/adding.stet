@@ -33,6 +33,26 @@ fn fill(caller: SignedIn<Text>, request: Request, id: Str, sent: Fill) -> Respon
 }
 
 fn fill_round(edit state: State, edit tx: Tx, id: Str, max_stops: RoundSize) -> Added {
+  claim succeeds
+    == ((old state).rounds.row(id) is some(it) and it.status is :active and (old tx).now < it.ends)
+
+  // Filling never gives a round a job that was handed back from it.
+  claim every job: Text {
+    if (old state).hand_backs.row((id, job)) is not none {
+      state.tickets.row(job) == (old state).tickets.row(job)
+        and state.faults.row(job) == (old state).faults.row(job)
+    }
+  }
+
+  // It never takes a stop away.
+  claim every job: Text {
+    if (old state).tickets.row(job)?.round == id { state.tickets.row(job)?.round == id }
+  }
+
+  claim every job: Text {
+    if (old state).faults.row(job)?.round == id { state.faults.row(job)?.round == id }
+  }
+
   round = round_to_add_to(state, id, tx.now)
   room = RoundSize.of(max_stops - state.count_stops(id))
     else return Added { stops_added: 0, taken_over: 0 }
@@ -61,6 +81,21 @@ fn name_jobs(caller: SignedIn<Text>, request: Request, id: Str, sent: Named) -> 
 }
 
 fn add_named(edit state: State, edit tx: Tx, id: Str, named: [Text]) -> Added {
+  // It adds all of the jobs or none, and no others.
+  claim if fails { identical(state, old state) }
+  claim if succeeds {
+    every job in named {
+      state.tickets.row(job)?.round == id or state.faults.row(job)?.round == id
+    }
+  }
+
+  claim every job: Text {
+    if not named.has(job) {
+      state.tickets.row(job) == (old state).tickets.row(job)
+        and state.faults.row(job) == (old state).faults.row(job)
+    }
+  }
+
   round = round_to_add_to(state, id, tx.now)
   jobs = naming.find_jobs(state, round, named)
   if state.count_stops(id) + jobs.count() > max_stops_per_round {

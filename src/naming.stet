@@ -21,8 +21,21 @@ pub data Refused { job: Text, obstacle: Obstacle }
 // Returns each job once, without those that are already on the round. Fails for the first one that
 // can't be added.
 pub fn find_jobs(state: State, round: Taker, ids: [Text]) -> Jobs {
+  claim succeeds == every id in ids { may_be_named(state, round, id) }
+  claim if fails Refused(refused) {
+    any at in 0..ids.size {
+      ids[at] == refused.job
+        and not may_be_named(state, round, ids[at])
+        and every id in ids[..at] { may_be_named(state, round, id) }
+    }
+  }
+
+  claim if succeeds { is_found(state, round, ids, result) }
+
   var jobs = Jobs { faults: [], tickets: [] }
-  for id in ids {
+  for done, id in ids {
+    invariant is_found(state, round, ids[..done], jobs)
+
     if state.tickets.get(id) is some(ticket) {
       if ticket.round is not none and ticket.round == round.id { continue }
       if ticket_obstacle(state, round, ticket) is some(obstacle) {
@@ -62,4 +75,36 @@ fn fault_obstacle(state: State, round: Taker, fault: Fault) -> Obstacle? {
     :planned if not round.may_take_over_fault(state, fault) => :on_another_round
     :open | :planned => none
   }
+}
+
+// The jobs are all of those that were named and aren't on the round yet, and no others.
+spec fn is_found(state: State, round: Taker, ids: [Text], jobs: Jobs) -> Bool {
+  (every id in jobs.tickets { ids.has(id) and state.tickets.row(id) is not none })
+    and (every id in jobs.faults { ids.has(id) and state.faults.row(id) is not none })
+    and every id in ids {
+      jobs.tickets.has(id)
+        or jobs.faults.has(id)
+        or (round.id is some(own)
+          and (state.tickets.row(id)?.round == own or state.faults.row(id)?.round == own))
+    }
+}
+
+// The job is on the round already, or is in its area and is open or may be taken over. Whether the
+// round ever handed it back makes no difference.
+spec fn may_be_named(state: State, round: Taker, id: Str) -> Bool {
+  if state.tickets.row(id) is some(ticket) {
+    may_take_over = ticket.round is some(round_id)
+      and state.rounds.row(round_id) is some(later)
+      and later.starts >= round.ends
+      and (ticket.urgency is :urgent or ticket.deadline <= later.starts)
+    return (ticket.status is :planned and ticket.round == round.id)
+      or (ticket.area == round.area and (ticket.status is :open or may_take_over))
+  }
+
+  fault = state.faults.row(id) else return false
+  may_take_over = fault.round is some(round_id)
+    and state.rounds.row(round_id) is some(later)
+    and later.starts >= round.ends
+  (fault.status is :planned and fault.round == round.id)
+    or (fault.area == round.area and (fault.status is :open or may_take_over))
 }

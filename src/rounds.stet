@@ -76,6 +76,15 @@ fn view(state: State, id: Str, round: Round) -> RoundView {
       and state.feeders.row(stop.feeder)?.location == stop.location
   }
 
+  // The crew comes prepared.
+  claim every stop in result.lamp_stops {
+    stop.hand_back_note == state.hand_back_notes.row(stop.ticket)
+  }
+
+  claim every stop in result.feeder_stops {
+    stop.hand_back_note == state.hand_back_notes.row(stop.fault)
+  }
+
   RoundView {
     id,
     crew: round.crew,
