@@ -64,11 +64,11 @@ None.
 - A shift lasts at most 24 hours, and has to be under way or start within 7 days. That's by the
   server's clock, in whole milliseconds. A round keeps its crew busy even if it has no stops left.
 - A crew's 51st active round is refused.
-- A new round chooses from one queue, of its area's open jobs and those that it may take over:
+- A round chooses from one queue, of its area's open jobs and those that it may take over:
   faults, urgent lamps, then routine ones, each by earliest deadline, and then by first report.
   Being open or planned makes no difference. An urgent lamp goes ahead of an overdue routine one.
-- `max_stops` counts both kinds, and a job that doesn't fit stays where it was. A round with neither
-  kind is refused, and a refused plan moves nothing.
+- `max_stops` counts both kinds, and a job that doesn't fit stays where it was. A new round with
+  neither kind is refused, and a refused plan moves nothing.
 - A round for a later day takes a job even if it's due before that shift, since no earlier crew may
   turn up.
 - A job that's taken over stays `planned`, and only the new round's crew may repair or restore it,
