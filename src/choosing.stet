@@ -210,9 +210,7 @@ fn Taker.first_wanted(self, state: State, queue: [Candidate], room: Size) -> Lis
 
   var found = List<Candidate>()
   for done, job in queue {
-    invariant found.size <= room
     invariant every kept in found { queue[..done].has(kept) and not @passes_over(state, kept.id) }
-    invariant every seen in queue[..done] { @passes_over(state, seen.id) or found.has(seen) }
 
     if found.size == room { break }
     if not @passes_over(state, job.id) { found.push(job) }

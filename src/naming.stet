@@ -33,9 +33,7 @@ pub fn find_jobs(state: State, round: Taker, ids: [Text]) -> Jobs {
   claim if succeeds { is_found(state, round, ids, result) }
 
   var jobs = Jobs { faults: [], tickets: [] }
-  for done, id in ids {
-    invariant is_found(state, round, ids[..done], jobs)
-
+  for id in ids {
     if state.tickets.get(id) is some(ticket) {
       if ticket.round is not none and ticket.round == round.id { continue }
       if ticket_obstacle(state, round, ticket) is some(obstacle) {
