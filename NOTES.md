@@ -1,19 +1,25 @@
 # Notes
 
 ## Open questions
-None.
+- Should a repair be undoable once its lamp has been held and released? The ticket for undoing
+  allows it until an inspector has checked the lamp, but SPEC.md and rule 2 say that a restored
+  feeder's lamps each await a check. For now it's refused, which leaves the ticket just where it
+  would be if the repair had never been recorded.
+- Should an undo that can't return to its round make the ticket `open`? The ticket for undoing only
+  speaks of returning, which rules 5, 8, 11 and 15 can forbid. For now it's refused, so a slip
+  that's noticed in the hour after a shift waits for an inspector.
 
 ## Rules that must always hold
 1. No crew is sent to a lamp whose feeder is down, even if the stop was already planned.
 2. A ticket closes only when an inspector has seen the lamp lit. Neither a repair nor a restored
    feeder closes it, and when its feeder is restored it awaits a check.
 3. A job's deadline never moves: not for a repeat report, a feeder fault, a failed check, a
-   takeover or any other change to a round.
+   takeover, an undone repair or any other change to a round.
 4. A lamp has one ticket at a time, and a feeder one fault. A repeat report joins it.
 5. No job is forgotten. It isn't deleted, held back once its feeder works, or left on a round that
    has ended.
-6. Everyone acts only within their role, and a crew only on its own stops. A crew only reports a
-   feeder that supplies one of the lamps now on its rounds.
+6. Everyone acts only within their role, and a crew only on its own stops and repairs. A crew only
+   reports a feeder that supplies one of the lamps now on its rounds.
 7. A closed ticket or a restored fault never changes, and an urgent ticket never becomes routine.
 8. A live job is in the same area as its lamp or its feeder, and is only planned into a round there.
    It's on one round at most, and stays there until it's done, held back, handed back or taken
@@ -31,6 +37,9 @@ None.
 13. Only a job's crew or a dispatcher hands it back, with a note that isn't blank.
 14. Filling never gives a round a job that was ever handed back from it. Naming the job may.
 15. No job joins a round whose shift has reached its end.
+16. Only the crew that recorded a repair, or a dispatcher, undoes it. The ticket goes back to the
+    round that it was repaired on, and only if every rule above still holds.
+17. An undo never overturns an inspector's check.
 
 ## Other rules
 - An urgent lamp or a feeder is due 24 hours after its report, and a routine lamp 7 days. Time spent
@@ -85,4 +94,7 @@ None.
 - A planned job stays on its round when its lamp or feeder moves to another area, unless it's taken
   over. The crew that was sent still goes, and sees the new location.
 - A round ends by itself an hour after its shift. Until then its crew can record repairs and hand
-  stops back, even before the shift starts.
+  stops back, even before the shift starts. A repair can only be undone until the shift's end.
+- An undo that's refused for a full round, or for a lamp in another area, works once there's room
+  or the lamp is back. That goes for a lamp that moved before its repair too.
+- An undo may take a round past the `max_stops` that it was planned or filled with, up to 100.
