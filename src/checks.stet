@@ -28,9 +28,9 @@ fn check(caller: SignedIn<Text>, request: Request, id: Str, finding: Finding) ->
 fn checked(ticket: Ticket, is_lit: Bool) -> Ticket {
   claim succeeds == (ticket.status is :awaiting_check)
   claim if succeeds {
-    result == Ticket { ..ticket, status: if is_lit { :closed } else { :open } }
+    result == Ticket { ..ticket, status: if is_lit { :closed } else { :open }, repair: none }
   }
 
   if ticket.status is not :awaiting_check { fail tickets.wrong_status(ticket.status) }
-  Ticket { ..ticket, status: if is_lit { :closed } else { :open } }
+  ticket.with_status(if is_lit { :closed } else { :open })
 }

@@ -1,6 +1,6 @@
 // The stored data, whose rules are in rules.stet. Rows are kept in memory, and each change is
 // synced to disk before its response is sent.
-part rules, ticket_rules, fault_rules, register_rules, round_rules, hand_back_rules
+part rules, ticket_rules, fault_rules, register_rules, round_rules, hand_back_rules, repair_rules
 
 import error
 import server/saved_state { Tx }
@@ -8,7 +8,7 @@ import server/store
 import ./access { Role }
 import ./fault { Fault, FaultIndexes }
 import ./round { Round, RoundIndexes }
-import ./ticket { Ticket, TicketIndexes }
+import ./ticket { Repair, Ticket, TicketIndexes }
 
 pub type Name = Text
   where not it.is_blank() and it.char_count() <= 200, "must be 1 to 200 characters"

@@ -19,7 +19,12 @@ pub table Status.given_feeder(self, is_down: Bool) -> Status {
   _       | false => self
 }
 
-// `feeder` and `area` are copies of the lamp's, for the indexes.
+// A repair that no inspector has checked yet. A round keeps its crew, so `round` also says who
+// recorded it. `was_held` is whether the lamp's feeder has been down since.
+pub data Repair { round: Text, was_held: Bool = false }
+
+// `feeder` and `area` are copies of the lamp's, for the indexes. `repair` is none if the repair was
+// recorded by a version that didn't keep it.
 pub data Ticket {
   lamp: Text,
   feeder: Text,
@@ -30,6 +35,7 @@ pub data Ticket {
   reports: Int,
   status: Status,
   round: Text? = none,
+  repair: Repair? = none,
 } where (status is :planned) == (round is not none)
 
 // A ticket is live until it's closed.
@@ -74,7 +80,17 @@ pub fn Ticket.planned_on(self, round: Str) -> Ticket { Ticket { ..self, status: 
 
 // Any status but `planned` takes the ticket off its round.
 pub fn Ticket.with_status(self, status: Status) -> Ticket {
-  Ticket { ..self, status, round: if status is :planned { @round } else { none } }
+  round = if status is :planned { @round } else { none }
+  Ticket { ..self, status, round, repair: @repair_once(status) }
+}
+
+fn Ticket.repair_once(self, status: Status) -> Repair? {
+  if status == @status { return @repair }
+  match status {
+    :awaiting_check => if @round is some(round) { Repair { round } } else { @repair }
+    :held => Repair { ..try @repair, was_held: true }
+    :open | :planned | :closed => none
+  }
 }
 
 pub fn Ticket.is_overdue(self, now: Moment) -> Bool { @status is not :closed and now > @deadline }
