@@ -35,6 +35,7 @@ pub type Action =
   | plan_rounds
   | see_rounds
   | repair_lamp
+  | undo_repair
   | hand_back
 
 table may(role: Role, action: Action) -> Bool {
@@ -50,6 +51,7 @@ table may(role: Role, action: Action) -> Bool {
   :dispatcher           | :plan_rounds    => true
   :crew or :dispatcher  | :see_rounds     => true
   :crew                 | :repair_lamp    => true
+  :crew or :dispatcher  | :undo_repair    => true
   :crew or :dispatcher  | :hand_back      => true
   _                     | _               => false
 }

@@ -98,14 +98,17 @@ fn add_named(edit state: State, edit tx: Tx, id: Str, named: [Text]) -> Added {
 
   round = round_to_add_to(state, id, tx.now)
   jobs = naming.find_jobs(state, round, named)
-  if state.count_stops(id) + jobs.count() > max_stops_per_round {
-    fail error.conflict("A round has at most {max_stops_per_round} stops.", code: "round_full")
-  }
-
+  check_room(state, id, jobs.count())
   add(edit state, edit tx, id, jobs)
 }
 
-fn round_to_add_to(state: State, id: Str, now: Moment) -> Taker {
+pub fn check_room(state: State, id: Str, new_stops: Int) {
+  if state.count_stops(id) + new_stops > max_stops_per_round {
+    fail error.conflict("A round has at most {max_stops_per_round} stops.", code: "round_full")
+  }
+}
+
+pub fn round_to_add_to(state: State, id: Str, now: Moment) -> Taker {
   round = error.found(state.rounds.get(id))
   if round.status is :ended {
     fail error.conflict("That round has already ended.", code: "round_ended")

@@ -36,6 +36,12 @@ pub data Worker { id: Text, client: TestClient }
 pub fn Worker.repair(self, ticket: Str) -> Reply { @client.post("/tickets/{ticket}/repair", `{}`) }
 pub fn Worker.restore(self, fault: Str) -> Reply { @client.post("/faults/{fault}/restore", `{}`) }
 
+pub fn Worker.undo(self, ticket: Str) -> Reply { undo_as(@client, ticket) }
+
+pub fn undo_as(client: TestClient, ticket: Str) -> Reply {
+  client.post("/tickets/{ticket}/undo_repair", `{}`)
+}
+
 pub fn Worker.report_fault(self, feeder: Str) -> Reply {
   @client.post("/faults", body([("feeder", feeder)]))
 }
@@ -184,6 +190,8 @@ pub fn City.stops(self, round: Str) -> List<Text> {
 }
 
 pub fn City.end(self, round: Str) -> Reply { @dispatcher.post("/rounds/{round}/end", "") }
+
+pub fn City.undo(self, ticket: Str) -> Reply { undo_as(@dispatcher, ticket) }
 
 pub fn City.hand_back(self, path: Str, note: Str) -> Reply {
   @dispatcher.post("{path}/hand_back", body([("note", note)]))

@@ -28,6 +28,7 @@ test "each route takes exactly the roles that it's for" {
       ("GET /tickets/x", "", everyone),
       ("GET /tickets/x/history", "", everyone),
       ("POST /tickets/x/repair", `{}`, "crew"),
+      ("POST /tickets/x/undo_repair", `{}`, "dispatcher crew"),
       ("POST /tickets/x/hand_back", `{"note":"x"}`, "dispatcher crew"),
       ("POST /tickets/x/check", `{"is_lit":true}`, "inspector"),
       ("POST /faults", `{"feeder":"A"}`, "clerk dispatcher"),  // No crew has a lamp on A.
@@ -149,6 +150,7 @@ fn set_up_district(name: Str) -> Customer {
   expect city.crew.repair(first).status() == 200 and city.crew.restore(fault).status() == 200
   expect city.check(first, is_lit: false).status() == 200 and city.end(round).status() == 204
   (next_fault, next) = (city.report_fault("{name}-B"), city.plan(city.crew, name))
+  expect city.crew.repair(second).status() == 200 and city.crew.undo(second).status() == 200
   expect city.crew.repair(second).status() == 200
 
   for (path, id) in [("tickets", first), ("faults", next_fault)] {

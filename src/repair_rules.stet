@@ -23,3 +23,12 @@ fn repair_after(before: Ticket?, status: ticket.Status) -> Repair? {
     else => if status == was.status { was.repair } else { none }
   }
 }
+
+// `to` is the round that the ticket goes back to. A lamp that was held has to be checked, whatever
+// was recorded before.
+fn State.may_undo(self, latest: Repair?, to: Text?, tx: Tx) -> Bool {
+  repair = latest else return false
+  to == repair.round
+    and not repair.was_held
+    and (tx.role == Role.dispatcher.rank or @is_crew_of(repair.round, tx))
+}

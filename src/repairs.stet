@@ -1,15 +1,19 @@
-// The route by which a crew records that it has repaired a lamp.
+// The routes by which a crew records that it has repaired a lamp, and by which that's undone.
 
 import error
 import server/http { Request, Response, SignedIn }
+import server/saved_state { Tx }
 import server/verbs { Verbs }
 import ./access
+import ./adding
 import ./history { Remark }
-import ./state { database }
+import ./state { database, State }
+import ./ticket { Ticket }
 import ./tickets
 
 pub fn add_routes(edit router: http.Router<Text>) {
   router.write("POST /tickets/:id/repair", repair)
+  router.write("POST /tickets/:id/undo_repair", undo_repair)
 }
 
 fn repair(caller: SignedIn<Text>, request: Request, id: Str, sent: Remark) -> Response {
@@ -26,4 +30,39 @@ fn repair(caller: SignedIn<Text>, request: Request, id: Str, sent: Remark) -> Re
     history.record(edit state, edit tx, id, :repaired, sent.note)
     http.json_of(200, tickets.view(state, id, repaired, tx.now))
   })
+}
+
+fn undo_repair(caller: SignedIn<Text>, request: Request, id: Str, sent: Remark) -> Response {
+  database.write(request, caller, (state, tx) => {
+    access.permit(tx.role, :undo_repair)
+    ticket = undone(state, tx, error.found(state.tickets.get(id)))
+    state.tickets.put(id, ticket)
+    history.record(edit state, edit tx, id, :repair_undone, sent.note)
+    http.json_of(200, tickets.view(state, id, ticket, tx.now))
+  })
+}
+
+// Returns the ticket as a stop on the round that it was repaired on.
+fn undone(state: State, tx: Tx, ticket: Ticket) -> Ticket {
+  latest = ticket.repair
+    else fail error.conflict("That ticket has no repair to undo.", code: "nothing_to_undo")
+
+  // This comes before the rest, which would tell another crew about the round.
+  access.permit_for_crew(tx.role, tx.user_id, state.crew_of(latest.round))
+
+  if ticket.status is not :awaiting_check { fail tickets.wrong_status(ticket.status) }
+  if latest.was_held {
+    fail error.conflict(
+      "The lamp has been without power since, so it has to be checked.",
+      code: "awaiting_check",
+    )
+  }
+
+  round = adding.round_to_add_to(state, latest.round, tx.now)
+  if round.area != ticket.area {
+    fail error.conflict("The lamp isn't in its round's area any more.", code: "wrong_area")
+  }
+
+  adding.check_room(state, latest.round, new_stops: 1)
+  ticket.planned_on(latest.round)
 }

@@ -1,5 +1,8 @@
-import server/scenarios { day, move_clock }
-import ./city { refusal, with_city }
+import time
+import server/scenarios { Reply, day, kill, move_clock, start, wait }
+import ./city {
+  add_lamp, admin, body, refusal, set_clock, undo_as, with_city, with_streets, City, Worker,
+}
 
 with scenarios
 
@@ -54,5 +57,205 @@ test "a crew restores only the feeders on its own rounds" {
     expect refusal(city.crew.restore(unplanned)) == "403 not_your_round"
     expect city.crew.restore(planned).status() == 200
     expect city.stops(round) == [] and city.statuses([ticket]) == ["awaiting_check"]
+  })
+}
+
+// The tickets of L1 and L2 are both on Red's round, whose shift has just begun.
+data Shift { city: City, red: Worker, blue: Worker, l1: Text, l2: Text, round: Text }
+
+fn with_shift(scene: fn(Shift)) {
+  with_streets((city, red, blue) => {
+    (l1, l2) = (city.report("L1"), city.report("L2"))
+    now = Clock.now().round_down(1ms)
+    round = city.send_shift(red, "north", now, now + 8h).text_at("id")
+    scene(Shift { city, red, blue, l1, l2, round })
+  })
+}
+
+// The same, once Red has repaired L1.
+fn with_repair(scene: fn(Shift)) {
+  with_shift(shift => {
+    expect shift.red.repair(shift.l1).status() == 200
+    scene(shift)
+  })
+}
+
+fn Worker.undo_with_note(self, ticket: Str, note: Str) -> Reply {
+  @client.post("/tickets/{ticket}/undo_repair", body([("note", note)]))
+}
+
+test "undoing a repair puts the stop back on its round, and the history has both" {
+  with_shift(shift => {
+    Shift { city, red, l1, round, .. } = shift
+    before = city.ticket(l1)
+    expect red.repair(l1).status() == 200 and city.stops(round) == ["L2"]
+
+    undone = red.undo_with_note(l1, "Meant L2")
+    expect undone.status() == 200 and undone.text_at("status") == "planned"
+    expect undone.body == before.body and city.ticket(l1).body == before.body
+    expect city.stops(round) == ["L1", "L2"]
+
+    expect city.happenings("/tickets/{l1}") == ["reported", "planned", "repaired", "repair_undone"]
+    history = city.clerk.get("/tickets/{l1}/history")
+    expect history.text_at("items.3.by") == red.id and history.text_at("items.3.note") == "Meant L2"
+    expect refusal(city.check(l1, is_lit: true)) == "409 not_repaired"
+    expect refusal(red.undo(l1)) == "409 nothing_to_undo"
+  })
+}
+
+test "only its crew or a dispatcher undoes a repair, and a second one can be undone too" {
+  with_repair(shift => {
+    Shift { city, red, blue, l1, round, .. } = shift
+    expect refusal(blue.undo(l1)) == "403 not_your_round"
+    for client in [city.clerk, city.inspector, admin()] {
+      expect refusal(undo_as(client, l1)) == "403 wrong_role"
+    }
+
+    expect red.undo_with_note(l1, "x".repeat(1_001)).status() == 400
+    expect city.statuses([l1]) == ["awaiting_check"]
+
+    kill()
+    start([])
+    expect city.undo(l1).status() == 200 and city.stops(round) == ["L1", "L2"]
+    expect red.repair(l1).status() == 200 and red.undo(l1).status() == 200
+  })
+}
+
+test "there's nothing to undo before a repair, or once the lamp is found lit" {
+  with_repair(shift => {
+    Shift { city, red, blue, l1, l2, .. } = shift
+    expect city.check(l1, is_lit: true).status() == 200
+    for crew in [red, blue] {
+      for ticket in [l1, l2] { expect refusal(crew.undo(ticket)) == "409 nothing_to_undo" }
+    }
+
+    expect city.statuses([l1, l2]) == ["closed", "planned"]
+    expect red.undo("nothing").status() == 404
+  })
+}
+
+test "a repair that was found dark stays, and the next one is the next crew's to undo" {
+  with_repair(shift => {
+    Shift { city, red, blue, l1, round, .. } = shift
+    expect city.check(l1, is_lit: false).status() == 200
+    expect refusal(red.undo(l1)) == "409 nothing_to_undo" and city.statuses([l1]) == ["open"]
+
+    blues = city.plan(blue, "north")
+    expect blue.repair(l1).status() == 200
+    expect refusal(red.undo(l1)) == "403 not_your_round" and blue.undo(l1).status() == 200
+    expect city.stops(blues) == ["L1"] and city.stops(round) == ["L2"]
+  })
+}
+
+test "an undo keeps the ticket's hand-back note, and the reports that came after the repair" {
+  with_shift(shift => {
+    Shift { city, red, l2, round, .. } = shift
+    deadline = city.ticket(l2).text_at("deadline")
+    expect red.hand_back("/tickets/{l2}", "Needs the lift").status() == 200
+    expect city.name(round, [l2]).status() == 200 and red.repair(l2).status() == 200
+    expect city.send_report("L2", "urgent").status() == 200
+
+    undone = red.undo(l2)
+    expect undone.text_at("urgency") == "urgent" and undone.int_at("reports") == 2
+    expect undone.text_at("deadline") == deadline and city.stops(round) == ["L2", "L1"]
+    expect city.round(round).text_at("lamp_stops.0.hand_back_note") == "Needs the lift"
+  })
+}
+
+// Checks that a dispatcher's undo of L1 gets this refusal and changes nothing, and that Blue isn't
+// told why.
+fn Shift.expect_refusal(self, expected: Str) {
+  paths: List<Text> = ["/tickets/{@l1}", "/tickets/{@l1}/history", "/rounds/{@round}"]
+  before = paths.map(path => @city.dispatcher.get(path).body)
+  expect refusal(@city.undo(@l1)) == expected and refusal(@blue.undo(@l1)) == "403 not_your_round"
+  expect paths.map(path => @city.dispatcher.get(path).body) == before
+}
+
+test "an undo sends no crew to a lamp that has lost power, and skips no check once it's back" {
+  with_repair(shift => {
+    Shift { city, red, l1, .. } = shift
+    is_moved = each(true, false)
+    fault = city.report_fault(if is_moved { "F2" } else { "F1" })
+    if is_moved { add_lamp("L1", "F2", "north") }
+    shift.expect_refusal("409 feeder_down")
+
+    if is_moved { add_lamp("L1", "F1", "north") } else { _ = city.restore(fault) }
+    shift.expect_refusal("409 awaiting_check")
+
+    // A repair that's made after that check starts afresh.
+    expect city.check(l1, is_lit: false).status() == 200
+    expect city.name(shift.round, [l1]).status() == 200
+    expect red.repair(l1).status() == 200 and red.undo(l1).status() == 200
+  })
+}
+
+test "a lamp that awaits a check only for its feeder's sake has nothing to undo" {
+  with_repair(shift => {
+    Shift { city, red, l1, l2, .. } = shift
+    settled = if each(true, false) { city.check(l1, is_lit: false) } else { red.undo(l1) }
+    expect settled.status() == 200
+    expect city.restore(city.report_fault("F1")).status() == 200
+    for ticket in [l1, l2] { expect refusal(red.undo(ticket)) == "409 nothing_to_undo" }
+    expect city.statuses([l1, l2]) == ["awaiting_check", "awaiting_check"]
+  })
+}
+
+test "a repair is only undone until its shift is over" {
+  with_repair(shift => {
+    Shift { city, red, l1, round, .. } = shift
+    ends = time.parse(city.round(round).text_at("ends")) else panic("it's a time")
+    set_clock(ends - 1s)
+    expect red.undo(l1).status() == 200
+
+    set_clock(ends)
+    expect red.repair(l1).status() == 200
+    shift.expect_refusal("409 shift_over")
+
+    set_clock(ends + 1h)
+    wait(5s)
+    shift.expect_refusal("409 round_ended")
+  })
+}
+
+test "an undo leaves no stop on a round that was ended, or whose crew was removed" {
+  with_repair(shift => {
+    ended = if each(true, false) {
+      shift.city.end(shift.round)
+    } else {
+      admin().delete("/people/{shift.red.id}")
+    }
+
+    expect ended.status() == 204
+    shift.expect_refusal("409 round_ended")
+  })
+}
+
+test "a repair isn't undone while its lamp is outside the round's area" {
+  with_shift(shift => {
+    Shift { red, l1, .. } = shift
+    if each(true, false) { add_lamp("L1", "F1", "south") }
+    expect red.repair(l1).status() == 200
+    add_lamp("L1", "F1", "south")
+    shift.expect_refusal("409 wrong_area")
+
+    add_lamp("L1", "F2", "north")
+    expect red.undo(l1).status() == 200
+  })
+}
+
+test "an undo can be a round's 100th stop, but not its 101st" {
+  with_repair(shift => {
+    Shift { city, red, l1, l2, round, .. } = shift
+    for number in 0..98 {
+      add_lamp("M{number}", "F1", "north")
+      _ = city.report("M{number}")
+    }
+
+    _ = (city.report_fault("F2"), city.fill(round, max_stops: 100))
+    expect city.stops(round).size == 100
+    shift.expect_refusal("409 round_full")
+
+    expect red.repair(l2).status() == 200 and red.undo(l1).status() == 200
+    expect city.stops(round).size == 100
   })
 }

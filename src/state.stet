@@ -57,6 +57,7 @@ pub type Happening =
   | round_ended
   | taken_over
   | handed_back
+  | repair_undone
 
 // `by` is a person's id. Their name is kept too, since they may be removed. Both are empty for
 // what the server did by itself.

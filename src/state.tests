@@ -734,3 +734,22 @@ test "a repair is never made up, and nothing else changes its record" {
   expect broken_by(:clerk, state => state.tickets.put("2", new))
     == if repair is none { "" } else { remembers_repair }
 }
+
+test "only a dispatcher or the crew that recorded a repair undoes it, onto the same round" {
+  (role, repair, round) = (each(Role.all), each_repair(), each("crew", "other"))
+  var before = sample()
+  before.edit_ticket("A3", it => it.repair = repair)
+  is_allowed =
+    repair == Repair { round } and (role is :dispatcher or (role is :crew and round == "crew"))
+  expect broken_from(before, change_by(role), state => state.plan("A3", round))
+    == if is_allowed { "" } else { in_order }
+}
+
+test "a repair that's undone is no longer on record" {
+  repair = each_repair()
+  broken = broken_from(sample_with_repairs(), change_by(:crew), state => {
+    state.edit_ticket("A3", it => it = Ticket { ..it.planned_on("crew"), repair })
+  })
+
+  expect broken == if repair is none { "" } else { remembers_repair }
+}

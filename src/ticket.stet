@@ -76,7 +76,9 @@ pub fn Ticket.join(edit self, urgency: Urgency) {
   if urgency is :urgent { @urgency = :urgent }
 }
 
-pub fn Ticket.planned_on(self, round: Str) -> Ticket { Ticket { ..self, status: :planned, round } }
+pub fn Ticket.planned_on(self, round: Str) -> Ticket {
+  Ticket { ..self, status: :planned, round, repair: @repair_once(:planned) }
+}
 
 // Any status but `planned` takes the ticket off its round.
 pub fn Ticket.with_status(self, status: Status) -> Ticket {

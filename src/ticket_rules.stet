@@ -17,7 +17,9 @@ fn check_tickets(before: State, after: State, edit tx: Tx) {
   proved require kept_one_each
 
   steps_in_order = after.tickets.all_changes(before.tickets, (_, was, ticket) => {
-    may_step(was?.status, ticket?.status, tx.role, before.is_crew_of(was?.round, tx))
+    is_its_crew = before.is_crew_of(was?.round, tx)
+    may_undo = before.may_undo(was?.repair, ticket?.round, tx)
+    may_step(was?.status, ticket?.status, tx.role, is_its_crew, may_undo)
   })
 
   kept_steps =
@@ -70,12 +72,19 @@ fn keeps_reports(before: Ticket?, after: Ticket?, rank: Int) -> Bool {
 }
 
 // Anyone may hold or release a ticket here, since another rule ties that to its feeder.
-fn may_step(from: ticket.Status?, to: ticket.Status?, rank: Int, is_its_crew: Bool) -> Bool {
+fn may_step(
+  from: ticket.Status?,
+  to: ticket.Status?,
+  rank: Int,
+  is_its_crew: Bool,
+  may_undo: Bool,
+) -> Bool {
   match (from, to) {
     (none, some(:open | :held)) => rank == Role.clerk.rank
     (some(:open), some(:planned)) => rank == Role.dispatcher.rank
     (some(:planned), some(:open)) => may_end_rounds(rank) or is_its_crew
     (some(:planned), some(:awaiting_check)) => is_its_crew
+    (some(:awaiting_check), some(:planned)) => may_undo
     (some(:awaiting_check), some(:closed | :open)) => rank == Role.inspector.rank
     (some(:open | :planned | :awaiting_check), some(:held)) => true
     (some(:held), some(:awaiting_check)) => true
