@@ -1,7 +1,8 @@
 import time
-import server/scenarios { Reply, day, kill, move_clock, start, wait }
+import server/scenarios { Reply, as_user, day, kill, move_clock, start, wait }
 import ./city {
-  add_lamp, admin, body, refusal, set_clock, undo_as, with_city, with_streets, City, Worker,
+  add_lamp, admin, body, hire_staff, with_saved_data, refusal, set_clock, undo_as, with_city,
+  with_streets, City, Worker,
 }
 
 with scenarios
@@ -257,5 +258,28 @@ test "an undo can be a round's 100th stop, but not its 101st" {
 
     expect red.repair(l2).status() == 200 and red.undo(l1).status() == 200
     expect city.stops(round).size == 100
+  })
+}
+
+// The last version without undoing saved this in a scene. Red has repaired L1, still has L2 on its
+// round, and was given this token.
+const old_files: [(Str, [u8])] = embed "../test/before_undo/"
+const old_token = "9cfd818211fb0691e9a4c5d6922e9ab4"
+
+test "a repair that an earlier version recorded can't be undone, but the round's next one can" {
+  with_saved_data(old_files, () => {
+    move_clock(1m)  // Every scene starts at the same time, so the repair isn't in the past yet.
+    (city, client) =
+      (hire_staff(), as_user("old red").with_header("authorization", "Bearer {old_token}"))
+    round = client.get("/rounds").text_at("items.0.id")
+    red = Worker { id: city.round(round).text_at("crew"), client }
+    l1 = client.get("/lamps/L1/tickets").text_at("items.0.id")
+    l2 = client.get("/lamps/L2/tickets").text_at("items.0.id")
+
+    expect city.happenings("/tickets/{l1}") == ["reported", "planned", "repaired"]
+    for reply in [red.undo(l1), city.undo(l1)] { expect refusal(reply) == "409 nothing_to_undo" }
+    expect city.statuses([l1]) == ["awaiting_check"]
+    expect red.repair(l2).status() == 200 and red.undo(l2).status() == 200
+    expect city.stops(round) == ["L2"]
   })
 }
