@@ -40,6 +40,7 @@ type Step =
   | fill(Size, RoundSize)  // The first number picks one of the live rounds.
   | name(Size, List<Job>)
   | repair(Crew, Lamp)
+  | undo(Lamp?, Crew?)  // of the latest repair, if it names no lamp, and by a dispatcher if no crew
   | hand_back(Job, Crew?)  // by a dispatcher, if it names no crew
   | check(Lamp, Bool)
   | end(Crew)
@@ -70,6 +71,15 @@ data Fault { id: Text, feeder: Feeder, deadline: Moment, reports: Int = 1, round
 data Round { id: Text, crew: Crew, area: Area, starts: Moment, ends: Moment }
 data HandBack { job: Text, round: Text, note: Text }
 
+// `by` is a crew's id. A repair is settled once it's checked or undone.
+data Repair {
+  ticket: Text,
+  by: Text,
+  round: Text,
+  is_settled: Bool = false,
+  has_lost_power: Bool = false,
+}
+
 // The tickets, faults and rounds are the live ones, oldest first. A job has no area of its own
 // here, so it can't have a stale one.
 data Model {
@@ -81,6 +91,7 @@ data Model {
   faults: List<Fault> = [],
   rounds: List<Round> = [],
   hand_backs: List<HandBack> = [],
+  repairs: List<Repair> = [],
 }
 
 fn Model.worker(self, crew: Crew) -> Worker { @workers[Int(crew)] }
@@ -323,9 +334,51 @@ fn Model.repair(edit self, crew: Crew, lamp: Lamp) {
   reply = @worker(crew).repair(ticket.id)
   if @is_sent(crew, ticket.round) {
     expect reply.status() == 200
+    round = ticket.round else panic("the crew was sent")
+    @repairs.push(Repair { ticket: ticket.id, by: @worker(crew).id, round })
     @tickets[at] = Ticket { ..ticket, round: none, needs_check: true }
   } else {
     expect reply.status() == if ticket.needs_check { 409 } else { 403 }
+  }
+}
+
+fn Model.undo(edit self, city: City, lamp: Lamp?, by: Crew?) {
+  id = (if lamp is some(named) { @id_of(:lamp(named)) } else { @repairs.last()?.ticket })
+    else return
+  reply = if by is some(crew) { @worker(crew).undo(id) } else { city.undo(id) }
+  if @undo_obstacle(id, by) is some(expected) {
+    expect refusal(reply) == expected
+    return
+  }
+
+  expect reply.status() == 200
+  @put_on(@repairs.last_where(it => it.ticket == id)?.round, [id])
+  @settle(id)
+}
+
+// There are too few lamps here for a round to be full.
+fn Model.undo_obstacle(self, id: Str, by: Crew?) -> Text? {
+  repair = @repairs.last_where(it => it.ticket == id) else return "409 nothing_to_undo"
+  if repair.is_settled { return "409 nothing_to_undo" }
+  if by is some(crew) and @worker(crew).id != repair.by { return "403 not_your_round" }
+
+  ticket = @tickets.first_where(it => it.id == id) else panic("only a check closes it")
+  if @is_out(ticket) { return "409 feeder_down" }
+  if repair.has_lost_power { return "409 awaiting_check" }
+
+  round = @rounds.first_where(it => it.id == repair.round) else return "409 round_ended"
+  if Clock.now() >= round.ends { return "409 shift_over" }
+  if @place(ticket).area != round.area { "409 wrong_area" } else { none }
+}
+
+// The ticket has been checked, or its repair undone.
+fn Model.settle(edit self, id: Str) {
+  for edit ticket in @tickets {
+    if ticket.id == id { ticket.needs_check = false }
+  }
+
+  for edit repair in @repairs {
+    if repair.ticket == id { repair.is_settled = true }
   }
 }
 
@@ -358,7 +411,7 @@ fn Model.check(edit self, city: City, lamp: Lamp, is_lit: Bool) {
   expect city.check(@tickets[at].id, is_lit).status() == if can_check { 200 } else { 409 }
   if not can_check { return }
 
-  @tickets[at].needs_check = false
+  @settle(@tickets[at].id)
   if is_lit { @closed.push(@tickets.remove(at).id) }
 }
 
@@ -396,6 +449,7 @@ fn Model.take_step(edit self, city: City, step: Step) {
     :fill(pick, size) => if @pick_round(pick) is some(round) { @fill(city, round, size) }
     :name(pick, jobs) => if @pick_round(pick) is some(round) { @name(city, round, jobs) }
     :repair(crew, lamp) => @repair(crew, lamp)
+    :undo(lamp, by) => @undo(city, lamp, by)
     :hand_back(job, by) => @hand_back(city, job, by)
     :check(lamp, is_lit) => @check(city, lamp, is_lit)
     :end(crew) => if @rounds.first_where(it => it.crew == crew)?.id is some(id) {
@@ -414,6 +468,9 @@ fn Model.take_step(edit self, city: City, step: Step) {
   for at in 0..@tickets.size {
     if @is_out(@tickets[at]) {
       @tickets[at] = Ticket { ..@tickets[at], round: none, needs_check: true }
+      for edit repair in @repairs {
+        if repair.ticket == @tickets[at].id { repair.has_lost_power = true }
+      }
     }
   }
 }
@@ -465,7 +522,7 @@ fn draw_step(edit rng: random.Rng) -> Step {
   // Some shifts are nearly a week ahead, which is about when a routine lamp is due.
   first_watch = if rng.below(3) == 0 { 40 + rng.below(3) } else { rng.below(3) }
   shift = Shift { first_watch, watches: 1 + rng.below(2) }
-  match rng.below(62) {
+  match rng.below(72) {
     0..=5 => :report(lamp, rng.below(3) == 0)
     6..=7 => :fault(feeder, none)
     8..=9 => :restore(feeder, none)
@@ -484,6 +541,10 @@ fn draw_step(edit rng: random.Rng) -> Step {
     47..=48 => :hand_back(draw_job(edit rng), none)
     49..=54 => :fill(rng.below(60), 1 + rng.below(3))
     55..=60 => :name(rng.below(60), List.filled_by(1 + rng.below(3), _ => draw_job(edit rng)))
+    61..=64 => :repair(crew, lamp)
+    65..=66 => :undo(lamp, crew)
+    67..=68 => :undo(none, crew)
+    69..=70 => :undo(none, none)
     else => :crash
   }
 }
