@@ -1,3 +1,4 @@
+import tasks
 import time
 import server/scenarios { Reply, as_user, day, kill, move_clock, start, wait }
 import ./city {
@@ -258,6 +259,63 @@ test "an undo can be a round's 100th stop, but not its 101st" {
 
     expect red.repair(l2).status() == 200 and red.undo(l1).status() == 200
     expect city.stops(round).size == 100
+  })
+}
+
+test "of a check and an undo that arrive together, only one is accepted" {
+  with_repair(shift => {
+    Shift { city, red, l1, .. } = shift
+    is_lit = each(true, false)
+    (checked, undone) =
+      simulate(only: [], () => tasks.all(() => city.check(l1, is_lit), () => red.undo(l1)))
+    if checked.status() == 200 {
+      expect refusal(undone) == "409 nothing_to_undo"
+      expect city.statuses([l1]) == [if is_lit { "closed" } else { "open" }]
+    } else {
+      expect refusal(checked) == "409 not_repaired" and undone.status() == 200
+      expect city.statuses([l1]) == ["planned"]
+    }
+  })
+}
+
+test "a repair that its crew and a dispatcher undo together is undone once" {
+  with_repair(shift => {
+    Shift { city, red, l1, .. } = shift
+    (first, second) = simulate(only: [], () => tasks.all(() => red.undo(l1), () => city.undo(l1)))
+    expect [first.status(), second.status()].sorted() == [200, 409]
+    expect city.happenings("/tickets/{l1}").count(what => what == "repair_undone") == 1
+  })
+}
+
+test "an undo that races a fault, or the end of its round, leaves no stop behind" {
+  with_repair(shift => {
+    Shift { city, red, l1, round, .. } = shift
+    is_fault = each(true, false)
+    (undone, _) = simulate(
+      only: [],
+      () => tasks.all(
+        () => red.undo(l1),
+        () => if is_fault { red.report_fault("F1") } else { city.end(round) },
+      ),
+    )
+
+    is_undone = undone.status() == 200
+    expect is_undone
+      or refusal(undone) == if is_fault { "409 feeder_down" } else { "409 round_ended" }
+    status = if is_fault { "held" } else if is_undone { "open" } else { "awaiting_check" }
+    expect city.statuses([l1]) == [status] and city.stops(round) == []
+  })
+}
+
+test "whatever fails, an undo is saved together with its event, or can be sent again" {
+  with_repair(shift => {
+    Shift { city, red, l1, round, .. } = shift
+    reply = simulate(() => red.undo(l1))
+
+    is_saved = city.stops(round) == ["L1", "L2"]
+    if reply.end is :status(200) { expect is_saved }
+    expect city.happenings("/tickets/{l1}").has("repair_undone") == is_saved
+    expect red.undo(l1).status() == if is_saved { 409 } else { 200 }
   })
 }
 

@@ -1,7 +1,9 @@
 import tasks
 import server/scenarios { move_clock }
 import server/two_worlds
-import ./city { add_lamp, column, expect_no_say, hire, new_city, refusal, with_city, with_server }
+import ./city {
+  add_lamp, column, expect_no_say, hire, new_city, refusal, undo_as, with_city, with_server,
+}
 
 with scenarios
 
@@ -48,6 +50,8 @@ test "only a dispatcher and its own crew can learn whose a round is, or when its
     expect planned.status() == 201
     for outsider in [city.other_crew.client, city.clerk, city.inspector] {
       expect outsider.post("/tickets/{ticket}/repair", `{}`).status() == 403
+      expect undo_as(outsider, ticket).status()
+        == if outsider == city.other_crew.client { 409 } else { 403 }
       expect_no_say(outsider, planned.text_at("id"), ticket)
     }
 

@@ -5,8 +5,8 @@ import time
 import server/scenarios { Reply, day, kill, move_clock, start }
 import server/two_worlds
 import ./city {
-  add_feeder, add_lamp, column, expect_no_say, hire, refusal, with_saved_data, with_server, City,
-  Worker,
+  add_feeder, add_lamp, column, expect_no_say, hire, refusal, undo_as, with_saved_data, with_server,
+  City, Worker,
 }
 
 with scenarios
@@ -302,6 +302,13 @@ test "a crew that loses a job doesn't learn which crew or shift took it" {
     }
 
     expect town.red.repair(l2).status() == 200 and town.city.check(l2, is_lit: true).status() == 200
+    for ticket in [l1, l2] {
+      expect refusal(town.red.undo(ticket)) == "409 nothing_to_undo"
+      for outsider in [town.city.clerk, town.city.inspector] {
+        expect undo_as(outsider, ticket).status() == 403
+      }
+    }
+
     worlds.also_get([
       "/tickets/{l1}/history",
       "/faults/{f1}/history",
