@@ -49,6 +49,14 @@ fn Staff.shuffle(self, round: Str, note: Str) -> Int {
   if status == 200 { try_post(@dispatcher, "/tickets/{ticket}/hand_back", remark) } else { status }
 }
 
+// Repairs L1 if it's a stop, and otherwise undoes its repair.
+fn slip(crew: web.Client, note: Str) -> Int {
+  ticket = crew.get_json<json.Tree>("/lamps/L1/tickets").at("items").item(0)
+  (id, remark) = (ticket.at("id").text(), json.object().put("note", note).finish())
+  action = if ticket.at("status").text() == "planned" { "repair" } else { "undo_repair" }
+  try_post(crew, "/tickets/{id}/{action}", remark)
+}
+
 fn is_saved(status: Int) -> Bool {
   check("a write is saved, or refused for lack of room", status is 200 | 201 | 507)
   status != 507
@@ -65,7 +73,7 @@ fn repeat_until_full<E>(send: fn(Int) -> Int fails E) {
 }
 
 // Sends each write that can add data again and again, for as long as it's accepted.
-fn fill_memory(staff: Staff, round: Str) {
+fn fill_memory(staff: Staff, crew: web.Client, round: Str) {
   long = "💡".repeat(1_000)
   _ = tasks.map_index(callers, _ => {
     while is_saved(staff.report_lamp("L0", long)) {}
@@ -76,6 +84,7 @@ fn fill_memory(staff: Staff, round: Str) {
   repeat_until_full(_ => staff.report_fault("down", short))
   repeat_until_full(_ => staff.flap(short))
   repeat_until_full(_ => staff.shuffle(round, short))
+  repeat_until_full(_ => slip(crew, short))
   repeat_until_full(number => staff.add_feeder("new{number}"))
   repeat_until_full(number => staff.add_lamp("new{number}", "new{number % 2}", short))
   person = json.object().put("name", short).put("role", "clerk").finish()
@@ -108,7 +117,7 @@ fn main() {
   check("it's reported", staff.report_lamp("spare") == 201)
   check("a feeder is down", staff.report_fault("down") == 201)
 
-  fill_memory(staff, round_id)
+  fill_memory(staff, as_crew, round_id)
 
   // A lamp loses its power by being moved to a feeder that's down, or by a fault on its own.
   for street in 0..streets {
