@@ -4,7 +4,7 @@ import error
 import server/http { Request, Response, SignedIn }
 import server/saved_state { Tx }
 import server/verbs { Verbs }
-import ./access
+import ./access { Role }
 import ./adding
 import ./history { Remark }
 import ./state { database, State }
@@ -44,6 +44,18 @@ fn undo_repair(caller: SignedIn<Text>, request: Request, id: Str, sent: Remark) 
 
 // Returns the ticket as a stop on the round that it was repaired on.
 fn undone(state: State, tx: Tx, ticket: Ticket) -> Ticket {
+  claim succeeds == may_be_undone(state, tx, ticket)
+  claim if succeeds {
+    result == Ticket { ..ticket, status: :planned, round: ticket.repair?.round, repair: none }
+  }
+
+  // A slip that's put right sends no crew to a lamp whose feeder is down.
+  claim every id: Text {
+    if succeeds and state.holds_follow_feeders() and state.tickets.row(id) == ticket {
+      state.is_powered(ticket.lamp)
+    }
+  }
+
   latest = ticket.repair
     else fail error.conflict("That ticket has no repair to undo.", code: "nothing_to_undo")
 
@@ -65,4 +77,18 @@ fn undone(state: State, tx: Tx, ticket: Ticket) -> Ticket {
 
   adding.check_room(state, latest.round, new_stops: 1)
   ticket.planned_on(latest.round)
+}
+
+spec fn may_be_undone(state: State, tx: Tx, ticket: Ticket) -> Bool {
+  latest = ticket.repair else return false
+  round = state.rounds.row(latest.round) else return false
+  (tx.role == Role.dispatcher.rank or tx.user_id == round.crew)
+    and ticket.status is :awaiting_check
+    and not latest.was_held
+    and round.status is :active
+    and tx.now < round.ends
+    and round.area == ticket.area
+    and state.tickets.count_by(it => it.round, latest.round)
+        + state.faults.count_by(it => it.round, latest.round)
+      < 100
 }
