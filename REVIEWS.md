@@ -22,6 +22,7 @@ Each of these was seen, and is as README.md or NOTES.md describes it, but could 
 1. **A full store leaves a crew on a dead feeder.** With 2,000 reported lamps on it, the fault got
    507 at 128 MB, and 503 at 32 MB, which README.md doesn't mention. All 100 stops stayed. Ending
    the round got 507 too, so the dispatcher couldn't call the crew off. `/healthz` still said `ok`.
+   README.md uses 32 MB as its example, but the server's log calls that too small, and warns of 503.
 2. **A repair in the hour after a shift can't be undone.** The repair got 200, and an immediate undo
    got 409 `shift_over`, from the dispatcher too. A crew that writes up its work after the shift
    gets nothing from undoing. This is an open question in NOTES.md.
@@ -36,7 +37,8 @@ Each of these was seen, and is as README.md or NOTES.md describes it, but could 
 6. **The next shift misses what the last one left.** Just after Red's shift, Blue's new round didn't
    get Red's unrepaired urgent lamp, and naming it got 409 `on_another_round`. For that hour, the
    dispatcher has to end Red's round or hand the lamp back first.
-7. **A crew can record a repair six days before its shift.** It got 200, and the lamp left the round.
+7. **A crew can record a repair six days before its shift.** It got 200, and the lamp awaited a
+   check.
 8. **A repeated undo can say `planned` of a lamp whose feeder is down.** With the same
    `idempotency-key`, it got its first reply again, though the ticket was `held` by then.
 
@@ -49,3 +51,5 @@ All of this was on the built server, and showed no other bug.
 - Odd JSON, blank and longest notes, longest ids, extreme dates, and a feeder of 2,000 lamps.
 - A kill under load, which lost no acknowledged report. Data that was reached through a link, or
   saved by the last version, opened. Data that was cut short, or already in use, was refused.
+- An hour's wait by the real clock. A round ended on time, also in a store that had been filled
+  until it gave 507, and in one whose server was down when the hour came.
