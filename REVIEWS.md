@@ -103,8 +103,8 @@ The code is the same as in the review above, so its bug and its gaps still stand
 
 ### What was tried
 All of this was on the built server, and showed no other bug.
-- A city of 100,000 reported lamps and 1,000 full rounds, with 30 fills, 50 faults of 2,000 lamps and
-  50 restorations at once. The slowest of those batches took under four seconds.
+- A city of 100,000 reported lamps and 1,000 full rounds, with 30 fills, 50 faults of 2,000 lamps
+  and 50 restorations at once. The slowest of those batches took under four seconds.
 - 25 kills and shutdowns amid large faults. No feeder was left half held, and each report that was
   retried with its idempotency key was counted once.
 - 150 races of a crew's removal with its fault report, repair and hand-back, a fill, a naming and a
@@ -115,3 +115,5 @@ All of this was on the built server, and showed no other bug.
   with a crew's id. I found no token in the log or the data.
 - README.md's session, and its sizing. 32 MB held 28,944 finished tickets. With an idempotency key
   on each report, repair and check, all in one day, it held 6,463.
+- Up to 40 full rounds expiring together on a full store, by the real clock. All ended on time, and
+  a small feeder's fault and a removal still worked afterward.
