@@ -11,13 +11,14 @@ pub const admin_token: Literal = "an-admin-token-for-this-script"
 pub const round_size = 100
 const callers = 20
 
-pub fn start(memory: Setting = "1G") -> exec.Child {
+pub fn start(memory: Setting = "1G", folder: Setting = "data") -> exec.Child {
   program = settings.program("PROGRAM") else panic("PROGRAM isn't set")
   options = exec.Start {
     output: :pipe,
     settings: [
       exec.EnvVar { name: "ADMIN_TOKENS", value: "root:{admin_token}" },
       exec.EnvVar { name: "STET_MEMORY", value: memory },
+      exec.EnvVar { name: "DATA", value: folder },
     ],
     overrides: exec.any_environment(),
   }
@@ -25,6 +26,10 @@ pub fn start(memory: Setting = "1G") -> exec.Child {
   :started(server) = exec.start(program, options) else panic("the server didn't start")
   if Exec.stream(server, :output)?.next() is none { panic("the server didn't start") }
   server
+}
+
+pub fn stop(server: exec.Child) {
+  check("the server stops cleanly", exec.stop(server, :term, 10s) is :exited(0))
 }
 
 pub fn client(token: Str) -> web.Client {
@@ -42,9 +47,13 @@ pub fn post(as_whom: web.Client, path: Url, body: Text) -> json.Tree {
   as_whom.post_json<json.Tree>(path, body)
 }
 
-// Returns the status, as `put` and `remove` do.
+// Returns the status, as the next three do.
 pub fn try_post(as_whom: web.Client, path: Url, body: Text) -> Int {
   status_of(as_whom.send(path, web.Request { method: "POST", body: :json(body) }))
+}
+
+pub fn try_get(as_whom: web.Client, path: Url) -> Int {
+  status_of(as_whom.send(path, web.Request {}))
 }
 
 pub fn put(admin: web.Client, path: Url, body: Text) -> Int {

@@ -7,6 +7,7 @@ import tasks
 import web
 import ./built { admin_token, check, client, count_lamp_stops, full_round, hire, list, post, put }
 import ./built { remove, start, try_post }
+import ./filling { is_saved, repeat_until_full }
 
 const streets = 20
 const callers = 8
@@ -57,21 +58,6 @@ fn slip(crew: web.Client, note: Str) -> Int {
   try_post(crew, "/tickets/{id}/{action}", remark)
 }
 
-fn is_saved(status: Int) -> Bool {
-  check("a write is saved, or refused for lack of room", status is 200 | 201 | 507)
-  status != 507
-}
-
-// Memory in use goes up and down a little, so one refusal doesn't show that it's full. `send` is
-// passed a new number each time.
-fn repeat_until_full<E>(send: fn(Int) -> Int fails E) {
-  var sent = 0, refusals = 0
-  while refusals < 50 {
-    refusals = if is_saved(send(sent)) { 0 } else { refusals + 1 }
-    sent += 1
-  }
-}
-
 // Sends each write that can add data again and again, for as long as it's accepted.
 fn fill_memory(staff: Staff, crew: web.Client, round: Str) {
   long = "💡".repeat(1_000)
@@ -80,15 +66,15 @@ fn fill_memory(staff: Staff, crew: web.Client, round: Str) {
   })
 
   short = "x".repeat(200)
-  repeat_until_full(_ => staff.report_lamp("L0", short))
-  repeat_until_full(_ => staff.report_fault("down", short))
-  repeat_until_full(_ => staff.flap(short))
-  repeat_until_full(_ => staff.shuffle(round, short))
-  repeat_until_full(_ => slip(crew, short))
-  repeat_until_full(number => staff.add_feeder("new{number}"))
-  repeat_until_full(number => staff.add_lamp("new{number}", "new{number % 2}", short))
+  _ = repeat_until_full(_ => staff.report_lamp("L0", short))
+  _ = repeat_until_full(_ => staff.report_fault("down", short))
+  _ = repeat_until_full(_ => staff.flap(short))
+  _ = repeat_until_full(_ => staff.shuffle(round, short))
+  _ = repeat_until_full(_ => slip(crew, short))
+  _ = repeat_until_full(number => staff.add_feeder("new{number}"))
+  _ = repeat_until_full(number => staff.add_lamp("new{number}", "new{number % 2}", short))
   person = json.object().put("name", short).put("role", "clerk").finish()
-  repeat_until_full(_ => try_post(staff.admin, "/people", person))
+  _ = repeat_until_full(_ => try_post(staff.admin, "/people", person))
 }
 
 fn main() {
