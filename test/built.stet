@@ -38,8 +38,8 @@ pub fn client(token: Str) -> web.Client {
 }
 
 // Returns the new person's id, and a client that's signed in as them.
-pub fn hire(admin: web.Client, role: Str) -> (Text, web.Client) {
-  hired = post(admin, "/people", json.object().put("name", role).put("role", role).finish())
+pub fn hire(admin: web.Client, role: Str, name: Str = "Pat") -> (Text, web.Client) {
+  hired = post(admin, "/people", json.object().put("name", name).put("role", role).finish())
   (hired.at("id").text(), client(hired.at("token").text()))
 }
 
