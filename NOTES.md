@@ -40,6 +40,9 @@
 16. Only the crew that recorded a repair, or a dispatcher, undoes it. The ticket goes back to the
     round that it was repaired on, and only if every rule above still holds.
 17. An undo never overturns an inspector's check.
+18. Ordinary writes never use up the room that's needed to call a crew off or revoke its token. With
+    128M or more, there's still room to list 50 full rounds, end a round, fault the largest feeder
+    and remove the busiest crew, all in turn, even after a restart.
 
 ## Other rules
 - An urgent lamp or a feeder is due 24 hours after its report, and a routine lamp 7 days. Time spent
@@ -68,8 +71,10 @@
 - A feeder fault doesn't take the place of the stops that it withdraws. It waits to be planned, at
   the head of its own area's queue, and those stops don't return to their round.
 - History is kept forever, with no quota, since it's the city's record and its writers are staff.
-- Once memory is three quarters full, a write that adds data gets 507. A small reserve is kept for a
-  new fault, for moving a reported lamp onto a feeder that's down, and for removing a person.
+- A new fault is an emergency even if it withdraws no stop. A hand-back and a restoration are
+  ordinary writes, since they could be repeated until the reserve was gone.
+- On a full store, an ordinary write gets 507 even if it would add nothing, but only after every
+  other refusal. A repeat of an idempotency key still gets its first reply.
 - A shift lasts at most 24 hours, and has to be under way or start within 7 days. That's by the
   server's clock, in whole milliseconds. A round keeps its crew busy even if it has no stops left.
 - A crew's 51st active round is refused.

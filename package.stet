@@ -4,6 +4,8 @@ stet 55 sha384:26ddffcae810c9e652173bd82c143449b901fbec22662ef3d37be99e9c436ea6b
 limits src/main.stet
   may listen on ($HOST or 127.0.0.1):($PORT or 8080)
   nobody may use saved_state.Tx.skip_proof
+  // A write that went around src/reserve could use up the room that's kept for emergencies.
+  only src/reserve may use saved_state.Database.write, saved_state.Database.change
   may read $BACKUP_SENT
   // `including` lets an operator link a subfolder to another disk, which they name in MORE_DATA.
   may edit ($DATA or data) including $MORE_DATA

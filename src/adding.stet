@@ -9,6 +9,7 @@ import ./access
 import ./choosing { choose_jobs, Jobs, RoundSize, Taker }
 import ./naming { Refused }
 import ./planning
+import ./reserve
 import ./state { database, State }
 
 const max_stops_per_round = 100
@@ -26,7 +27,7 @@ data Added is Json { stops_added: Int, taken_over: Int }
 data Fill is Json { max_stops: RoundSize = 12 }
 
 fn fill(caller: SignedIn<Text>, request: Request, id: Str, sent: Fill) -> Response {
-  database.write(request, caller, (state, tx) => {
+  reserve.write(request, caller, (state, tx) => {
     access.permit(tx.role, :plan_rounds)
     http.json_of(200, fill_round(edit state, edit tx, id, sent.max_stops))
   })
@@ -68,7 +69,7 @@ data Named is Json { jobs: JobIds }
 data Refusal is Json { error: Text, message: Text }
 
 fn name_jobs(caller: SignedIn<Text>, request: Request, id: Str, sent: Named) -> Response {
-  database.write(request, caller, (state, tx) => {
+  reserve.write(request, caller, (state, tx) => {
     access.permit(tx.role, :plan_rounds)
     added = add_named(edit state, edit tx, id, sent.jobs) catch Refused(refused) {
       Refused { job, obstacle } = refused

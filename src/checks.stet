@@ -6,6 +6,7 @@ import server/http { Request, Response, SignedIn }
 import server/verbs { Verbs }
 import ./access
 import ./history { Note }
+import ./reserve
 import ./state { database, Happening }
 import ./ticket { Ticket }
 import ./tickets
@@ -15,7 +16,7 @@ pub fn add_routes(edit router: http.Router<Text>) { router.write("POST /tickets/
 data Finding is Json { is_lit: Bool, note: Note = "" }
 
 fn check(caller: SignedIn<Text>, request: Request, id: Str, finding: Finding) -> Response {
-  database.write(request, caller, (state, tx) => {
+  reserve.write(request, caller, (state, tx) => {
     access.permit(tx.role, :check_lamp)
     ticket = checked(error.found(state.tickets.get(id)), finding.is_lit)
     state.tickets.put(id, ticket)

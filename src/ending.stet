@@ -8,6 +8,7 @@ import server/verbs { Verbs }
 import ./access
 import ./fault { Fault }
 import ./history
+import ./reserve
 import ./round { grace, Round }
 import ./state { database, State }
 import ./ticket { Ticket }
@@ -20,7 +21,7 @@ pub fn add_routes(edit router: http.Router<Text>) {
 }
 
 fn end_early(caller: SignedIn<Text>, request: Request, id: Str) -> Response {
-  database.write(request, caller, (state, tx) => {
+  reserve.write_emergency(request, caller, (state, tx) => {
     access.permit(tx.role, :plan_rounds)
     if error.found(state.rounds.get(id)).status is :ended {
       fail error.conflict("That round has already ended.", code: "round_ended")

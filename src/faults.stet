@@ -10,6 +10,7 @@ import ./access { Role }
 import ./fault { Fault, Status }
 import ./history { EventView, Note, Remark }
 import ./paging { Listing, PageSize, Wanted }
+import ./reserve
 import ./state { database, Code, State }
 import ./ticket { Ticket }
 
@@ -65,12 +66,17 @@ data Report is Json { feeder: Code, note: Note = "" }
 
 // Responds with 201 for a new fault, and 200 for one that the report joined.
 fn report(caller: SignedIn<Text>, request: Request, sent: Report) -> Response {
-  database.write(request, caller, (state, tx) => {
-    access.permit(tx.role, :report_fault)
-    if tx.role == Role.crew.rank { permit_crew_report(state, tx.user_id, sent.feeder) }
-    (id, fault) = take_report(edit state, edit tx, sent)
-    http.json_of(if fault.reports == 1 { 201 } else { 200 }, view(state, id, fault, tx.now))
-  })
+  reserve.write_emergency_if(
+    request,
+    caller,
+    state => not state.is_down(sent.feeder),
+    (state, tx) => {
+      access.permit(tx.role, :report_fault)
+      if tx.role == Role.crew.rank { permit_crew_report(state, tx.user_id, sent.feeder) }
+      (id, fault) = take_report(edit state, edit tx, sent)
+      http.json_of(if fault.reports == 1 { 201 } else { 200 }, view(state, id, fault, tx.now))
+    },
+  )
 }
 
 // A feeder that isn't registered gets the same refusal whoever reports it.
@@ -117,7 +123,6 @@ fn take_report(edit state: State, edit tx: Tx, sent: Report) -> (Text, Fault) {
     status: :open,
   }
 
-  tx.allow_when_full()  // A repeat doesn't get this, or repeats could use up the reserve.
   state.faults.insert(id, opened)
   history.record(edit state, edit tx, id, :reported, sent.note)
   follow_feeder(edit state, edit tx, sent.feeder)
@@ -125,7 +130,7 @@ fn take_report(edit state: State, edit tx: Tx, sent: Report) -> (Text, Fault) {
 }
 
 fn restore(caller: SignedIn<Text>, request: Request, id: Str, sent: Remark) -> Response {
-  database.write(request, caller, (state, tx) => {
+  reserve.write(request, caller, (state, tx) => {
     access.permit(tx.role, :restore_feeder)
     var fault = error.found(state.faults.get(id))
     if fault.status is :restored {
@@ -155,9 +160,6 @@ pub fn follow_feeder(edit state: State, edit tx: Tx, feeder: Str) {
   } else {
     state.tickets.all_with_key(it => it.held_on, feeder).keys()
   }
-
-  // Refusing to hold these would leave crews driving to lamps that have no power.
-  if is_down and not ids.is_empty() { tx.allow_when_full() }
 
   for done, id in ids {
     invariant every other: Text {

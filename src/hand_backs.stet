@@ -9,6 +9,7 @@ import ./access
 import ./fault { Fault }
 import ./faults
 import ./history
+import ./reserve
 import ./state { database, Reason, State }
 import ./tickets
 
@@ -20,7 +21,7 @@ pub fn add_routes(edit router: http.Router<Text>) {
 data HandBack is Json { note: Reason }
 
 fn hand_back_ticket(caller: SignedIn<Text>, request: Request, id: Str, sent: HandBack) -> Response {
-  database.write(request, caller, (state, tx) => {
+  reserve.write(request, caller, (state, tx) => {
     access.permit(tx.role, :hand_back)
     ticket = error.found(state.tickets.get(id))
     record(edit state, edit tx, id, ticket.round, sent.note)
@@ -31,7 +32,7 @@ fn hand_back_ticket(caller: SignedIn<Text>, request: Request, id: Str, sent: Han
 }
 
 fn hand_back_fault(caller: SignedIn<Text>, request: Request, id: Str, sent: HandBack) -> Response {
-  database.write(request, caller, (state, tx) => {
+  reserve.write(request, caller, (state, tx) => {
     access.permit(tx.role, :hand_back)
     fault = error.found(state.faults.get(id))
     record(edit state, edit tx, id, fault.round, sent.note)

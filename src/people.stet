@@ -10,6 +10,7 @@ import server/verbs { Verbs }
 import ./access { Role }
 import ./ending
 import ./paging { Listing, Wanted }
+import ./reserve
 import ./state { database, Name, Person }
 
 pub fn add_routes(edit router: http.Router<Text>) {
@@ -36,7 +37,7 @@ data NewPerson is Json { name: Name, role: Role }
 data PersonView is Json { id: Text, name: Text, role: Role }
 
 fn add(caller: SignedIn<Text>, request: Request, new: NewPerson) -> Response {
-  database.write(request, caller, (state, tx) => {
+  reserve.write(request, caller, (state, tx) => {
     access.permit(tx.role, :manage_people)
     if new.role is :admin { fail error.bad_request("Admins are listed in ADMIN_TOKENS.") }
 
@@ -62,10 +63,9 @@ fn list(caller: SignedIn<Text>, request: Request, wanted: Wanted) -> Listing<Per
 }
 
 fn remove(caller: SignedIn<Text>, request: Request, id: Str) -> Response {
-  database.write(request, caller, (state, tx) => {
+  reserve.write_emergency(request, caller, (state, tx) => {
     access.permit(tx.role, :manage_people)
     _ = error.found(state.people.get(id))
-    tx.allow_when_full()
     ending.end_rounds_of(edit state, edit tx, id)
     state.people.remove(id)
     http.empty(204)

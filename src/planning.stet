@@ -10,6 +10,7 @@ import ./access
 import ./choosing { choose_jobs, RoundSize, Taker }
 import ./history
 import ./round { Round }
+import ./reserve
 import ./state { database, Code, Happening, State }
 
 // A round keeps its jobs from other crews, so a mistyped date mustn't park them for months.
@@ -37,7 +38,7 @@ data Plan is Json {
 data Planned is Json { id: Text, stops_planned: Int, taken_over: Int }
 
 fn plan(caller: SignedIn<Text>, request: Request, sent: Plan) -> Response {
-  database.write(request, caller, (state, tx) => {
+  reserve.write(request, caller, (state, tx) => {
     access.permit(tx.role, :plan_rounds)
     round = Round {
       crew: sent.crew,

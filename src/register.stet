@@ -8,7 +8,8 @@ import ./access
 import ./fault { Fault }
 import ./faults
 import ./paging { Listing, Wanted }
-import ./state { database, Code, Feeder, Lamp, Name }
+import ./reserve
+import ./state { database, Code, Feeder, Lamp, Name, State }
 import ./ticket { Ticket }
 
 // A fault changes all of a feeder's tickets at once, while other writers wait.
@@ -50,7 +51,7 @@ fn put_feeder(
   id: Code,
   details: FeederDetails,
 ) -> Response {
-  database.write(request, caller, (state, tx) => {
+  reserve.write(request, caller, (state, tx) => {
     access.permit(tx.role, :keep_register)
     feeder = Feeder { area: details.area, location: details.location }
     state.feeders.put(id, feeder)
@@ -91,26 +92,37 @@ fn show_lamp(caller: SignedIn<Text>, request: Request, id: Code) -> LampView {
 }
 
 fn put_lamp(caller: SignedIn<Text>, request: Request, id: Code, details: LampDetails) -> Response {
-  database.write(request, caller, (state, tx) => {
-    access.permit(tx.role, :keep_register)
-    if not state.feeders.has(details.feeder) {
-      fail error.new(422, "That feeder isn't in the register.", code: "unknown_feeder")
-    }
+  reserve.write_emergency_if(
+    request,
+    caller,
+    state => cuts_power(state, id, details.feeder),
+    (state, tx) => {
+      access.permit(tx.role, :keep_register)
+      if not state.feeders.has(details.feeder) {
+        fail error.new(422, "That feeder isn't in the register.", code: "unknown_feeder")
+      }
 
-    lamp = Lamp { feeder: details.feeder, area: details.area, location: details.location }
-    state.lamps.put(id, lamp)
-    if state.lamps.count_by(it => it.feeder, lamp.feeder) > max_lamps_per_feeder {
-      fail error.conflict(
-        "A feeder supplies at most {max_lamps_per_feeder} lamps.",
-        code: "feeder_full",
-      )
-    }
+      lamp = Lamp { feeder: details.feeder, area: details.area, location: details.location }
+      state.lamps.put(id, lamp)
+      if state.lamps.count_by(it => it.feeder, lamp.feeder) > max_lamps_per_feeder {
+        fail error.conflict(
+          "A feeder supplies at most {max_lamps_per_feeder} lamps.",
+          code: "feeder_full",
+        )
+      }
 
-    if state.tickets.find(it => it.live_lamp, id) is some((ticket_id, ticket)) {
-      state.tickets.put(ticket_id, Ticket { ..ticket, feeder: lamp.feeder, area: lamp.area })
-      faults.follow_feeder(edit state, edit tx, lamp.feeder)
-    }
+      if state.tickets.find(it => it.live_lamp, id) is some((ticket_id, ticket)) {
+        state.tickets.put(ticket_id, Ticket { ..ticket, feeder: lamp.feeder, area: lamp.area })
+        faults.follow_feeder(edit state, edit tx, lamp.feeder)
+      }
 
-    http.json_of(200, lamp_view(id, lamp))
-  })
+      http.json_of(200, lamp_view(id, lamp))
+    },
+  )
+}
+
+// Returns whether putting the lamp on this feeder holds back its ticket, which may be a stop.
+fn cuts_power(state: State, lamp: Str, feeder: Str) -> Bool {
+  (_, ticket) = state.tickets.find(it => it.live_lamp, lamp) else return false
+  ticket.status is not :held and state.is_down(feeder)
 }

@@ -7,6 +7,7 @@ import server/verbs { Verbs }
 import ./access { Role }
 import ./adding
 import ./history { Remark }
+import ./reserve
 import ./state { database, State }
 import ./ticket { Ticket }
 import ./tickets
@@ -17,7 +18,7 @@ pub fn add_routes(edit router: http.Router<Text>) {
 }
 
 fn repair(caller: SignedIn<Text>, request: Request, id: Str, sent: Remark) -> Response {
-  database.write(request, caller, (state, tx) => {
+  reserve.write(request, caller, (state, tx) => {
     access.permit(tx.role, :repair_lamp)
     ticket = error.found(state.tickets.get(id))
 
@@ -33,7 +34,7 @@ fn repair(caller: SignedIn<Text>, request: Request, id: Str, sent: Remark) -> Re
 }
 
 fn undo_repair(caller: SignedIn<Text>, request: Request, id: Str, sent: Remark) -> Response {
-  database.write(request, caller, (state, tx) => {
+  reserve.write(request, caller, (state, tx) => {
     access.permit(tx.role, :undo_repair)
     ticket = undone(state, tx, error.found(state.tickets.get(id)))
     state.tickets.put(id, ticket)

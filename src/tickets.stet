@@ -8,6 +8,7 @@ import server/verbs { Verbs }
 import ./access
 import ./history { EventView, Note }
 import ./paging { Listing, PageSize, Wanted }
+import ./reserve
 import ./state { database, Code, State }
 import ./ticket { deadline_for, Status, Ticket, Urgency }
 
@@ -69,7 +70,7 @@ data Report is Json { lamp: Code, urgency: Urgency = :routine, note: Note = "" }
 
 // Responds with 201 for a new ticket, and 200 for one that the report joined.
 fn report(caller: SignedIn<Text>, request: Request, sent: Report) -> Response {
-  database.write(request, caller, (state, tx) => {
+  reserve.write(request, caller, (state, tx) => {
     access.permit(tx.role, :report_lamp)
     (id, ticket) = take_report(edit state, edit tx, sent)
     http.json_of(if ticket.reports == 1 { 201 } else { 200 }, view(state, id, ticket, tx.now))
