@@ -56,13 +56,17 @@ pub fn hire(name: Str, role: Str) -> Worker {
   Worker { id: reply.text_at("id"), client: as_user(name).with_login(reply) }
 }
 
-pub fn add_feeder(id: Str, area: Str) {
-  details = body([("area", area), ("location", "Cabinet {id}")])
+pub fn add_feeder(id: Str, area: Str) { put_feeder(id, area, "Cabinet {id}") }
+
+pub fn put_feeder(id: Str, area: Str, location: Str) {
+  details = body([("area", area), ("location", location)])
   expect admin().put("/feeders/{id}", details).status() == 200
 }
 
-pub fn add_lamp(id: Str, feeder: Str, area: Str) {
-  details = body([("feeder", feeder), ("area", area), ("location", "Pole {id}")])
+pub fn add_lamp(id: Str, feeder: Str, area: Str) { put_lamp(id, feeder, area, "Pole {id}") }
+
+pub fn put_lamp(id: Str, feeder: Str, area: Str, location: Str) {
+  details = body([("feeder", feeder), ("area", area), ("location", location)])
   expect admin().put("/lamps/{id}", details).status() == 200
 }
 

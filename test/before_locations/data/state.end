@@ -1,0 +1,2 @@
+
+388418940 6872 21 2 3005
