@@ -6,7 +6,8 @@ import random
 import time
 import server/scenarios { Reply, day, kill, move_clock, start, wait }
 import ./city {
-  add_feeder, add_lamp, admin, column, counts_added, hire, refusal, with_city, City, Worker,
+  add_lamp, admin, column, counts_added, hire, put_feeder, put_lamp, refusal, with_city, City,
+  Worker,
 }
 
 with scenarios
@@ -81,13 +82,17 @@ data Repair {
 }
 
 // The tickets, faults and rounds are the live ones, oldest first. A job has no area of its own
-// here, so it can't have a stale one.
+// here, so it can't have a stale one. `closed` and `restored` have how each finished job read when
+// it finished, by its id.
 data Model {
   workers: List<Worker>,
   places: List<Place>,
   feeder_areas: List<Area> = [:north, :north, :south],
+  lamp_locations: List<Text> = Lamp.all.map(it => "Pole {it.code}"),
+  feeder_locations: List<Text> = Feeder.all.map(it => "Cabinet {it.code}"),
   tickets: List<Ticket> = [],
-  closed: List<Text> = [],
+  closed: Map<Text, Text> = Map(),
+  restored: Map<Text, Text> = Map(),
   faults: List<Fault> = [],
   rounds: List<Round> = [],
   hand_backs: List<HandBack> = [],
@@ -207,6 +212,12 @@ fn new_deadline(reply: Reply, sent_at: Moment, allowed: Duration) -> Moment {
   deadline_in(reply)
 }
 
+// Returns the JSON of a job that has just finished here.
+fn final_reading(reply: Reply, location: Str) -> Text {
+  expect reply.text_at("location") == location
+  reply.json_at("")
+}
+
 fn Model.report(edit self, city: City, lamp: Lamp, is_urgent: Bool) {
   sent_at = Clock.now()
   reply = city.send_report(lamp.code, if is_urgent { "urgent" } else { "routine" })
@@ -257,6 +268,7 @@ fn Model.restore(edit self, city: City, feeder: Feeder, by: Crew?) {
   }
 
   _ = @faults.remove(at)
+  @restored[fault.id] = final_reading(city.fault(fault.id), @feeder_locations[Int(feeder)])
 }
 
 fn Model.plan(edit self, city: City, crew: Crew, area: Area, size: RoundSize, shift: Shift) {
@@ -412,7 +424,10 @@ fn Model.check(edit self, city: City, lamp: Lamp, is_lit: Bool) {
   if not can_check { return }
 
   @settle(@tickets[at].id)
-  if is_lit { @closed.push(@tickets.remove(at).id) }
+  if is_lit {
+    id = @tickets.remove(at).id
+    @closed[id] = final_reading(city.ticket(id), @lamp_locations[Int(lamp)])
+  }
 }
 
 // Removes a crew, and hires another in its place.
@@ -438,11 +453,13 @@ fn Model.take_step(edit self, city: City, step: Step) {
     :fault(feeder, by) => @report_fault(city, feeder, by)
     :restore(feeder, by) => @restore(city, feeder, by)
     :move_lamp(lamp, place) => {
-      add_lamp(lamp.code, place.feeder.code, place.area.name)
+      @lamp_locations[Int(lamp)] = "Pole of {Clock.now()}"
+      put_lamp(lamp.code, place.feeder.code, place.area.name, @lamp_locations[Int(lamp)])
       @places[Int(lamp)] = place
     }
     :move_feeder(feeder, area) => {
-      add_feeder(feeder.code, area.name)
+      @feeder_locations[Int(feeder)] = "Cabinet of {Clock.now()}"
+      put_feeder(feeder.code, area.name, @feeder_locations[Int(feeder)])
       @feeder_areas[Int(feeder)] = area
     }
     :plan(crew, area, size, shift) => @plan(city, crew, area, size, shift)
@@ -477,11 +494,18 @@ fn Model.take_step(edit self, city: City, step: Step) {
 
 fn ids_in(reply: Reply) -> List<Text> { column(reply, "items", "id") }
 
+// Returns the JSON of each item in a list, by its id.
+fn readings_in(reply: Reply) -> Map<Text, Text> {
+  ids = ids_in(reply)
+  Map.of_pairs(List.filled_by(ids.size, at => (ids[at], reply.json_at("items.{at}"))))
+}
+
 fn Model.compare(self, city: City) {
   for ticket in @tickets {
     reply = city.ticket(ticket.id)
     expect reply.text_at("status") == @status(ticket) and deadline_in(reply) == ticket.deadline
     expect reply.text_at("area") == @place(ticket).area.name
+    expect reply.text_at("location") == @lamp_locations[Int(ticket.lamp)]
     expect reply.text_at("urgency") == if ticket.is_urgent { "urgent" } else { "routine" }
     expect reply.int_at("reports") == ticket.reports
     expect reply.json_at("hand_back_note") == @note(ticket.id)
@@ -491,6 +515,7 @@ fn Model.compare(self, city: City) {
     reply = city.fault(fault.id)
     expect reply.text_at("status") == if fault.round is none { "open" } else { "planned" }
     expect reply.text_at("area") == @area(fault).name
+    expect reply.text_at("location") == @feeder_locations[Int(fault.feeder)]
     expect deadline_in(reply) == fault.deadline and reply.int_at("reports") == fault.reports
     expect reply.int_at("held_tickets") == @tickets.count(it => @place(it).feeder == fault.feeder)
     expect reply.json_at("hand_back_note") == @note(fault.id)
@@ -501,7 +526,9 @@ fn Model.compare(self, city: City) {
     expect faults + ids_in(city.clerk.get("/tickets?area={area.name}")) == @queue(area)
   }
 
-  expect ids_in(city.clerk.get("/tickets?status=closed")).sorted() == @closed.sorted()
+  closed = city.clerk.get("/tickets?status=closed")
+  expect readings_in(closed) == @closed and closed.int_at("items.size") == @closed.size
+  expect readings_in(city.clerk.get("/faults?status=restored")) == @restored
   expect ids_in(city.dispatcher.get("/rounds")).reversed() == @rounds.map(it => it.id)
   for round in @rounds { expect city.stops(round.id) == @stops(round.id) }
   for crew in Crew.all {
