@@ -21,6 +21,8 @@
 6. Everyone acts only within their role, and a crew only on its own stops and repairs. A crew only
    reports a feeder that supplies one of the lamps now on its rounds.
 7. A closed ticket or a restored fault never changes, and an urgent ticket never becomes routine.
+   A finished job always reads as it did then, even if its lamp or feeder moves. The one exception
+   is the location of a job that was finished by a version that didn't keep it.
 8. A live job is in the same area as its lamp or its feeder, and is only planned into a round there.
    It's on one round at most, and stays there until it's done, held back, handed back or taken
    over, or the round ends.
@@ -61,7 +63,6 @@
 - Ids of lamps and feeders, and areas, are 1 to 64 ASCII letters, digits, hyphens or underscores,
   and case matters. A name or a location has at most 200 characters, and a note 1,000.
 - A feeder supplies at most 2,000 lamps. Lamps and feeders can be edited, but not removed.
-- A closed ticket or a restored fault keeps the area that it had, even if its lamp or feeder moves.
 - Moving a lamp onto a feeder that's down holds its ticket, and moving it off sends it for a check.
 - A lamp that's reported while its feeder is down gets a ticket that's held from the start. A lamp
   that nobody reported gets none.

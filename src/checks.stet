@@ -18,7 +18,8 @@ data Finding is Json { is_lit: Bool, note: Note = "" }
 fn check(caller: SignedIn<Text>, request: Request, id: Str, finding: Finding) -> Response {
   reserve.write(request, caller, (state, tx) => {
     access.permit(tx.role, :check_lamp)
-    ticket = checked(error.found(state.tickets.get(id)), finding.is_lit)
+    found = error.found(state.tickets.get(id))
+    ticket = checked(found, finding.is_lit, state.lamp_of(found).location)
     state.tickets.put(id, ticket)
     what = if finding.is_lit { Happening.found_lit } else { :found_dark }
     history.record(edit state, edit tx, id, what, finding.note)
@@ -26,12 +27,18 @@ fn check(caller: SignedIn<Text>, request: Request, id: Str, finding: Finding) ->
   })
 }
 
-fn checked(ticket: Ticket, is_lit: Bool) -> Ticket {
+fn checked(ticket: Ticket, is_lit: Bool, location: Str) -> Ticket {
   claim succeeds == (ticket.status is :awaiting_check)
   claim if succeeds {
-    result == Ticket { ..ticket, status: if is_lit { :closed } else { :open }, repair: none }
+    result
+      == if is_lit {
+        Ticket { ..ticket, status: :closed, repair: none, final_location: location }
+      } else {
+        Ticket { ..ticket, status: :open, repair: none }
+      }
   }
 
   if ticket.status is not :awaiting_check { fail tickets.wrong_status(ticket.status) }
-  ticket.with_status(if is_lit { :closed } else { :open })
+  if not is_lit { return ticket.with_status(:open) }
+  Ticket { ..ticket.with_status(:closed), final_location: location }
 }

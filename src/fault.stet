@@ -6,7 +6,8 @@ pub const time_allowed = 24h
 
 pub type Status = open | planned | restored
 
-// `area` is a copy of the feeder's, for the indexes.
+// `area` is a copy of the feeder's, for the indexes. `final_location` is where the feeder was when
+// it was restored, and is none if that was recorded by a version that didn't keep it.
 pub data Fault {
   feeder: Text,
   area: Text,
@@ -15,6 +16,7 @@ pub data Fault {
   reports: Int,
   status: Status,
   round: Text? = none,
+  final_location: Text? = none,
 } where (status is :planned) == (round is not none)
 
 // A fault is live until its feeder is restored.

@@ -49,7 +49,7 @@ pub fn view(state: State, id: Str, fault: Fault, now: Moment) -> FaultView {
   FaultView {
     id,
     feeder: fault.feeder,
-    location: state.feeder_of(fault).location,
+    location: fault.final_location else state.feeder_of(fault).location,
     area: fault.area,
     status: fault.status,
     round: fault.round,
@@ -59,6 +59,20 @@ pub fn view(state: State, id: Str, fault: Fault, now: Moment) -> FaultView {
     deadline: fault.deadline,
     is_overdue: fault.is_overdue(now),
     hand_back_note: state.hand_back_note(id),
+  }
+}
+
+// Neither the register, a later fault nor the time changes how a fault reads once it's restored.
+pub proof fn restored_fault_reads_the_same(
+  id: Str,
+  fault: Fault,
+  then: (State, Moment),
+  later: (State, Moment),
+) {
+  require fault.status is :restored and fault.final_location is not none
+  require later.0.hand_back_notes.row(id) == then.0.hand_back_notes.row(id)
+  claim if view(then.0, id, fault, then.1) returns was {
+    if view(later.0, id, fault, later.1) returns shown { shown == was }
   }
 }
 
@@ -138,7 +152,8 @@ fn restore(caller: SignedIn<Text>, request: Request, id: Str, sent: Remark) -> R
     }
 
     access.permit_for_crew(tx.role, tx.user_id, state.crew_of(fault.round))
-    fault = Fault { ..fault, status: :restored, round: none }
+    final_location = state.feeder_of(fault).location
+    fault = Fault { ..fault, status: :restored, round: none, final_location }
     state.faults.put(id, fault)
     history.record(edit state, edit tx, id, :restored, sent.note)
     follow_feeder(edit state, edit tx, fault.feeder)

@@ -70,6 +70,34 @@ fn check_areas(before: State, after: State, edit tx: Tx) {
   }
 }
 
+// A job shows its final location if it has one, and otherwise the register's.
+fn check_final_locations(before: State, after: State, edit tx: Tx) {
+  State { feeders, lamps, tickets, faults, .. } = after
+
+  are_true = tickets.all_changes(before.tickets, (_, was, row) => {
+    row is some(ticket)
+      and ticket.final_location
+        == if ticket.status is :closed {
+          lamps.get(ticket.lamp)?.location
+        } else {
+          was?.final_location
+        }
+  })
+    and faults.all_changes(before.faults, (_, was, row) => {
+      row is some(fault)
+        and fault.final_location
+          == if fault.status is :restored {
+            feeders.get(fault.feeder)?.location
+          } else {
+            was?.final_location
+          }
+    })
+
+  kept_locations =
+    tx.keeps_rule("a job records its location as it finishes, and not before", are_true)
+  proved require kept_locations
+}
+
 fn State.follows_feeder(self, ticket: Ticket) -> Bool {
   if ticket.status is :closed { return true }
   lamp = @lamps.get(ticket.lamp) else return false

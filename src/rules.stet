@@ -43,6 +43,7 @@ pub State is saved_state.Stored {
     check_workloads(before, after, edit tx)
     check_hand_backs(before, after, edit tx)
     check_repairs(before, after, edit tx)
+    check_final_locations(before, after, edit tx)
 
     only_grows = history.all_old_rows(before.history, _ => false)
     kept_history = tx.keeps_rule("history is never rewritten", only_grows)

@@ -158,9 +158,16 @@ test "history is never rewritten" {
 const in_order = "a ticket takes its steps in order, each by the right role"
 const fault_in_order = "a fault takes its steps in order, each by the right role"
 
+fn checked_as(was: Ticket, status: ticket.Status) -> Ticket {
+  Ticket { ..was, status, final_location: if status is :closed { "Elm St" } else { none } }
+}
+
 test "only an inspector closes or reopens a ticket, and only one that's awaiting a check" {
   role = each(Role.all)
-  broken = broken_by(role, state => state.edit_ticket("A3", it => it.status = each(:closed, :open)))
+  broken = broken_by(
+    role,
+    state => state.edit_ticket("A3", it => it = checked_as(it, each(:closed, :open))),
+  )
   expect broken == if role is :inspector { "" } else { in_order }
   expect broken_by(role, state => state.edit_ticket(each("A1", "B1"), it => it.status = :closed))
     == in_order
@@ -170,7 +177,7 @@ test "only an inspector closes or reopens a ticket, and only one that's awaiting
 test "a restored feeder's tickets can only go to be checked" {
   status = each(ticket.Status.open, :awaiting_check, :closed)
   broken = broken_by(:dispatcher, state => {
-    state.edit_fault("B", it => it.status = :restored)
+    state.edit_fault("B", it => it = Fault { ..it, status: :restored, final_location: "Elm St" })
     state.edit_ticket("B1", it => it.status = status)
   })
 
@@ -190,6 +197,7 @@ test "only a dispatcher, or the crew that was sent to a feeder, restores it" {
     ..it,
     status: :restored,
     round: none,
+    final_location: "Elm St",
   }))
 
   is_allowed = role is :dispatcher or (role is :crew and id == "D")
@@ -386,16 +394,18 @@ test "a hand-back is never forgotten or made up, and nothing else changes its no
 
 test "a closed ticket or a restored fault never changes" {
   role = each(Role.all)
-  expect broken_by(role, state => state.edit_ticket("A4", it => match each(0..4) {
+  expect broken_by(role, state => state.edit_ticket("A4", it => match each(0..5) {
     0 => it.reports += 1
     1 => it.urgency = :urgent
     2 => it.area = "south"
+    3 => it.final_location = "Elm St"
     else => it.feeder = "B"
   })) == "a closed ticket never changes"
 
-  expect broken_by(role, state => state.edit_fault("F", it => match each(0..3) {
+  expect broken_by(role, state => state.edit_fault("F", it => match each(0..4) {
     0 => it.reports += 1
     1 => it.area = "south"
+    2 => it.final_location = "Elm St"
     else => it.status = :open
   })) == "a fault is never deleted or reopened, and its deadline never moves"
 }
@@ -455,6 +465,21 @@ test "a new job starts in the right area, and one that's over stays where it was
     expect state.lamps.update("A4", it => it.area = "south")
     expect state.feeders.update("F", it => it.area = "south")
   }) == ""
+}
+
+test "a job records where it is as it finishes, and has no final location until then" {
+  (is_over, final_location) = (each(true, false), each<Text?>(none, "Elm St", "Harbor Rd"))
+  is_right = if is_over { final_location == "Elm St" } else { final_location is none }
+  expected = if is_right { "" } else { "a job records its location as it finishes, and not before" }
+
+  expect broken_by(:inspector, state => state.edit_ticket("A3", it => {
+    it = Ticket { ..it, status: if is_over { :closed } else { :open }, final_location }
+  })) == expected
+
+  expect broken_by(:dispatcher, state => state.edit_fault("D", it => {
+    it.final_location = final_location
+    if is_over { it = Fault { ..it, status: :restored, round: none } }
+  })) == expected
 }
 
 test "a round stays as it was planned, and an ended one stays ended" {
@@ -700,7 +725,7 @@ test "a repair is recorded against the round that it was made on" {
 test "a check leaves no repair on record" {
   (status, repair) = (each(ticket.Status.open, :closed), each_repair())
   broken = broken_from(sample_with_repairs(), change_by(:inspector), state => {
-    state.edit_ticket("A3", it => it = Ticket { ..it, status, repair })
+    state.edit_ticket("A3", it => it = Ticket { ..checked_as(it, status), repair })
   })
 
   expect broken == if repair is none { "" } else { remembers_repair }

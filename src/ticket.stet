@@ -24,7 +24,8 @@ pub table Status.given_feeder(self, is_down: Bool) -> Status {
 pub data Repair { round: Text, was_held: Bool = false }
 
 // `feeder` and `area` are copies of the lamp's, for the indexes. `repair` is none if the repair was
-// recorded by a version that didn't keep it.
+// recorded by a version that didn't keep it. `final_location` is where the lamp was when the ticket
+// closed, and is likewise none if an earlier version closed it.
 pub data Ticket {
   lamp: Text,
   feeder: Text,
@@ -36,6 +37,7 @@ pub data Ticket {
   status: Status,
   round: Text? = none,
   repair: Repair? = none,
+  final_location: Text? = none,
 } where (status is :planned) == (round is not none)
 
 // A ticket is live until it's closed.

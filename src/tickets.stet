@@ -42,7 +42,7 @@ pub fn view(state: State, id: Str, ticket: Ticket, now: Moment) -> TicketView {
   TicketView {
     id,
     lamp: ticket.lamp,
-    location: state.lamp_of(ticket).location,
+    location: ticket.final_location else state.lamp_of(ticket).location,
     feeder: ticket.feeder,
     area: ticket.area,
     status: ticket.status,
@@ -53,6 +53,20 @@ pub fn view(state: State, id: Str, ticket: Ticket, now: Moment) -> TicketView {
     deadline: ticket.deadline,
     is_overdue: ticket.is_overdue(now),
     hand_back_note: state.hand_back_note(id),
+  }
+}
+
+// Neither the register nor the time changes how a ticket reads once it's closed.
+pub proof fn closed_ticket_reads_the_same(
+  id: Str,
+  ticket: Ticket,
+  then: (State, Moment),
+  later: (State, Moment),
+) {
+  require ticket.status is :closed and ticket.final_location is not none
+  require later.0.hand_back_notes.row(id) == then.0.hand_back_notes.row(id)
+  claim if view(then.0, id, ticket, then.1) returns was {
+    if view(later.0, id, ticket, later.1) returns shown { shown == was }
   }
 }
 
