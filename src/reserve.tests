@@ -2,7 +2,7 @@
 // refused, and the scripts in test/ show that emergencies get through.
 
 import runtime
-import server/scenarios { set_disk_fault }
+import server/scenarios { anonymous, set_disk_fault }
 import ./city { admin, body, refusal, with_city }
 import ./state { Event }
 import ./ticket { Ticket }
@@ -42,12 +42,13 @@ test "when memory is short, a bad request or a repeat gets its usual answer" wit
   })
 }
 
-test "a full disk refuses even an emergency, and it changes nothing" with scenarios {
+test "a full disk refuses even an emergency, but the server stays up for reading" with scenarios {
   with_city(city => {
     _ = city.report("A1")
     round = city.plan(city.crew, "north")
     set_disk_fault(:full)
     expect city.end(round).status() == 507 and city.crew.report_fault("A").status() == 507
+    expect anonymous().get("/healthz").status() == 200 and city.stops(round) == ["A1"]
     set_disk_fault(:ok)
     expect city.stops(round) == ["A1"]
   })
