@@ -1,13 +1,7 @@
 # Notes
 
 ## Open questions
-- Should a repair be undoable once its lamp has been held and released? The ticket for undoing
-  allows it until an inspector has checked the lamp, but SPEC.md and rule 2 say that a restored
-  feeder's lamps each await a check. For now it's refused, which leaves the ticket just where it
-  would be if the repair had never been recorded.
-- Should an undo that can't return to its round make the ticket `open`? The ticket for undoing only
-  speaks of returning, which rules 5, 8, 11 and 15 can forbid. For now it's refused, so a slip
-  that's noticed in the hour after a shift waits for an inspector.
+None.
 
 ## Rules that must always hold
 1. No crew is sent to a lamp whose feeder is down, even if the stop was already planned.
@@ -40,7 +34,8 @@
 14. Filling never gives a round a job that was ever handed back from it. Naming the job may.
 15. No job joins a round whose shift has reached its end.
 16. Only the crew that recorded a repair, or a dispatcher, undoes it. The ticket goes back to the
-    round that it was repaired on, and only if every rule above still holds.
+    round that it was repaired on, and only if every rule above still holds. So an undo is refused
+    once its lamp has been held, even if it's since been released, or if it can't return there.
 17. An undo never overturns an inspector's check.
 18. Ordinary writes never use up the room that's needed to call a crew off or revoke its token. With
     128M or more, there's still room to list 50 full rounds, end a round, fault the largest feeder
