@@ -10,7 +10,7 @@ import ./choosing { choose_jobs, Jobs, RoundSize, Taker }
 import ./naming { Refused }
 import ./planning
 import ./reserve
-import ./state { database, State }
+import ./state { State }
 
 const max_stops_per_round = 100
 

@@ -7,7 +7,7 @@ import server/verbs { Verbs }
 import ./access
 import ./history { Note }
 import ./reserve
-import ./state { database, Happening }
+import ./state { Happening }
 import ./ticket { Ticket }
 import ./tickets
 

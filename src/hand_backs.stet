@@ -10,7 +10,7 @@ import ./fault { Fault }
 import ./faults
 import ./history
 import ./reserve
-import ./state { database, Reason, State }
+import ./state { Reason, State }
 import ./tickets
 
 pub fn add_routes(edit router: http.Router<Text>) {

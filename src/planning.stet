@@ -11,7 +11,7 @@ import ./choosing { choose_jobs, RoundSize, Taker }
 import ./history
 import ./round { Round }
 import ./reserve
-import ./state { database, Code, Happening, State }
+import ./state { Code, Happening, State }
 
 // A round keeps its jobs from other crews, so a mistyped date mustn't park them for months.
 const longest_shift = 24h

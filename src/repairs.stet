@@ -8,7 +8,7 @@ import ./access { Role }
 import ./adding
 import ./history { Remark }
 import ./reserve
-import ./state { database, State }
+import ./state { State }
 import ./ticket { Ticket }
 import ./tickets
 
