@@ -1,6 +1,7 @@
 // What the scenes share. They run the real server on a simulated network, disk and clock.
 
 import json
+import time
 import server/scenarios { Reply, TestClient, as_user, move_clock }
 import ./main
 
@@ -120,6 +121,10 @@ pub fn with_streets(scene: fn(City, Worker, Worker)) {
 // Returns one field of each item in a reply's list.
 pub fn column(reply: Reply, list: Str, field: Str) -> List<Text> {
   List.filled_by(reply.int_at("{list}.size"), i => reply.text_at("{list}.{i}.{field}"))
+}
+
+pub fn time_at(reply: Reply, field: Str) -> Moment {
+  time.parse(reply.text_at(field)) else panic("it's a time")
 }
 
 pub fn City.send_report(self, lamp: Str, urgency: Str) -> Reply {

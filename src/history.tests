@@ -1,5 +1,5 @@
-import server/scenarios
-import ./city { admin, body, column, hire, with_city }
+import server/scenarios { Reply }
+import ./city { admin, body, column, hire, with_city, with_streets }
 
 with scenarios
 
@@ -16,6 +16,39 @@ test "a ticket's history has each report, with its note and who made it" {
     expect column(history, "items", "by_name") == ["cleo", "cal"]
     expect column(history, "items", "note") == ["", "By the school"]
     expect city.clerk.get("/tickets/nothing/history").status() == 404
+  })
+}
+
+// Returns each event's `what`, `by_name` and `note`.
+fn events_in(history: Reply) -> List<(Text, Text, Text)> {
+  List.filled_by(history.int_at("items.size"), at => {
+    [what, by_name, note] = ["what", "by_name", "note"].map(
+      field => history.text_at("items.{at}.{field}")
+    ) else panic("there are three")
+    (what, by_name, note)
+  })
+}
+
+test "a step that follows from someone's request is recorded in their name, without their note" {
+  with_streets((city, red, _) => {
+    ticket = city.report("L1")
+    fault = city.clerk.post("/faults", `{"feeder":"F1","note":"Cabinet open"}`).text_at("id")
+    expect city.dispatcher.post("/faults/{fault}/restore", `{"note":"New fuse"}`).status() == 200
+    finding = `{"is_lit":false,"note":"Still dark"}`
+    expect city.inspector.post("/tickets/{ticket}/check", finding).status() == 200
+    _ = city.plan(red, "north")
+    expect admin().delete("/people/{red.id}").status() == 204
+
+    expect events_in(city.clerk.get("/faults/{fault}/history"))
+      == [("reported", "cleo", "Cabinet open"), ("restored", "dee", "New fuse")]
+    expect events_in(city.clerk.get("/tickets/{ticket}/history")) == [
+      ("reported", "cleo", ""),
+      ("held", "cleo", ""),
+      ("released", "dee", ""),
+      ("found_dark", "ivan", "Still dark"),
+      ("planned", "dee", ""),
+      ("round_ended", "root", ""),
+    ]
   })
 }
 

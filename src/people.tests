@@ -1,6 +1,6 @@
 import tasks
-import server/scenarios { anonymous, count_writes_containing, kill, start }
-import ./city { admin, body, hire, refusal, with_city, with_server }
+import server/scenarios { anonymous, as_user, count_writes_containing, kill, start }
+import ./city { admin, body, column, hire, refusal, with_city, with_server }
 
 with scenarios
 
@@ -27,6 +27,20 @@ test "a token is never written to disk" {
     token = admin().post("/people", `{"name":"Wilhelmina","role":"clerk"}`).text_at("token")
     expect count_writes_containing("Wilhelmina") > 0
     expect count_writes_containing(token) == 0
+  })
+}
+
+test "adding a person again with the same key adds nobody, and doesn't show the token" {
+  with_server(() => {
+    keyed = admin().with_header("idempotency-key", "k")
+    cal = body([("name", "Cal"), ("role", "clerk")])
+    first = keyed.post("/people", cal)
+    expect first.status() == 201
+
+    again = keyed.post("/people", cal)
+    expect refusal(again) == "409 already_done" and not again.contains(first.text_at("token"))
+    expect column(admin().get("/people"), "items", "name") == ["Cal"]
+    expect as_user("Cal").with_login(first).get("/tickets").status() == 200
   })
 }
 

@@ -1,5 +1,5 @@
 import server/scenarios
-import ./city { add_feeder, add_lamp, admin, body, hire, refusal, with_server }
+import ./city { add_feeder, add_lamp, admin, body, hire, refusal, with_server, with_streets }
 
 with scenarios
 
@@ -38,5 +38,31 @@ test "an area is a short code" {
       expect admin().put("/feeders/F1", body([("area", area), ("location", "Elm St")])).status()
         == 400
     }
+  })
+}
+
+fn lamp_at(location: Str) -> Text {
+  body([("feeder", "F1"), ("area", "north"), ("location", location)])
+}
+
+test "a lamp's id has at most 64 letters, and their case matters" {
+  with_streets((city, _, _) => {
+    for (size, status) in [(64, 200), (65, 404)] {
+      expect admin().put("/lamps/{"x".repeat(size)}", lamp_at("Elm St")).status() == status
+    }
+
+    expect refusal(city.send_report("l1", "routine")) == "422 unknown_lamp"
+  })
+}
+
+test "a location has at most 200 characters, and isn't blank" {
+  with_streets((_, _, _) => {
+    longest = "é".repeat(200)
+    expect admin().put("/lamps/L1", lamp_at(longest)).status() == 200
+    for location in ["é".repeat(201), " "] {
+      expect admin().put("/lamps/L1", lamp_at(location)).status() == 400
+    }
+
+    expect admin().get("/lamps/L1").text_at("location") == longest
   })
 }

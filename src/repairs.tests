@@ -219,6 +219,18 @@ test "a repair is only undone until its shift is over" {
   })
 }
 
+test "a crew can record a repair, and undo it, six days before its shift" {
+  with_streets((city, red, _) => {
+    (l1, round) = (city.report("L1"), city.plan_next_week(red))
+    repaired = red.repair(l1)
+    expect repaired.status() == 200 and repaired.text_at("status") == "awaiting_check"
+
+    undone = red.undo(l1)
+    expect undone.status() == 200 and undone.text_at("round") == round
+    expect city.stops(round) == ["L1"]
+  })
+}
+
 test "an undo leaves no stop on a round that was ended, or whose crew was removed" {
   with_repair(shift => {
     ended = if each(true, false) {
@@ -259,6 +271,25 @@ test "an undo can be a round's 100th stop, but not its 101st" {
 
     expect red.repair(l2).status() == 200 and red.undo(l1).status() == 200
     expect city.stops(round).size == 100
+  })
+}
+
+test "an undo that's repeated with its key gets its first reply, though the lamp is held by then" {
+  with_streets((city, red, _) => {
+    (l1, round) = (city.report("L1"), city.plan(red, "north"))
+    expect red.repair(l1).status() == 200
+    keyed = Worker { ..red, client: red.client.with_header("idempotency-key", "k") }
+    first = keyed.undo(l1)
+    expect first.status() == 200 and first.text_at("status") == "planned"
+
+    _ = city.report_fault("F1")
+    kill()
+    start([])
+    again = keyed.undo(l1)
+    expect again.status() == 200 and again.body == first.body
+    expect city.statuses([l1]) == ["held"] and city.stops(round) == []
+    expect city.happenings("/tickets/{l1}")
+      == ["reported", "planned", "repaired", "repair_undone", "held"]
   })
 }
 

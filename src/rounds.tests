@@ -1,8 +1,9 @@
 import tasks
-import server/scenarios { move_clock }
+import server/scenarios { day, move_clock }
 import server/two_worlds
 import ./city {
-  add_lamp, column, expect_no_say, hire, new_city, refusal, undo_as, with_city, with_server,
+  add_feeder, time_at, with_streets, add_lamp, column, expect_no_say, hire, new_city, refusal,
+  undo_as, with_city, with_server,
 }
 
 with scenarios
@@ -20,6 +21,41 @@ test "a crew sees its stops in order, with where they are" {
     seen = city.crew.client.get("/rounds/{round}")
     expect column(seen, "feeder_stops", "location") == ["Cabinet B"]
     expect column(seen, "lamp_stops", "location") == ["Pole A3", "Pole A2", "Pole A1"]
+  })
+}
+
+test "each stop shows its own job's deadline, and a lamp that turns urgent moves up" {
+  with_streets((city, red, _) => {
+    add_feeder("F3", "north")
+    var reported_at = Map<Text, Moment>()
+    for (place, urgency) in [("L1", "routine"), ("L2", "urgent"), ("L3", "routine")] {
+      reported_at[place] = time_at(city.send_report(place, urgency), "reported_at")
+      move_clock(1m)
+    }
+
+    for place in ["F3", "F2"] {
+      reported_at[place] = time_at(city.fault(city.report_fault(place)), "reported_at")
+      move_clock(1m)
+    }
+
+    round = city.plan(red, "north")
+    expect city.send_report("L3", "urgent").status() == 200
+
+    for (path, at) in [("/rounds/{round}", ""), ("/rounds", "items.0.")] {
+      seen = red.client.get(path)
+      expect column(seen, "{at}feeder_stops", "feeder") == ["F3", "F2"]
+      expect column(seen, "{at}lamp_stops", "lamp") == ["L2", "L3", "L1"]
+      expect column(seen, "{at}lamp_stops", "urgency") == ["urgent", "urgent", "routine"]
+      for (stop, place, allowed) in [
+        ("feeder_stops.0", "F3", day),
+        ("feeder_stops.1", "F2", day),
+        ("lamp_stops.0", "L2", day),
+        ("lamp_stops.1", "L3", day * 7),
+        ("lamp_stops.2", "L1", day * 7),
+      ] {
+        expect time_at(seen, "{at}{stop}.deadline") - allowed == reported_at.get(place)
+      }
+    }
   })
 }
 

@@ -1,7 +1,7 @@
 import tasks
 import time
 import server/scenarios { day, move_clock }
-import ./city { add_lamp, refusal, with_city }
+import ./city { add_lamp, column, refusal, with_city, with_streets }
 
 with scenarios
 
@@ -65,6 +65,27 @@ test "tickets are listed by area, then urgency, then deadline" {
     expect city.lamps_listed("area=south") == ["C1"]
     expect city.lamps_listed("area=nor") == []
     expect city.lamps_listed("status=closed") == []
+  })
+}
+
+test "paging misses a ticket that turns urgent between two pages, but a fresh list has it" {
+  with_streets((city, _, _) => {
+    for lamp in ["L1", "L2", "L3"] { _ = city.report(lamp) }
+    first = city.clerk.get("/tickets?limit=2")
+    expect column(first, "items", "lamp") == ["L1", "L2"]
+
+    expect city.send_report("L3", "urgent").status() == 200
+    second = city.clerk.get("/tickets?limit=2&from={first.text_at("next")}")
+    expect second.int_at("items.size") == 0 and second.json_at("next") == "null"
+    expect city.lamps_listed("") == ["L3", "L1", "L2"]
+  })
+}
+
+test "a page has 1 to 200 items" {
+  with_city(city => {
+    for (limit, status) in [(0, 400), (1, 200), (200, 200), (201, 400)] {
+      expect city.clerk.get("/tickets?limit={limit}").status() == status
+    }
   })
 }
 
