@@ -1,8 +1,7 @@
-import time
-import server/scenarios { as_user, kill, move_clock, start, wait }
+import server/scenarios { kill, move_clock, start, wait }
 import ./city {
-  add_lamp, column, counts_added, hire_staff, with_saved_data, Worker, refusal, set_clock,
-  with_streets,
+  add_lamp, column, counts_added, hire_staff, refusal, saved_crew, set_clock, time_at,
+  with_saved_data, with_streets,
 }
 
 with scenarios
@@ -128,12 +127,10 @@ const old_token = "72af42e7204a6e55173d92d57e0e1297"
 
 test "a round that an earlier version saved is changed in the same way" {
   with_saved_data(old_files, () => {
-    (city, client) =
-      (hire_staff(), as_user("old red").with_header("authorization", "Bearer {old_token}"))
-    round = client.get("/rounds").text_at("items.0.id")
+    (city, red) = (hire_staff(), saved_crew(old_token))
+    round = red.client.get("/rounds").text_at("items.0.id")
     saved = city.round(round)
-    red = Worker { id: saved.text_at("crew"), client }
-    began = time.parse(saved.text_at("starts")) else panic("it's a time")
+    began = time_at(saved, "starts")
     for stop in 0..2 {
       expect saved.json_at("lamp_stops.{stop}.hand_back_note") == "null"
     }

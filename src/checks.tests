@@ -1,6 +1,6 @@
 import tasks
 import server/scenarios { day, move_clock }
-import ./city { City, refusal, with_city }
+import ./city { refusal, with_city, City }
 
 with scenarios
 

@@ -57,6 +57,12 @@ pub fn hire(name: Str, role: Str) -> Worker {
   Worker { id: reply.text_at("id"), client: as_user(name).with_login(reply) }
 }
 
+// Signs in as a crew that's in an earlier version's data, and that has an active round there.
+pub fn saved_crew(token: Str) -> Worker {
+  client = as_user("saved crew").with_header("authorization", "Bearer {token}")
+  Worker { id: client.get("/rounds").text_at("items.0.crew"), client }
+}
+
 pub fn add_feeder(id: Str, area: Str) { put_feeder(id, area, "Cabinet {id}") }
 
 pub fn put_feeder(id: Str, area: Str, location: Str) {
@@ -138,6 +144,11 @@ pub fn City.ticket(self, id: Str) -> Reply { @dispatcher.get("/tickets/{id}") }
 
 pub fn City.lamps_listed(self, query: Str) -> List<Text> {
   column(@dispatcher.get("/tickets?{query}"), "items", "lamp")
+}
+
+// Returns the id of the lamp's newest ticket.
+pub fn City.ticket_of(self, lamp: Str) -> Text {
+  @clerk.get("/lamps/{lamp}/tickets").text_at("items.0.id")
 }
 
 pub fn City.statuses(self, tickets: [Text]) -> List<Text> {

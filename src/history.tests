@@ -22,10 +22,12 @@ test "a ticket's history has each report, with its note and who made it" {
 // Returns each event's `what`, `by_name` and `note`.
 fn events_in(history: Reply) -> List<(Text, Text, Text)> {
   List.filled_by(history.int_at("items.size"), at => {
-    [what, by_name, note] = ["what", "by_name", "note"].map(
-      field => history.text_at("items.{at}.{field}")
-    ) else panic("there are three")
-    (what, by_name, note)
+    event = "items.{at}"
+    (
+      history.text_at("{event}.what"),
+      history.text_at("{event}.by_name"),
+      history.text_at("{event}.note"),
+    )
   })
 }
 

@@ -1,7 +1,7 @@
 // Where a job is shown to be, once its lamp or its feeder has moved.
 
 import server/scenarios { Reply, kill, start }
-import ./city { hire_staff, put_feeder, put_lamp, with_saved_data, with_streets, City }
+import ./city { hire_staff, put_feeder, put_lamp, with_saved_data, with_streets }
 
 with scenarios
 
@@ -52,10 +52,6 @@ test "a restored fault keeps the location that it had when it was restored" {
 // The last version without final locations saved this. It closed the ticket of L1, at 12 Elm St,
 // left that of L2, at 20 Elm St, awaiting a check, and restored a fault on F2.
 const old_files: [(Str, [u8])] = embed "../test/before_locations/"
-
-fn City.ticket_of(self, lamp: Str) -> Text {
-  @clerk.get("/lamps/{lamp}/tickets").text_at("items.0.id")
-}
 
 test "only a job that an earlier version finished goes on following its lamp or its feeder" {
   with_saved_data(old_files, () => {

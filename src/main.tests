@@ -4,7 +4,7 @@ import tasks
 import server/access_test { Customer }
 import server/request_search
 import server/scenarios { TestClient, anonymous }
-import ./city { add_feeder, add_lamp, admin, body, hire, with_city, with_server, City }
+import ./city { add_feeder, add_lamp, admin, hire, with_city, with_server, City }
 
 with scenarios
 

@@ -3,11 +3,10 @@
 
 import json
 import random
-import time
 import server/scenarios { Reply, day, kill, move_clock, start, wait }
 import ./city {
-  add_lamp, admin, column, counts_added, hire, put_feeder, put_lamp, refusal, with_city, City,
-  Worker,
+  add_lamp, admin, column, counts_added, hire, put_feeder, put_lamp, refusal, time_at, with_city,
+  City, Worker,
 }
 
 with scenarios
@@ -202,14 +201,11 @@ fn Model.end_rounds(edit self, is_over: fn(Round) -> Bool) {
   @rounds.retain(it => not is_over(it))
 }
 
-fn deadline_in(reply: Reply) -> Moment {
-  time.parse(reply.text_at("deadline")) else panic("it's a time")
-}
-
 // Returns a new job's deadline, after checking that it's this long after the report.
 fn new_deadline(reply: Reply, sent_at: Moment, allowed: Duration) -> Moment {
-  expect sent_at.round_down(1ms) <= deadline_in(reply) - allowed <= Clock.now()
-  deadline_in(reply)
+  deadline = time_at(reply, "deadline")
+  expect sent_at.round_down(1ms) <= deadline - allowed <= Clock.now()
+  deadline
 }
 
 // Returns the JSON of a job that has just finished here.
@@ -503,7 +499,8 @@ fn readings_in(reply: Reply) -> Map<Text, Text> {
 fn Model.compare(self, city: City) {
   for ticket in @tickets {
     reply = city.ticket(ticket.id)
-    expect reply.text_at("status") == @status(ticket) and deadline_in(reply) == ticket.deadline
+    expect reply.text_at("status") == @status(ticket)
+      and time_at(reply, "deadline") == ticket.deadline
     expect reply.text_at("area") == @place(ticket).area.name
     expect reply.text_at("location") == @lamp_locations[Int(ticket.lamp)]
     expect reply.text_at("urgency") == if ticket.is_urgent { "urgent" } else { "routine" }
@@ -516,7 +513,7 @@ fn Model.compare(self, city: City) {
     expect reply.text_at("status") == if fault.round is none { "open" } else { "planned" }
     expect reply.text_at("area") == @area(fault).name
     expect reply.text_at("location") == @feeder_locations[Int(fault.feeder)]
-    expect deadline_in(reply) == fault.deadline and reply.int_at("reports") == fault.reports
+    expect time_at(reply, "deadline") == fault.deadline and reply.int_at("reports") == fault.reports
     expect reply.int_at("held_tickets") == @tickets.count(it => @place(it).feeder == fault.feeder)
     expect reply.json_at("hand_back_note") == @note(fault.id)
   }

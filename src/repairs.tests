@@ -1,9 +1,8 @@
 import tasks
-import time
-import server/scenarios { Reply, as_user, day, kill, move_clock, start, wait }
+import server/scenarios { Reply, day, kill, move_clock, start, wait }
 import ./city {
-  add_lamp, admin, body, hire_staff, with_saved_data, refusal, set_clock, undo_as, with_city,
-  with_streets, City, Worker,
+  add_lamp, admin, body, hire_staff, refusal, saved_crew, set_clock, time_at, undo_as, with_city,
+  with_saved_data, with_streets, City, Worker,
 }
 
 with scenarios
@@ -205,7 +204,7 @@ test "a lamp that awaits a check only for its feeder's sake has nothing to undo"
 test "a repair is only undone until its shift is over" {
   with_repair(shift => {
     Shift { city, red, l1, round, .. } = shift
-    ends = time.parse(city.round(round).text_at("ends")) else panic("it's a time")
+    ends = time_at(city.round(round), "ends")
     set_clock(ends - 1s)
     expect red.undo(l1).status() == 200
 
@@ -358,12 +357,9 @@ const old_token = "9cfd818211fb0691e9a4c5d6922e9ab4"
 test "a repair that an earlier version recorded can't be undone, but the round's next one can" {
   with_saved_data(old_files, () => {
     move_clock(1m)  // Every scene starts at the same time, so the repair isn't in the past yet.
-    (city, client) =
-      (hire_staff(), as_user("old red").with_header("authorization", "Bearer {old_token}"))
-    round = client.get("/rounds").text_at("items.0.id")
-    red = Worker { id: city.round(round).text_at("crew"), client }
-    l1 = client.get("/lamps/L1/tickets").text_at("items.0.id")
-    l2 = client.get("/lamps/L2/tickets").text_at("items.0.id")
+    (city, red) = (hire_staff(), saved_crew(old_token))
+    round = red.client.get("/rounds").text_at("items.0.id")
+    (l1, l2) = (city.ticket_of("L1"), city.ticket_of("L2"))
 
     expect city.happenings("/tickets/{l1}") == ["reported", "planned", "repaired"]
     for reply in [red.undo(l1), city.undo(l1)] { expect refusal(reply) == "409 nothing_to_undo" }

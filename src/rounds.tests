@@ -2,8 +2,8 @@ import tasks
 import server/scenarios { day, move_clock }
 import server/two_worlds
 import ./city {
-  add_feeder, time_at, with_streets, add_lamp, column, expect_no_say, hire, new_city, refusal,
-  undo_as, with_city, with_server,
+  add_feeder, add_lamp, column, expect_no_say, hire, new_city, refusal, time_at, undo_as, with_city,
+  with_server, with_streets,
 }
 
 with scenarios

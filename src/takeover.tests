@@ -1,12 +1,11 @@
 // Scenes in which an earlier round takes jobs over from a later one.
 
 import tasks
-import time
 import server/scenarios { Reply, day, kill, move_clock, start }
 import server/two_worlds
 import ./city {
-  add_feeder, add_lamp, column, expect_no_say, hire, refusal, undo_as, with_saved_data, with_server,
-  City, Worker,
+  add_feeder, add_lamp, column, expect_no_say, hire, refusal, time_at, undo_as, with_saved_data,
+  with_server, City, Worker,
 }
 
 with scenarios
@@ -34,9 +33,7 @@ fn new_town() -> Town {
 
 fn Town.report_urgent(self, lamp: Str) -> Text { @city.send_report(lamp, "urgent").text_at("id") }
 
-fn Town.deadline(self, ticket: Str) -> Moment {
-  time.parse(@city.ticket(ticket).text_at("deadline")) else panic("it's a time")
-}
+fn Town.deadline(self, ticket: Str) -> Moment { time_at(@city.ticket(ticket), "deadline") }
 
 fn Town.plan(self, crew: Worker, from: Duration, until: Duration, max_stops: Int = 12) -> Reply {
   @city.send_shift(crew, "north", @began + from, @began + until, max_stops)
@@ -126,7 +123,7 @@ test "a routine lamp whose shift starts in time is only taken over once it's urg
     expect town.report_urgent("L2") == l2
     expect town.stops(town.tonight(town.blue)) == ["L2"]
     expect town.deadline(l2) == deadline
-    expect time.parse(town.city.ticket(l2).text_at("reported_at")) == deadline - day * 7
+    expect time_at(town.city.ticket(l2), "reported_at") == deadline - day * 7
   })
 }
 

@@ -1,7 +1,6 @@
 import tasks
-import time
 import server/scenarios { day, move_clock }
-import ./city { add_lamp, column, refusal, with_city, with_streets }
+import ./city { add_lamp, column, refusal, time_at, with_city, with_streets }
 
 with scenarios
 
@@ -10,8 +9,8 @@ test "a report opens a ticket that's due in a week, or in a day if it's urgent" 
     for (lamp, urgency, allowed) in [("A1", "routine", day * 7), ("A2", "urgent", day)] {
       ticket = city.send_report(lamp, urgency)
       expect ticket.status() == 201 and ticket.text_at("status") == "open"
-      reported_at = time.parse(ticket.text_at("reported_at")) else panic("it's a time")
-      expect time.parse(ticket.text_at("deadline")) == reported_at + allowed
+      reported_at = time_at(ticket, "reported_at")
+      expect time_at(ticket, "deadline") == reported_at + allowed
     }
 
     move_clock(day * 2)
