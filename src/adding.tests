@@ -10,7 +10,7 @@ test "a round that a fault has emptied is filled with the feeder, and then with 
   with_streets((city, red, _) => {
     tickets = List.filled_by(6, i => city.report("L{i + 1}"))
     round = city.send_plan(red, "north", max_stops: 4).text_at("id")
-    fault = red.report_fault("F1").text_at("id")
+    fault = red.send_fault("F1").text_at("id")
     expect counts_added(city.fill(round, max_stops: 3)) == (2, 0)
     expect city.stops(round) == ["F1", "L4", "L5"] and city.statuses(tickets[5..]) == ["open"]
     expect city.happenings("/faults/{fault}") == ["reported", "planned"]
@@ -48,7 +48,9 @@ test "jobs that were handed back don't hide those behind them, and another round
     tickets = List.filled_by(5, i => city.report("L{i + 1}"))
     handed_back = each(1..=4)
     reds = city.send_plan(red, "north", max_stops: handed_back).text_at("id")
-    for id in tickets[..handed_back] { expect city.hand_back("/tickets/{id}", "x").status() == 200 }
+    for id in tickets[..handed_back] {
+      expect city.dispatcher.hand_back("/tickets/{id}", "x").status() == 200
+    }
 
     expect counts_added(city.fill(reds, max_stops: 1)) == (1, 0)
     expect city.stops(reds) == ["L{handed_back + 1}"]
@@ -128,7 +130,7 @@ const old_token = "72af42e7204a6e55173d92d57e0e1297"
 test "a round that an earlier version saved is changed in the same way" {
   with_saved_data(old_files, () => {
     (city, red) = (hire_staff(), saved_crew(old_token))
-    round = red.client.get("/rounds").text_at("items.0.id")
+    round = red.get("/rounds").text_at("items.0.id")
     saved = city.round(round)
     began = time_at(saved, "starts")
     for stop in 0..2 {
@@ -137,7 +139,7 @@ test "a round that an earlier version saved is changed in the same way" {
 
     set_clock(began + 1m)  // Every scene starts at the same time, so L1 isn't in the past yet.
     tickets = column(saved, "lamp_stops", "ticket") + [city.report("L3"), city.report("L4")]
-    expect refusal(red.client.post("/rounds/{round}/fill", `{}`)) == "403 wrong_role"
+    expect refusal(red.post("/rounds/{round}/fill", `{}`)) == "403 wrong_role"
     expect counts_added(city.fill(round, max_stops: 3)) == (1, 0)
     expect city.stops(round) == ["L1", "L2", "L3"]
 

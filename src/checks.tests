@@ -7,7 +7,7 @@ with scenarios
 // Reports lamp A1, and takes its ticket through a feeder fault.
 fn awaiting_check(city: City) -> Text {
   id = city.report("A1")
-  expect city.restore(city.report_fault("A")).status() == 200
+  expect city.dispatcher.restore(city.report_fault("A")).status() == 200
   id
 }
 
@@ -20,7 +20,7 @@ test "a lamp that's lit closes its ticket, and the next report opens a new one" 
     move_clock(day * 30)
     expect city.ticket(id).json_at("is_overdue") == "false"
     expect city.send_report("A1", "routine").status() == 201
-    expect city.restore(city.report_fault("A")).status() == 200
+    expect city.dispatcher.restore(city.report_fault("A")).status() == 200
     expect city.statuses([id]) == ["closed"]
     expect city.clerk.get("/lamps/A1/tickets").text_at("items.1.id") == id
   })

@@ -14,10 +14,6 @@ pub fn with_saved_data(files: [(Str, [u8])], scene: fn()) {
   scenarios.run(main.main, settings: ["ADMIN_TOKENS=root:{admin_token}"], files: files, scene)
 }
 
-pub fn admin() -> TestClient {
-  as_user("root").with_header("authorization", "Bearer {admin_token}")
-}
-
 // The clock moves by whole milliseconds, so without rounding it would stop just short.
 pub fn set_clock(to: Moment) {
   move_clock(to - Clock.now().round_down(1ms))
@@ -32,24 +28,42 @@ pub fn body(members: [(Str, Str)]) -> Text {
 // Returns a refusal's status and code, as in "403 wrong_role".
 pub fn refusal(reply: Reply) -> Text { "{reply.status()} {reply.text_at("error")}" }
 
+// Someone who's signed in. A request that several roles may make is one of these methods.
 pub data Worker { id: Text, client: TestClient }
 
-pub fn Worker.repair(self, ticket: Str) -> Reply { @client.post("/tickets/{ticket}/repair", `{}`) }
-pub fn Worker.restore(self, fault: Str) -> Reply { @client.post("/faults/{fault}/restore", `{}`) }
+pub fn Worker.get(self, path: Str) -> Reply { @client.get(path) }
+pub fn Worker.post(self, path: Str, sent: Str) -> Reply { @client.post(path, sent) }
+pub fn Worker.put(self, path: Str, sent: Str) -> Reply { @client.put(path, sent) }
+pub fn Worker.delete(self, path: Str) -> Reply { @client.delete(path) }
 
-pub fn Worker.undo(self, ticket: Str) -> Reply { undo_as(@client, ticket) }
-
-pub fn undo_as(client: TestClient, ticket: Str) -> Reply {
-  client.post("/tickets/{ticket}/undo_repair", `{}`)
+// The same person, sending one idempotency key with every request.
+pub fn Worker.with_key(self) -> Worker {
+  Worker { ..self, client: @client.with_header("idempotency-key", "k") }
 }
 
-pub fn Worker.report_fault(self, feeder: Str) -> Reply {
-  @client.post("/faults", body([("feeder", feeder)]))
+pub fn Worker.send_fault(self, feeder: Str) -> Reply {
+  @post("/faults", body([("feeder", feeder)]))
+}
+
+pub fn Worker.restore(self, fault: Str) -> Reply { @post("/faults/{fault}/restore", `{}`) }
+pub fn Worker.repair(self, ticket: Str) -> Reply { @post("/tickets/{ticket}/repair", `{}`) }
+
+pub fn Worker.undo(self, ticket: Str, note: Str? = none) -> Reply {
+  @post(
+    "/tickets/{ticket}/undo_repair",
+    body(if note is some(text) { [("note", text)] } else { [] }),
+  )
 }
 
 // `path` is that of a ticket or a fault.
 pub fn Worker.hand_back(self, path: Str, note: Str) -> Reply {
-  @client.post("{path}/hand_back", body([("note", note)]))
+  @post("{path}/hand_back", body([("note", note)]))
+}
+
+pub fn admin() -> Worker { Worker { id: "root", client: bearer("root", admin_token) } }
+
+fn bearer(name: Str, token: Str) -> TestClient {
+  as_user(name).with_header("authorization", "Bearer {token}")
 }
 
 pub fn hire(name: Str, role: Str) -> Worker {
@@ -59,7 +73,7 @@ pub fn hire(name: Str, role: Str) -> Worker {
 
 // Signs in as a crew that's in an earlier version's data, and that has an active round there.
 pub fn saved_crew(token: Str) -> Worker {
-  client = as_user("saved crew").with_header("authorization", "Bearer {token}")
+  client = bearer("saved crew", token)
   Worker { id: client.get("/rounds").text_at("items.0.crew"), client }
 }
 
@@ -79,9 +93,9 @@ pub fn put_lamp(id: Str, feeder: Str, area: Str, location: Str) {
 
 // One person in each role, and a second crew.
 pub data City {
-  clerk: TestClient,
-  dispatcher: TestClient,
-  inspector: TestClient,
+  clerk: Worker,
+  dispatcher: Worker,
+  inspector: Worker,
   crew: Worker,
   other_crew: Worker,
 }
@@ -99,9 +113,9 @@ pub fn new_city() -> City {
 
 pub fn hire_staff() -> City {
   City {
-    clerk: hire("cleo", "clerk").client,
-    dispatcher: hire("dee", "dispatcher").client,
-    inspector: hire("ivan", "inspector").client,
+    clerk: hire("cleo", "clerk"),
+    dispatcher: hire("dee", "dispatcher"),
+    inspector: hire("ivan", "inspector"),
     crew: hire("red", "crew"),
     other_crew: hire("blue", "crew"),
   }
@@ -161,12 +175,9 @@ pub fn City.happenings(self, path: Str) -> List<Text> {
 }
 
 // Returns the fault's id.
-pub fn City.report_fault(self, feeder: Str) -> Text {
-  @clerk.post("/faults", body([("feeder", feeder)])).text_at("id")
-}
+pub fn City.report_fault(self, feeder: Str) -> Text { @clerk.send_fault(feeder).text_at("id") }
 
 pub fn City.fault(self, id: Str) -> Reply { @dispatcher.get("/faults/{id}") }
-pub fn City.restore(self, id: Str) -> Reply { @dispatcher.post("/faults/{id}/restore", `{}`) }
 
 pub fn City.check(self, id: Str, is_lit: Bool) -> Reply {
   @inspector.post("/tickets/{id}/check", json.object().put("is_lit", is_lit).finish())
@@ -211,12 +222,6 @@ pub fn City.stops(self, round: Str) -> List<Text> {
 
 pub fn City.end(self, round: Str) -> Reply { @dispatcher.post("/rounds/{round}/end", "") }
 
-pub fn City.undo(self, ticket: Str) -> Reply { undo_as(@dispatcher, ticket) }
-
-pub fn City.hand_back(self, path: Str, note: Str) -> Reply {
-  @dispatcher.post("{path}/hand_back", body([("note", note)]))
-}
-
 pub fn City.fill(self, round: Str, max_stops: Int = 12) -> Reply {
   @dispatcher.post("/rounds/{round}/fill", json.object().put("max_stops", max_stops).finish())
 }
@@ -226,7 +231,7 @@ pub fn City.name(self, round: Str, jobs: [Text]) -> Reply {
 }
 
 // Has someone try each way to change a round that they have no part in.
-pub fn expect_no_say(outsider: TestClient, round: Str, ticket: Text) {
+pub fn expect_no_say(outsider: Worker, round: Str, ticket: Text) {
   for (path, sent) in [
     ("/tickets/{ticket}/hand_back", body([("note", "x")])),
     ("/rounds/{round}/fill", json.object().finish()),

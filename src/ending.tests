@@ -13,7 +13,7 @@ test "ending a round reopens the stops that it didn't make, and no others" {
     expect city.statuses([repaired, missed, held, elsewhere])
       == ["awaiting_check", "open", "held", "planned"]
     expect city.stops(round) == [] and refusal(city.end(round)) == "409 round_ended"
-    expect column(city.crew.client.get("/rounds?status=ended"), "items", "id") == [round]
+    expect column(city.crew.get("/rounds?status=ended"), "items", "id") == [round]
     expect refusal(city.crew.repair(missed)) == "403 not_your_round"
     expect city.stops(city.plan(city.crew, "north")) == ["B", "A2"]
   })

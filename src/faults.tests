@@ -19,7 +19,7 @@ test "restoring a feeder closes no ticket, and leaves each awaiting a check" {
   with_city(city => {
     (first, second, elsewhere) = (city.report("A1"), city.report("A2"), city.report("B1"))
     (fault, _) = (city.report_fault("A"), city.report_fault("B"))
-    expect city.restore(fault).text_at("status") == "restored"
+    expect city.dispatcher.restore(fault).text_at("status") == "restored"
     expect city.statuses([first, second, elsewhere]) == ["awaiting_check", "awaiting_check", "held"]
     expect city.happenings("/tickets/{first}") == ["reported", "held", "released"]
     expect city.happenings("/faults/{fault}") == ["reported", "restored"]
@@ -28,22 +28,22 @@ test "restoring a feeder closes no ticket, and leaves each awaiting a check" {
 
 test "a repeat report joins the fault, and leaves its clock alone" {
   with_city(city => {
-    first = city.clerk.post("/faults", `{"feeder":"A"}`)
+    first = city.clerk.send_fault("A")
     move_clock(day * 2)
-    again = city.dispatcher.post("/faults", `{"feeder":"A"}`)
+    again = city.dispatcher.send_fault("A")
     expect first.status() == 201 and again.status() == 200 and again.int_at("reports") == 2
     for field in ["id", "deadline"] { expect again.text_at(field) == first.text_at(field) }
     expect first.json_at("is_overdue") == "false" and again.json_at("is_overdue") == "true"
-    expect refusal(city.clerk.post("/faults", `{"feeder":"Z"}`)) == "422 unknown_feeder"
+    expect refusal(city.clerk.send_fault("Z")) == "422 unknown_feeder"
   })
 }
 
 test "a late repeat of a restoration doesn't end the feeder's next fault" {
   with_city(city => {
     (ticket, first) = (city.report("A1"), city.report_fault("A"))
-    expect city.restore(first).status() == 200
+    expect city.dispatcher.restore(first).status() == 200
     expect city.report_fault("A") != first
-    expect refusal(city.restore(first)) == "409 already_restored"
+    expect refusal(city.dispatcher.restore(first)) == "409 already_restored"
     expect city.statuses([ticket]) == ["held"]
   })
 }
@@ -70,9 +70,9 @@ test "a crew reports the feeder of one of its stops, and the fault waits to be p
   with_streets((city, red, blue) => {
     tickets = List.filled_by(6, i => city.report("L{i + 1}"))
     round = city.send_plan(red, "north", max_stops: 4).text_at("id")
-    expect refusal(blue.report_fault("F1")) == "403 not_your_round"
+    expect refusal(blue.send_fault("F1")) == "403 not_your_round"
 
-    fault = red.report_fault("F1")
+    fault = red.send_fault("F1")
     expect fault.status() == 201 and fault.text_at("status") == "open"
     expect city.statuses(tickets) == ["held", "held", "held", "planned", "open", "open"]
     expect city.stops(round) == ["L4"]
@@ -84,8 +84,8 @@ test "a lamp lets its crew report the feeder for just as long as it's on the rou
   with_streets((city, red, _) => {
     ticket = city.report("L1")
     round = city.plan(red, "north")
-    expect refusal(red.report_fault("F2")) == "403 not_your_round"
-    expect refusal(red.report_fault("F9")) == "422 unknown_feeder"
+    expect refusal(red.send_fault("F2")) == "403 not_your_round"
+    expect refusal(red.send_fault("F9")) == "422 unknown_feeder"
 
     match each(0..4) {
       0 => { expect red.repair(ticket).status() == 200 }
@@ -97,15 +97,15 @@ test "a lamp lets its crew report the feeder for just as long as it's on the rou
       }
     }
 
-    expect refusal(red.report_fault("F1")) == "403 not_your_round"
+    expect refusal(red.send_fault("F1")) == "403 not_your_round"
   })
 }
 
 test "a stop on a later round lets a crew report its feeder, but a stop at the feeder doesn't" {
   with_streets((city, red, _) => {
     _ = (city.report("L1"), city.plan_next_week(red))
-    expect red.report_fault("F1").status() == 201
+    expect red.send_fault("F1").status() == 201
     expect city.stops(city.plan(red, "north")) == ["F1"]
-    expect refusal(red.report_fault("F1")) == "403 not_your_round"
+    expect refusal(red.send_fault("F1")) == "403 not_your_round"
   })
 }

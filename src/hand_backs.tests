@@ -48,10 +48,10 @@ test "a job that's handed back keeps its place in the queue, and the next crew s
   with_streets((city, red, blue) => {
     (l1, _) = (city.report("L1"), city.send_plan(red, "north"))
     _ = city.report("L2")
-    expect city.hand_back("/tickets/{l1}", "Needs the lift").status() == 200
+    expect city.dispatcher.hand_back("/tickets/{l1}", "Needs the lift").status() == 200
     expect city.lamps_listed("area=north") == ["L1", "L2"]
 
-    next = blue.client.get("/rounds/{city.plan(blue, "north")}")
+    next = blue.get("/rounds/{city.plan(blue, "north")}")
     expect next.text_at("lamp_stops.0.hand_back_note") == "Needs the lift"
     expect next.json_at("lamp_stops.1.hand_back_note") == "null"
     expect blue.hand_back("/tickets/{l1}", "Road closed").text_at("hand_back_note") == "Road closed"
@@ -73,7 +73,7 @@ test "a hand-back needs a note of up to 1,000 characters that isn't blank" {
     path = each("/tickets/{city.report("L4")}", "/faults/{city.report_fault("F1")}")
     _ = city.plan(red, "north")
     for sent in [`{}`, `{"note":null}`] {
-      expect red.client.post("{path}/hand_back", sent).status() == 400
+      expect red.post("{path}/hand_back", sent).status() == 400
     }
 
     for note in ["", " \t\n", "\u{a0}\u{3000}", "é".repeat(1_001)] {
@@ -88,7 +88,7 @@ test "a job that isn't planned can't be handed back, whoever asks" {
   with_streets((city, red, blue) => {
     (held, repaired, closed) = (city.report("L1"), city.report("L4"), city.report("L5"))
     _ = (city.plan(red, "north"), red.repair(repaired), red.repair(closed))
-    _ = (city.check(closed, is_lit: true), city.restore(city.report_fault("F2")))
+    _ = (city.check(closed, is_lit: true), city.dispatcher.restore(city.report_fault("F2")))
     (open, restored) = (city.report("L6"), city.clerk.get("/faults?status=restored"))
     faults = [city.report_fault("F1"), restored.text_at("items.0.id")]
 
@@ -98,7 +98,7 @@ test "a job that isn't planned can't be handed back, whoever asks" {
       for reply in [
         red.hand_back(path, "x"),
         blue.hand_back(path, "x"),
-        city.hand_back(path, "x"),
+        city.dispatcher.hand_back(path, "x"),
       ] {
         expect refusal(reply) == "409 not_planned"
       }

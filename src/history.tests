@@ -8,10 +8,10 @@ test "a ticket's history has each report, with its note and who made it" {
     id = city.report("A1")
     _ = city.report("A2")
     cal = hire("cal", "clerk")
-    _ = cal.client.post("/tickets", body([("lamp", "A1"), ("note", "By the school")]))
+    _ = cal.post("/tickets", body([("lamp", "A1"), ("note", "By the school")]))
     expect admin().delete("/people/{cal.id}").status() == 204
 
-    history = city.crew.client.get("/tickets/{id}/history")
+    history = city.crew.get("/tickets/{id}/history")
     expect column(history, "items", "what") == ["reported", "reported_again"]
     expect column(history, "items", "by_name") == ["cleo", "cal"]
     expect column(history, "items", "note") == ["", "By the school"]

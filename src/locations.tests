@@ -39,7 +39,7 @@ test "a restored fault keeps the location that it had when it was restored" {
   with_streets((city, _, _) => {
     put_feeder("F1", "north", "Cabinet on Elm St")
     id = city.report_fault("F1")
-    expect city.restore(id).status() == 200
+    expect city.dispatcher.restore(id).status() == 200
     put_feeder("F1", "south", "Cabinet on Harbor Rd")
 
     expect place_in(city.fault(id)) == ["F1", "north", "Cabinet on Elm St"]

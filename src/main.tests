@@ -3,7 +3,7 @@
 import tasks
 import server/access_test { Customer }
 import server/request_search
-import server/scenarios { TestClient, anonymous }
+import server/scenarios { anonymous }
 import ./city { add_feeder, add_lamp, admin, hire, with_city, with_server, City }
 
 with scenarios
@@ -50,26 +50,25 @@ test "each route takes exactly the roles that it's for" {
       ("admin", admin()),
       ("clerk", city.clerk),
       ("dispatcher", city.dispatcher),
-      ("crew", city.crew.client),
+      ("crew", city.crew),
       ("inspector", city.inspector),
     ]
 
     for (route, sent, roles) in routes {
       [method, path] = route.words().list() else panic("a route is a method and a path")
       expect anonymous().call(method, path, sent).status() == 401
-      let_in = callers.filter(((_, client)) => client.call(method, path, sent).status() != 403)
+      let_in =
+        callers.filter(((_, worker)) => worker.client.call(method, path, sent).status() != 403)
       expect (route, let_in.map(((role, _)) => role).join(" ")) == (route, roles)
     }
   })
 }
 
-fn with_key(client: TestClient) -> TestClient { client.with_header("idempotency-key", "k") }
-
 test "whatever fails, a fault and the holding of its tickets are saved together" {
   with_city(city => {
     tickets = [city.report("A1"), city.report("A2")]
     round = city.plan(city.crew, "north")
-    reply = simulate(() => with_key(city.clerk).post("/faults", `{"feeder":"A"}`))
+    reply = simulate(() => city.clerk.with_key().send_fault("A"))
 
     is_saved = city.clerk.get("/faults").int_at("items.size") == 1
     if reply.end is :status(201) { expect is_saved }
@@ -77,7 +76,7 @@ test "whatever fails, a fault and the holding of its tickets are saved together"
     expect city.stops(round).is_empty() == is_saved
 
     // A clerk who got no reply tries again.
-    expect with_key(city.clerk).post("/faults", `{"feeder":"A"}`).int_at("reports") == 1
+    expect city.clerk.with_key().send_fault("A").int_at("reports") == 1
     expect city.stops(round).is_empty()
   })
 }
@@ -85,7 +84,7 @@ test "whatever fails, a fault and the holding of its tickets are saved together"
 test "whatever fails, a restoration and the release of its tickets are saved together" {
   with_city(city => {
     (ticket, fault) = (city.report("A1"), city.report_fault("A"))
-    reply = simulate(() => city.restore(fault))
+    reply = simulate(() => city.dispatcher.restore(fault))
 
     is_saved = city.fault(fault).text_at("status") == "restored"
     if reply.end is :status(200) { expect is_saved }
@@ -99,7 +98,7 @@ test "whatever fails, a crew's removal and the return of its stops are saved tog
     round = city.plan(city.crew, "north")
     reply = simulate(() => admin().delete("/people/{city.crew.id}"))
 
-    is_saved = city.crew.client.get("/rounds").status() == 401
+    is_saved = city.crew.get("/rounds").status() == 401
     if reply.end is :status(204) { expect is_saved }
     expect city.stops(round).is_empty() == is_saved
     status = if is_saved { "open" } else { "planned" }
@@ -131,9 +130,9 @@ test "a lamp that's reported as its feeder goes down ends up held" {
 // copy those requests.
 fn set_up_district(name: Str) -> Customer {
   city = City {
-    clerk: hire("{name} clerk", "clerk").client,
-    dispatcher: hire("{name} dispatcher", "dispatcher").client,
-    inspector: hire("{name} inspector", "inspector").client,
+    clerk: hire("{name} clerk", "clerk"),
+    dispatcher: hire("{name} dispatcher", "dispatcher"),
+    inspector: hire("{name} inspector", "inspector"),
     crew: hire("{name} crew", "crew"),
     other_crew: hire("{name} other crew", "crew"),
   }
@@ -145,7 +144,7 @@ fn set_up_district(name: Str) -> Customer {
 
   (first, second) = (city.report("{name}-A1"), city.report("{name}-A2"))
   (_, round) = (city.report("{name}-B1"), city.plan(city.crew, name))
-  fault = city.crew.report_fault("{name}-B").text_at("id")
+  fault = city.crew.send_fault("{name}-B").text_at("id")
   expect city.fill(round).status() == 200
   expect city.crew.repair(first).status() == 200 and city.crew.restore(fault).status() == 200
   expect city.check(first, is_lit: false).status() == 200 and city.end(round).status() == 204
@@ -158,16 +157,8 @@ fn set_up_district(name: Str) -> Customer {
     expect city.name(next, [id]).status() == 200
   }
 
-  Customer {
-    people: [
-      admin(),
-      city.dispatcher,
-      city.clerk,
-      city.inspector,
-      city.crew.client,
-      city.other_crew.client,
-    ],
-  }
+  people = [admin(), city.dispatcher, city.clerk, city.inspector, city.crew, city.other_crew]
+  Customer { people: people.map(it => it.client) }
 }
 
 // Everyone works for one city, so this only looks for what's open to a guest or a forged token.

@@ -102,6 +102,10 @@ fn Model.worker(self, crew: Crew) -> Worker { @workers[Int(crew)] }
 fn Model.place(self, ticket: Ticket) -> Place { @places[Int(ticket.lamp)] }
 fn Model.area(self, fault: Fault) -> Area { @feeder_areas[Int(fault.feeder)] }
 
+fn Model.crew_or_dispatcher(self, city: City, by: Crew?) -> Worker {
+  if by is some(crew) { @worker(crew) } else { city.dispatcher }
+}
+
 fn Model.is_out(self, ticket: Ticket) -> Bool {
   @faults.any(it => it.feeder == @place(ticket).feeder)
 }
@@ -234,9 +238,9 @@ fn Model.report_fault(edit self, city: City, feeder: Feeder, by: Crew?) {
   id = match by {
     none => city.report_fault(feeder.code)
     some(crew) if @tickets.any(it => @place(it).feeder == feeder and @is_sent(crew, it.round)) =>
-      @worker(crew).report_fault(feeder.code).text_at("id")
+      @worker(crew).send_fault(feeder.code).text_at("id")
     some(crew) => {
-      expect refusal(@worker(crew).report_fault(feeder.code)) == "403 not_your_round"
+      expect refusal(@worker(crew).send_fault(feeder.code)) == "403 not_your_round"
       return
     }
   }
@@ -253,7 +257,7 @@ fn Model.restore(edit self, city: City, feeder: Feeder, by: Crew?) {
   at = @faults.find_where(it => it.feeder == feeder) else return
   fault = @faults[at]
   match by {
-    none => { expect city.restore(fault.id).status() == 200 }
+    none => { expect city.dispatcher.restore(fault.id).status() == 200 }
     some(crew) if @is_sent(crew, fault.round) => {
       expect @worker(crew).restore(fault.id).status() == 200
     }
@@ -353,7 +357,7 @@ fn Model.repair(edit self, crew: Crew, lamp: Lamp) {
 fn Model.undo(edit self, city: City, lamp: Lamp?, by: Crew?) {
   id = (if lamp is some(named) { @id_of(:lamp(named)) } else { @repairs.last()?.ticket })
     else return
-  reply = if by is some(crew) { @worker(crew).undo(id) } else { city.undo(id) }
+  reply = @crew_or_dispatcher(city, by).undo(id)
   if @undo_obstacle(id, by) is some(expected) {
     expect refusal(reply) == expected
     return
@@ -394,12 +398,7 @@ fn Model.hand_back(edit self, city: City, job: Job, by: Crew?) {
   id = @id_of(job) else return
   path = if job is :lamp(_) { "/tickets/{id}" } else { "/faults/{id}" }
   note = "Note {@hand_backs.size}"
-  reply = if by is some(crew) {
-    @worker(crew).hand_back(path, note)
-  } else {
-    city.hand_back(path, note)
-  }
-
+  reply = @crew_or_dispatcher(city, by).hand_back(path, note)
   match @round_of(id) {
     none => { expect refusal(reply) == "409 not_planned" }
     some(round) if by is some(crew) and not @is_sent(crew, round) => {
@@ -430,7 +429,7 @@ fn Model.check(edit self, city: City, lamp: Lamp, is_lit: Bool) {
 fn Model.replace(edit self, crew: Crew) {
   removed = @worker(crew)
   expect admin().delete("/people/{removed.id}").status() == 204
-  expect removed.client.get("/rounds").status() == 401
+  expect removed.get("/rounds").status() == 401
   @workers[Int(crew)] = hire(crew.name, "crew")
   @end_rounds(it => it.crew == crew)
 }
@@ -529,7 +528,7 @@ fn Model.compare(self, city: City) {
   expect ids_in(city.dispatcher.get("/rounds")).reversed() == @rounds.map(it => it.id)
   for round in @rounds { expect city.stops(round.id) == @stops(round.id) }
   for crew in Crew.all {
-    expect ids_in(@worker(crew).client.get("/rounds")).reversed()
+    expect ids_in(@worker(crew).get("/rounds")).reversed()
       == @rounds.filter(it => it.crew == crew).map(it => it.id)
   }
 }

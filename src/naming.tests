@@ -35,7 +35,7 @@ test "a lamp that can wait isn't taken over by name, but can be handed back and 
     expect counts_added(city.fill(tonight)) == (2, 2)
     expect refusal_of(l3, city.name(tonight, [l3])) == "409 on_another_round"
 
-    expect city.hand_back("/tickets/{l3}", "Red is close by").status() == 200
+    expect city.dispatcher.hand_back("/tickets/{l3}", "Red is close by").status() == 200
     expect counts_added(city.name(tonight, [l3])) == (1, 0) and city.stops(later) == []
     expect city.happenings("/tickets/{l3}") == ["reported", "planned", "handed_back", "planned"]
   })

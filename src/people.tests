@@ -8,7 +8,7 @@ const new_clerk = `{"name":"Cy","role":"clerk"}`
 
 test "a token signs its holder in with their role, even after a crash" {
   with_server(() => {
-    ann = hire("ann", "clerk").client
+    ann = hire("ann", "clerk")
     kill()
     start([])
     expect refusal(ann.post("/people", new_clerk)) == "403 wrong_role"
@@ -32,7 +32,7 @@ test "a token is never written to disk" {
 
 test "adding a person again with the same key adds nobody, and doesn't show the token" {
   with_server(() => {
-    keyed = admin().with_header("idempotency-key", "k")
+    keyed = admin().with_key()
     cal = body([("name", "Cal"), ("role", "clerk")])
     first = keyed.post("/people", cal)
     expect first.status() == 201
@@ -54,7 +54,7 @@ test "a person needs a name, and a role other than admin" {
 
 test "a dispatcher lists people in pages, and a clerk can't" {
   with_server(() => {
-    (ann, dee) = (hire("ann", "clerk").client, hire("dee", "dispatcher").client)
+    (ann, dee) = (hire("ann", "clerk"), hire("dee", "dispatcher"))
     first = dee.get("/people?limit=1")
     second = dee.get("/people?limit=1&from={first.text_at("next")}")
     expect first.text_at("items.0.name") == "ann" and first.int_at("items.size") == 1
@@ -67,9 +67,9 @@ test "a dispatcher lists people in pages, and a clerk can't" {
 test "a removed person's token stops working" {
   with_server(() => {
     dee = hire("dee", "dispatcher")
-    expect refusal(dee.client.delete("/people/{dee.id}")) == "403 wrong_role"
+    expect refusal(dee.delete("/people/{dee.id}")) == "403 wrong_role"
     expect admin().delete("/people/{dee.id}").status() == 204
-    expect dee.client.get("/people").status() == 401
+    expect dee.get("/people").status() == 401
     expect admin().delete("/people/{dee.id}").status() == 404
   })
 }
@@ -80,7 +80,7 @@ test "a request that's under way as its token is revoked saves nothing afterward
     cal = hire("cal", "clerk")
     (report, removal) = simulate(only: [], () => {
       tasks.all(
-        () => cal.client.post("/tickets", `{"lamp":"A1"}`),
+        () => cal.post("/tickets", `{"lamp":"A1"}`),
         () => admin().delete("/people/{cal.id}"),
       )
     })

@@ -7,7 +7,7 @@ test "anyone who is signed in can look up which feeder supplies a lamp" {
   with_server(() => {
     add_feeder("F1", "north")
     add_lamp("L1", "F1", "north")
-    ann = hire("ann", each("clerk", "dispatcher", "crew", "inspector")).client
+    ann = hire("ann", each("clerk", "dispatcher", "crew", "inspector"))
     expect ann.get("/lamps/L1").text_at("feeder") == "F1"
     expect ann.get("/feeders/F1").text_at("area") == "north"
     expect ann.get("/feeders").text_at("items.0.id") == "F1"

@@ -1,8 +1,8 @@
 import tasks
-import server/scenarios { Reply, day, kill, move_clock, start, wait }
+import server/scenarios { day, kill, move_clock, start, wait }
 import ./city {
-  add_lamp, admin, body, hire_staff, refusal, saved_crew, set_clock, time_at, undo_as, with_city,
-  with_saved_data, with_streets, City, Worker,
+  add_lamp, admin, hire_staff, refusal, saved_crew, set_clock, time_at, with_city, with_saved_data,
+  with_streets, City, Worker,
 }
 
 with scenarios
@@ -11,7 +11,7 @@ test "a repair takes the stop off its round, and leaves the ticket for an inspec
   with_city(city => {
     id = city.report("A1")
     round = city.plan(city.crew, "north")
-    repaired = city.crew.client.post("/tickets/{id}/repair", `{"note":"New photocell"}`)
+    repaired = city.crew.post("/tickets/{id}/repair", `{"note":"New photocell"}`)
     expect repaired.text_at("status") == "awaiting_check" and city.stops(round) == []
     expect refusal(city.crew.repair(id)) == "409 awaiting_check"
     expect city.check(id, is_lit: true).text_at("status") == "closed"
@@ -81,17 +81,13 @@ fn with_repair(scene: fn(Shift)) {
   })
 }
 
-fn Worker.undo_with_note(self, ticket: Str, note: Str) -> Reply {
-  @client.post("/tickets/{ticket}/undo_repair", body([("note", note)]))
-}
-
 test "undoing a repair puts the stop back on its round, and the history has both" {
   with_shift(shift => {
     Shift { city, red, l1, round, .. } = shift
     before = city.ticket(l1)
     expect red.repair(l1).status() == 200 and city.stops(round) == ["L2"]
 
-    undone = red.undo_with_note(l1, "Meant L2")
+    undone = red.undo(l1, "Meant L2")
     expect undone.status() == 200 and undone.text_at("status") == "planned"
     expect undone.body == before.body and city.ticket(l1).body == before.body
     expect city.stops(round) == ["L1", "L2"]
@@ -108,16 +104,16 @@ test "only its crew or a dispatcher undoes a repair, and a second one can be und
   with_repair(shift => {
     Shift { city, red, blue, l1, round, .. } = shift
     expect refusal(blue.undo(l1)) == "403 not_your_round"
-    for client in [city.clerk, city.inspector, admin()] {
-      expect refusal(undo_as(client, l1)) == "403 wrong_role"
+    for outsider in [city.clerk, city.inspector, admin()] {
+      expect refusal(outsider.undo(l1)) == "403 wrong_role"
     }
 
-    expect red.undo_with_note(l1, "x".repeat(1_001)).status() == 400
+    expect red.undo(l1, "x".repeat(1_001)).status() == 400
     expect city.statuses([l1]) == ["awaiting_check"]
 
     kill()
     start([])
-    expect city.undo(l1).status() == 200 and city.stops(round) == ["L1", "L2"]
+    expect city.dispatcher.undo(l1).status() == 200 and city.stops(round) == ["L1", "L2"]
     expect red.repair(l1).status() == 200 and red.undo(l1).status() == 200
   })
 }
@@ -168,7 +164,8 @@ test "an undo keeps the ticket's hand-back note, and the reports that came after
 fn Shift.expect_refusal(self, expected: Str) {
   paths: List<Text> = ["/tickets/{@l1}", "/tickets/{@l1}/history", "/rounds/{@round}"]
   before = paths.map(path => @city.dispatcher.get(path).body)
-  expect refusal(@city.undo(@l1)) == expected and refusal(@blue.undo(@l1)) == "403 not_your_round"
+  expect refusal(@city.dispatcher.undo(@l1)) == expected
+    and refusal(@blue.undo(@l1)) == "403 not_your_round"
   expect paths.map(path => @city.dispatcher.get(path).body) == before
 }
 
@@ -180,7 +177,7 @@ test "an undo sends no crew to a lamp that has lost power, and skips no check on
     if is_moved { add_lamp("L1", "F2", "north") }
     shift.expect_refusal("409 feeder_down")
 
-    if is_moved { add_lamp("L1", "F1", "north") } else { _ = city.restore(fault) }
+    if is_moved { add_lamp("L1", "F1", "north") } else { _ = city.dispatcher.restore(fault) }
     shift.expect_refusal("409 awaiting_check")
 
     // A repair that's made after that check starts afresh.
@@ -195,7 +192,7 @@ test "a lamp that awaits a check only for its feeder's sake has nothing to undo"
     Shift { city, red, l1, l2, .. } = shift
     settled = if each(true, false) { city.check(l1, is_lit: false) } else { red.undo(l1) }
     expect settled.status() == 200
-    expect city.restore(city.report_fault("F1")).status() == 200
+    expect city.dispatcher.restore(city.report_fault("F1")).status() == 200
     for ticket in [l1, l2] { expect refusal(red.undo(ticket)) == "409 nothing_to_undo" }
     expect city.statuses([l1, l2]) == ["awaiting_check", "awaiting_check"]
   })
@@ -277,7 +274,7 @@ test "an undo that's repeated with its key gets its first reply, though the lamp
   with_streets((city, red, _) => {
     (l1, round) = (city.report("L1"), city.plan(red, "north"))
     expect red.repair(l1).status() == 200
-    keyed = Worker { ..red, client: red.client.with_header("idempotency-key", "k") }
+    keyed = red.with_key()
     first = keyed.undo(l1)
     expect first.status() == 200 and first.text_at("status") == "planned"
 
@@ -311,7 +308,8 @@ test "of a check and an undo that arrive together, only one is accepted" {
 test "a repair that its crew and a dispatcher undo together is undone once" {
   with_repair(shift => {
     Shift { city, red, l1, .. } = shift
-    (first, second) = simulate(only: [], () => tasks.all(() => red.undo(l1), () => city.undo(l1)))
+    (first, second) =
+      simulate(only: [], () => tasks.all(() => red.undo(l1), () => city.dispatcher.undo(l1)))
     expect [first.status(), second.status()].sorted() == [200, 409]
     expect city.happenings("/tickets/{l1}").count(what => what == "repair_undone") == 1
   })
@@ -325,7 +323,7 @@ test "an undo that races a fault, or the end of its round, leaves no stop behind
       only: [],
       () => tasks.all(
         () => red.undo(l1),
-        () => if is_fault { red.report_fault("F1") } else { city.end(round) },
+        () => if is_fault { red.send_fault("F1") } else { city.end(round) },
       ),
     )
 
@@ -358,11 +356,14 @@ test "a repair that an earlier version recorded can't be undone, but the round's
   with_saved_data(old_files, () => {
     move_clock(1m)  // Every scene starts at the same time, so the repair isn't in the past yet.
     (city, red) = (hire_staff(), saved_crew(old_token))
-    round = red.client.get("/rounds").text_at("items.0.id")
+    round = red.get("/rounds").text_at("items.0.id")
     (l1, l2) = (city.ticket_of("L1"), city.ticket_of("L2"))
 
     expect city.happenings("/tickets/{l1}") == ["reported", "planned", "repaired"]
-    for reply in [red.undo(l1), city.undo(l1)] { expect refusal(reply) == "409 nothing_to_undo" }
+    for reply in [red.undo(l1), city.dispatcher.undo(l1)] {
+      expect refusal(reply) == "409 nothing_to_undo"
+    }
+
     expect city.statuses([l1]) == ["awaiting_check"]
     expect red.repair(l2).status() == 200 and red.undo(l2).status() == 200
     expect city.stops(round) == ["L2"]

@@ -13,8 +13,8 @@ test "a write that only looks like an emergency doesn't get the reserve" with sc
     fault = city.report_fault("A")
     runtime.simulate_memory_shortage(true)
 
-    expect refusal(city.clerk.post("/faults", `{"feeder":"A"}`)) == "507 memory"
-    expect refusal(city.restore(fault)) == "507 memory"
+    expect refusal(city.clerk.send_fault("A")) == "507 memory"
+    expect refusal(city.dispatcher.restore(fault)) == "507 memory"
 
     // A1 is held already, A2 has no ticket, and C has power.
     for (lamp, feeder) in [("A1", "A"), ("A1", "B"), ("A2", "B"), ("C1", "C")] {
@@ -26,7 +26,7 @@ test "a write that only looks like an emergency doesn't get the reserve" with sc
 
 test "when memory is short, a bad request or a repeat gets its usual answer" with scenarios {
   with_city(city => {
-    keyed = city.clerk.with_header("idempotency-key", "k")
+    keyed = city.clerk.with_key()
     ticket = keyed.post("/tickets", `{"lamp":"A1"}`).text_at("id")
     round = city.plan(city.crew, "north")
     runtime.simulate_memory_shortage(true)
@@ -47,7 +47,7 @@ test "a full disk refuses even an emergency, but the server stays up for reading
     _ = city.report("A1")
     round = city.plan(city.crew, "north")
     set_disk_fault(:full)
-    expect city.end(round).status() == 507 and city.crew.report_fault("A").status() == 507
+    expect city.end(round).status() == 507 and city.crew.send_fault("A").status() == 507
     expect anonymous().get("/healthz").status() == 200 and city.stops(round) == ["A1"]
     set_disk_fault(:ok)
     expect city.stops(round) == ["A1"]

@@ -16,7 +16,7 @@ test "whether a crew's report or a new stop arrives first, it isn't sent to the 
     (_, round) = (city.report("L1"), city.plan(red, "north"))
     (l2, is_named) = (city.report("L2"), each(true, false))
     (fault, _) = simulate(only: [], () => {
-      tasks.all(() => red.report_fault("F1"), () => city.give(round, l2, is_named))
+      tasks.all(() => red.send_fault("F1"), () => city.give(round, l2, is_named))
     })
 
     expect fault.status() == 201 and city.statuses([l2]) == ["held"]
@@ -120,10 +120,10 @@ test "a refused request doesn't use up its idempotency key, and one that's repea
   with_streets((city, red, _) => {
     (_, round) = (city.report("L1"), city.plan(red, "north"))
     (l4, fault) = (city.report("L4"), city.report_fault("F2"))
-    keyed = City { ..city, dispatcher: city.dispatcher.with_header("idempotency-key", "k") }
+    keyed = City { ..city, dispatcher: city.dispatcher.with_key() }
     expect refusal(keyed.name(round, [l4])) == "409 feeder_down"
 
-    _ = (city.restore(fault), city.check(l4, is_lit: false))
+    _ = (city.dispatcher.restore(fault), city.check(l4, is_lit: false))
     expect counts_added(keyed.name(round, [l4])) == (1, 0)
     expect red.hand_back("/tickets/{l4}", "x").status() == 200
     expect counts_added(keyed.name(round, [l4])) == (1, 0) and city.stops(round) == ["L1"]

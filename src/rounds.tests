@@ -2,7 +2,7 @@ import tasks
 import server/scenarios { day, move_clock }
 import server/two_worlds
 import ./city {
-  add_feeder, add_lamp, column, expect_no_say, hire, new_city, refusal, time_at, undo_as, with_city,
+  add_feeder, add_lamp, column, expect_no_say, hire, new_city, refusal, time_at, with_city,
   with_server, with_streets,
 }
 
@@ -18,7 +18,7 @@ test "a crew sees its stops in order, with where they are" {
 
     _ = (city.send_report("A3", "urgent"), city.report_fault("B"))
     round = city.plan(city.crew, "north")
-    seen = city.crew.client.get("/rounds/{round}")
+    seen = city.crew.get("/rounds/{round}")
     expect column(seen, "feeder_stops", "location") == ["Cabinet B"]
     expect column(seen, "lamp_stops", "location") == ["Pole A3", "Pole A2", "Pole A1"]
   })
@@ -42,7 +42,7 @@ test "each stop shows its own job's deadline, and a lamp that turns urgent moves
     expect city.send_report("L3", "urgent").status() == 200
 
     for (path, at) in [("/rounds/{round}", ""), ("/rounds", "items.0.")] {
-      seen = red.client.get(path)
+      seen = red.get(path)
       expect column(seen, "{at}feeder_stops", "feeder") == ["F3", "F2"]
       expect column(seen, "{at}lamp_stops", "lamp") == ["L2", "L3", "L1"]
       expect column(seen, "{at}lamp_stops", "urgency") == ["urgent", "urgent", "routine"]
@@ -63,9 +63,9 @@ test "a crew sees only its own rounds, and a dispatcher sees them all" {
   with_city(city => {
     _ = (city.report("A1"), city.report("C1"))
     (own, other) = (city.plan(city.crew, "north"), city.plan(city.other_crew, "south"))
-    expect column(city.crew.client.get("/rounds"), "items", "id") == [own]
+    expect column(city.crew.get("/rounds"), "items", "id") == [own]
     expect column(city.dispatcher.get("/rounds"), "items", "id") == [other, own]
-    expect refusal(city.crew.client.get("/rounds/{other}")) == "403 not_your_round"
+    expect refusal(city.crew.get("/rounds/{other}")) == "403 not_your_round"
     expect city.dispatcher.get("/rounds/nothing").status() == 404
   })
 }
@@ -76,18 +76,18 @@ test "only a dispatcher and its own crew can learn whose a round is, or when its
   two_worlds.run(with_server, worlds => {
     city = new_city()
     (green, ticket, now) = (hire("green", "crew"), city.report("A1"), Clock.now())
+    outsiders = [city.other_crew, city.clerk, city.inspector]
     planned = worlds.secretly_either(
-      owner: city.dispatcher,
-      outsiders: [city.other_crew.client, city.clerk, city.inspector],
+      owner: city.dispatcher.client,
+      outsiders: outsiders.map(it => it.client),
       () => city.send_shift(city.crew, "north", now, now + 8h),
       () => city.send_shift(green, "north", now + 1h, now + 7h),
     )
 
     expect planned.status() == 201
-    for outsider in [city.other_crew.client, city.clerk, city.inspector] {
-      expect outsider.post("/tickets/{ticket}/repair", `{}`).status() == 403
-      expect undo_as(outsider, ticket).status()
-        == if outsider == city.other_crew.client { 409 } else { 403 }
+    for outsider in outsiders {
+      expect outsider.repair(ticket).status() == 403
+      expect outsider.undo(ticket).status() == if outsider == city.other_crew { 409 } else { 403 }
       expect_no_say(outsider, planned.text_at("id"), ticket)
     }
 
@@ -107,7 +107,7 @@ test "a planned stop leaves its round when its feeder goes down, and the feeder 
     expect city.stops(second) == ["A"]
 
     // The stop doesn't come back with the power, since the lamp may be lit now.
-    expect city.restore(fault).status() == 200
+    expect city.dispatcher.restore(fault).status() == 200
     expect city.stops(round) == ["B1"] and city.stops(second) == []
   })
 }

@@ -4,8 +4,8 @@ import tasks
 import server/scenarios { Reply, day, kill, move_clock, start }
 import server/two_worlds
 import ./city {
-  add_feeder, add_lamp, column, expect_no_say, hire, refusal, time_at, undo_as, with_saved_data,
-  with_server, City, Worker,
+  add_feeder, add_lamp, column, expect_no_say, hire, refusal, time_at, with_saved_data, with_server,
+  City, Worker,
 }
 
 with scenarios
@@ -21,9 +21,9 @@ fn new_town() -> Town {
 
   (red, blue, green) = (hire("red", "crew"), hire("blue", "crew"), hire("green", "crew"))
   city = City {
-    clerk: hire("cleo", "clerk").client,
-    dispatcher: hire("dee", "dispatcher").client,
-    inspector: hire("ivan", "inspector").client,
+    clerk: hire("cleo", "clerk"),
+    dispatcher: hire("dee", "dispatcher"),
+    inspector: hire("ivan", "inspector"),
     crew: red,
     other_crew: blue,
   }
@@ -81,8 +81,7 @@ test "tonight's round takes a fault and an urgent lamp over from next week's" {
     expect refusal(town.red.repair(l1)) == "403 not_your_round"
     expect refusal(town.red.restore(f1)) == "403 not_your_round"
     expect town.blue.repair(l1).status() == 200
-    expect each(town.blue.client, town.city.dispatcher).post("/faults/{f1}/restore", `{}`).status()
-      == 200
+    expect each(town.blue, town.city.dispatcher).restore(f1).status() == 200
   })
 }
 
@@ -267,7 +266,7 @@ test "whatever fails, a new round and the jobs that it takes over are saved toge
     Booked { l1, round: later, .. } = town.book_next_week()
     reply = simulate(() => town.tonight(town.blue))
 
-    rounds = column(town.blue.client.get("/rounds"), "items", "id")
+    rounds = column(town.blue.get("/rounds"), "items", "id")
     is_saved = not rounds.is_empty()
     if reply.end is :status(201) { expect is_saved }
     expect town.city.happenings("/tickets/{l1}").has("taken_over") == is_saved
@@ -284,17 +283,18 @@ test "a crew that loses a job doesn't learn which crew or shift took it" {
   two_worlds.run(with_server, worlds => {
     town = new_town()
     Booked { f1, l1, l2, .. } = town.book_next_week()
+    outsiders = [town.red, town.city.clerk, town.city.inspector]
     planned = worlds.secretly_either(
-      owner: town.city.dispatcher,
-      outsiders: [town.red.client, town.city.clerk, town.city.inspector],
+      owner: town.city.dispatcher.client,
+      outsiders: outsiders.map(it => it.client),
       () => town.tonight(town.blue),
       () => town.plan(town.green, 24h, 30h),
     )
 
     expect counts(planned) == (2, 2)
-    for outsider in [town.red.client, town.city.clerk, town.city.inspector] {
-      expect outsider.post("/tickets/{l1}/repair", `{}`).status() == 403
-      expect outsider.post("/faults/{f1}/restore", `{}`).status() == 403
+    for outsider in outsiders {
+      expect outsider.repair(l1).status() == 403
+      expect outsider.restore(f1).status() == 403
       expect_no_say(outsider, planned.text_at("id"), l1)
     }
 
@@ -302,7 +302,7 @@ test "a crew that loses a job doesn't learn which crew or shift took it" {
     for ticket in [l1, l2] {
       expect refusal(town.red.undo(ticket)) == "409 nothing_to_undo"
       for outsider in [town.city.clerk, town.city.inspector] {
-        expect undo_as(outsider, ticket).status() == 403
+        expect outsider.undo(ticket).status() == 403
       }
     }
 
