@@ -7,15 +7,15 @@ import ./city {
 with scenarios
 
 test "a round that a fault has emptied is filled with the feeder, and then with other lamps" {
-  with_streets((city, red, _) => {
+  with_streets(city => {
     tickets = List.filled_by(6, i => city.report("L{i + 1}"))
-    round = city.send_plan(red, "north", max_stops: 4).text_at("id")
-    fault = red.send_fault("F1").text_at("id")
+    round = city.send_plan(city.red, "north", max_stops: 4).text_at("id")
+    fault = city.red.send_fault("F1").text_at("id")
     expect counts_added(city.fill(round, max_stops: 3)) == (2, 0)
     expect city.stops(round) == ["F1", "L4", "L5"] and city.statuses(tickets[5..]) == ["open"]
     expect city.happenings("/faults/{fault}") == ["reported", "planned"]
 
-    expect red.restore(fault).status() == 200
+    expect city.red.restore(fault).status() == 200
     expect city.statuses(tickets[..3]) == List.filled<Text>(3, "awaiting_check")
     expect counts_added(city.fill(round, max_stops: each(1, 2))) == (0, 0)
     expect city.stops(round) == ["L4", "L5"]
@@ -23,18 +23,18 @@ test "a round that a fault has emptied is filled with the feeder, and then with 
 }
 
 test "filling passes over a job that the round handed back, even after a restart" {
-  with_streets((city, red, blue) => {
+  with_streets(city => {
     (l1, _) = (city.send_report("L1", "urgent").text_at("id"), city.report("L2"))
-    reds = city.plan(red, "north")
-    expect red.hand_back("/tickets/{l1}", "Needs the lift").status() == 200
+    reds = city.plan(city.red, "north")
+    expect city.red.hand_back("/tickets/{l1}", "Needs the lift").status() == 200
     _ = city.report("L3")
     expect counts_added(city.fill(reds)) == (1, 0) and city.stops(reds) == ["L2", "L3"]
     expect city.round(reds).json_at("lamp_stops.1.hand_back_note") == "null"
 
-    blues = city.plan(blue, "north")
+    blues = city.plan(city.blue, "north")
     expect city.stops(blues) == ["L1"]
     expect city.round(blues).text_at("lamp_stops.0.hand_back_note") == "Needs the lift"
-    expect blue.hand_back("/tickets/{l1}", "Road closed").status() == 200
+    expect city.blue.hand_back("/tickets/{l1}", "Road closed").status() == 200
     kill()
     start([])
     for round in [reds, blues] { expect counts_added(city.fill(round)) == (0, 0) }
@@ -42,12 +42,12 @@ test "filling passes over a job that the round handed back, even after a restart
 }
 
 test "jobs that were handed back don't hide those behind them, and another round takes them" {
-  with_streets((city, red, blue) => {
+  with_streets(city => {
     _ = city.report("L6")
-    blues = city.plan(blue, "north")
+    blues = city.plan(city.blue, "north")
     tickets = List.filled_by(5, i => city.report("L{i + 1}"))
     handed_back = each(1..=4)
-    reds = city.send_plan(red, "north", max_stops: handed_back).text_at("id")
+    reds = city.send_plan(city.red, "north", max_stops: handed_back).text_at("id")
     for id in tickets[..handed_back] {
       expect city.dispatcher.hand_back("/tickets/{id}", "x").status() == 200
     }
@@ -60,12 +60,12 @@ test "jobs that were handed back don't hide those behind them, and another round
 }
 
 test "filling takes over the jobs that can't wait" {
-  with_streets((city, red, blue) => {
+  with_streets(city => {
     _ = city.report("L1")
-    tonight = city.plan(red, "north")
+    tonight = city.plan(city.red, "north")
     (f2, l2) = (city.report_fault("F2"), city.send_report("L2", "urgent").text_at("id"))
     _ = city.report("L3")
-    later = city.plan_next_week(blue)
+    later = city.plan_next_week(city.blue)
 
     expect counts_added(city.fill(tonight)) == (2, 2)
     expect city.stops(tonight) == ["F2", "L2", "L1"] and city.stops(later) == ["L3"]
@@ -78,27 +78,27 @@ test "filling takes over the jobs that can't wait" {
 }
 
 test "filling doesn't take over a job that the round handed back" {
-  with_streets((city, red, blue) => {
+  with_streets(city => {
     (fault, ticket) = (city.report_fault("F1"), city.send_report("L4", "urgent").text_at("id"))
-    tonight = city.plan(red, "north")
+    tonight = city.plan(city.red, "north")
     for path in ["/faults/{fault}", "/tickets/{ticket}"] {
-      expect red.hand_back(path, "Needs the lift").status() == 200
+      expect city.red.hand_back(path, "Needs the lift").status() == 200
     }
 
     expect counts_added(city.fill(tonight)) == (0, 0)
-    later = city.plan_next_week(blue)
+    later = city.plan_next_week(city.blue)
     expect counts_added(city.fill(tonight)) == (0, 0) and city.stops(later) == ["F1", "L4"]
   })
 }
 
 test "a round is filled to 12 stops by default, and to between 1 and 100" {
-  with_streets((city, red, _) => {
+  with_streets(city => {
     for number in 1..=13 {
       add_lamp("M{number}", "F1", "north")
       _ = city.report("M{number}")
     }
 
-    round = city.send_plan(red, "north", max_stops: 1).text_at("id")
+    round = city.send_plan(city.red, "north", max_stops: 1).text_at("id")
     for size in [0, 101] { expect city.fill(round, size).status() == 400 }
     expect counts_added(city.dispatcher.post("/rounds/{round}/fill", `{}`)) == (11, 0)
     expect counts_added(city.fill(round, max_stops: 100)) == (1, 0)
@@ -107,9 +107,9 @@ test "a round is filled to 12 stops by default, and to between 1 and 100" {
 }
 
 test "a round is only filled until its shift is over" {
-  with_streets((city, red, _) => {
+  with_streets(city => {
     (_, began) = (city.report("L1"), Clock.now().round_down(1s))
-    round = city.send_shift(red, "north", began, began + 8h).text_at("id")
+    round = city.send_shift(city.red, "north", began, began + 8h).text_at("id")
     _ = (city.report("L2"), city.report("L3"))
     set_clock(began + 8h - 1s)
     expect counts_added(city.fill(round, max_stops: 2)) == (1, 0)

@@ -91,13 +91,15 @@ pub fn put_lamp(id: Str, feeder: Str, area: Str, location: Str) {
   expect admin().put("/lamps/{id}", details).status() == 200
 }
 
-// One person in each role, and a second crew.
+// One person in each role, and three crews. Where a request makes a ticket, a fault or a round, the
+// helper whose name begins with `send_` returns the reply, and the other returns just the id.
 pub data City {
   clerk: Worker,
   dispatcher: Worker,
   inspector: Worker,
-  crew: Worker,
-  other_crew: Worker,
+  red: Worker,
+  blue: Worker,
+  green: Worker,
 }
 
 // Sets up a city whose lamps are named after their feeders. A1, A2 and B1 are in the north, and C1
@@ -111,21 +113,23 @@ pub fn new_city() -> City {
   hire_staff()
 }
 
-pub fn hire_staff() -> City {
+// A scene tells its clients apart by name, so a second set of staff needs a prefix.
+pub fn hire_staff(prefix: Str = "") -> City {
   City {
-    clerk: hire("cleo", "clerk"),
-    dispatcher: hire("dee", "dispatcher"),
-    inspector: hire("ivan", "inspector"),
-    crew: hire("red", "crew"),
-    other_crew: hire("blue", "crew"),
+    clerk: hire("{prefix}Cleo", "clerk"),
+    dispatcher: hire("{prefix}Dee", "dispatcher"),
+    inspector: hire("{prefix}Ivan", "inspector"),
+    red: hire("{prefix}Red", "crew"),
+    blue: hire("{prefix}Blue", "crew"),
+    green: hire("{prefix}Green", "crew"),
   }
 }
 
 pub fn with_city(scene: fn(City)) { with_server(() => scene(new_city())) }
 
 // A larger city, in which feeder F1 supplies L1 to L3 and S1, and F2 supplies L4 to L6. Only S1 is
-// in the south. The scene is also given the two crews, Red and Blue.
-pub fn with_streets(scene: fn(City, Worker, Worker)) {
+// in the south.
+pub fn with_streets(scene: fn(City)) {
   with_server(() => {
     for feeder in ["F1", "F2"] { add_feeder(feeder, "north") }
     for number in 1..=6 {
@@ -133,8 +137,7 @@ pub fn with_streets(scene: fn(City, Worker, Worker)) {
     }
 
     add_lamp("S1", "F1", "south")
-    city = hire_staff()
-    scene(city, city.crew, city.other_crew)
+    scene(hire_staff())
   })
 }
 

@@ -6,23 +6,23 @@ with scenarios
 test "ending a round reopens the stops that it didn't make, and no others" {
   with_city(city => {
     (repaired, missed, held) = (city.report("A1"), city.report("A2"), city.report("B1"))
-    (round, elsewhere) = (city.plan(city.crew, "north"), city.report("C1"))
-    _ = (city.plan(city.other_crew, "south"), city.crew.repair(repaired), city.report_fault("B"))
+    (round, elsewhere) = (city.plan(city.red, "north"), city.report("C1"))
+    _ = (city.plan(city.blue, "south"), city.red.repair(repaired), city.report_fault("B"))
 
     expect city.end(round).status() == 204
     expect city.statuses([repaired, missed, held, elsewhere])
       == ["awaiting_check", "open", "held", "planned"]
     expect city.stops(round) == [] and refusal(city.end(round)) == "409 round_ended"
-    expect column(city.crew.get("/rounds?status=ended"), "items", "id") == [round]
-    expect refusal(city.crew.repair(missed)) == "403 not_your_round"
-    expect city.stops(city.plan(city.crew, "north")) == ["B", "A2"]
+    expect column(city.red.get("/rounds?status=ended"), "items", "id") == [round]
+    expect refusal(city.red.repair(missed)) == "403 not_your_round"
+    expect city.stops(city.plan(city.red, "north")) == ["B", "A2"]
   })
 }
 
 test "a round ends by itself an hour after its shift" {
   with_city(city => {
     (ticket, fault) = (city.report("A1"), city.report_fault("B"))
-    round = city.plan(city.crew, "north")
+    round = city.plan(city.red, "north")
     move_clock(8h + 59m)
     wait(5s)
     expect city.stops(round) == ["B", "A1"]
@@ -40,7 +40,7 @@ test "a round whose shift ends between two milliseconds still ends on time" {
     (ticket, now) = (city.report("A1"), Clock.now().round_down(1s))
     ends = "{now + 1m}".replace(".000Z", ".000{each("001", "999")}Z")
     expect ends != "{now + 1m}"
-    plan = body([("crew", city.crew.id), ("area", "north"), ("starts", "{now}"), ("ends", ends)])
+    plan = body([("crew", city.red.id), ("area", "north"), ("starts", "{now}"), ("ends", ends)])
     expect city.dispatcher.post("/rounds", plan).status() == 201
     wait(1h + 1m + 1s)
     expect city.statuses([ticket]) == ["open"]
@@ -49,7 +49,7 @@ test "a round whose shift ends between two milliseconds still ends on time" {
 
 test "a round ends even if the server was down when its shift did" {
   with_city(city => {
-    (ticket, _) = (city.report("A1"), city.plan(city.crew, "north"))
+    (ticket, _) = (city.report("A1"), city.plan(city.red, "north"))
     kill()
     move_clock(day)
     start([])
@@ -61,10 +61,10 @@ test "a round ends even if the server was down when its shift did" {
 test "removing a crew ends all of its rounds" {
   with_city(city => {
     tickets = [city.report("A1"), city.report("C1")]
-    _ = city.plan(city.crew, "north")
-    _ = city.send_shift(city.crew, "south", Clock.now() + day, Clock.now() + day + 8h)
+    _ = city.plan(city.red, "north")
+    _ = city.send_shift(city.red, "south", Clock.now() + day, Clock.now() + day + 8h)
     expect city.statuses(tickets) == ["planned", "planned"]
-    expect admin().delete("/people/{city.crew.id}").status() == 204
+    expect admin().delete("/people/{city.red.id}").status() == 204
     expect city.statuses(tickets) == ["open", "open"]
   })
 }

@@ -67,28 +67,29 @@ test "a fault follows its feeder to another area" {
 }
 
 test "a crew reports the feeder of one of its stops, and the fault waits to be planned" {
-  with_streets((city, red, blue) => {
+  with_streets(city => {
     tickets = List.filled_by(6, i => city.report("L{i + 1}"))
-    round = city.send_plan(red, "north", max_stops: 4).text_at("id")
-    expect refusal(blue.send_fault("F1")) == "403 not_your_round"
+    round = city.send_plan(city.red, "north", max_stops: 4).text_at("id")
+    expect refusal(city.blue.send_fault("F1")) == "403 not_your_round"
 
-    fault = red.send_fault("F1")
+    fault = city.red.send_fault("F1")
     expect fault.status() == 201 and fault.text_at("status") == "open"
     expect city.statuses(tickets) == ["held", "held", "held", "planned", "open", "open"]
     expect city.stops(round) == ["L4"]
-    expect city.clerk.get("/faults/{fault.text_at("id")}/history").text_at("items.0.by") == red.id
+    expect city.clerk.get("/faults/{fault.text_at("id")}/history").text_at("items.0.by")
+      == city.red.id
   })
 }
 
 test "a lamp lets its crew report the feeder for just as long as it's on the round" {
-  with_streets((city, red, _) => {
+  with_streets(city => {
     ticket = city.report("L1")
-    round = city.plan(red, "north")
-    expect refusal(red.send_fault("F2")) == "403 not_your_round"
-    expect refusal(red.send_fault("F9")) == "422 unknown_feeder"
+    round = city.plan(city.red, "north")
+    expect refusal(city.red.send_fault("F2")) == "403 not_your_round"
+    expect refusal(city.red.send_fault("F9")) == "422 unknown_feeder"
 
     match each(0..4) {
-      0 => { expect red.repair(ticket).status() == 200 }
+      0 => { expect city.red.repair(ticket).status() == 200 }
       1 => { expect city.end(round).status() == 204 }
       2 => add_lamp("L1", "F2", "north")
       else => {
@@ -97,15 +98,15 @@ test "a lamp lets its crew report the feeder for just as long as it's on the rou
       }
     }
 
-    expect refusal(red.send_fault("F1")) == "403 not_your_round"
+    expect refusal(city.red.send_fault("F1")) == "403 not_your_round"
   })
 }
 
 test "a stop on a later round lets a crew report its feeder, but a stop at the feeder doesn't" {
-  with_streets((city, red, _) => {
-    _ = (city.report("L1"), city.plan_next_week(red))
-    expect red.send_fault("F1").status() == 201
-    expect city.stops(city.plan(red, "north")) == ["F1"]
-    expect refusal(red.send_fault("F1")) == "403 not_your_round"
+  with_streets(city => {
+    _ = (city.report("L1"), city.plan_next_week(city.red))
+    expect city.red.send_fault("F1").status() == 201
+    expect city.stops(city.plan(city.red, "north")) == ["F1"]
+    expect refusal(city.red.send_fault("F1")) == "403 not_your_round"
   })
 }

@@ -7,13 +7,13 @@ test "a ticket's history has each report, with its note and who made it" {
   with_city(city => {
     id = city.report("A1")
     _ = city.report("A2")
-    cal = hire("cal", "clerk")
+    cal = hire("Cal", "clerk")
     _ = cal.post("/tickets", body([("lamp", "A1"), ("note", "By the school")]))
     expect admin().delete("/people/{cal.id}").status() == 204
 
-    history = city.crew.get("/tickets/{id}/history")
+    history = city.red.get("/tickets/{id}/history")
     expect column(history, "items", "what") == ["reported", "reported_again"]
-    expect column(history, "items", "by_name") == ["cleo", "cal"]
+    expect column(history, "items", "by_name") == ["Cleo", "Cal"]
     expect column(history, "items", "note") == ["", "By the school"]
     expect city.clerk.get("/tickets/nothing/history").status() == 404
   })
@@ -32,23 +32,23 @@ fn events_in(history: Reply) -> List<(Text, Text, Text)> {
 }
 
 test "a step that follows from someone's request is recorded in their name, without their note" {
-  with_streets((city, red, _) => {
+  with_streets(city => {
     ticket = city.report("L1")
     fault = city.clerk.post("/faults", `{"feeder":"F1","note":"Cabinet open"}`).text_at("id")
     expect city.dispatcher.post("/faults/{fault}/restore", `{"note":"New fuse"}`).status() == 200
     finding = `{"is_lit":false,"note":"Still dark"}`
     expect city.inspector.post("/tickets/{ticket}/check", finding).status() == 200
-    _ = city.plan(red, "north")
-    expect admin().delete("/people/{red.id}").status() == 204
+    _ = city.plan(city.red, "north")
+    expect admin().delete("/people/{city.red.id}").status() == 204
 
     expect events_in(city.clerk.get("/faults/{fault}/history"))
-      == [("reported", "cleo", "Cabinet open"), ("restored", "dee", "New fuse")]
+      == [("reported", "Cleo", "Cabinet open"), ("restored", "Dee", "New fuse")]
     expect events_in(city.clerk.get("/tickets/{ticket}/history")) == [
-      ("reported", "cleo", ""),
-      ("held", "cleo", ""),
-      ("released", "dee", ""),
-      ("found_dark", "ivan", "Still dark"),
-      ("planned", "dee", ""),
+      ("reported", "Cleo", ""),
+      ("held", "Cleo", ""),
+      ("released", "Dee", ""),
+      ("found_dark", "Ivan", "Still dark"),
+      ("planned", "Dee", ""),
       ("round_ended", "root", ""),
     ]
   })

@@ -11,11 +11,11 @@ fn place_in(reply: Reply, at: Str = "") -> List<Text> {
 }
 
 test "a closed ticket keeps the location that it had when it closed" {
-  with_streets((city, red, _) => {
+  with_streets(city => {
     put_lamp("L1", "F1", "north", "12 Elm St")
     id = city.report("L1")
-    _ = city.plan(red, "north")
-    expect red.repair(id).status() == 200
+    _ = city.plan(city.red, "north")
+    expect city.red.repair(id).status() == 200
     put_lamp("L1", "F1", "north", "14 Elm St")
     expect city.ticket(id).text_at("location") == "14 Elm St"
 
@@ -36,7 +36,7 @@ test "a closed ticket keeps the location that it had when it closed" {
 }
 
 test "a restored fault keeps the location that it had when it was restored" {
-  with_streets((city, _, _) => {
+  with_streets(city => {
     put_feeder("F1", "north", "Cabinet on Elm St")
     id = city.report_fault("F1")
     expect city.dispatcher.restore(id).status() == 200

@@ -4,7 +4,7 @@ import tasks
 import server/access_test { Customer }
 import server/request_search
 import server/scenarios { anonymous }
-import ./city { add_feeder, add_lamp, admin, hire, with_city, with_server, City }
+import ./city { add_feeder, add_lamp, admin, hire_staff, with_city, with_server }
 
 with scenarios
 
@@ -50,7 +50,7 @@ test "each route takes exactly the roles that it's for" {
       ("admin", admin()),
       ("clerk", city.clerk),
       ("dispatcher", city.dispatcher),
-      ("crew", city.crew),
+      ("crew", city.red),
       ("inspector", city.inspector),
     ]
 
@@ -67,7 +67,7 @@ test "each route takes exactly the roles that it's for" {
 test "whatever fails, a fault and the holding of its tickets are saved together" {
   with_city(city => {
     tickets = [city.report("A1"), city.report("A2")]
-    round = city.plan(city.crew, "north")
+    round = city.plan(city.red, "north")
     reply = simulate(() => city.clerk.with_key().send_fault("A"))
 
     is_saved = city.clerk.get("/faults").int_at("items.size") == 1
@@ -95,10 +95,10 @@ test "whatever fails, a restoration and the release of its tickets are saved tog
 test "whatever fails, a crew's removal and the return of its stops are saved together" {
   with_city(city => {
     (ticket, fault) = (city.report("A1"), city.report_fault("B"))
-    round = city.plan(city.crew, "north")
-    reply = simulate(() => admin().delete("/people/{city.crew.id}"))
+    round = city.plan(city.red, "north")
+    reply = simulate(() => admin().delete("/people/{city.red.id}"))
 
-    is_saved = city.crew.get("/rounds").status() == 401
+    is_saved = city.red.get("/rounds").status() == 401
     if reply.end is :status(204) { expect is_saved }
     expect city.stops(round).is_empty() == is_saved
     status = if is_saved { "open" } else { "planned" }
@@ -109,9 +109,9 @@ test "whatever fails, a crew's removal and the return of its stops are saved tog
 test "a repair that races the end of its round is either kept or refused" {
   with_city(city => {
     ticket = city.report("A1")
-    round = city.plan(city.crew, "north")
+    round = city.plan(city.red, "north")
     (repair, end) =
-      simulate(only: [], () => tasks.all(() => city.crew.repair(ticket), () => city.end(round)))
+      simulate(only: [], () => tasks.all(() => city.red.repair(ticket), () => city.end(round)))
     expect end.status() == 204
     expect (repair.status(), city.ticket(ticket).text_at("status"))
       == if repair.status() == 200 { (200, "awaiting_check") } else { (403, "open") }
@@ -129,35 +129,28 @@ test "a lamp that's reported as its feeder goes down ends up held" {
 // Adds a district, and takes a lamp and a feeder through every step so that the searches below can
 // copy those requests.
 fn set_up_district(name: Str) -> Customer {
-  city = City {
-    clerk: hire("{name} clerk", "clerk"),
-    dispatcher: hire("{name} dispatcher", "dispatcher"),
-    inspector: hire("{name} inspector", "inspector"),
-    crew: hire("{name} crew", "crew"),
-    other_crew: hire("{name} other crew", "crew"),
-  }
-
+  city = hire_staff(prefix: "{name} ")
   for feeder in ["{name}-A", "{name}-B"] {
     add_feeder(feeder, name)
     for number in 1..=2 { add_lamp("{feeder}{number}", feeder, name) }
   }
 
   (first, second) = (city.report("{name}-A1"), city.report("{name}-A2"))
-  (_, round) = (city.report("{name}-B1"), city.plan(city.crew, name))
-  fault = city.crew.send_fault("{name}-B").text_at("id")
+  (_, round) = (city.report("{name}-B1"), city.plan(city.red, name))
+  fault = city.red.send_fault("{name}-B").text_at("id")
   expect city.fill(round).status() == 200
-  expect city.crew.repair(first).status() == 200 and city.crew.restore(fault).status() == 200
+  expect city.red.repair(first).status() == 200 and city.red.restore(fault).status() == 200
   expect city.check(first, is_lit: false).status() == 200 and city.end(round).status() == 204
-  (next_fault, next) = (city.report_fault("{name}-B"), city.plan(city.crew, name))
-  expect city.crew.repair(second).status() == 200 and city.crew.undo(second).status() == 200
-  expect city.crew.repair(second).status() == 200
+  (next_fault, next) = (city.report_fault("{name}-B"), city.plan(city.red, name))
+  expect city.red.repair(second).status() == 200 and city.red.undo(second).status() == 200
+  expect city.red.repair(second).status() == 200
 
   for (path, id) in [("tickets", first), ("faults", next_fault)] {
-    expect city.crew.hand_back("/{path}/{id}", "No lift").status() == 200
+    expect city.red.hand_back("/{path}/{id}", "No lift").status() == 200
     expect city.name(next, [id]).status() == 200
   }
 
-  people = [admin(), city.dispatcher, city.clerk, city.inspector, city.crew, city.other_crew]
+  people = [admin(), city.dispatcher, city.clerk, city.inspector, city.red, city.blue]
   Customer { people: people.map(it => it.client) }
 }
 

@@ -587,7 +587,7 @@ fn new_model(city: City) -> Model {
     add_lamp(Lamp.all[at].code, place.feeder.code, place.area.name)
   }
 
-  Model { workers: [city.crew, city.other_crew], places }
+  Model { workers: [city.red, city.blue], places }
 }
 
 // Each run is long, since short ones seldom leave a round with more jobs than it has room for.

@@ -10,11 +10,11 @@ fn refusal_of(job: Str, reply: scenarios.Reply) -> Text {
 }
 
 test "a round is given a job that it handed back if it's named, and its stop has the last note" {
-  with_streets((city, red, blue) => {
+  with_streets(city => {
     l1 = city.send_report("L1", "urgent").text_at("id")
-    reds = city.plan(red, "north")
-    _ = (red.hand_back("/tickets/{l1}", "Needs the lift"), city.plan(blue, "north"))
-    expect blue.hand_back("/tickets/{l1}", "Road closed").status() == 200
+    reds = city.plan(city.red, "north")
+    _ = (city.red.hand_back("/tickets/{l1}", "Needs the lift"), city.plan(city.blue, "north"))
+    expect city.blue.hand_back("/tickets/{l1}", "Road closed").status() == 200
     kill()
     start([])
 
@@ -22,16 +22,16 @@ test "a round is given a job that it handed back if it's named, and its stop has
     expect city.round(reds).text_at("lamp_stops.0.hand_back_note") == "Road closed"
 
     // Naming it once doesn't make the round forget that it was handed back.
-    expect red.repair(l1).status() == 200 and city.check(l1, is_lit: false).status() == 200
+    expect city.red.repair(l1).status() == 200 and city.check(l1, is_lit: false).status() == 200
     expect counts_added(city.fill(reds)) == (0, 0)
   })
 }
 
 test "a lamp that can wait isn't taken over by name, but can be handed back and then named" {
-  with_streets((city, red, blue) => {
-    (_, tonight) = (city.report("L1"), city.plan(red, "north"))
+  with_streets(city => {
+    (_, tonight) = (city.report("L1"), city.plan(city.red, "north"))
     (_, _, l3) = (city.report_fault("F2"), city.send_report("L2", "urgent"), city.report("L3"))
-    later = city.plan_next_week(blue)
+    later = city.plan_next_week(city.blue)
     expect counts_added(city.fill(tonight)) == (2, 2)
     expect refusal_of(l3, city.name(tonight, [l3])) == "409 on_another_round"
 
@@ -42,26 +42,26 @@ test "a lamp that can wait isn't taken over by name, but can be handed back and 
 }
 
 test "a fault that a round handed back is taken over by name, and its crew can then restore it" {
-  with_streets((city, red, blue) => {
+  with_streets(city => {
     (fault, _) = (city.report_fault("F1"), city.report("L1"))
-    tonight = city.plan(red, "north")
-    expect red.hand_back("/faults/{fault}", "No key").status() == 200
-    later = city.plan_next_week(blue)
+    tonight = city.plan(city.red, "north")
+    expect city.red.hand_back("/faults/{fault}", "No key").status() == 200
+    later = city.plan_next_week(city.blue)
     expect counts_added(city.fill(tonight)) == (0, 0)
 
     expect counts_added(city.name(tonight, [fault, fault])) == (1, 1) and city.stops(later) == []
     expect city.happenings("/faults/{fault}").last() == "taken_over"
     expect refusal_of(fault, city.name(later, [fault])) == "409 on_another_round"
-    expect red.restore(fault).status() == 200
+    expect city.red.restore(fault).status() == 200
   })
 }
 
 test "an urgent lamp is only taken over by name from a shift that starts after the round's" {
-  with_streets((city, red, blue) => {
+  with_streets(city => {
     (_, now) = (city.report("L1"), Clock.now())
-    tonight = city.send_shift(red, "north", now, now + 8h).text_at("id")
+    tonight = city.send_shift(city.red, "north", now, now + 8h).text_at("id")
     (l2, starts) = (city.send_report("L2", "urgent").text_at("id"), each(8h - 1ms, 8h))
-    expect city.send_shift(blue, "north", now + starts, now + 16h).status() == 201
+    expect city.send_shift(city.blue, "north", now + starts, now + 16h).status() == 201
 
     reply = city.name(tonight, [l2])
     if starts == 8h {
@@ -73,8 +73,8 @@ test "an urgent lamp is only taken over by name from a shift that starts after t
 }
 
 test "naming adds all of the jobs or none, and no others" {
-  with_streets((city, red, _) => {
-    (l1, round) = (city.report("L1"), city.plan(red, "north"))
+  with_streets(city => {
+    (l1, round) = (city.report("L1"), city.plan(city.red, "north"))
     l2 = city.send_report("L2", "urgent").text_at("id")
     (l3, l4, s1) = (city.report("L3"), city.report("L4"), city.report("S1"))
     fault = city.report_fault("F2")
@@ -92,12 +92,17 @@ test "naming adds all of the jobs or none, and no others" {
 }
 
 test "a job's status is looked at before its area, and its area before its round" {
-  with_streets((city, red, blue) => {
+  with_streets(city => {
     (l1, l2, l3) = (city.report("L1"), city.report("L2"), city.report("L3"))
     (l4, restored) = (city.report("L4"), city.report_fault("F2"))
-    _ = (city.plan(red, "north"), red.restore(restored), red.repair(l1), red.repair(l2))
+    _ = (
+      city.plan(city.red, "north"),
+      city.red.restore(restored),
+      city.red.repair(l1),
+      city.red.repair(l2),
+    )
     (_, open) = (city.check(l2, is_lit: true), city.report_fault("F2"))
-    (_, south) = (city.report("S1"), city.plan(blue, "south"))
+    (_, south) = (city.report("S1"), city.plan(city.blue, "south"))
 
     for (job, expected) in [
       (l1, "409 awaiting_check"),
@@ -113,9 +118,9 @@ test "a job's status is looked at before its area, and its area before its round
 }
 
 test "a job that's already on the round is skipped, even if it has left the area" {
-  with_streets((city, red, _) => {
+  with_streets(city => {
     (ticket, fault) = (city.report("L1"), city.report_fault("F2"))
-    round = city.plan(red, "north")
+    round = city.plan(city.red, "north")
     add_lamp("L1", "F1", "south")
     add_feeder("F2", "south")
     expect counts_added(city.name(round, [ticket, fault])) == (0, 0)
@@ -124,13 +129,13 @@ test "a job that's already on the round is skipped, even if it has left the area
 }
 
 test "naming doesn't take a round over 100 stops still to make" {
-  with_streets((city, red, _) => {
+  with_streets(city => {
     tickets = List.filled_by(101, number => {
       add_lamp("M{number}", "F1", "north")
       city.report("M{number}")
     })
 
-    round = city.send_plan(red, "north", max_stops: 99).text_at("id")
+    round = city.send_plan(city.red, "north", max_stops: 99).text_at("id")
     expect refusal(city.name(round, tickets[99..])) == "409 round_full"
     expect refusal(city.name(round, tickets[99..] + ["nope"])) == "422 unknown_job"
     expect city.name(round, tickets).status() == 400
@@ -138,14 +143,14 @@ test "naming doesn't take a round over 100 stops still to make" {
 
     expect counts_added(city.name(round, tickets[..100])) == (1, 0)
     expect refusal(city.name(round, [city.report_fault("F2")])) == "409 round_full"
-    expect red.repair(tickets[0]).status() == 200
+    expect city.red.repair(tickets[0]).status() == 200
     expect counts_added(city.name(round, tickets[100..])) == (1, 0)
   })
 }
 
 test "any text can be named, and isn't logged, but an ended round is refused first" {
-  with_streets((city, red, _) => {
-    (_, round) = (city.report("L1"), city.plan(red, "north"))
+  with_streets(city => {
+    (_, round) = (city.report("L1"), city.plan(city.red, "north"))
     since = checkpoint()
     for job in ["", "a \"quoted\"\nsecret", "x".repeat(60_000), round] {
       expect refusal_of(job, city.name(round, [job])) == "422 unknown_job"

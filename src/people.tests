@@ -54,7 +54,7 @@ test "a person needs a name, and a role other than admin" {
 
 test "a dispatcher lists people in pages, and a clerk can't" {
   with_server(() => {
-    (ann, dee) = (hire("ann", "clerk"), hire("dee", "dispatcher"))
+    (ann, dee) = (hire("ann", "clerk"), hire("Dee", "dispatcher"))
     first = dee.get("/people?limit=1")
     second = dee.get("/people?limit=1&from={first.text_at("next")}")
     expect first.text_at("items.0.name") == "ann" and first.int_at("items.size") == 1
@@ -66,7 +66,7 @@ test "a dispatcher lists people in pages, and a clerk can't" {
 
 test "a removed person's token stops working" {
   with_server(() => {
-    dee = hire("dee", "dispatcher")
+    dee = hire("Dee", "dispatcher")
     expect refusal(dee.delete("/people/{dee.id}")) == "403 wrong_role"
     expect admin().delete("/people/{dee.id}").status() == 204
     expect dee.get("/people").status() == 401
@@ -77,7 +77,7 @@ test "a removed person's token stops working" {
 // A report that was saved after the removal would have no name to record.
 test "a request that's under way as its token is revoked saves nothing afterwards" {
   with_city(city => {
-    cal = hire("cal", "clerk")
+    cal = hire("Cal", "clerk")
     (report, removal) = simulate(only: [], () => {
       tasks.all(
         () => cal.post("/tickets", `{"lamp":"A1"}`),
@@ -88,7 +88,7 @@ test "a request that's under way as its token is revoked saves nothing afterward
     expect removal.status() == 204
     if report.status() == 201 {
       history = city.clerk.get("/tickets/{report.text_at("id")}/history")
-      expect history.text_at("items.0.by_name") == "cal"
+      expect history.text_at("items.0.by_name") == "Cal"
     } else {
       expect report.status() == 401 and city.lamps_listed("") == []
     }

@@ -12,7 +12,7 @@ test "a round takes its area's feeders, then urgent lamps, then the earliest dea
     (held, fault) = (city.report("B1"), city.report_fault("B"))
 
     size = each(1..=4)
-    planned = city.send_plan(city.crew, "north", max_stops: size)
+    planned = city.send_plan(city.red, "north", max_stops: size)
     expect planned.int_at("stops_planned") == min(size, 3)
     expect city.fault(fault).text_at("round") == planned.text_at("id")
     expect city.statuses([urgent]) == [if size >= 2 { "planned" } else { "open" }]
@@ -27,7 +27,7 @@ test "of two urgent lamps, or two routine ones, the one that's due sooner goes f
     sooner = city.send_report("A2", urgency).text_at("id")
     move_clock(1h)
     later = city.send_report("A1", urgency).text_at("id")
-    expect city.send_plan(city.crew, "north", max_stops: 1).status() == 201
+    expect city.send_plan(city.red, "north", max_stops: 1).status() == 201
     expect city.statuses([sooner, later]) == ["planned", "open"]
   })
 }
@@ -35,7 +35,7 @@ test "of two urgent lamps, or two routine ones, the one that's due sooner goes f
 test "two rounds that are planned together don't share a stop" {
   with_city(city => {
     _ = city.report("A1")
-    crews = [city.crew, city.other_crew]
+    crews = [city.red, city.blue]
     replies = simulate(only: [], () => tasks.map_index(2, i => city.send_plan(crews[i], "north")))
     expect replies.map(reply => reply.status()).sorted() == [201, 409]
     expect replies.any(reply => reply.contains("nothing_to_plan"))
@@ -46,9 +46,9 @@ test "a crew has one round at a time" {
   with_city(city => {
     _ = (city.report("A1"), city.report("C1"))
     now = Clock.now()
-    expect city.send_shift(city.crew, "north", now, now + 8h).status() == 201
-    expect refusal(city.send_shift(city.crew, "south", now + 7h, now + 9h)) == "409 crew_busy"
-    expect city.send_shift(city.crew, "south", now + 8h, now + 9h).status() == 201
+    expect city.send_shift(city.red, "north", now, now + 8h).status() == 201
+    expect refusal(city.send_shift(city.red, "south", now + 7h, now + 9h)) == "409 crew_busy"
+    expect city.send_shift(city.red, "south", now + 8h, now + 9h).status() == 201
   })
 }
 
@@ -62,13 +62,13 @@ test "a crew has at most 50 active rounds, and one that ends makes room for anot
 
     rounds = List.filled_by(50, hour => {
       starts = now + 1h * hour
-      city.send_shift(city.crew, "north", starts, starts + 1h, max_stops: 1).text_at("id")
+      city.send_shift(city.red, "north", starts, starts + 1h, max_stops: 1).text_at("id")
     })
 
     (starts, ends) = (now + 50h, now + 51h)
-    expect refusal(city.send_shift(city.crew, "north", starts, ends)) == "409 too_many_rounds"
+    expect refusal(city.send_shift(city.red, "north", starts, ends)) == "409 too_many_rounds"
     expect city.end(rounds[0]).status() == 204
-    expect city.send_shift(city.crew, "north", starts, ends).status() == 201
+    expect city.send_shift(city.red, "north", starts, ends).status() == 201
   })
 }
 
@@ -76,7 +76,7 @@ test "of two rounds that are planned together for one crew, only one is booked" 
   with_city(city => {
     _ = (city.report("A1"), city.report("C1"))
     areas = ["north", "south"]
-    replies = simulate(only: [], () => tasks.map_index(2, i => city.send_plan(city.crew, areas[i])))
+    replies = simulate(only: [], () => tasks.map_index(2, i => city.send_plan(city.red, areas[i])))
     expect replies.map(reply => reply.status()).sorted() == [201, 409]
     expect replies.any(reply => reply.contains("crew_busy"))
   })
@@ -87,8 +87,8 @@ test "a crew that's removed as its round is planned is left with no stops" {
     ticket = city.report("A1")
     (planned, removed) = simulate(only: [], () => {
       tasks.all(
-        () => city.send_plan(city.crew, "north"),
-        () => admin().delete("/people/{city.crew.id}"),
+        () => city.send_plan(city.red, "north"),
+        () => admin().delete("/people/{city.red.id}"),
       )
     })
 
@@ -102,8 +102,8 @@ test "a crew that's removed as its round is planned is left with no stops" {
 test "a shift may be under way, last a whole day, or start in a week" {
   with_city(city => {
     (starts, ends) = each((-23h, 1m), (0h, 24h), (168h, 192h))
-    (_, now) = (city.report("A1"), Clock.now())
-    expect city.send_shift(city.crew, "north", now + starts, now + ends).status() == 201
+    (_, now) = (city.report("A1"), Clock.now().round_down(1ms))  // as the server reads the clock
+    expect city.send_shift(city.red, "north", now + starts, now + ends).status() == 201
   })
 }
 
@@ -111,16 +111,16 @@ test "a round needs a crew, a size and a real shift" {
   with_city(city => {
     (ticket, now) = (city.report("A1"), Clock.now())
     for (starts, ends) in [(0h, 0h), (8h, 1h), (0h, 25h), (-9h, -1h), (169h, 170h)] {
-      expect refusal(city.send_shift(city.crew, "north", now + starts, now + ends))
+      expect refusal(city.send_shift(city.red, "north", now + starts, now + ends))
         == "422 bad_shift"
     }
 
-    for stranger in [hire("cal", "clerk"), Worker { ..city.crew, id: "nobody" }] {
+    for stranger in [hire("Cal", "clerk"), Worker { ..city.red, id: "nobody" }] {
       expect refusal(city.send_plan(stranger, "north")) == "422 unknown_crew"
     }
 
     for size in [0, 101] {
-      expect city.send_plan(city.crew, "north", size).status() == 400
+      expect city.send_plan(city.red, "north", size).status() == 400
     }
 
     expect city.statuses([ticket]) == ["open"]

@@ -28,13 +28,13 @@ test "when memory is short, a bad request or a repeat gets its usual answer" wit
   with_city(city => {
     keyed = city.clerk.with_key()
     ticket = keyed.post("/tickets", `{"lamp":"A1"}`).text_at("id")
-    round = city.plan(city.crew, "north")
+    round = city.plan(city.red, "north")
     runtime.simulate_memory_shortage(true)
 
     expect keyed.post("/tickets", `{"lamp":"A1"}`).status() == 201
     expect refusal(city.send_report("A1", "routine")) == "507 memory"
     expect refusal(city.send_report("Z1", "routine")) == "422 unknown_lamp"
-    expect refusal(city.other_crew.repair(ticket)) == "403 not_your_round"
+    expect refusal(city.blue.repair(ticket)) == "403 not_your_round"
     expect refusal(city.name(round, ["x"])) == "422 unknown_job"
 
     runtime.simulate_memory_shortage(false)
@@ -45,9 +45,9 @@ test "when memory is short, a bad request or a repeat gets its usual answer" wit
 test "a full disk refuses even an emergency, but the server stays up for reading" with scenarios {
   with_city(city => {
     _ = city.report("A1")
-    round = city.plan(city.crew, "north")
+    round = city.plan(city.red, "north")
     set_disk_fault(:full)
-    expect city.end(round).status() == 507 and city.crew.send_fault("A").status() == 507
+    expect city.end(round).status() == 507 and city.red.send_fault("A").status() == 507
     expect anonymous().get("/healthz").status() == 200 and city.stops(round) == ["A1"]
     set_disk_fault(:ok)
     expect city.stops(round) == ["A1"]

@@ -12,11 +12,11 @@ fn City.give(self, round: Str, job: Text, is_named: Bool) -> Reply {
 }
 
 test "whether a crew's report or a new stop arrives first, it isn't sent to the lamp" {
-  with_streets((city, red, _) => {
-    (_, round) = (city.report("L1"), city.plan(red, "north"))
+  with_streets(city => {
+    (_, round) = (city.report("L1"), city.plan(city.red, "north"))
     (l2, is_named) = (city.report("L2"), each(true, false))
     (fault, _) = simulate(only: [], () => {
-      tasks.all(() => red.send_fault("F1"), () => city.give(round, l2, is_named))
+      tasks.all(() => city.red.send_fault("F1"), () => city.give(round, l2, is_named))
     })
 
     expect fault.status() == 201 and city.statuses([l2]) == ["held"]
@@ -25,9 +25,9 @@ test "whether a crew's report or a new stop arrives first, it isn't sent to the 
 }
 
 test "of two rounds that ask for a job together, only one is given it" {
-  with_streets((city, red, blue) => {
-    (_, reds) = (city.report("L1"), city.plan(red, "north"))
-    (_, blues) = (city.report("L2"), city.plan(blue, "north"))
+  with_streets(city => {
+    (_, reds) = (city.report("L1"), city.plan(city.red, "north"))
+    (_, blues) = (city.report("L2"), city.plan(city.blue, "north"))
     (l3, is_named) = (city.report("L3"), each(true, false))
     _ = simulate(only: [], () => {
       tasks.all(() => city.fill(reds), () => city.give(blues, l3, is_named))
@@ -39,8 +39,8 @@ test "of two rounds that ask for a job together, only one is given it" {
 }
 
 test "a round that's filled twice at once has no more stops than were asked for" {
-  with_streets((city, red, _) => {
-    (_, round) = (city.report("L1"), city.plan(red, "north"))
+  with_streets(city => {
+    (_, round) = (city.report("L1"), city.plan(city.red, "north"))
     for number in 2..=6 { _ = city.report("L{number}") }
     replies = simulate(only: [], () => tasks.map_index(2, _ => city.fill(round, max_stops: 3)))
     expect replies.map(reply => counts_added(reply)).sorted() == [(0, 0), (2, 0)]
@@ -49,8 +49,8 @@ test "a round that's filled twice at once has no more stops than were asked for"
 }
 
 test "a job that's added as its round ends is open afterwards" {
-  with_streets((city, red, _) => {
-    (_, round) = (city.report("L1"), city.plan(red, "north"))
+  with_streets(city => {
+    (_, round) = (city.report("L1"), city.plan(city.red, "north"))
     (l2, is_named) = (city.report("L2"), each(true, false))
     (added, ended) = simulate(only: [], () => {
       tasks.all(() => city.give(round, l2, is_named), () => city.end(round))
@@ -62,10 +62,10 @@ test "a job that's added as its round ends is open afterwards" {
 }
 
 test "a job that's handed back as its round is filled doesn't return to it" {
-  with_streets((city, red, _) => {
-    (l1, round) = (city.report("L1"), city.plan(red, "north"))
+  with_streets(city => {
+    (l1, round) = (city.report("L1"), city.plan(city.red, "north"))
     (handed, filled) = simulate(only: [], () => {
-      tasks.all(() => red.hand_back("/tickets/{l1}", "x"), () => city.fill(round))
+      tasks.all(() => city.red.hand_back("/tickets/{l1}", "x"), () => city.fill(round))
     })
 
     expect handed.status() == 200 and counts_added(filled) == (0, 0) and city.stops(round) == []
@@ -73,11 +73,11 @@ test "a job that's handed back as its round is filled doesn't return to it" {
 }
 
 test "a job that's handed back as it's taken over ends up on the earlier round" {
-  with_streets((city, red, blue) => {
-    (_, tonight) = (city.report("L1"), city.plan(red, "north"))
-    (fault, _) = (city.report_fault("F2"), city.plan_next_week(blue))
+  with_streets(city => {
+    (_, tonight) = (city.report("L1"), city.plan(city.red, "north"))
+    (fault, _) = (city.report_fault("F2"), city.plan_next_week(city.blue))
     (handed, filled) = simulate(only: [], () => {
-      tasks.all(() => blue.hand_back("/faults/{fault}", "x"), () => city.fill(tonight))
+      tasks.all(() => city.blue.hand_back("/faults/{fault}", "x"), () => city.fill(tonight))
     })
 
     expect city.stops(tonight) == ["F2", "L1"]
@@ -90,9 +90,9 @@ test "a job that's handed back as it's taken over ends up on the earlier round" 
 }
 
 test "whatever fails, a hand-back is saved together with its note, and filling knows of it" {
-  with_streets((city, red, _) => {
-    (l1, round) = (city.report("L1"), city.plan(red, "north"))
-    reply = simulate(() => red.hand_back("/tickets/{l1}", "x"))
+  with_streets(city => {
+    (l1, round) = (city.report("L1"), city.plan(city.red, "north"))
+    reply = simulate(() => city.red.hand_back("/tickets/{l1}", "x"))
 
     is_saved = city.statuses([l1]) == ["open"]
     if reply.end is :status(200) { expect is_saved }
@@ -103,9 +103,9 @@ test "whatever fails, a hand-back is saved together with its note, and filling k
 }
 
 test "whatever fails, a round is given all of the jobs or none" {
-  with_streets((city, red, blue) => {
-    (_, tonight) = (city.report("L1"), city.plan(red, "north"))
-    (fault, later) = (city.report_fault("F2"), city.plan_next_week(blue))
+  with_streets(city => {
+    (_, tonight) = (city.report("L1"), city.plan(city.red, "north"))
+    (fault, later) = (city.report_fault("F2"), city.plan_next_week(city.blue))
     (l2, is_named) = (city.report("L2"), each(true, false))
     reply =
       simulate(() => if is_named { city.name(tonight, [l2, fault]) } else { city.fill(tonight) })
@@ -117,15 +117,15 @@ test "whatever fails, a round is given all of the jobs or none" {
 }
 
 test "a refused request doesn't use up its idempotency key, and one that's repeated is done once" {
-  with_streets((city, red, _) => {
-    (_, round) = (city.report("L1"), city.plan(red, "north"))
+  with_streets(city => {
+    (_, round) = (city.report("L1"), city.plan(city.red, "north"))
     (l4, fault) = (city.report("L4"), city.report_fault("F2"))
     keyed = City { ..city, dispatcher: city.dispatcher.with_key() }
     expect refusal(keyed.name(round, [l4])) == "409 feeder_down"
 
     _ = (city.dispatcher.restore(fault), city.check(l4, is_lit: false))
     expect counts_added(keyed.name(round, [l4])) == (1, 0)
-    expect red.hand_back("/tickets/{l4}", "x").status() == 200
+    expect city.red.hand_back("/tickets/{l4}", "x").status() == 200
     expect counts_added(keyed.name(round, [l4])) == (1, 0) and city.stops(round) == ["L1"]
   })
 }

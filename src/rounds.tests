@@ -2,8 +2,8 @@ import tasks
 import server/scenarios { day, move_clock }
 import server/two_worlds
 import ./city {
-  add_feeder, add_lamp, column, expect_no_say, hire, new_city, refusal, time_at, with_city,
-  with_server, with_streets,
+  add_feeder, add_lamp, column, expect_no_say, new_city, refusal, time_at, with_city, with_server,
+  with_streets,
 }
 
 with scenarios
@@ -17,15 +17,15 @@ test "a crew sees its stops in order, with where they are" {
     }
 
     _ = (city.send_report("A3", "urgent"), city.report_fault("B"))
-    round = city.plan(city.crew, "north")
-    seen = city.crew.get("/rounds/{round}")
+    round = city.plan(city.red, "north")
+    seen = city.red.get("/rounds/{round}")
     expect column(seen, "feeder_stops", "location") == ["Cabinet B"]
     expect column(seen, "lamp_stops", "location") == ["Pole A3", "Pole A2", "Pole A1"]
   })
 }
 
 test "each stop shows its own job's deadline, and a lamp that turns urgent moves up" {
-  with_streets((city, red, _) => {
+  with_streets(city => {
     add_feeder("F3", "north")
     var reported_at = Map<Text, Moment>()
     for (place, urgency) in [("L1", "routine"), ("L2", "urgent"), ("L3", "routine")] {
@@ -38,11 +38,11 @@ test "each stop shows its own job's deadline, and a lamp that turns urgent moves
       move_clock(1m)
     }
 
-    round = city.plan(red, "north")
+    round = city.plan(city.red, "north")
     expect city.send_report("L3", "urgent").status() == 200
 
     for (path, at) in [("/rounds/{round}", ""), ("/rounds", "items.0.")] {
-      seen = red.get(path)
+      seen = city.red.get(path)
       expect column(seen, "{at}feeder_stops", "feeder") == ["F3", "F2"]
       expect column(seen, "{at}lamp_stops", "lamp") == ["L2", "L3", "L1"]
       expect column(seen, "{at}lamp_stops", "urgency") == ["urgent", "urgent", "routine"]
@@ -62,10 +62,10 @@ test "each stop shows its own job's deadline, and a lamp that turns urgent moves
 test "a crew sees only its own rounds, and a dispatcher sees them all" {
   with_city(city => {
     _ = (city.report("A1"), city.report("C1"))
-    (own, other) = (city.plan(city.crew, "north"), city.plan(city.other_crew, "south"))
-    expect column(city.crew.get("/rounds"), "items", "id") == [own]
+    (own, other) = (city.plan(city.red, "north"), city.plan(city.blue, "south"))
+    expect column(city.red.get("/rounds"), "items", "id") == [own]
     expect column(city.dispatcher.get("/rounds"), "items", "id") == [other, own]
-    expect refusal(city.crew.get("/rounds/{other}")) == "403 not_your_round"
+    expect refusal(city.red.get("/rounds/{other}")) == "403 not_your_round"
     expect city.dispatcher.get("/rounds/nothing").status() == 404
   })
 }
@@ -75,19 +75,19 @@ test "only a dispatcher and its own crew can learn whose a round is, or when its
   set_time_limit(5m)
   two_worlds.run(with_server, worlds => {
     city = new_city()
-    (green, ticket, now) = (hire("green", "crew"), city.report("A1"), Clock.now())
-    outsiders = [city.other_crew, city.clerk, city.inspector]
+    (ticket, now) = (city.report("A1"), Clock.now())
+    outsiders = [city.blue, city.clerk, city.inspector]
     planned = worlds.secretly_either(
       owner: city.dispatcher.client,
       outsiders: outsiders.map(it => it.client),
-      () => city.send_shift(city.crew, "north", now, now + 8h),
-      () => city.send_shift(green, "north", now + 1h, now + 7h),
+      () => city.send_shift(city.red, "north", now, now + 8h),
+      () => city.send_shift(city.green, "north", now + 1h, now + 7h),
     )
 
     expect planned.status() == 201
     for outsider in outsiders {
       expect outsider.repair(ticket).status() == 403
-      expect outsider.undo(ticket).status() == if outsider == city.other_crew { 409 } else { 403 }
+      expect outsider.undo(ticket).status() == if outsider == city.blue { 409 } else { 403 }
       expect_no_say(outsider, planned.text_at("id"), ticket)
     }
 
@@ -98,12 +98,12 @@ test "only a dispatcher and its own crew can learn whose a round is, or when its
 test "a planned stop leaves its round when its feeder goes down, and the feeder becomes the job" {
   with_city(city => {
     (ticket, _) = (city.report("A1"), city.report("B1"))
-    round = city.plan(city.crew, "north")
+    round = city.plan(city.red, "north")
     expect city.stops(round) == ["A1", "B1"]
 
     fault = city.report_fault("A")
     expect city.stops(round) == ["B1"] and city.ticket(ticket).json_at("round") == "null"
-    second = city.plan(city.other_crew, "north")
+    second = city.plan(city.blue, "north")
     expect city.stops(second) == ["A"]
 
     // The stop doesn't come back with the power, since the lamp may be lit now.
@@ -115,7 +115,7 @@ test "a planned stop leaves its round when its feeder goes down, and the feeder 
 test "a planned stop leaves its round when its lamp is moved to a feeder that's down" {
   with_city(city => {
     _ = (city.report("A1"), city.report_fault("C"))
-    round = city.plan(city.crew, "north")
+    round = city.plan(city.red, "north")
     add_lamp("A1", "C", "north")
     expect city.stops(round) == []
   })
@@ -125,7 +125,7 @@ test "whether a fault or a plan arrives first, the crew isn't sent to the lamp" 
   with_city(city => {
     ticket = city.report("A1")
     (round, _) = simulate(only: [], () => {
-      tasks.all(() => city.plan(city.crew, "north"), () => city.report_fault("A"))
+      tasks.all(() => city.plan(city.red, "north"), () => city.report_fault("A"))
     })
 
     expect not city.stops(round).has("A1") and city.statuses([ticket]) == ["held"]

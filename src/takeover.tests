@@ -4,14 +4,14 @@ import tasks
 import server/scenarios { Reply, day, kill, move_clock, start }
 import server/two_worlds
 import ./city {
-  add_feeder, add_lamp, column, expect_no_say, hire, refusal, time_at, with_saved_data, with_server,
-  City, Worker,
+  add_feeder, add_lamp, column, expect_no_say, hire_staff, refusal, time_at, with_saved_data,
+  with_server, City, Worker,
 }
 
 with scenarios
 
 // Feeders F1 and F2, and lamps L1 to L4 on F2, are all in the north. Shifts count from `began`.
-data Town { city: City, red: Worker, blue: Worker, green: Worker, began: Moment }
+data Town { city: City, began: Moment }
 
 fn with_town(scene: fn(Town)) { with_server(() => scene(new_town())) }
 
@@ -19,16 +19,7 @@ fn new_town() -> Town {
   for feeder in ["F1", "F2"] { add_feeder(feeder, "north") }
   for number in 1..=4 { add_lamp("L{number}", "F2", "north") }
 
-  (red, blue, green) = (hire("red", "crew"), hire("blue", "crew"), hire("green", "crew"))
-  city = City {
-    clerk: hire("cleo", "clerk"),
-    dispatcher: hire("dee", "dispatcher"),
-    inspector: hire("ivan", "inspector"),
-    crew: red,
-    other_crew: blue,
-  }
-
-  Town { city, red, blue, green, began: Clock.now() }
+  Town { city: hire_staff(), began: Clock.now() }
 }
 
 fn Town.report_urgent(self, lamp: Str) -> Text { @city.send_report(lamp, "urgent").text_at("id") }
@@ -57,7 +48,7 @@ data Booked { f1: Text, l1: Text, l2: Text, round: Reply }
 
 fn Town.book_next_week(self) -> Booked {
   (f1, l1, l2) = (@city.report_fault("F1"), @report_urgent("L1"), @city.report("L2"))
-  round = @plan(@red, 144h, 152h)
+  round = @plan(@city.red, 144h, 152h)
   expect counts(round) == (3, 0)
   Booked { f1, l1, l2, round }
 }
@@ -66,7 +57,7 @@ test "tonight's round takes a fault and an urgent lamp over from next week's" {
   with_town(town => {
     Booked { f1, l1, round: later, .. } = town.book_next_week()
     deadlines = (town.deadline(l1), town.city.fault(f1).text_at("deadline"))
-    tonight = town.tonight(town.blue)
+    tonight = town.tonight(town.city.blue)
     expect counts(tonight) == (2, 2)
     expect town.stops(tonight) == ["F1", "L1"] and town.stops(later) == ["L2"]
     expect (town.deadline(l1), town.city.fault(f1).text_at("deadline")) == deadlines
@@ -75,13 +66,13 @@ test "tonight's round takes a fault and an urgent lamp over from next week's" {
       expect town.city.clerk.get(path).text_at("status") == "planned"
       history = town.city.clerk.get("{path}/history")
       expect column(history, "items", "what") == ["reported", "planned", "taken_over"]
-      expect history.text_at("items.2.by_name") == "dee" and history.text_at("items.2.note") == ""
+      expect history.text_at("items.2.by_name") == "Dee" and history.text_at("items.2.note") == ""
     }
 
-    expect refusal(town.red.repair(l1)) == "403 not_your_round"
-    expect refusal(town.red.restore(f1)) == "403 not_your_round"
-    expect town.blue.repair(l1).status() == 200
-    expect each(town.blue, town.city.dispatcher).restore(f1).status() == 200
+    expect refusal(town.city.red.repair(l1)) == "403 not_your_round"
+    expect refusal(town.city.red.restore(f1)) == "403 not_your_round"
+    expect town.city.blue.repair(l1).status() == 200
+    expect each(town.city.blue, town.city.dispatcher).restore(f1).status() == 200
   })
 }
 
@@ -89,11 +80,11 @@ test "open and planned jobs are in one queue, and one that doesn't fit stays whe
   with_town(town => {
     later = town.book_next_week().round
     (l3, l4) = (town.report_urgent("L3"), town.city.report("L4"))
-    blue = town.tonight(town.blue, max_stops: 1)
+    blue = town.tonight(town.city.blue, max_stops: 1)
     expect counts(blue) == (1, 1)
     expect town.stops(blue) == ["F1"] and town.stops(later) == ["L1", "L2"]
 
-    green = town.tonight(town.green, max_stops: 2)
+    green = town.tonight(town.city.green, max_stops: 2)
     expect counts(green) == (2, 1) and town.stops(green) == ["L1", "L3"]
     expect town.city.happenings("/tickets/{l3}") == ["reported", "planned"]
     expect town.city.statuses([l4]) == ["open"]
@@ -104,10 +95,10 @@ test "open and planned jobs are in one queue, and one that doesn't fit stays whe
 test "a job is taken over by a shift that ends as its own starts, but by none that ends later" {
   with_town(town => {
     _ = town.report_urgent("L1")
-    later = town.plan(town.red, 8h, 16h)
-    expect refusal(town.plan(town.blue, 0h, 8h + 1s)) == "409 nothing_to_plan"
-    expect refusal(town.plan(town.green, 16h, 24h)) == "409 nothing_to_plan"
-    expect town.stops(town.tonight(town.blue)) == ["L1"]
+    later = town.plan(town.city.red, 8h, 16h)
+    expect refusal(town.plan(town.city.blue, 0h, 8h + 1s)) == "409 nothing_to_plan"
+    expect refusal(town.plan(town.city.green, 16h, 24h)) == "409 nothing_to_plan"
+    expect town.stops(town.tonight(town.city.blue)) == ["L1"]
     expect town.is_active(later) and town.stops(later) == []
   })
 }
@@ -116,11 +107,12 @@ test "a routine lamp whose shift starts in time is only taken over once it's urg
   with_town(town => {
     l2 = town.city.report("L2")
     deadline = town.deadline(l2)
-    expect counts(town.city.send_shift(town.red, "north", deadline - 1s, deadline + 8h)) == (1, 0)
-    expect refusal(town.tonight(town.blue)) == "409 nothing_to_plan"
+    expect counts(town.city.send_shift(town.city.red, "north", deadline - 1s, deadline + 8h))
+      == (1, 0)
+    expect refusal(town.tonight(town.city.blue)) == "409 nothing_to_plan"
 
     expect town.report_urgent("L2") == l2
-    expect town.stops(town.tonight(town.blue)) == ["L2"]
+    expect town.stops(town.tonight(town.city.blue)) == ["L2"]
     expect town.deadline(l2) == deadline
     expect time_at(town.city.ticket(l2), "reported_at") == deadline - day * 7
   })
@@ -129,8 +121,8 @@ test "a routine lamp whose shift starts in time is only taken over once it's urg
 test "a routine lamp is taken over from a shift that starts at its deadline" {
   with_town(town => {
     deadline = town.deadline(town.city.report("L2"))
-    expect counts(town.city.send_shift(town.red, "north", deadline, deadline + 8h)) == (1, 0)
-    tonight = town.tonight(town.blue)
+    expect counts(town.city.send_shift(town.city.red, "north", deadline, deadline + 8h)) == (1, 0)
+    tonight = town.tonight(town.city.blue)
     expect counts(tonight) == (1, 1) and town.stops(tonight) == ["L2"]
   })
 }
@@ -138,7 +130,7 @@ test "a routine lamp is taken over from a shift that starts at its deadline" {
 test "a job that was taken over can be held or reopened, and doesn't go back" {
   with_town(town => {
     Booked { f1, l1, l2, round: later } = town.book_next_week()
-    tonight = town.tonight(town.blue)
+    tonight = town.tonight(town.city.blue)
     _ = town.city.report_fault("F2")
     expect town.city.statuses([l1, l2]) == ["held", "held"]
     expect [l1, l2].all(id => town.city.ticket(id).json_at("round") == "null")
@@ -151,11 +143,11 @@ test "a job that was taken over can be held or reopened, and doesn't go back" {
 test "a job that has moved to another area is taken over there" {
   with_town(town => {
     _ = town.report_urgent("L1")
-    later = town.plan(town.red, 144h, 152h)
+    later = town.plan(town.city.red, 144h, 152h)
     add_lamp("L1", "F2", "south")
     expect town.stops(later) == ["L1"]
-    expect refusal(town.tonight(town.blue)) == "409 nothing_to_plan"
-    expect town.stops(town.city.send_shift(town.blue, "south", town.began, town.began + 8h))
+    expect refusal(town.tonight(town.city.blue)) == "409 nothing_to_plan"
+    expect town.stops(town.city.send_shift(town.city.blue, "south", town.began, town.began + 8h))
       == ["L1"]
   })
 }
@@ -165,22 +157,22 @@ test "a refused plan moves nothing, and a crew can take a job over from its own 
     Booked { l1, round: later, .. } = town.book_next_week()
     add_lamp("S1", "F2", "south")
     _ = town.city.report("S1")
-    expect counts(town.city.send_plan(town.blue, "south")) == (1, 0)
+    expect counts(town.city.send_plan(town.city.blue, "south")) == (1, 0)
 
-    expect refusal(town.tonight(town.blue)) == "409 crew_busy"
-    expect refusal(town.plan(town.green, 0h, 25h)) == "422 bad_shift"
+    expect refusal(town.tonight(town.city.blue)) == "409 crew_busy"
+    expect refusal(town.plan(town.city.green, 0h, 25h)) == "422 bad_shift"
     expect town.stops(later) == ["F1", "L1", "L2"]
     expect town.city.happenings("/tickets/{l1}") == ["reported", "planned"]
-    expect counts(town.tonight(town.red)) == (2, 2)
+    expect counts(town.tonight(town.city.red)) == (2, 2)
   })
 }
 
 test "stops that can't be taken over don't hide one behind them that can" {
   with_town(town => {
     for lamp in ["L1", "L2", "L3"] { _ = town.report_urgent(lamp) }
-    expect counts(town.tonight(town.green, max_stops: 2)) == (2, 0)
-    expect counts(town.plan(town.red, 144h, 152h)) == (1, 0)
-    expect town.stops(town.tonight(town.blue, max_stops: 1)) == ["L3"]
+    expect counts(town.tonight(town.city.green, max_stops: 2)) == (2, 0)
+    expect counts(town.plan(town.city.red, 144h, 152h)) == (1, 0)
+    expect town.stops(town.tonight(town.city.blue, max_stops: 1)) == ["L3"]
   })
 }
 
@@ -195,9 +187,9 @@ test "of two jobs that are due together the first reported goes first, whichever
     second = town.report_urgent("L2")
     expect town.deadline(second) == town.deadline(first)
 
-    expect counts(town.plan(town.red, 168h, 176h, max_stops: 1)) == (1, 0)
+    expect counts(town.plan(town.city.red, 168h, 176h, max_stops: 1)) == (1, 0)
     add_lamp("L1", "F2", "north")
-    expect town.stops(town.plan(town.blue, 144h, 152h, max_stops: 1)) == ["L1"]
+    expect town.stops(town.plan(town.city.blue, 144h, 152h, max_stops: 1)) == ["L1"]
   })
 }
 
@@ -208,10 +200,10 @@ test "a round that an earlier version saved gives up its jobs in the same way" {
   with_saved_data(old_files, () => {
     town = new_town()
     later = town.city.dispatcher.get("/rounds").text_at("items.0.id")
-    expect refusal(town.plan(town.blue, 0h, 25h)) == "422 bad_shift"
+    expect refusal(town.plan(town.city.blue, 0h, 25h)) == "422 bad_shift"
     expect town.city.stops(later) == ["F1", "L1", "L2"]
 
-    tonight = town.tonight(town.blue)
+    tonight = town.tonight(town.city.blue)
     expect counts(tonight) == (2, 2)
     kill()
     start([])
@@ -222,7 +214,7 @@ test "a round that an earlier version saved gives up its jobs in the same way" {
 test "of two rounds for tonight that are planned together, only one takes a job over" {
   with_town(town => {
     Booked { l1, round: later, .. } = town.book_next_week()
-    crews = [town.blue, town.green]
+    crews = [town.city.blue, town.city.green]
     replies = simulate(only: [], () => tasks.map_index(2, i => town.tonight(crews[i])))
     [won, lost] = replies.sorted_by(reply => reply.status()) else panic("there are two")
     expect counts(won) == (2, 2) and refusal(lost) == "409 nothing_to_plan"
@@ -235,7 +227,7 @@ test "whichever of two rounds is planned first, the job ends up on the earlier s
   with_town(town => {
     later = town.book_next_week().round
     (tonight, tomorrow) = simulate(only: [], () => {
-      tasks.all(() => town.tonight(town.blue), () => town.plan(town.green, 24h, 32h))
+      tasks.all(() => town.tonight(town.city.blue), () => town.plan(town.city.green, 24h, 32h))
     })
 
     expect town.stops(tonight) == ["F1", "L1"] and town.stops(later) == ["L2"]
@@ -250,8 +242,10 @@ test "whichever of two rounds is planned first, the job ends up on the earlier s
 test "a lamp that's repaired as it's taken over is either done or on the new round" {
   with_town(town => {
     l1 = town.book_next_week().l1
-    (repair, tonight) =
-      simulate(only: [], () => tasks.all(() => town.red.repair(l1), () => town.tonight(town.blue)))
+    (repair, tonight) = simulate(
+      only: [],
+      () => tasks.all(() => town.city.red.repair(l1), () => town.tonight(town.city.blue)),
+    )
 
     if repair.status() == 200 {
       expect town.stops(tonight) == ["F1"] and town.city.statuses([l1]) == ["awaiting_check"]
@@ -264,9 +258,9 @@ test "a lamp that's repaired as it's taken over is either done or on the new rou
 test "whatever fails, a new round and the jobs that it takes over are saved together" {
   with_town(town => {
     Booked { l1, round: later, .. } = town.book_next_week()
-    reply = simulate(() => town.tonight(town.blue))
+    reply = simulate(() => town.tonight(town.city.blue))
 
-    rounds = column(town.blue.get("/rounds"), "items", "id")
+    rounds = column(town.city.blue.get("/rounds"), "items", "id")
     is_saved = not rounds.is_empty()
     if reply.end is :status(201) { expect is_saved }
     expect town.city.happenings("/tickets/{l1}").has("taken_over") == is_saved
@@ -283,12 +277,12 @@ test "a crew that loses a job doesn't learn which crew or shift took it" {
   two_worlds.run(with_server, worlds => {
     town = new_town()
     Booked { f1, l1, l2, .. } = town.book_next_week()
-    outsiders = [town.red, town.city.clerk, town.city.inspector]
+    outsiders = [town.city.red, town.city.clerk, town.city.inspector]
     planned = worlds.secretly_either(
       owner: town.city.dispatcher.client,
       outsiders: outsiders.map(it => it.client),
-      () => town.tonight(town.blue),
-      () => town.plan(town.green, 24h, 30h),
+      () => town.tonight(town.city.blue),
+      () => town.plan(town.city.green, 24h, 30h),
     )
 
     expect counts(planned) == (2, 2)
@@ -298,9 +292,10 @@ test "a crew that loses a job doesn't learn which crew or shift took it" {
       expect_no_say(outsider, planned.text_at("id"), l1)
     }
 
-    expect town.red.repair(l2).status() == 200 and town.city.check(l2, is_lit: true).status() == 200
+    expect town.city.red.repair(l2).status() == 200
+      and town.city.check(l2, is_lit: true).status() == 200
     for ticket in [l1, l2] {
-      expect refusal(town.red.undo(ticket)) == "409 nothing_to_undo"
+      expect refusal(town.city.red.undo(ticket)) == "409 nothing_to_undo"
       for outsider in [town.city.clerk, town.city.inspector] {
         expect outsider.undo(ticket).status() == 403
       }

@@ -68,7 +68,7 @@ test "tickets are listed by area, then urgency, then deadline" {
 }
 
 test "paging misses a ticket that turns urgent between two pages, but a fresh list has it" {
-  with_streets((city, _, _) => {
+  with_streets(city => {
     for lamp in ["L1", "L2", "L3"] { _ = city.report(lamp) }
     first = city.clerk.get("/tickets?limit=2")
     expect column(first, "items", "lamp") == ["L1", "L2"]
