@@ -1,13 +1,13 @@
 import server/scenarios { kill, move_clock, start, wait }
 import ./city {
-  add_lamp, column, counts_added, hire_staff, refusal, saved_crew, set_clock, time_at,
-  with_saved_data, with_streets,
+  add_lamp, column, counts_added, hire_staff, refusal, saved_crew, set_clock, time_at, with_city,
+  with_saved_data,
 }
 
 with scenarios
 
 test "a round that a fault has emptied is filled with the feeder, and then with other lamps" {
-  with_streets(city => {
+  with_city(city => {
     tickets = List.filled_by(6, i => city.report("L{i + 1}"))
     round = city.send_plan(city.red, "north", max_stops: 4).text_at("id")
     fault = city.red.send_fault("F1").text_at("id")
@@ -23,7 +23,7 @@ test "a round that a fault has emptied is filled with the feeder, and then with 
 }
 
 test "filling passes over a job that the round handed back, even after a restart" {
-  with_streets(city => {
+  with_city(city => {
     (l1, _) = (city.send_report("L1", "urgent").text_at("id"), city.report("L2"))
     reds = city.plan(city.red, "north")
     expect city.red.hand_back("/tickets/{l1}", "Needs the lift").status() == 200
@@ -42,7 +42,7 @@ test "filling passes over a job that the round handed back, even after a restart
 }
 
 test "jobs that were handed back don't hide those behind them, and another round takes them" {
-  with_streets(city => {
+  with_city(city => {
     _ = city.report("L6")
     blues = city.plan(city.blue, "north")
     tickets = List.filled_by(5, i => city.report("L{i + 1}"))
@@ -60,7 +60,7 @@ test "jobs that were handed back don't hide those behind them, and another round
 }
 
 test "filling takes over the jobs that can't wait" {
-  with_streets(city => {
+  with_city(city => {
     _ = city.report("L1")
     tonight = city.plan(city.red, "north")
     (f2, l2) = (city.report_fault("F2"), city.send_report("L2", "urgent").text_at("id"))
@@ -78,7 +78,7 @@ test "filling takes over the jobs that can't wait" {
 }
 
 test "filling doesn't take over a job that the round handed back" {
-  with_streets(city => {
+  with_city(city => {
     (fault, ticket) = (city.report_fault("F1"), city.send_report("L4", "urgent").text_at("id"))
     tonight = city.plan(city.red, "north")
     for path in ["/faults/{fault}", "/tickets/{ticket}"] {
@@ -92,7 +92,7 @@ test "filling doesn't take over a job that the round handed back" {
 }
 
 test "a round is filled to 12 stops by default, and to between 1 and 100" {
-  with_streets(city => {
+  with_city(city => {
     for number in 1..=13 {
       add_lamp("M{number}", "F1", "north")
       _ = city.report("M{number}")
@@ -107,7 +107,7 @@ test "a round is filled to 12 stops by default, and to between 1 and 100" {
 }
 
 test "a round is only filled until its shift is over" {
-  with_streets(city => {
+  with_city(city => {
     (_, began) = (city.report("L1"), Clock.now().round_down(1s))
     round = city.send_shift(city.red, "north", began, began + 8h).text_at("id")
     _ = (city.report("L2"), city.report("L3"))
@@ -122,8 +122,8 @@ test "a round is only filled until its shift is over" {
   })
 }
 
-// The last version without these routes saved this in a scene. It has the lamps of `with_streets`,
-// and a round for tonight with L1 and L2. Its crew, Red, was given this token.
+// The last version without these routes saved this in a scene. It has lamps L1 to L6 in the
+// north, and a round for tonight with L1 and L2. Its crew, Red, was given this token.
 const old_files: [(Str, [u8])] = embed "../test/before_hand_back/"
 const old_token = "72af42e7204a6e55173d92d57e0e1297"
 

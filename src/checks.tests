@@ -4,10 +4,10 @@ import ./city { refusal, with_city, City }
 
 with scenarios
 
-// Reports lamp A1, and takes its ticket through a feeder fault.
+// Reports lamp L1, and takes its ticket through a feeder fault.
 fn awaiting_check(city: City) -> Text {
-  id = city.report("A1")
-  expect city.dispatcher.restore(city.report_fault("A")).status() == 200
+  id = city.report("L1")
+  expect city.dispatcher.restore(city.report_fault("F1")).status() == 200
   id
 }
 
@@ -19,10 +19,10 @@ test "a lamp that's lit closes its ticket, and the next report opens a new one" 
 
     move_clock(day * 30)
     expect city.ticket(id).json_at("is_overdue") == "false"
-    expect city.send_report("A1", "routine").status() == 201
-    expect city.dispatcher.restore(city.report_fault("A")).status() == 200
+    expect city.send_report("L1", "routine").status() == 201
+    expect city.dispatcher.restore(city.report_fault("F1")).status() == 200
     expect city.statuses([id]) == ["closed"]
-    expect city.clerk.get("/lamps/A1/tickets").text_at("items.1.id") == id
+    expect city.clerk.get("/lamps/L1/tickets").text_at("items.1.id") == id
   })
 }
 
@@ -42,17 +42,17 @@ test "a lamp that's still dark reopens with its original deadline, even one that
 test "a report joins a ticket that's awaiting a check, and leaves it to the inspector" {
   with_city(city => {
     id = awaiting_check(city)
-    expect city.report("A1") == id and city.statuses([id]) == ["awaiting_check"]
+    expect city.report("L1") == id and city.statuses([id]) == ["awaiting_check"]
   })
 }
 
 test "a lamp can't be checked before it's repaired, or while its feeder is down" {
   with_city(city => {
     is_lit = each(true, false)
-    expect refusal(city.check(city.report("B1"), is_lit)) == "409 not_repaired"
+    expect refusal(city.check(city.report("L4"), is_lit)) == "409 not_repaired"
 
     id = awaiting_check(city)
-    _ = city.report_fault("A")
+    _ = city.report_fault("F1")
     expect refusal(city.check(id, is_lit)) == "409 feeder_down"
   })
 }

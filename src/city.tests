@@ -102,17 +102,6 @@ pub data City {
   green: Worker,
 }
 
-// Sets up a city whose lamps are named after their feeders. A1, A2 and B1 are in the north, and C1
-// is in the south.
-pub fn new_city() -> City {
-  for (feeder, area, lamps) in [("A", "north", 2), ("B", "north", 1), ("C", "south", 1)] {
-    add_feeder(feeder, area)
-    for number in 1..=lamps { add_lamp("{feeder}{number}", feeder, area) }
-  }
-
-  hire_staff()
-}
-
 // A scene tells its clients apart by name, so a second set of staff needs a prefix.
 pub fn hire_staff(prefix: Str = "") -> City {
   City {
@@ -125,21 +114,20 @@ pub fn hire_staff(prefix: Str = "") -> City {
   }
 }
 
-pub fn with_city(scene: fn(City)) { with_server(() => scene(new_city())) }
+// Lamps L1 to L6 are in the north, and S1 and S2 in the south. F1 supplies both areas.
+pub fn new_city() -> City {
+  for (feeder, area) in [("F1", "north"), ("F2", "north"), ("F3", "north"), ("F4", "south")] {
+    add_feeder(feeder, area)
+  }
 
-// A larger city, in which feeder F1 supplies L1 to L3 and S1, and F2 supplies L4 to L6. Only S1 is
-// in the south.
-pub fn with_streets(scene: fn(City)) {
-  with_server(() => {
-    for feeder in ["F1", "F2"] { add_feeder(feeder, "north") }
-    for number in 1..=6 {
-      add_lamp("L{number}", if number <= 3 { "F1" } else { "F2" }, "north")
-    }
-
-    add_lamp("S1", "F1", "south")
-    scene(hire_staff())
-  })
+  for lamp in ["L1", "L2", "L3"] { add_lamp(lamp, "F1", "north") }
+  for lamp in ["L4", "L5", "L6"] { add_lamp(lamp, "F2", "north") }
+  add_lamp("S1", "F1", "south")
+  add_lamp("S2", "F4", "south")
+  hire_staff()
 }
+
+pub fn with_city(scene: fn(City)) { with_server(() => scene(new_city())) }
 
 // Returns one field of each item in a reply's list.
 pub fn column(reply: Reply, list: Str, field: Str) -> List<Text> {

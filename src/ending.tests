@@ -5,9 +5,9 @@ with scenarios
 
 test "ending a round reopens the stops that it didn't make, and no others" {
   with_city(city => {
-    (repaired, missed, held) = (city.report("A1"), city.report("A2"), city.report("B1"))
-    (round, elsewhere) = (city.plan(city.red, "north"), city.report("C1"))
-    _ = (city.plan(city.blue, "south"), city.red.repair(repaired), city.report_fault("B"))
+    (repaired, missed, held) = (city.report("L1"), city.report("L2"), city.report("L4"))
+    (round, elsewhere) = (city.plan(city.red, "north"), city.report("S2"))
+    _ = (city.plan(city.blue, "south"), city.red.repair(repaired), city.report_fault("F2"))
 
     expect city.end(round).status() == 204
     expect city.statuses([repaired, missed, held, elsewhere])
@@ -15,17 +15,17 @@ test "ending a round reopens the stops that it didn't make, and no others" {
     expect city.stops(round) == [] and refusal(city.end(round)) == "409 round_ended"
     expect column(city.red.get("/rounds?status=ended"), "items", "id") == [round]
     expect refusal(city.red.repair(missed)) == "403 not_your_round"
-    expect city.stops(city.plan(city.red, "north")) == ["B", "A2"]
+    expect city.stops(city.plan(city.red, "north")) == ["F2", "L2"]
   })
 }
 
 test "a round ends by itself an hour after its shift" {
   with_city(city => {
-    (ticket, fault) = (city.report("A1"), city.report_fault("B"))
+    (ticket, fault) = (city.report("L1"), city.report_fault("F2"))
     round = city.plan(city.red, "north")
     move_clock(8h + 59m)
     wait(5s)
-    expect city.stops(round) == ["B", "A1"]
+    expect city.stops(round) == ["F2", "L1"]
 
     move_clock(1m)
     wait(5s)
@@ -37,7 +37,7 @@ test "a round ends by itself an hour after its shift" {
 // The time of a change is in whole milliseconds, but a shift's needn't be.
 test "a round whose shift ends between two milliseconds still ends on time" {
   with_city(city => {
-    (ticket, now) = (city.report("A1"), Clock.now().round_down(1s))
+    (ticket, now) = (city.report("L1"), Clock.now().round_down(1s))
     ends = "{now + 1m}".replace(".000Z", ".000{each("001", "999")}Z")
     expect ends != "{now + 1m}"
     plan = body([("crew", city.red.id), ("area", "north"), ("starts", "{now}"), ("ends", ends)])
@@ -49,7 +49,7 @@ test "a round whose shift ends between two milliseconds still ends on time" {
 
 test "a round ends even if the server was down when its shift did" {
   with_city(city => {
-    (ticket, _) = (city.report("A1"), city.plan(city.red, "north"))
+    (ticket, _) = (city.report("L1"), city.plan(city.red, "north"))
     kill()
     move_clock(day)
     start([])
@@ -60,7 +60,7 @@ test "a round ends even if the server was down when its shift did" {
 
 test "removing a crew ends all of its rounds" {
   with_city(city => {
-    tickets = [city.report("A1"), city.report("C1")]
+    tickets = [city.report("L1"), city.report("S2")]
     _ = city.plan(city.red, "north")
     _ = city.send_shift(city.red, "south", Clock.now() + day, Clock.now() + day + 8h)
     expect city.statuses(tickets) == ["planned", "planned"]

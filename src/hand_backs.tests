@@ -1,10 +1,10 @@
 import server/scenarios { move_clock, wait }
-import ./city { column, refusal, with_streets }
+import ./city { column, refusal, with_city }
 
 with scenarios
 
 test "a crew hands a lamp back with a note, and it's open with its old deadline" {
-  with_streets(city => {
+  with_city(city => {
     reported = city.send_report("L1", "urgent")
     (l1, _) = (reported.text_at("id"), city.report("L2"))
     (path, round) = ("/tickets/{l1}", city.plan(city.red, "north"))
@@ -27,7 +27,7 @@ test "a crew hands a lamp back with a note, and it's open with its old deadline"
 }
 
 test "a fault that's handed back still holds its lamps, and its round stays active" {
-  with_streets(city => {
+  with_city(city => {
     (fault, l1) = (city.report_fault("F1"), city.report("L1"))
     (path, round) = ("/faults/{fault}", city.plan(city.red, "north"))
     expect city.round(round).json_at("feeder_stops.0.hand_back_note") == "null"
@@ -46,7 +46,7 @@ test "a fault that's handed back still holds its lamps, and its round stays acti
 }
 
 test "a job that's handed back keeps its place in the queue, and the next crew sees the last note" {
-  with_streets(city => {
+  with_city(city => {
     (l1, _) = (city.report("L1"), city.send_plan(city.red, "north"))
     _ = city.report("L2")
     expect city.dispatcher.hand_back("/tickets/{l1}", "Needs the lift").status() == 200
@@ -61,7 +61,7 @@ test "a job that's handed back keeps its place in the queue, and the next crew s
 }
 
 test "a note stays on a closed ticket, and the lamp's next ticket has none" {
-  with_streets(city => {
+  with_city(city => {
     (l1, _) = (city.report("L1"), city.plan(city.red, "north"))
     _ = (city.red.hand_back("/tickets/{l1}", "Needs the lift"), city.plan(city.blue, "north"))
     expect city.blue.repair(l1).status() == 200
@@ -71,7 +71,7 @@ test "a note stays on a closed ticket, and the lamp's next ticket has none" {
 }
 
 test "a hand-back needs a note of up to 1,000 characters that isn't blank" {
-  with_streets(city => {
+  with_city(city => {
     path = each("/tickets/{city.report("L4")}", "/faults/{city.report_fault("F1")}")
     _ = city.plan(city.red, "north")
     for sent in [`{}`, `{"note":null}`] {
@@ -87,7 +87,7 @@ test "a hand-back needs a note of up to 1,000 characters that isn't blank" {
 }
 
 test "a job that isn't planned can't be handed back, whoever asks" {
-  with_streets(city => {
+  with_city(city => {
     (held, repaired, closed) = (city.report("L1"), city.report("L4"), city.report("L5"))
     _ = (city.plan(city.red, "north"), city.red.repair(repaired), city.red.repair(closed))
     _ = (city.check(closed, is_lit: true), city.dispatcher.restore(city.report_fault("F2")))
@@ -113,7 +113,7 @@ test "a job that isn't planned can't be handed back, whoever asks" {
 }
 
 test "a crew can hand back in the hour after its shift, and no later" {
-  with_streets(city => {
+  with_city(city => {
     (l1, l2, _) = (city.report("L1"), city.report("L2"), city.plan(city.red, "north"))
     move_clock(8h + 59m)
     expect city.red.hand_back("/tickets/{l1}", "Out of time").status() == 200

@@ -1,14 +1,14 @@
 import server/scenarios { Reply }
-import ./city { admin, body, column, hire, with_city, with_streets }
+import ./city { admin, body, column, hire, with_city }
 
 with scenarios
 
 test "a ticket's history has each report, with its note and who made it" {
   with_city(city => {
-    id = city.report("A1")
-    _ = city.report("A2")
+    id = city.report("L1")
+    _ = city.report("L2")
     cal = hire("Cal", "clerk")
-    _ = cal.post("/tickets", body([("lamp", "A1"), ("note", "By the school")]))
+    _ = cal.post("/tickets", body([("lamp", "L1"), ("note", "By the school")]))
     expect admin().delete("/people/{cal.id}").status() == 204
 
     history = city.red.get("/tickets/{id}/history")
@@ -32,7 +32,7 @@ fn events_in(history: Reply) -> List<(Text, Text, Text)> {
 }
 
 test "a step that follows from someone's request is recorded in their name, without their note" {
-  with_streets(city => {
+  with_city(city => {
     ticket = city.report("L1")
     fault = city.clerk.post("/faults", `{"feeder":"F1","note":"Cabinet open"}`).text_at("id")
     expect city.dispatcher.post("/faults/{fault}/restore", `{"note":"New fuse"}`).status() == 200
@@ -57,7 +57,7 @@ test "a step that follows from someone's request is recorded in their name, with
 test "a note has at most 1,000 characters" {
   with_city(city => {
     for (size, status) in [(1_001, 400), (1_000, 201)] {
-      report = body([("lamp", "A1"), ("note", "é".repeat(size))])
+      report = body([("lamp", "L1"), ("note", "é".repeat(size))])
       expect city.clerk.post("/tickets", report).status() == status
     }
   })

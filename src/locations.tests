@@ -1,7 +1,7 @@
 // Where a job is shown to be, once its lamp or its feeder has moved.
 
 import server/scenarios { Reply, kill, start }
-import ./city { hire_staff, put_feeder, put_lamp, with_saved_data, with_streets }
+import ./city { hire_staff, put_feeder, put_lamp, with_city, with_saved_data }
 
 with scenarios
 
@@ -11,7 +11,7 @@ fn place_in(reply: Reply, at: Str = "") -> List<Text> {
 }
 
 test "a closed ticket keeps the location that it had when it closed" {
-  with_streets(city => {
+  with_city(city => {
     put_lamp("L1", "F1", "north", "12 Elm St")
     id = city.report("L1")
     _ = city.plan(city.red, "north")
@@ -36,7 +36,7 @@ test "a closed ticket keeps the location that it had when it closed" {
 }
 
 test "a restored fault keeps the location that it had when it was restored" {
-  with_streets(city => {
+  with_city(city => {
     put_feeder("F1", "north", "Cabinet on Elm St")
     id = city.report_fault("F1")
     expect city.dispatcher.restore(id).status() == 200

@@ -17,13 +17,13 @@ test "each route takes exactly the roles that it's for" {
       ("POST /people", `{"name":"Cy","role":"clerk"}`, "admin"),
       ("DELETE /people/x", "", "admin"),
       ("GET /feeders", "", everyone),
-      ("GET /feeders/A", "", everyone),
-      ("GET /feeders/A/lamps", "", everyone),
-      ("PUT /feeders/A", `{"area":"north","location":"x"}`, "admin"),
-      ("GET /lamps/A1", "", everyone),
-      ("GET /lamps/A1/tickets", "", everyone),
-      ("PUT /lamps/A1", `{"feeder":"A","area":"north","location":"x"}`, "admin"),
-      ("POST /tickets", `{"lamp":"A1"}`, "clerk"),
+      ("GET /feeders/F1", "", everyone),
+      ("GET /feeders/F1/lamps", "", everyone),
+      ("PUT /feeders/F1", `{"area":"north","location":"x"}`, "admin"),
+      ("GET /lamps/L1", "", everyone),
+      ("GET /lamps/L1/tickets", "", everyone),
+      ("PUT /lamps/L1", `{"feeder":"F1","area":"north","location":"x"}`, "admin"),
+      ("POST /tickets", `{"lamp":"L1"}`, "clerk"),
       ("GET /tickets", "", everyone),
       ("GET /tickets/x", "", everyone),
       ("GET /tickets/x/history", "", everyone),
@@ -31,7 +31,7 @@ test "each route takes exactly the roles that it's for" {
       ("POST /tickets/x/undo_repair", `{}`, "dispatcher crew"),
       ("POST /tickets/x/hand_back", `{"note":"x"}`, "dispatcher crew"),
       ("POST /tickets/x/check", `{"is_lit":true}`, "inspector"),
-      ("POST /faults", `{"feeder":"A"}`, "clerk dispatcher"),  // No crew has a lamp on A.
+      ("POST /faults", `{"feeder":"F1"}`, "clerk dispatcher"),  // No crew has a lamp on F1.
       ("POST /faults", `{"feeder":"x"}`, "clerk dispatcher crew"),
       ("GET /faults", "", everyone),
       ("GET /faults/x", "", everyone),
@@ -66,9 +66,9 @@ test "each route takes exactly the roles that it's for" {
 
 test "whatever fails, a fault and the holding of its tickets are saved together" {
   with_city(city => {
-    tickets = [city.report("A1"), city.report("A2")]
+    tickets = [city.report("L1"), city.report("L2")]
     round = city.plan(city.red, "north")
-    reply = simulate(() => city.clerk.with_key().send_fault("A"))
+    reply = simulate(() => city.clerk.with_key().send_fault("F1"))
 
     is_saved = city.clerk.get("/faults").int_at("items.size") == 1
     if reply.end is :status(201) { expect is_saved }
@@ -76,14 +76,14 @@ test "whatever fails, a fault and the holding of its tickets are saved together"
     expect city.stops(round).is_empty() == is_saved
 
     // A clerk who got no reply tries again.
-    expect city.clerk.with_key().send_fault("A").int_at("reports") == 1
+    expect city.clerk.with_key().send_fault("F1").int_at("reports") == 1
     expect city.stops(round).is_empty()
   })
 }
 
 test "whatever fails, a restoration and the release of its tickets are saved together" {
   with_city(city => {
-    (ticket, fault) = (city.report("A1"), city.report_fault("A"))
+    (ticket, fault) = (city.report("L1"), city.report_fault("F1"))
     reply = simulate(() => city.dispatcher.restore(fault))
 
     is_saved = city.fault(fault).text_at("status") == "restored"
@@ -94,7 +94,7 @@ test "whatever fails, a restoration and the release of its tickets are saved tog
 
 test "whatever fails, a crew's removal and the return of its stops are saved together" {
   with_city(city => {
-    (ticket, fault) = (city.report("A1"), city.report_fault("B"))
+    (ticket, fault) = (city.report("L1"), city.report_fault("F2"))
     round = city.plan(city.red, "north")
     reply = simulate(() => admin().delete("/people/{city.red.id}"))
 
@@ -108,7 +108,7 @@ test "whatever fails, a crew's removal and the return of its stops are saved tog
 
 test "a repair that races the end of its round is either kept or refused" {
   with_city(city => {
-    ticket = city.report("A1")
+    ticket = city.report("L1")
     round = city.plan(city.red, "north")
     (repair, end) =
       simulate(only: [], () => tasks.all(() => city.red.repair(ticket), () => city.end(round)))
@@ -121,7 +121,7 @@ test "a repair that races the end of its round is either kept or refused" {
 test "a lamp that's reported as its feeder goes down ends up held" {
   with_city(city => {
     (ticket, _) =
-      simulate(only: [], () => tasks.all(() => city.report("A1"), () => city.report_fault("A")))
+      simulate(only: [], () => tasks.all(() => city.report("L1"), () => city.report_fault("F1")))
     expect city.statuses([ticket]) == ["held"]
   })
 }

@@ -5,8 +5,8 @@ import json
 import random
 import server/scenarios { Reply, day, kill, move_clock, start, wait }
 import ./city {
-  add_lamp, admin, column, counts_added, hire, put_feeder, put_lamp, refusal, time_at, with_city,
-  City, Worker,
+  add_feeder, add_lamp, admin, column, counts_added, hire, hire_staff, put_feeder, put_lamp,
+  refusal, time_at, with_server, City, Worker,
 }
 
 with scenarios
@@ -572,7 +572,7 @@ fn draw_step(edit rng: random.Rng) -> Step {
   }
 }
 
-// Registers the model's lamps. Feeders A and B each supply both areas.
+// Registers the model's feeders and lamps. Feeders A and B each supply both areas.
 fn new_model(city: City) -> Model {
   places: List<Place> = [
     Place { feeder: :a, area: :north },
@@ -583,17 +583,20 @@ fn new_model(city: City) -> Model {
     Place { feeder: :c, area: :south },
   ]
 
+  model = Model { workers: [city.red, city.blue], places }
+  for at, area in model.feeder_areas { add_feeder(Feeder.all[at].code, area.name) }
   for at, place in places {
     add_lamp(Lamp.all[at].code, place.feeder.code, place.area.name)
   }
 
-  Model { workers: [city.red, city.blue], places }
+  model
 }
 
 // Each run is long, since short ones seldom leave a round with more jobs than it has room for.
 test "the server agrees with a plain model" (seed: u32) {
   set_time_limit(5m)
-  with_city(city => {
+  with_server(() => {
+    city = hire_staff()
     var model = new_model(city), rng = random.new(seed)
     for _ in 0..300 {
       model.pass(1m)

@@ -1,5 +1,5 @@
 import server/scenarios { checkpoint, kill, start }
-import ./city { add_feeder, add_lamp, counts_added, refusal, with_streets }
+import ./city { add_feeder, add_lamp, counts_added, refusal, with_city }
 
 with scenarios
 
@@ -10,7 +10,7 @@ fn refusal_of(job: Str, reply: scenarios.Reply) -> Text {
 }
 
 test "a round is given a job that it handed back if it's named, and its stop has the last note" {
-  with_streets(city => {
+  with_city(city => {
     l1 = city.send_report("L1", "urgent").text_at("id")
     reds = city.plan(city.red, "north")
     _ = (city.red.hand_back("/tickets/{l1}", "Needs the lift"), city.plan(city.blue, "north"))
@@ -28,7 +28,7 @@ test "a round is given a job that it handed back if it's named, and its stop has
 }
 
 test "a lamp that can wait isn't taken over by name, but can be handed back and then named" {
-  with_streets(city => {
+  with_city(city => {
     (_, tonight) = (city.report("L1"), city.plan(city.red, "north"))
     (_, _, l3) = (city.report_fault("F2"), city.send_report("L2", "urgent"), city.report("L3"))
     later = city.plan_next_week(city.blue)
@@ -42,7 +42,7 @@ test "a lamp that can wait isn't taken over by name, but can be handed back and 
 }
 
 test "a fault that a round handed back is taken over by name, and its crew can then restore it" {
-  with_streets(city => {
+  with_city(city => {
     (fault, _) = (city.report_fault("F1"), city.report("L1"))
     tonight = city.plan(city.red, "north")
     expect city.red.hand_back("/faults/{fault}", "No key").status() == 200
@@ -57,7 +57,7 @@ test "a fault that a round handed back is taken over by name, and its crew can t
 }
 
 test "an urgent lamp is only taken over by name from a shift that starts after the round's" {
-  with_streets(city => {
+  with_city(city => {
     (_, now) = (city.report("L1"), Clock.now())
     tonight = city.send_shift(city.red, "north", now, now + 8h).text_at("id")
     (l2, starts) = (city.send_report("L2", "urgent").text_at("id"), each(8h - 1ms, 8h))
@@ -73,7 +73,7 @@ test "an urgent lamp is only taken over by name from a shift that starts after t
 }
 
 test "naming adds all of the jobs or none, and no others" {
-  with_streets(city => {
+  with_city(city => {
     (l1, round) = (city.report("L1"), city.plan(city.red, "north"))
     l2 = city.send_report("L2", "urgent").text_at("id")
     (l3, l4, s1) = (city.report("L3"), city.report("L4"), city.report("S1"))
@@ -92,7 +92,7 @@ test "naming adds all of the jobs or none, and no others" {
 }
 
 test "a job's status is looked at before its area, and its area before its round" {
-  with_streets(city => {
+  with_city(city => {
     (l1, l2, l3) = (city.report("L1"), city.report("L2"), city.report("L3"))
     (l4, restored) = (city.report("L4"), city.report_fault("F2"))
     _ = (
@@ -118,7 +118,7 @@ test "a job's status is looked at before its area, and its area before its round
 }
 
 test "a job that's already on the round is skipped, even if it has left the area" {
-  with_streets(city => {
+  with_city(city => {
     (ticket, fault) = (city.report("L1"), city.report_fault("F2"))
     round = city.plan(city.red, "north")
     add_lamp("L1", "F1", "south")
@@ -129,7 +129,7 @@ test "a job that's already on the round is skipped, even if it has left the area
 }
 
 test "naming doesn't take a round over 100 stops still to make" {
-  with_streets(city => {
+  with_city(city => {
     tickets = List.filled_by(101, number => {
       add_lamp("M{number}", "F1", "north")
       city.report("M{number}")
@@ -149,7 +149,7 @@ test "naming doesn't take a round over 100 stops still to make" {
 }
 
 test "any text can be named, and isn't logged, but an ended round is refused first" {
-  with_streets(city => {
+  with_city(city => {
     (_, round) = (city.report("L1"), city.plan(city.red, "north"))
     since = checkpoint()
     for job in ["", "a \"quoted\"\nsecret", "x".repeat(60_000), round] {

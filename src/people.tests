@@ -80,7 +80,7 @@ test "a request that's under way as its token is revoked saves nothing afterward
     cal = hire("Cal", "clerk")
     (report, removal) = simulate(only: [], () => {
       tasks.all(
-        () => cal.post("/tickets", `{"lamp":"A1"}`),
+        () => cal.post("/tickets", `{"lamp":"L1"}`),
         () => admin().delete("/people/{cal.id}"),
       )
     })

@@ -6,10 +6,10 @@ with scenarios
 
 test "a round takes its area's feeders, then urgent lamps, then the earliest deadlines" {
   with_city(city => {
-    (elsewhere, oldest) = (city.report("C1"), city.report("A2"))
+    (elsewhere, oldest) = (city.report("S2"), city.report("L2"))
     move_clock(day * 30)
-    urgent = city.send_report("A1", "urgent").text_at("id")
-    (held, fault) = (city.report("B1"), city.report_fault("B"))
+    urgent = city.send_report("L1", "urgent").text_at("id")
+    (held, fault) = (city.report("L4"), city.report_fault("F2"))
 
     size = each(1..=4)
     planned = city.send_plan(city.red, "north", max_stops: size)
@@ -24,9 +24,9 @@ test "a round takes its area's feeders, then urgent lamps, then the earliest dea
 test "of two urgent lamps, or two routine ones, the one that's due sooner goes first" {
   with_city(city => {
     urgency = each("urgent", "routine")
-    sooner = city.send_report("A2", urgency).text_at("id")
+    sooner = city.send_report("L2", urgency).text_at("id")
     move_clock(1h)
-    later = city.send_report("A1", urgency).text_at("id")
+    later = city.send_report("L1", urgency).text_at("id")
     expect city.send_plan(city.red, "north", max_stops: 1).status() == 201
     expect city.statuses([sooner, later]) == ["planned", "open"]
   })
@@ -34,7 +34,7 @@ test "of two urgent lamps, or two routine ones, the one that's due sooner goes f
 
 test "two rounds that are planned together don't share a stop" {
   with_city(city => {
-    _ = city.report("A1")
+    _ = city.report("L1")
     crews = [city.red, city.blue]
     replies = simulate(only: [], () => tasks.map_index(2, i => city.send_plan(crews[i], "north")))
     expect replies.map(reply => reply.status()).sorted() == [201, 409]
@@ -44,7 +44,7 @@ test "two rounds that are planned together don't share a stop" {
 
 test "a crew has one round at a time" {
   with_city(city => {
-    _ = (city.report("A1"), city.report("C1"))
+    _ = (city.report("L1"), city.report("S2"))
     now = Clock.now()
     expect city.send_shift(city.red, "north", now, now + 8h).status() == 201
     expect refusal(city.send_shift(city.red, "south", now + 7h, now + 9h)) == "409 crew_busy"
@@ -56,8 +56,8 @@ test "a crew has at most 50 active rounds, and one that ends makes room for anot
   with_city(city => {
     now = Clock.now()
     for hour in 0..=50 {
-      add_lamp("L{hour}", "A", "north")
-      _ = city.report("L{hour}")
+      add_lamp("M{hour}", "F1", "north")
+      _ = city.report("M{hour}")
     }
 
     rounds = List.filled_by(50, hour => {
@@ -74,7 +74,7 @@ test "a crew has at most 50 active rounds, and one that ends makes room for anot
 
 test "of two rounds that are planned together for one crew, only one is booked" {
   with_city(city => {
-    _ = (city.report("A1"), city.report("C1"))
+    _ = (city.report("L1"), city.report("S2"))
     areas = ["north", "south"]
     replies = simulate(only: [], () => tasks.map_index(2, i => city.send_plan(city.red, areas[i])))
     expect replies.map(reply => reply.status()).sorted() == [201, 409]
@@ -84,7 +84,7 @@ test "of two rounds that are planned together for one crew, only one is booked" 
 
 test "a crew that's removed as its round is planned is left with no stops" {
   with_city(city => {
-    ticket = city.report("A1")
+    ticket = city.report("L1")
     (planned, removed) = simulate(only: [], () => {
       tasks.all(
         () => city.send_plan(city.red, "north"),
@@ -102,14 +102,14 @@ test "a crew that's removed as its round is planned is left with no stops" {
 test "a shift may be under way, last a whole day, or start in a week" {
   with_city(city => {
     (starts, ends) = each((-23h, 1m), (0h, 24h), (168h, 192h))
-    (_, now) = (city.report("A1"), Clock.now().round_down(1ms))  // as the server reads the clock
+    (_, now) = (city.report("L1"), Clock.now().round_down(1ms))  // as the server reads the clock
     expect city.send_shift(city.red, "north", now + starts, now + ends).status() == 201
   })
 }
 
 test "a round needs a crew, a size and a real shift" {
   with_city(city => {
-    (ticket, now) = (city.report("A1"), Clock.now())
+    (ticket, now) = (city.report("L1"), Clock.now())
     for (starts, ends) in [(0h, 0h), (8h, 1h), (0h, 25h), (-9h, -1h), (169h, 170h)] {
       expect refusal(city.send_shift(city.red, "north", now + starts, now + ends))
         == "422 bad_shift"

@@ -1,5 +1,5 @@
 import server/scenarios
-import ./city { add_feeder, add_lamp, admin, body, hire, refusal, with_server, with_streets }
+import ./city { add_feeder, add_lamp, admin, body, hire, refusal, with_city, with_server }
 
 with scenarios
 
@@ -46,7 +46,7 @@ fn lamp_at(location: Str) -> Text {
 }
 
 test "a lamp's id has at most 64 letters, and their case matters" {
-  with_streets(city => {
+  with_city(city => {
     for (size, status) in [(64, 200), (65, 404)] {
       expect admin().put("/lamps/{"x".repeat(size)}", lamp_at("Elm St")).status() == status
     }
@@ -56,7 +56,7 @@ test "a lamp's id has at most 64 letters, and their case matters" {
 }
 
 test "a location has at most 200 characters, and isn't blank" {
-  with_streets(_ => {
+  with_city(_ => {
     longest = "é".repeat(200)
     expect admin().put("/lamps/L1", lamp_at(longest)).status() == 200
     for location in ["é".repeat(201), " "] {

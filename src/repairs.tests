@@ -2,14 +2,14 @@ import tasks
 import server/scenarios { day, kill, move_clock, start, wait }
 import ./city {
   add_lamp, admin, hire_staff, refusal, saved_crew, set_clock, time_at, with_city, with_saved_data,
-  with_streets, City,
+  City,
 }
 
 with scenarios
 
 test "a repair takes the stop off its round, and leaves the ticket for an inspector to close" {
   with_city(city => {
-    id = city.report("A1")
+    id = city.report("L1")
     round = city.plan(city.red, "north")
     repaired = city.red.post("/tickets/{id}/repair", `{"note":"New photocell"}`)
     expect repaired.text_at("status") == "awaiting_check" and city.stops(round) == []
@@ -22,18 +22,18 @@ test "a repair takes the stop off its round, and leaves the ticket for an inspec
 
 test "a lamp that a repair didn't light is planned again, ahead of newer ones" {
   with_city(city => {
-    (id, _) = (city.report("A2"), city.plan(city.red, "north"))
+    (id, _) = (city.report("L2"), city.plan(city.red, "north"))
     expect city.red.repair(id).status() == 200
     move_clock(day * 8)
-    _ = city.report("A1")
+    _ = city.report("L1")
     expect city.check(id, is_lit: false).json_at("is_overdue") == "true"
-    expect city.stops(city.plan(city.blue, "north")) == ["A2", "A1"]
+    expect city.stops(city.plan(city.blue, "north")) == ["L2", "L1"]
   })
 }
 
 test "a crew repairs only the lamps on its own rounds" {
   with_city(city => {
-    (planned, unplanned) = (city.report("A1"), city.report("C1"))
+    (planned, unplanned) = (city.report("L1"), city.report("S2"))
     _ = city.plan(city.red, "north")
     expect refusal(city.blue.repair(planned)) == "403 not_your_round"
     expect refusal(city.red.repair(unplanned)) == "403 not_your_round"
@@ -43,8 +43,8 @@ test "a crew repairs only the lamps on its own rounds" {
 
 test "a crew that reaches a withdrawn stop is told that its feeder is down" {
   with_city(city => {
-    (id, _) = (city.report("A1"), city.plan(city.red, "north"))
-    _ = city.report_fault("A")
+    (id, _) = (city.report("L1"), city.plan(city.red, "north"))
+    _ = city.report_fault("F1")
     expect refusal(city.red.repair(id)) == "409 feeder_down"
   })
 }
@@ -52,7 +52,7 @@ test "a crew that reaches a withdrawn stop is told that its feeder is down" {
 test "a crew restores only the feeders on its own rounds" {
   with_city(city => {
     (ticket, planned, unplanned) =
-      (city.report("A1"), city.report_fault("A"), city.report_fault("C"))
+      (city.report("L1"), city.report_fault("F1"), city.report_fault("F4"))
     round = city.plan(city.red, "north")
     expect refusal(city.blue.restore(planned)) == "403 not_your_round"
     expect refusal(city.red.restore(unplanned)) == "403 not_your_round"
@@ -65,7 +65,7 @@ test "a crew restores only the feeders on its own rounds" {
 data Shift { city: City, l1: Text, l2: Text, round: Text }
 
 fn with_shift(scene: fn(Shift)) {
-  with_streets(city => {
+  with_city(city => {
     (l1, l2) = (city.report("L1"), city.report("L2"))
     now = Clock.now().round_down(1ms)
     round = city.send_shift(city.red, "north", now, now + 8h).text_at("id")
@@ -220,7 +220,7 @@ test "a repair is only undone until its shift is over" {
 }
 
 test "a crew can record a repair, and undo it, six days before its shift" {
-  with_streets(city => {
+  with_city(city => {
     (l1, round) = (city.report("L1"), city.plan_next_week(city.red))
     repaired = city.red.repair(l1)
     expect repaired.status() == 200 and repaired.text_at("status") == "awaiting_check"
@@ -275,7 +275,7 @@ test "an undo can be a round's 100th stop, but not its 101st" {
 }
 
 test "an undo that's repeated with its key gets its first reply, though the lamp is held by then" {
-  with_streets(city => {
+  with_city(city => {
     (l1, round) = (city.report("L1"), city.plan(city.red, "north"))
     expect city.red.repair(l1).status() == 200
     keyed = city.red.with_key()

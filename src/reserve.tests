@@ -9,15 +9,15 @@ import ./ticket { Ticket }
 
 test "a write that only looks like an emergency doesn't get the reserve" with scenarios {
   with_city(city => {
-    (_, _, _) = (city.report("A1"), city.report("C1"), city.report_fault("B"))
-    fault = city.report_fault("A")
+    (_, _, _) = (city.report("L1"), city.report("S2"), city.report_fault("F2"))
+    fault = city.report_fault("F1")
     runtime.simulate_memory_shortage(true)
 
-    expect refusal(city.clerk.send_fault("A")) == "507 memory"
+    expect refusal(city.clerk.send_fault("F1")) == "507 memory"
     expect refusal(city.dispatcher.restore(fault)) == "507 memory"
 
-    // A1 is held already, A2 has no ticket, and C has power.
-    for (lamp, feeder) in [("A1", "A"), ("A1", "B"), ("A2", "B"), ("C1", "C")] {
+    // L1 is held already, L2 has no ticket, and F4 has power.
+    for (lamp, feeder) in [("L1", "F1"), ("L1", "F2"), ("L2", "F2"), ("S2", "F4")] {
       details = body([("feeder", feeder), ("area", "north"), ("location", "x")])
       expect refusal(admin().put("/lamps/{lamp}", details)) == "507 memory"
     }
@@ -27,30 +27,30 @@ test "a write that only looks like an emergency doesn't get the reserve" with sc
 test "when memory is short, a bad request or a repeat gets its usual answer" with scenarios {
   with_city(city => {
     keyed = city.clerk.with_key()
-    ticket = keyed.post("/tickets", `{"lamp":"A1"}`).text_at("id")
+    ticket = keyed.post("/tickets", `{"lamp":"L1"}`).text_at("id")
     round = city.plan(city.red, "north")
     runtime.simulate_memory_shortage(true)
 
-    expect keyed.post("/tickets", `{"lamp":"A1"}`).status() == 201
-    expect refusal(city.send_report("A1", "routine")) == "507 memory"
+    expect keyed.post("/tickets", `{"lamp":"L1"}`).status() == 201
+    expect refusal(city.send_report("L1", "routine")) == "507 memory"
     expect refusal(city.send_report("Z1", "routine")) == "422 unknown_lamp"
     expect refusal(city.blue.repair(ticket)) == "403 not_your_round"
     expect refusal(city.name(round, ["x"])) == "422 unknown_job"
 
     runtime.simulate_memory_shortage(false)
-    expect city.send_report("A1", "routine").int_at("reports") == 2
+    expect city.send_report("L1", "routine").int_at("reports") == 2
   })
 }
 
 test "a full disk refuses even an emergency, but the server stays up for reading" with scenarios {
   with_city(city => {
-    _ = city.report("A1")
+    _ = city.report("L1")
     round = city.plan(city.red, "north")
     set_disk_fault(:full)
-    expect city.end(round).status() == 507 and city.red.send_fault("A").status() == 507
-    expect anonymous().get("/healthz").status() == 200 and city.stops(round) == ["A1"]
+    expect city.end(round).status() == 507 and city.red.send_fault("F1").status() == 507
+    expect anonymous().get("/healthz").status() == 200 and city.stops(round) == ["L1"]
     set_disk_fault(:ok)
-    expect city.stops(round) == ["A1"]
+    expect city.stops(round) == ["L1"]
   })
 }
 

@@ -2,7 +2,7 @@
 
 import tasks
 import server/scenarios { Reply }
-import ./city { counts_added, refusal, with_streets, City }
+import ./city { counts_added, refusal, with_city, City }
 
 with scenarios
 
@@ -12,7 +12,7 @@ fn City.give(self, round: Str, job: Text, is_named: Bool) -> Reply {
 }
 
 test "whether a crew's report or a new stop arrives first, it isn't sent to the lamp" {
-  with_streets(city => {
+  with_city(city => {
     (_, round) = (city.report("L1"), city.plan(city.red, "north"))
     (l2, is_named) = (city.report("L2"), each(true, false))
     (fault, _) = simulate(only: [], () => {
@@ -25,7 +25,7 @@ test "whether a crew's report or a new stop arrives first, it isn't sent to the 
 }
 
 test "of two rounds that ask for a job together, only one is given it" {
-  with_streets(city => {
+  with_city(city => {
     (_, reds) = (city.report("L1"), city.plan(city.red, "north"))
     (_, blues) = (city.report("L2"), city.plan(city.blue, "north"))
     (l3, is_named) = (city.report("L3"), each(true, false))
@@ -39,7 +39,7 @@ test "of two rounds that ask for a job together, only one is given it" {
 }
 
 test "a round that's filled twice at once has no more stops than were asked for" {
-  with_streets(city => {
+  with_city(city => {
     (_, round) = (city.report("L1"), city.plan(city.red, "north"))
     for number in 2..=6 { _ = city.report("L{number}") }
     replies = simulate(only: [], () => tasks.map_index(2, _ => city.fill(round, max_stops: 3)))
@@ -49,7 +49,7 @@ test "a round that's filled twice at once has no more stops than were asked for"
 }
 
 test "a job that's added as its round ends is open afterwards" {
-  with_streets(city => {
+  with_city(city => {
     (_, round) = (city.report("L1"), city.plan(city.red, "north"))
     (l2, is_named) = (city.report("L2"), each(true, false))
     (added, ended) = simulate(only: [], () => {
@@ -62,7 +62,7 @@ test "a job that's added as its round ends is open afterwards" {
 }
 
 test "a job that's handed back as its round is filled doesn't return to it" {
-  with_streets(city => {
+  with_city(city => {
     (l1, round) = (city.report("L1"), city.plan(city.red, "north"))
     (handed, filled) = simulate(only: [], () => {
       tasks.all(() => city.red.hand_back("/tickets/{l1}", "x"), () => city.fill(round))
@@ -73,7 +73,7 @@ test "a job that's handed back as its round is filled doesn't return to it" {
 }
 
 test "a job that's handed back as it's taken over ends up on the earlier round" {
-  with_streets(city => {
+  with_city(city => {
     (_, tonight) = (city.report("L1"), city.plan(city.red, "north"))
     (fault, _) = (city.report_fault("F2"), city.plan_next_week(city.blue))
     (handed, filled) = simulate(only: [], () => {
@@ -90,7 +90,7 @@ test "a job that's handed back as it's taken over ends up on the earlier round" 
 }
 
 test "whatever fails, a hand-back is saved together with its note, and filling knows of it" {
-  with_streets(city => {
+  with_city(city => {
     (l1, round) = (city.report("L1"), city.plan(city.red, "north"))
     reply = simulate(() => city.red.hand_back("/tickets/{l1}", "x"))
 
@@ -103,7 +103,7 @@ test "whatever fails, a hand-back is saved together with its note, and filling k
 }
 
 test "whatever fails, a round is given all of the jobs or none" {
-  with_streets(city => {
+  with_city(city => {
     (_, tonight) = (city.report("L1"), city.plan(city.red, "north"))
     (fault, later) = (city.report_fault("F2"), city.plan_next_week(city.blue))
     (l2, is_named) = (city.report("L2"), each(true, false))
@@ -117,7 +117,7 @@ test "whatever fails, a round is given all of the jobs or none" {
 }
 
 test "a refused request doesn't use up its idempotency key, and one that's repeated is done once" {
-  with_streets(city => {
+  with_city(city => {
     (_, round) = (city.report("L1"), city.plan(city.red, "north"))
     (l4, fault) = (city.report("L4"), city.report_fault("F2"))
     keyed = City { ..city, dispatcher: city.dispatcher.with_key() }

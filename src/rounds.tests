@@ -2,31 +2,28 @@ import tasks
 import server/scenarios { day, move_clock }
 import server/two_worlds
 import ./city {
-  add_feeder, add_lamp, column, expect_no_say, new_city, refusal, time_at, with_city, with_server,
-  with_streets,
+  add_lamp, column, expect_no_say, new_city, refusal, time_at, with_city, with_server,
 }
 
 with scenarios
 
 test "a crew sees its stops in order, with where they are" {
   with_city(city => {
-    add_lamp("A3", "A", "north")
-    for lamp in ["A2", "A1"] {
+    for lamp in ["L2", "L1"] {
       _ = city.report(lamp)
       move_clock(1h)
     }
 
-    _ = (city.send_report("A3", "urgent"), city.report_fault("B"))
+    _ = (city.send_report("L3", "urgent"), city.report_fault("F2"))
     round = city.plan(city.red, "north")
     seen = city.red.get("/rounds/{round}")
-    expect column(seen, "feeder_stops", "location") == ["Cabinet B"]
-    expect column(seen, "lamp_stops", "location") == ["Pole A3", "Pole A2", "Pole A1"]
+    expect column(seen, "feeder_stops", "location") == ["Cabinet F2"]
+    expect column(seen, "lamp_stops", "location") == ["Pole L3", "Pole L2", "Pole L1"]
   })
 }
 
 test "each stop shows its own job's deadline, and a lamp that turns urgent moves up" {
-  with_streets(city => {
-    add_feeder("F3", "north")
+  with_city(city => {
     var reported_at = Map<Text, Moment>()
     for (place, urgency) in [("L1", "routine"), ("L2", "urgent"), ("L3", "routine")] {
       reported_at[place] = time_at(city.send_report(place, urgency), "reported_at")
@@ -61,7 +58,7 @@ test "each stop shows its own job's deadline, and a lamp that turns urgent moves
 
 test "a crew sees only its own rounds, and a dispatcher sees them all" {
   with_city(city => {
-    _ = (city.report("A1"), city.report("C1"))
+    _ = (city.report("L1"), city.report("S2"))
     (own, other) = (city.plan(city.red, "north"), city.plan(city.blue, "south"))
     expect column(city.red.get("/rounds"), "items", "id") == [own]
     expect column(city.dispatcher.get("/rounds"), "items", "id") == [other, own]
@@ -75,7 +72,7 @@ test "only a dispatcher and its own crew can learn whose a round is, or when its
   set_time_limit(5m)
   two_worlds.run(with_server, worlds => {
     city = new_city()
-    (ticket, now) = (city.report("A1"), Clock.now())
+    (ticket, now) = (city.report("L1"), Clock.now())
     outsiders = [city.blue, city.clerk, city.inspector]
     planned = worlds.secretly_either(
       owner: city.dispatcher.client,
@@ -97,37 +94,37 @@ test "only a dispatcher and its own crew can learn whose a round is, or when its
 
 test "a planned stop leaves its round when its feeder goes down, and the feeder becomes the job" {
   with_city(city => {
-    (ticket, _) = (city.report("A1"), city.report("B1"))
+    (ticket, _) = (city.report("L1"), city.report("L4"))
     round = city.plan(city.red, "north")
-    expect city.stops(round) == ["A1", "B1"]
+    expect city.stops(round) == ["L1", "L4"]
 
-    fault = city.report_fault("A")
-    expect city.stops(round) == ["B1"] and city.ticket(ticket).json_at("round") == "null"
+    fault = city.report_fault("F1")
+    expect city.stops(round) == ["L4"] and city.ticket(ticket).json_at("round") == "null"
     second = city.plan(city.blue, "north")
-    expect city.stops(second) == ["A"]
+    expect city.stops(second) == ["F1"]
 
     // The stop doesn't come back with the power, since the lamp may be lit now.
     expect city.dispatcher.restore(fault).status() == 200
-    expect city.stops(round) == ["B1"] and city.stops(second) == []
+    expect city.stops(round) == ["L4"] and city.stops(second) == []
   })
 }
 
 test "a planned stop leaves its round when its lamp is moved to a feeder that's down" {
   with_city(city => {
-    _ = (city.report("A1"), city.report_fault("C"))
+    _ = (city.report("L1"), city.report_fault("F4"))
     round = city.plan(city.red, "north")
-    add_lamp("A1", "C", "north")
+    add_lamp("L1", "F4", "north")
     expect city.stops(round) == []
   })
 }
 
 test "whether a fault or a plan arrives first, the crew isn't sent to the lamp" {
   with_city(city => {
-    ticket = city.report("A1")
+    ticket = city.report("L1")
     (round, _) = simulate(only: [], () => {
-      tasks.all(() => city.plan(city.red, "north"), () => city.report_fault("A"))
+      tasks.all(() => city.plan(city.red, "north"), () => city.report_fault("F1"))
     })
 
-    expect not city.stops(round).has("A1") and city.statuses([ticket]) == ["held"]
+    expect not city.stops(round).has("L1") and city.statuses([ticket]) == ["held"]
   })
 }
