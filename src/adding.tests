@@ -9,7 +9,7 @@ with scenarios
 test "a round that a fault has emptied is filled with the feeder, and then with other lamps" {
   with_city(city => {
     tickets = List.filled_by(6, i => city.report("L{i + 1}"))
-    round = city.send_plan(city.red, "north", max_stops: 4).text_at("id")
+    round = city.plan(city.red, "north", max_stops: 4)
     fault = city.red.send_fault("F1").text_at("id")
     expect counts_added(city.fill(round, max_stops: 3)) == (2, 0)
     expect city.stops(round) == ["F1", "L4", "L5"] and city.statuses(tickets[5..]) == ["open"]
@@ -24,7 +24,7 @@ test "a round that a fault has emptied is filled with the feeder, and then with 
 
 test "filling passes over a job that the round handed back, even after a restart" {
   with_city(city => {
-    (l1, _) = (city.send_report("L1", "urgent").text_at("id"), city.report("L2"))
+    (l1, _) = (city.report("L1", "urgent"), city.report("L2"))
     reds = city.plan(city.red, "north")
     expect city.red.hand_back("/tickets/{l1}", "Needs the lift").status() == 200
     _ = city.report("L3")
@@ -47,7 +47,7 @@ test "jobs that were handed back don't hide those behind them, and another round
     blues = city.plan(city.blue, "north")
     tickets = List.filled_by(5, i => city.report("L{i + 1}"))
     handed_back = each(1..=4)
-    reds = city.send_plan(city.red, "north", max_stops: handed_back).text_at("id")
+    reds = city.plan(city.red, "north", max_stops: handed_back)
     for id in tickets[..handed_back] {
       expect city.dispatcher.hand_back("/tickets/{id}", "x").status() == 200
     }
@@ -63,7 +63,7 @@ test "filling takes over the jobs that can't wait" {
   with_city(city => {
     _ = city.report("L1")
     tonight = city.plan(city.red, "north")
-    (f2, l2) = (city.report_fault("F2"), city.send_report("L2", "urgent").text_at("id"))
+    (f2, l2) = (city.report_fault("F2"), city.report("L2", "urgent"))
     _ = city.report("L3")
     later = city.plan_next_week(city.blue)
 
@@ -79,7 +79,7 @@ test "filling takes over the jobs that can't wait" {
 
 test "filling doesn't take over a job that the round handed back" {
   with_city(city => {
-    (fault, ticket) = (city.report_fault("F1"), city.send_report("L4", "urgent").text_at("id"))
+    (fault, ticket) = (city.report_fault("F1"), city.report("L4", "urgent"))
     tonight = city.plan(city.red, "north")
     for path in ["/faults/{fault}", "/tickets/{ticket}"] {
       expect city.red.hand_back(path, "Needs the lift").status() == 200
@@ -98,7 +98,7 @@ test "a round is filled to 12 stops by default, and to between 1 and 100" {
       _ = city.report("M{number}")
     }
 
-    round = city.send_plan(city.red, "north", max_stops: 1).text_at("id")
+    round = city.plan(city.red, "north", max_stops: 1)
     for size in [0, 101] { expect city.fill(round, size).status() == 400 }
     expect counts_added(city.dispatcher.post("/rounds/{round}/fill", `{}`)) == (11, 0)
     expect counts_added(city.fill(round, max_stops: 100)) == (1, 0)

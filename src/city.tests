@@ -142,8 +142,9 @@ pub fn City.send_report(self, lamp: Str, urgency: Str) -> Reply {
   @clerk.post("/tickets", body([("lamp", lamp), ("urgency", urgency)]))
 }
 
-// Returns the ticket's id.
-pub fn City.report(self, lamp: Str) -> Text { @send_report(lamp, "routine").text_at("id") }
+pub fn City.report(self, lamp: Str, urgency: Str = "routine") -> Text {
+  @send_report(lamp, urgency).text_at("id")
+}
 
 pub fn City.ticket(self, id: Str) -> Reply { @dispatcher.get("/tickets/{id}") }
 
@@ -165,7 +166,6 @@ pub fn City.happenings(self, path: Str) -> List<Text> {
   column(@dispatcher.get("{path}/history"), "items", "what")
 }
 
-// Returns the fault's id.
 pub fn City.report_fault(self, feeder: Str) -> Text { @clerk.send_fault(feeder).text_at("id") }
 
 pub fn City.fault(self, id: Str) -> Reply { @dispatcher.get("/faults/{id}") }
@@ -194,10 +194,11 @@ pub fn City.send_plan(self, crew: Worker, area: Str, max_stops: Int = 12) -> Rep
   @send_shift(crew, area, Clock.now(), Clock.now() + 8h, max_stops)
 }
 
-// Returns the round's id.
-pub fn City.plan(self, crew: Worker, area: Str) -> Text { @send_plan(crew, area).text_at("id") }
+pub fn City.plan(self, crew: Worker, area: Str, max_stops: Int = 12) -> Text {
+  @send_plan(crew, area, max_stops).text_at("id")
+}
 
-// The same, for a round in the north whose shift is hours 144 to 152.
+// Plans a round in the north whose shift is hours 144 to 152.
 pub fn City.plan_next_week(self, crew: Worker) -> Text {
   now = Clock.now()
   @send_shift(crew, "north", now + 144h, now + 152h).text_at("id")
@@ -230,6 +231,12 @@ pub fn expect_no_say(outsider: Worker, round: Str, ticket: Text) {
   ] {
     expect outsider.post(path, sent).status() == 403
   }
+}
+
+// Returns a new round's `stops_planned` and `taken_over`.
+pub fn counts_planned(reply: Reply) -> (Int, Int) {
+  expect reply.status() == 201
+  (reply.int_at("stops_planned"), reply.int_at("taken_over"))
 }
 
 // Returns a reply's `stops_added` and `taken_over`.

@@ -69,7 +69,7 @@ test "a fault follows its feeder to another area" {
 test "a crew reports the feeder of one of its stops, and the fault waits to be planned" {
   with_city(city => {
     tickets = List.filled_by(6, i => city.report("L{i + 1}"))
-    round = city.send_plan(city.red, "north", max_stops: 4).text_at("id")
+    round = city.plan(city.red, "north", max_stops: 4)
     expect refusal(city.blue.send_fault("F1")) == "403 not_your_round"
 
     fault = city.red.send_fault("F1")

@@ -11,7 +11,7 @@ fn refusal_of(job: Str, reply: scenarios.Reply) -> Text {
 
 test "a round is given a job that it handed back if it's named, and its stop has the last note" {
   with_city(city => {
-    l1 = city.send_report("L1", "urgent").text_at("id")
+    l1 = city.report("L1", "urgent")
     reds = city.plan(city.red, "north")
     _ = (city.red.hand_back("/tickets/{l1}", "Needs the lift"), city.plan(city.blue, "north"))
     expect city.blue.hand_back("/tickets/{l1}", "Road closed").status() == 200
@@ -60,7 +60,7 @@ test "an urgent lamp is only taken over by name from a shift that starts after t
   with_city(city => {
     (_, now) = (city.report("L1"), Clock.now())
     tonight = city.send_shift(city.red, "north", now, now + 8h).text_at("id")
-    (l2, starts) = (city.send_report("L2", "urgent").text_at("id"), each(8h - 1ms, 8h))
+    (l2, starts) = (city.report("L2", "urgent"), each(8h - 1ms, 8h))
     expect city.send_shift(city.blue, "north", now + starts, now + 16h).status() == 201
 
     reply = city.name(tonight, [l2])
@@ -75,7 +75,7 @@ test "an urgent lamp is only taken over by name from a shift that starts after t
 test "naming adds all of the jobs or none, and no others" {
   with_city(city => {
     (l1, round) = (city.report("L1"), city.plan(city.red, "north"))
-    l2 = city.send_report("L2", "urgent").text_at("id")
+    l2 = city.report("L2", "urgent")
     (l3, l4, s1) = (city.report("L3"), city.report("L4"), city.report("S1"))
     fault = city.report_fault("F2")
 
@@ -135,7 +135,7 @@ test "naming doesn't take a round over 100 stops still to make" {
       city.report("M{number}")
     })
 
-    round = city.send_plan(city.red, "north", max_stops: 99).text_at("id")
+    round = city.plan(city.red, "north", max_stops: 99)
     expect refusal(city.name(round, tickets[99..])) == "409 round_full"
     expect refusal(city.name(round, tickets[99..] + ["nope"])) == "422 unknown_job"
     expect city.name(round, tickets).status() == 400

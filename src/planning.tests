@@ -8,7 +8,7 @@ test "a round takes its area's feeders, then urgent lamps, then the earliest dea
   with_city(city => {
     (elsewhere, oldest) = (city.report("S2"), city.report("L2"))
     move_clock(day * 30)
-    urgent = city.send_report("L1", "urgent").text_at("id")
+    urgent = city.report("L1", "urgent")
     (held, fault) = (city.report("L4"), city.report_fault("F2"))
 
     size = each(1..=4)
@@ -24,9 +24,9 @@ test "a round takes its area's feeders, then urgent lamps, then the earliest dea
 test "of two urgent lamps, or two routine ones, the one that's due sooner goes first" {
   with_city(city => {
     urgency = each("urgent", "routine")
-    sooner = city.send_report("L2", urgency).text_at("id")
+    sooner = city.report("L2", urgency)
     move_clock(1h)
-    later = city.send_report("L1", urgency).text_at("id")
+    later = city.report("L1", urgency)
     expect city.send_plan(city.red, "north", max_stops: 1).status() == 201
     expect city.statuses([sooner, later]) == ["planned", "open"]
   })
