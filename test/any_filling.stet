@@ -8,8 +8,10 @@ import json
 import random
 import tasks
 import web
-import ./built { admin_token, check, client, full_round, hire, list, post, put, remove, start }
-import ./built { stop, try_get, try_post }
+import ./built {
+  admin_token, check, client, full_round, hire, in_parallel, list, post, put, remove, start, stop,
+  try_get, try_post,
+}
 import ./filling { is_saved, repeat_until_full, City }
 
 const callers = 16
@@ -40,14 +42,9 @@ fn new_city() -> City {
     check("a feeder is saved", put(admin, "/feeders/{code(feeder)}", place("x").finish()) == 200)
   }
 
-  _ = tasks.map_index(callers, first => {
-    for lamp in first..lamps by callers {
-      check(
-        "a lamp is saved",
-        put(admin, "/lamps/{code(lamp)}", lamp_on(lamp % feeders, "x")) == 200,
-      )
-      _ = post(clerk, "/tickets", json.object().put("lamp", code(lamp)).finish())
-    }
+  in_parallel(lamps, callers, lamp => {
+    check("a lamp is saved", put(admin, "/lamps/{code(lamp)}", lamp_on(lamp % feeders, "x")) == 200)
+    _ = post(clerk, "/tickets", json.object().put("lamp", code(lamp)).finish())
   })
 
   check("the filler is saved", put(admin, "/lamps/filler", lamp_on(feeders, "x")) == 200)

@@ -32,6 +32,8 @@ pub fn stop(server: exec.Child) {
   check("the server stops cleanly", exec.stop(server, :term, 10s) is :exited(0))
 }
 
+pub fn kill(server: exec.Child) { _ = exec.stop(server, :kill, 0s) }
+
 pub fn client(token: Str) -> web.Client {
   url = settings.url("URL") else panic("URL isn't set")
   web.Client { site: web.site(url), auth: web.bearer_from_secret(copy token, url) }
@@ -71,12 +73,10 @@ pub fn darken_street(admin: web.Client, clerk: web.Client, feeder: Str) {
   place = json.object().put("area", "north").put("location", "Elm St")
   check("a feeder is saved", put(admin, "/feeders/{feeder}", (copy place).finish()) == 200)
   details = place.put("feeder", feeder).finish()
-  _ = tasks.map_index(callers, first => {
-    for number in first..round_size by callers {
-      lamp = "{feeder}-{number}"
-      check("a lamp is saved", put(admin, "/lamps/{lamp}", details) == 200)
-      _ = post(clerk, "/tickets", json.object().put("lamp", lamp).finish())
-    }
+  in_parallel(round_size, callers, number => {
+    lamp = "{feeder}-{number}"
+    check("a lamp is saved", put(admin, "/lamps/{lamp}", details) == 200)
+    _ = post(clerk, "/tickets", json.object().put("lamp", lamp).finish())
   })
 }
 
@@ -87,7 +87,7 @@ pub fn full_round(crew: Str, area: Str, starts: Moment, length: Duration) -> Tex
 }
 
 // Fills a round to the largest size.
-pub fn fill(dispatcher: web.Client, round: Str) -> json.Tree {
+pub fn fill_round(dispatcher: web.Client, round: Str) -> json.Tree {
   post(dispatcher, "/rounds/{round}/fill", json.object().put("max_stops", round_size).finish())
 }
 
@@ -103,6 +103,13 @@ pub fn list(as_whom: web.Client, table: Str, status: Str) -> List<json.Tree> {
 
 pub fn count_lamp_stops(dispatcher: web.Client) -> Int {
   list(dispatcher, "rounds", "active").sum(round => round.at("lamp_stops").items().count())
+}
+
+// Calls `work` with each number under `count`, from this many tasks at once.
+pub fn in_parallel<E>(count: Size, at_once: Size, work: fn(Int) fails E) {
+  _ = tasks.map_index(at_once, first => {
+    for number in first..count by at_once { work(number) }
+  })
 }
 
 pub fn check(what: Literal, holds: Bool) {

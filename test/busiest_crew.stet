@@ -1,15 +1,16 @@
 // Gives one crew as many full rounds as the built server will let it have, and then removes it.
 
-import exec
-import ./built { admin_token, check, client, count_lamp_stops, darken_street, full_round, hire }
-import ./built { remove, round_size, start, try_post }
+import ./built {
+  admin_token, check, client, count_lamp_stops, darken_street, full_round, hire, remove, round_size,
+  start, stop, try_post,
+}
 
 // A week of these is 672 rounds, which is far more than one change could end.
 const shift = 15m
 const shifts = 672
 
 fn main() {
-  var server = start()
+  server = start()
   admin = client(admin_token)
   ((_, clerk), (_, dispatcher)) = (hire(admin, "clerk"), hire(admin, "dispatcher"))
   (crew, as_crew) = hire(admin, "crew")
@@ -33,5 +34,5 @@ fn main() {
   check("the crew is removed", removal == 204)
   check("its token is revoked", try_post(as_crew, "/tickets/x/repair", `{}`) == 401)
   check("it has no stops left", count_lamp_stops(dispatcher) == 0)
-  check("the server stops cleanly", exec.stop(server, :term, 10s) is :exited(0))
+  stop(server)
 }

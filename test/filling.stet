@@ -3,7 +3,7 @@
 import json
 import tasks
 import web
-import ./built { admin_token, check, client, full_round, hire, post, put, try_post }
+import ./built { admin_token, check, client, full_round, hire, in_parallel, post, put, try_post }
 
 const callers = 16
 
@@ -25,12 +25,10 @@ pub fn new_city(feeder_sizes: [Int]) -> City {
   for at, size in feeder_sizes {
     feeder = "F{at + 1}"
     details = add_feeder(admin, feeder, "north")
-    _ = tasks.map_index(callers, first => {
-      for number in first..size by callers {
-        lamp = "{feeder}-{number}"
-        check("a lamp is saved", put(admin, "/lamps/{lamp}", details) == 200)
-        _ = post(clerk, "/tickets", json.object().put("lamp", lamp).finish())
-      }
+    in_parallel(size, callers, number => {
+      lamp = "{feeder}-{number}"
+      check("a lamp is saved", put(admin, "/lamps/{lamp}", details) == 200)
+      _ = post(clerk, "/tickets", json.object().put("lamp", lamp).finish())
     })
   }
 

@@ -1,12 +1,13 @@
 // Fills the built server's memory, and checks that the little which it keeps in reserve is still
 // there to call a crew off a lamp, or to revoke a token.
 
-import exec
 import json
 import tasks
 import web
-import ./built { admin_token, check, client, count_lamp_stops, full_round, hire, list, post, put }
-import ./built { remove, start, try_post }
+import ./built {
+  admin_token, check, client, count_lamp_stops, full_round, hire, list, post, put, remove, start,
+  stop, try_post,
+}
 import ./filling { is_saved, repeat_until_full }
 
 const streets = 20
@@ -78,7 +79,7 @@ fn fill_memory(staff: Staff, crew: web.Client, round: Str) {
 }
 
 fn main() {
-  var server = start(memory: "64M")
+  server = start(memory: "64M")
   admin = client(admin_token)
   ((clerk_id, clerk), (_, dispatcher)) = (hire(admin, "clerk"), hire(admin, "dispatcher"))
   staff = Staff { admin, clerk, dispatcher }
@@ -115,5 +116,5 @@ fn main() {
 
   check("every stop is withdrawn", count_lamp_stops(staff.dispatcher) == 0)
   check("the clerk is removed", remove(staff.admin, clerk_id) == 204)
-  check("the server stops cleanly", exec.stop(server, :term, 10s) is :exited(0))
+  stop(server)
 }

@@ -1,12 +1,12 @@
 // Has one round on the built server hand back 2,000 stops with the longest notes, and fills it past
 // them each time.
 
-import exec
 import json
-import tasks
 import web
-import ./built { admin_token, check, client, darken_street, full_round, hire, list, post }
-import ./built { fill, round_size, start }
+import ./built {
+  admin_token, check, client, darken_street, fill_round, full_round, hire, in_parallel, list, post,
+  round_size, start, stop,
+}
 
 const streets = 20
 const callers = 20
@@ -17,7 +17,7 @@ fn stops_of(crew: web.Client) -> List<Text> {
 }
 
 fn main() {
-  var server = start()
+  server = start()
   admin = client(admin_token)
   ((_, clerk), (_, dispatcher)) = (hire(admin, "clerk"), hire(admin, "dispatcher"))
   (crew, as_crew) = hire(admin, "crew")
@@ -31,14 +31,12 @@ fn main() {
   for street in 1..=streets {
     stops = stops_of(as_crew)
     check("the round is full", stops.size == round_size)
-    _ = tasks.map_index(callers, first => {
-      for at in first..round_size by callers {
-        _ = post(as_crew, "/tickets/{stops[at]}/hand_back", remark)
-      }
+    in_parallel(round_size, callers, at => {
+      _ = post(as_crew, "/tickets/{stops[at]}/hand_back", remark)
     })
 
     began = Clock.monotonic()
-    added = fill(dispatcher, round).at("stops_added").int()
+    added = fill_round(dispatcher, round).at("stops_added").int()
     check(
       "it's filled with what it hasn't handed back",
       added == if street < streets { round_size } else { 0 },
@@ -62,5 +60,5 @@ fn main() {
   })
 
   check("other rounds take the rest, and every stop has its note", noted == streets * round_size)
-  check("the server stops cleanly", exec.stop(server, :term, 10s) is :exited(0))
+  stop(server)
 }

@@ -1,13 +1,11 @@
 // Takes the largest feeder, with the longest codes and texts, through a crew's removal and a fault
 // on the built server.
 
-import exec
 import json
-import tasks
 import web
 import ./built {
-  admin_token, check, client, count_lamp_stops, hire, list, post, put, start, full_round, remove,
-  round_size, try_post,
+  admin_token, check, client, count_lamp_stops, full_round, hire, in_parallel, kill, list, post,
+  put, remove, round_size, start, stop, try_post,
 }
 
 const lamps = 2_000
@@ -28,15 +26,9 @@ fn main() {
   place = json.object().put("area", area).put("location", location)
   check("the feeder is saved", put(admin, "/feeders/{feeder}", (copy place).finish()) == 200)
   lamp = place.put("feeder", feeder).finish()
-  _ = tasks.map_index(callers, first => {
-    for number in first..lamps by callers {
-      check("a lamp is saved", put(admin, "/lamps/{code(number)}", lamp) == 200)
-      _ = post(
-        clerk,
-        "/tickets",
-        json.object().put("lamp", code(number)).put("note", note).finish(),
-      )
-    }
+  in_parallel(lamps, callers, number => {
+    check("a lamp is saved", put(admin, "/lamps/{code(number)}", lamp) == 200)
+    _ = post(clerk, "/tickets", json.object().put("lamp", code(number)).put("note", note).finish())
   })
 
   check("one lamp too many is refused", put(admin, "/lamps/{code(lamps)}", lamp) == 409)
@@ -64,12 +56,12 @@ fn main() {
   fault = post(crews[crews.size - 1].1, "/faults", report)
   Console.print("holding {lamps} tickets took {Clock.monotonic() - began}")
 
-  _ = exec.stop(server, :kill, 0s)
+  kill(server)
   server = start()
   check("every stop is withdrawn", count_lamp_stops(dispatcher) == 0)
   check("every ticket is held", list(clerk, "tickets", "held").size == lamps)
 
   _ = post(dispatcher, "/faults/{fault.at("id").text()}/restore", `{}`)
   check("every ticket awaits a check", list(clerk, "tickets", "awaiting_check").size == lamps)
-  check("the server stops cleanly", exec.stop(server, :term, 10s) is :exited(0))
+  stop(server)
 }

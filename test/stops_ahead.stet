@@ -1,10 +1,11 @@
 // Plans and fills rounds on the built server, with 10,000 stops already planned in the same area.
 
-import exec
 import json
 import web
-import ./built { admin_token, check, client, count_lamp_stops, darken_street, full_round, hire }
-import ./built { fill, list, post, round_size, start, try_post }
+import ./built {
+  admin_token, check, client, count_lamp_stops, darken_street, fill_round, full_round, hire, list,
+  post, round_size, start, stop, try_post,
+}
 
 const streets = 100
 
@@ -24,7 +25,7 @@ fn last_open_deadline(clerk: web.Client) -> Moment {
 }
 
 fn main() {
-  var server = start()
+  server = start()
   admin = client(admin_token)
   ((_, clerk), (_, dispatcher)) = (hire(admin, "clerk"), hire(admin, "dispatcher"))
 
@@ -52,9 +53,9 @@ fn main() {
   _ = book(admin, dispatcher, last_open_deadline(clerk))
 
   fill_began = Clock.monotonic()
-  filled = fill(dispatcher, tonight.id)
+  filled = fill_round(dispatcher, tonight.id)
   Console.print("filling past {streets * round_size} stops took {Clock.monotonic() - fill_began}")
   check("filling takes that street over", filled.at("taken_over").int() == round_size)
   check("it loses or doubles no stop", count_lamp_stops(dispatcher) == streets * round_size)
-  check("the server stops cleanly", exec.stop(server, :term, 10s) is :exited(0))
+  stop(server)
 }

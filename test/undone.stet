@@ -1,12 +1,13 @@
 // Has a crew on the built server repair every stop of the largest round, and undo each repair with
 // the longest note.
 
-import exec
 import json
 import tasks
 import web
-import ./built { admin_token, check, client, count_lamp_stops, darken_street, full_round, hire }
-import ./built { fill, list, post, round_size, start, try_post }
+import ./built {
+  admin_token, check, client, count_lamp_stops, darken_street, fill_round, full_round, hire, kill,
+  list, post, round_size, start, stop, try_post,
+}
 
 const callers = 20
 
@@ -31,7 +32,7 @@ fn main() {
   tickets = list(clerk, "tickets", "planned").map(ticket => ticket.at("id").text())
   check("each is repaired", count_with_status(as_crew, tickets, "repair", 200) == round_size)
 
-  _ = exec.stop(server, :kill, 0s)
+  kill(server)
   server = start()
   began = Clock.monotonic()
   check("each is undone", count_with_status(as_crew, tickets, "undo_repair", 200) == round_size)
@@ -40,10 +41,10 @@ fn main() {
 
   // The round is filled up again and makes ten of its new stops, so the undos compete for those.
   check("each is repaired again", count_with_status(as_crew, tickets, "repair", 200) == round_size)
-  check("the round is filled", fill(dispatcher, round).at("stops_added").int() == round_size)
+  check("the round is filled", fill_round(dispatcher, round).at("stops_added").int() == round_size)
   others = list(clerk, "tickets", "planned").map(ticket => ticket.at("id").text())
   check("ten are repaired", count_with_status(as_crew, others[..10], "repair", 200) == 10)
   check("ten undos fit", count_with_status(as_crew, tickets, "undo_repair", 409) == round_size - 10)
   check("the round is full", count_lamp_stops(dispatcher) == round_size)
-  check("the server stops cleanly", exec.stop(server, :term, 10s) is :exited(0))
+  stop(server)
 }
