@@ -1,5 +1,5 @@
-// What the scripts share. Each runs the built server, whose path is in PROGRAM, with a free port in
-// PORT and its address in URL.
+// How a script runs the built server and calls it. The server's path is in PROGRAM, a free port in
+// PORT, and its address in URL.
 
 import exec
 import json
@@ -8,8 +8,6 @@ import tasks
 import web
 
 pub const admin_token: Literal = "an-admin-token-for-this-script"
-pub const round_size = 100
-const callers = 20
 
 pub fn start(memory: Setting = "1G", folder: Setting = "data") -> exec.Child {
   program = settings.program("PROGRAM") else panic("PROGRAM isn't set")
@@ -68,29 +66,6 @@ pub fn remove(admin: web.Client, person: Str) -> Int {
 
 fn status_of(sent: web.SendResult) -> Int { sent.status() else panic("the server didn't answer") }
 
-// Registers a feeder with enough lamps for one round, and reports them all.
-pub fn darken_street(admin: web.Client, clerk: web.Client, feeder: Str) {
-  place = json.object().put("area", "north").put("location", "Elm St")
-  check("a feeder is saved", put(admin, "/feeders/{feeder}", (copy place).finish()) == 200)
-  details = place.put("feeder", feeder).finish()
-  in_parallel(round_size, callers, number => {
-    lamp = "{feeder}-{number}"
-    check("a lamp is saved", put(admin, "/lamps/{lamp}", details) == 200)
-    _ = post(clerk, "/tickets", json.object().put("lamp", lamp).finish())
-  })
-}
-
-// Returns the body that asks for a round of the largest size.
-pub fn full_round(crew: Str, area: Str, starts: Moment, length: Duration) -> Text {
-  shift = json.object().put("starts", "{starts}").put("ends", "{starts + length}")
-  shift.put("crew", crew).put("area", area).put("max_stops", round_size).finish()
-}
-
-// Fills a round to the largest size.
-pub fn fill_round(dispatcher: web.Client, round: Str) -> json.Tree {
-  post(dispatcher, "/rounds/{round}/fill", json.object().put("max_stops", round_size).finish())
-}
-
 // Returns the items on every page of a list.
 pub fn list(as_whom: web.Client, table: Str, status: Str) -> List<json.Tree> {
   var items = List<json.Tree>(), from = ""
@@ -99,10 +74,6 @@ pub fn list(as_whom: web.Client, table: Str, status: Str) -> List<json.Tree> {
     for item in page.at("items").items() { items.push(item.tree()) }
     from = page.at("next").opt_text() else return items
   }
-}
-
-pub fn count_lamp_stops(dispatcher: web.Client) -> Int {
-  list(dispatcher, "rounds", "active").sum(round => round.at("lamp_stops").items().count())
 }
 
 // Calls `work` with each number under `count`, from this many tasks at once.

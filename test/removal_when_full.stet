@@ -1,17 +1,18 @@
 // Fills the built server's memory, and then removes the busiest crew.
 
 import ./built { check, list, remove, start, stop, try_get, try_post }
-import ./filling { new_city }
+import ./city { fault_on }
+import ./filling { city_with_feeders, make_full, plan_red }
 
 fn remove_busiest_crew(memory: Setting) {
   server = start(memory, folder: memory)
-  city = new_city([2_000, 2_000, 1_000])
-  _ = city.plan_red(50)
-  _ = city.make_full()
+  city = city_with_feeders([2_000, 2_000, 1_000])
+  _ = plan_red(city, 50)
+  _ = make_full(city)
 
   check("the crew is removed", remove(city.admin, city.red) == 204)
   check("it can't read", try_get(city.as_red, "/rounds") == 401)
-  check("it can't write", try_post(city.as_red, "/faults", `{"feeder":"F1"}`) == 401)
+  check("it can't write", try_post(city.as_red, "/faults", fault_on("F1")) == 401)
   open = list(city.clerk, "tickets", "open").count(it => it.at("area").text() == "north")
   check("its stops are open again", open == 5_000)
   stop(server)

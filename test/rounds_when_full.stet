@@ -2,8 +2,9 @@
 // in turn.
 
 import json
-import ./built { check, post, remove, round_size, start, stop, try_get, try_post }
-import ./filling { new_city, City }
+import ./built { check, post, remove, start, stop, try_get, try_post }
+import ./city { fault_on, round_size, City }
+import ./filling { city_with_feeders, make_full, plan_red, report_filler }
 
 fn check_rounds_are_listed(city: City) {
   for reader in [city.as_red, city.dispatcher] {
@@ -16,9 +17,9 @@ fn check_rounds_are_listed(city: City) {
 
 fn main() {
   var server = start("128M")
-  city = new_city([2_000, 2_000, 1_000])
-  last_round = city.plan_red(50)[49]
-  accepted = city.make_full()
+  city = city_with_feeders([2_000, 2_000, 1_000])
+  last_round = plan_red(city, 50)[49]
+  accepted = make_full(city)
 
   check_rounds_are_listed(city)
   stop(server)
@@ -26,7 +27,7 @@ fn main() {
   check_rounds_are_listed(city)
 
   check("a round is ended", try_post(city.dispatcher, "/rounds/{last_round}/end", `{}`) == 204)
-  fault = post(city.clerk, "/faults", `{"feeder":"F1"}`)
+  fault = post(city.clerk, "/faults", fault_on("F1"))
   check("every ticket on F1 is held", fault.at("held_tickets").int() == 2_000)
   check("the crew is removed", remove(city.admin, city.red) == 204)
 
@@ -34,6 +35,6 @@ fn main() {
   server = start("512M")
   tickets = city.clerk.get_json<json.Tree>("/lamps/filler/tickets")
   check("just those reports count", tickets.at("items").item(0).at("reports").int() == accepted)
-  check("more memory makes room", city.report_filler() == 200)
+  check("more memory makes room", report_filler(city) == 200)
   stop(server)
 }
