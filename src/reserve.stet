@@ -3,7 +3,7 @@
 //
 // The store's own reserve is only for small changes. Once 75% of memory is in use, it refuses a
 // large one, and the runtime stops a large read. So ordinary writes have to stop well before that.
-// The sizes here were measured, and test/any_filling.stet tries them on the built server.
+// The sizes here were measured, and the scripts test/full_memory_* try them on the built server.
 
 import error
 import runtime

@@ -1,10 +1,10 @@
-// Fills the built server's memory, lists the busiest crew's rounds, and then meets each emergency
-// in turn.
+// Uses up the built server's memory with repeat reports, and lists the busiest crew's rounds before
+// and after a restart. It then meets each emergency in turn, and cures the 507 with more memory.
 
 import json
 import ./built { check, post, remove, start, stop, try_get, try_post }
 import ./city { fault_on, round_size, City }
-import ./filling { city_with_feeders, make_full, plan_red, report_filler }
+import ./memory { city_with_feeders, plan_red, report_filler, report_until_full }
 
 fn check_rounds_are_listed(city: City) {
   for reader in [city.as_red, city.dispatcher] {
@@ -19,7 +19,7 @@ fn main() {
   var server = start("128M")
   city = city_with_feeders([2_000, 2_000, 1_000])
   last_round = plan_red(city, 50)[49]
-  accepted = make_full(city)
+  accepted = report_until_full(city)
 
   check_rounds_are_listed(city)
   stop(server)

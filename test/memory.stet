@@ -1,4 +1,12 @@
-// What the scripts that fill the built server's memory share.
+// What the scripts that use up the built server's memory share. They differ in how they use it up,
+// and in what has to work afterward:
+//
+//   full_memory_    At          Uses it up with       And then
+//   fault           128M        repeat reports        faults the largest feeder
+//   removal         128M, 256M  repeat reports        removes the busiest crew
+//   rounds          128M        repeat reports        lists its rounds, and meets each emergency
+//   mixed_writes    128M        a drawn mix           does the same, on the costliest rows
+//   each_write      64M         each write in turn    meets many small emergencies
 
 import tasks
 import ./built { check }
@@ -6,16 +14,14 @@ import ./city { hire_staff, City, Lamp, Place }
 
 const callers = 16
 
-// Has this many dark lamps on F1, F2 and so on, in the north. The lamp "filler" is in the south, on
-// a feeder of its own.
+// Sets up this many dark lamps on F1, F2 and so on, in the north. The lamp "filler" is in the
+// south, on a feeder of its own.
 pub fn city_with_feeders(sizes: [Size]) -> City {
   (city, south) = (hire_staff(), Place { area: "south" })
   for at, size in sizes { city.darken_street("F{at + 1}", size) }
   city.add_feeder("S", south)
-  check(
-    "the filler is saved",
-    city.put_lamp(Lamp { id: "filler", feeder: "S", place: south }) == 200,
-  )
+  filler = Lamp { id: "filler", feeder: "S", place: south }
+  check("the filler is saved", city.put_lamp(filler) == 200)
   city
 }
 
@@ -29,7 +35,7 @@ pub fn plan_red(city: City, rounds: Size, area: Str = "north") -> List<Text> {
 pub fn report_filler(city: City) -> Int { city.report_lamp("filler", "x".repeat(960)) }
 
 // Reports the filler until the first 507, and returns how many reports were accepted.
-pub fn fill(city: City) -> Int {
+pub fn report_until_refused(city: City) -> Int {
   counts = tasks.map_index(callers, _ => {
     var accepted = 0
     while is_saved(report_filler(city)) { accepted += 1 }
@@ -40,7 +46,9 @@ pub fn fill(city: City) -> Int {
 }
 
 // The same, but it goes on until the store is full.
-pub fn make_full(city: City) -> Int { fill(city) + repeat_until_full(_ => report_filler(city)) }
+pub fn report_until_full(city: City) -> Int {
+  report_until_refused(city) + repeat_until_full(_ => report_filler(city))
+}
 
 pub fn is_saved(status: Int) -> Bool {
   check("a write is saved, or refused for lack of room", status is 200 | 201 | 507)

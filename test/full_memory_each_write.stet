@@ -1,12 +1,13 @@
-// Fills the built server's memory, and checks that the little which it keeps in reserve is still
-// there to call a crew off a lamp, or to revoke a token.
+// Repeats each kind of ordinary write until it's refused, to show that none can use up the reserve.
+// The server has 64M, so its reserve is smaller than README.md promises. That still has to call a
+// crew off 40 lamps, one at a time, and revoke a token.
 
 import json
 import tasks
 import web
 import ./built { check, list, remove, start, stop, try_post }
 import ./city { count_lamp_stops, fault_on, hire_staff, City, Lamp, Place }
-import ./filling { is_saved, repeat_until_full }
+import ./memory { is_saved, repeat_until_full }
 
 const streets = 20
 const callers = 8
@@ -42,7 +43,7 @@ fn slip(crew: web.Client, note: Str) -> Int {
 }
 
 // Sends each write that can add data again and again, for as long as it's accepted.
-fn fill_memory(city: City, round: Str) {
+fn use_up_memory(city: City, round: Str) {
   long = "💡".repeat(1_000)
   _ = tasks.map_index(callers, _ => {
     while is_saved(city.report_lamp("L0", long)) {}
@@ -79,7 +80,7 @@ fn main() {
   city.darken([Lamp { id: "spare", feeder: "F0" }])
   check("a feeder is down", city.report_fault("down") == 201)
 
-  fill_memory(city, round)
+  use_up_memory(city, round)
 
   // A lamp loses its power by being moved to a feeder that's down, or by a fault on its own.
   for street in 0..streets {

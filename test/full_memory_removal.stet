@@ -1,14 +1,14 @@
-// Fills the built server's memory, and then removes the busiest crew.
+// Uses up the built server's memory with repeat reports, and then removes the busiest crew.
 
 import ./built { check, list, remove, start, stop, try_get, try_post }
 import ./city { fault_on }
-import ./filling { city_with_feeders, make_full, plan_red }
+import ./memory { city_with_feeders, plan_red, report_until_full }
 
 fn remove_busiest_crew(memory: Setting) {
   server = start(memory, folder: memory)
   city = city_with_feeders([2_000, 2_000, 1_000])
   _ = plan_red(city, 50)
-  _ = make_full(city)
+  _ = report_until_full(city)
 
   check("the crew is removed", remove(city.admin, city.red) == 204)
   check("it can't read", try_get(city.as_red, "/rounds") == 401)

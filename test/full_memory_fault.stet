@@ -1,10 +1,13 @@
-// Fills the built server's memory, and then has the largest feeder go down under a crew's round.
+// Uses up the built server's memory with repeat reports, and then has the largest feeder go down
+// under a crew's round: once at the first refusal, and once after a restart.
 
 import json
 import tasks
 import ./built { check, start, stop, try_post }
 import ./city { count_lamp_stops, fault_on }
-import ./filling { city_with_feeders, fill, is_saved, make_full, plan_red, report_filler }
+import ./memory {
+  city_with_feeders, is_saved, plan_red, report_filler, report_until_full, report_until_refused,
+}
 
 fn clerk_reports_at_first_refusal() {
   server = start("128M", folder: "first")
@@ -16,7 +19,7 @@ fn clerk_reports_at_first_refusal() {
     }
   })
 
-  Console.print("128M took {60_000 + fill(city)} reports")
+  Console.print("128M took {60_000 + report_until_refused(city)} reports")
 
   check("the fault is saved", city.report_fault("F1") == 201)
   fault = city.clerk.get_json<json.Tree>("/faults").at("items").item(0).tree()
@@ -29,7 +32,7 @@ fn crew_reports_after_restart() {
   var server = start("128M", folder: "restarted")
   city = city_with_feeders([2_000])
   _ = plan_red(city, 1)
-  _ = make_full(city)
+  _ = report_until_full(city)
   stop(server)
 
   server = start("128M", folder: "restarted")

@@ -1,4 +1,4 @@
-// Fills the built server's memory with a drawn mix of every ordinary write, and checks that each
+// Uses up the built server's memory with a drawn mix of every ordinary write, and checks that each
 // emergency can still be met in turn.
 //
 // A change costs most when its rows are large and far apart. So names and codes are the longest
@@ -10,7 +10,7 @@ import tasks
 import web
 import ./built { check, hire, post, remove, start, stop, try_get, try_post }
 import ./city { fault_on, hire_staff, long_code, round_for, stops_of, City, Lamp, Place }
-import ./filling { is_saved, plan_red, repeat_until_full, report_filler }
+import ./memory { is_saved, plan_red, repeat_until_full, report_filler }
 
 const callers = 16
 const feeder_size = 2_000
@@ -76,7 +76,7 @@ fn send_drawn_write(seed: Int, city: City, blue: Blue, inspector: web.Client, no
   }
 }
 
-fn fill_memory(city: City, note: Str) {
+fn use_up_memory(city: City, note: Str) {
   (blue, inspector) = (hire_blue(city), hire(city.admin, "inspector").1)
   _ = tasks.map_index(callers, caller => {
     repeat_until_full(number => {
@@ -92,7 +92,7 @@ fn meet_emergencies(folder: Setting, rounds: Size, note_size: Size, is_restarted
   city = scattered_city()
   fault = post(city.clerk, "/faults", fault_on(long_code(feeders - 1))).at("id").text()
   last_round = plan_red(city, rounds, long_code(0))[rounds - 1]
-  fill_memory(city, "x".repeat(note_size))
+  use_up_memory(city, "x".repeat(note_size))
 
   // This is the largest ordinary write.
   _ = is_saved(try_post(city.dispatcher, "/faults/{fault}/restore", `{}`))
