@@ -6,11 +6,12 @@ import server/http { Request, Response, SignedIn }
 import server/saved_state { Tx }
 import server/verbs { Verbs }
 import ./access
-import ./choosing { choose_jobs, Jobs, RoundSize, Taker }
+import ./choosing { choose_jobs, Jobs, RoundSize }
 import ./naming { Refused }
 import ./planning
 import ./reserve
 import ./state { State }
+import ./takeover { Taker }
 
 const max_stops_per_round = 100
 

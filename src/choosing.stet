@@ -3,15 +3,14 @@
 
 import ./fault { Fault }
 import ./state { State }
+import ./takeover { Taker }
 import ./ticket { Ticket }
 
 pub type RoundSize = Int where 1 <= it <= 100
 
-// The round that jobs are chosen for. A new one has no id yet.
-pub data Taker { id: Text?, area: Text, ends: Moment }
-
-fn Taker.passes_over(self, state: State, job: Str) -> Bool {
-  @id is some(id) and state.hand_backs.has((id, job))
+// A round isn't offered a job that was ever handed back from it.
+fn passes_over(state: State, round: Taker, job: Str) -> Bool {
+  round.id is some(id) and state.hand_backs.has((id, job))
 }
 
 // The ids of the jobs for one round.
@@ -88,7 +87,7 @@ fn open_faults(state: State, round: Taker, room: Size) -> List<Candidate> {
     }
 
     prove is_in_order(head)
-    found = round.first_wanted(state, head, room)
+    found = first_wanted(state, round, head, room)
     if found.size == room or head.size < reach { return found }
     reach *= 2
   }
@@ -122,7 +121,7 @@ fn movable_faults(state: State, round: Taker, room: Size) -> List<Candidate> {
 
     if found.size == room { break }
     fault = state.faults.get(id) else panic("the index has just found it")
-    if round.may_take_over_fault(state, fault) and not round.passes_over(state, id) {
+    if round.may_take_over_fault(state, fault) and not passes_over(state, round, id) {
       found.push(fault_candidate(id, fault))
     }
   }
@@ -159,7 +158,7 @@ fn open_tickets(state: State, round: Taker, room: Size) -> List<Candidate> {
     }
 
     prove is_in_order(head)
-    found = round.first_wanted(state, head, room)
+    found = first_wanted(state, round, head, room)
     if found.size == room or head.size < reach { return found }
     reach *= 2
   }
@@ -192,7 +191,7 @@ fn movable_tickets(state: State, round: Taker, room: Size) -> List<Candidate> {
 
     if found.size == room { break }
     ticket = state.tickets.get(id) else panic("the index has just found it")
-    if round.may_take_over_ticket(state, ticket) and not round.passes_over(state, id) {
+    if round.may_take_over_ticket(state, ticket) and not passes_over(state, round, id) {
       found.push(ticket_candidate(id, ticket))
     }
   }
@@ -201,38 +200,26 @@ fn movable_tickets(state: State, round: Taker, room: Size) -> List<Candidate> {
 }
 
 // Returns the first jobs in the queue that fit in the room, without those that are passed over.
-fn Taker.first_wanted(self, state: State, queue: [Candidate], room: Size) -> List<Candidate> {
+fn first_wanted(state: State, round: Taker, queue: [Candidate], room: Size) -> List<Candidate> {
   claim result.size <= room
-  claim every job in result { queue.has(job) and not @passes_over(state, job.id) }
+  claim every job in result { queue.has(job) and not passes_over(state, round, job.id) }
   claim if is_in_order(queue) {
-    every job in queue { @passes_over(state, job.id) or is_fair_to(job, result, room) }
+    every job in queue {
+      passes_over(state, round, job.id) or is_fair_to(job, result, room)
+    }
   }
 
   var found = List<Candidate>()
   for done, job in queue {
-    invariant every kept in found { queue[..done].has(kept) and not @passes_over(state, kept.id) }
+    invariant every kept in found {
+      queue[..done].has(kept) and not passes_over(state, round, kept.id)
+    }
 
     if found.size == room { break }
-    if not @passes_over(state, job.id) { found.push(job) }
+    if not passes_over(state, round, job.id) { found.push(job) }
   }
 
   found
-}
-
-// These two take a job that's in the round's area.
-pub fn Taker.may_take_over_fault(self, state: State, fault: Fault) -> Bool {
-  later_start(state, fault.round, self) is not none
-}
-
-pub fn Taker.may_take_over_ticket(self, state: State, ticket: Ticket) -> Bool {
-  starts = later_start(state, ticket.round, self) else return false
-  ticket.urgency is :urgent or ticket.deadline <= starts
-}
-
-// Returns when the round with this id starts, if the taker's shift has ended by then.
-fn later_start(state: State, round_id: Text?, taker: Taker) -> Moment? {
-  starts = try state.rounds.get(try round_id)?.starts
-  if starts >= taker.ends { starts } else { none }
 }
 
 // A job's position among the faults, or among the tickets, whether it's open or planned.

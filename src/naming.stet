@@ -1,8 +1,9 @@
 // Which of the jobs that a dispatcher names a round can be given, and why not.
 
-import ./choosing { Jobs, Taker }
+import ./choosing { Jobs }
 import ./fault { Fault }
 import ./state { State }
+import ./takeover { Taker }
 import ./ticket { Ticket }
 
 // A case's name is the code of the refusal.

@@ -7,11 +7,12 @@ import server/http { Request, Response, SignedIn }
 import server/saved_state { Tx }
 import server/verbs { Verbs }
 import ./access
-import ./choosing { choose_jobs, RoundSize, Taker }
+import ./choosing { choose_jobs, RoundSize }
 import ./history
 import ./round { Round }
 import ./reserve
 import ./state { Code, Happening, State }
+import ./takeover { Taker }
 
 // A round keeps its jobs from other crews, so a mistyped date mustn't park them for months.
 const longest_shift = 24h
