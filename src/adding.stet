@@ -1,19 +1,16 @@
 // The routes by which a dispatcher adds jobs to a round that's already planned.
 
-import error
 import json { Json }
 import server/http { Request, Response, SignedIn }
 import server/saved_state { Tx }
 import server/verbs { Verbs }
 import ./access
-import ./choosing { choose_jobs, Jobs, RoundSize }
+import ./choosing { choose_jobs }
 import ./naming { Refused }
-import ./planning
 import ./reserve
+import ./round { RoundSize }
 import ./state { State }
-import ./takeover { Taker }
-
-const max_stops_per_round = 100
+import ./stops { Added }
 
 pub fn add_routes(edit router: http.Router<Text>) {
   router.write("POST /rounds/:id/stops", name_jobs)
@@ -21,9 +18,6 @@ pub fn add_routes(edit router: http.Router<Text>) {
   // Filling may read every stop in its area, and a slow machine mustn't refuse it for that.
   router.with(http.Options { cpu: 3s }, group => group.write("POST /rounds/:id/fill", fill))
 }
-
-// As for a new round, this doesn't list the stops.
-data Added is Json { stops_added: Int, taken_over: Int }
 
 data Fill is Json { max_stops: RoundSize = 12 }
 
@@ -55,11 +49,11 @@ fn fill_round(edit state: State, edit tx: Tx, id: Str, max_stops: RoundSize) -> 
     if (old state).faults.row(job)?.round == id { state.faults.row(job)?.round == id }
   }
 
-  round = round_to_add_to(state, id, tx.now)
+  round = stops.round_to_add_to(state, id, tx.now)
   room = RoundSize.of(max_stops - state.count_stops(id))
     else return Added { stops_added: 0, taken_over: 0 }
   jobs = choose_jobs(state, round, room)
-  add(edit state, edit tx, id, jobs)
+  stops.add(edit state, edit tx, id, jobs)
 }
 
 type JobIds = List<Text> where 1 <= it.size <= 100, "must list 1 to 100 ids"
@@ -98,34 +92,8 @@ fn add_named(edit state: State, edit tx: Tx, id: Str, named: [Text]) -> Added {
     }
   }
 
-  round = round_to_add_to(state, id, tx.now)
+  round = stops.round_to_add_to(state, id, tx.now)
   jobs = naming.find_jobs(state, round, named)
-  check_room(state, id, jobs.count())
-  add(edit state, edit tx, id, jobs)
-}
-
-pub fn check_room(state: State, id: Str, new_stops: Int) {
-  if state.count_stops(id) + new_stops > max_stops_per_round {
-    fail error.conflict("A round has at most {max_stops_per_round} stops.", code: "round_full")
-  }
-}
-
-pub fn round_to_add_to(state: State, id: Str, now: Moment) -> Taker {
-  round = error.found(state.rounds.get(id))
-  if round.status is :ended {
-    fail error.conflict("That round has already ended.", code: "round_ended")
-  }
-
-  if now >= round.ends {
-    fail error.conflict("That round's shift is over.", code: "shift_over")
-  }
-
-  Taker { id, area: round.area, ends: round.ends }
-}
-
-fn add(edit state: State, edit tx: Tx, round_id: Str, jobs: Jobs) -> Added {
-  added = Added { stops_added: jobs.count(), taken_over: jobs.count_planned(state) }
-  planning.add_faults(edit state, edit tx, round_id, jobs.faults)
-  planning.add_tickets(edit state, edit tx, round_id, jobs.tickets)
-  added
+  stops.check_room(state, id, jobs.count())
+  stops.add(edit state, edit tx, id, jobs)
 }

@@ -2,25 +2,15 @@
 // and of those that it may take over from later rounds.
 
 import ./fault { Fault }
+import ./round { RoundSize }
 import ./state { State }
+import ./stops { Jobs }
 import ./takeover { Taker }
 import ./ticket { Ticket }
-
-pub type RoundSize = Int where 1 <= it <= 100
 
 // A round isn't offered a job that was ever handed back from it.
 fn passes_over(state: State, round: Taker, job: Str) -> Bool {
   round.id is some(id) and state.hand_backs.has((id, job))
-}
-
-// The ids of the jobs for one round.
-pub data Jobs { faults: List<Text>, tickets: List<Text> }
-
-pub fn Jobs.count(self) -> Int { @faults.size + @tickets.size }
-
-pub fn Jobs.count_planned(self, state: State) -> Int {
-  @faults.count(id => state.faults.get(id)?.status == :planned)
-    + @tickets.count(id => state.tickets.get(id)?.status == :planned)
 }
 
 // Feeders come first, since each one keeps many lamps dark.

@@ -1,6 +1,5 @@
 // Ending a round, which puts the stops that weren't made back in the queue.
 
-import error
 import server/http { Request, Response, SignedIn }
 import server/jobs
 import server/saved_state { Tx }
@@ -23,10 +22,7 @@ pub fn add_routes(edit router: http.Router<Text>) {
 fn end_early(caller: SignedIn<Text>, request: Request, id: Str) -> Response {
   reserve.write_emergency(request, caller, (state, tx) => {
     access.permit(tx.role, :plan_rounds)
-    if error.found(state.rounds.get(id)).status is :ended {
-      fail error.conflict("That round has already ended.", code: "round_ended")
-    }
-
+    _ = state.active_round(id)
     end(edit state, edit tx, id)
     http.empty(204)
   })

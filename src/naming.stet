@@ -1,8 +1,8 @@
 // Which of the jobs that a dispatcher names a round can be given, and why not.
 
-import ./choosing { Jobs }
 import ./fault { Fault }
 import ./state { State }
+import ./stops { Jobs }
 import ./takeover { Taker }
 import ./ticket { Ticket }
 

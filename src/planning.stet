@@ -4,14 +4,13 @@
 import error
 import json { Json }
 import server/http { Request, Response, SignedIn }
-import server/saved_state { Tx }
 import server/verbs { Verbs }
 import ./access
-import ./choosing { choose_jobs, RoundSize }
-import ./history
-import ./round { Round }
+import ./choosing { choose_jobs }
 import ./reserve
-import ./state { Code, Happening, State }
+import ./round { Round, RoundSize }
+import ./state { Code, State }
+import ./stops { Added }
 import ./takeover { Taker }
 
 // A round keeps its jobs from other crews, so a mistyped date mustn't park them for months.
@@ -34,8 +33,7 @@ data Plan is Json {
   max_stops: RoundSize = 12,
 }
 
-// This doesn't list the stops. A request that repeats an idempotency key gets its first response
-// again, and a feeder may have gone down since.
+// This doesn't list the stops, for the same reason that `Added` doesn't.
 data Planned is Json { id: Text, stops_planned: Int, taken_over: Int }
 
 fn plan(caller: SignedIn<Text>, request: Request, sent: Plan) -> Response {
@@ -58,12 +56,10 @@ fn plan(caller: SignedIn<Text>, request: Request, sent: Plan) -> Response {
       fail error.conflict("That area has no jobs to plan or take over.", code: "nothing_to_plan")
     }
 
-    taken_over = jobs.count_planned(state)
     id = tx.new_id()
     state.rounds.insert(id, round)
-    add_faults(edit state, edit tx, id, jobs.faults)
-    add_tickets(edit state, edit tx, id, jobs.tickets)
-    http.json_of(201, Planned { id, stops_planned: jobs.count(), taken_over })
+    Added { stops_added, taken_over } = stops.add(edit state, edit tx, id, jobs)
+    http.json_of(201, Planned { id, stops_planned: stops_added, taken_over })
   })
 }
 
@@ -92,35 +88,5 @@ fn check_crew(state: State, round: Round) {
       "A crew has at most {max_rounds_per_crew} active rounds.",
       code: "too_many_rounds",
     )
-  }
-}
-
-pub fn add_faults(edit state: State, edit tx: Tx, round_id: Str, ids: [Text]) {
-  claim history.is_kept(old state, state)
-  claim every id: Text {
-    was = (old state).faults.row(id)
-    state.faults.row(id) == if ids.has(id) { was.map(it => it.planned_on(round_id)) } else { was }
-  }
-
-  for id in ids {
-    fault = state.faults.get(id) else panic("the index has just found it")
-    state.faults.put(id, fault.planned_on(round_id))
-    what: Happening = if fault.status is :planned { :taken_over } else { :planned }
-    history.record(edit state, edit tx, id, what)
-  }
-}
-
-pub fn add_tickets(edit state: State, edit tx: Tx, round_id: Str, ids: [Text]) {
-  claim history.is_kept(old state, state)
-  claim every id: Text {
-    was = (old state).tickets.row(id)
-    state.tickets.row(id) == if ids.has(id) { was.map(it => it.planned_on(round_id)) } else { was }
-  }
-
-  for id in ids {
-    ticket = state.tickets.get(id) else panic("the index has just found it")
-    state.tickets.put(id, ticket.planned_on(round_id))
-    what: Happening = if ticket.status is :planned { :taken_over } else { :planned }
-    history.record(edit state, edit tx, id, what)
   }
 }

@@ -5,10 +5,10 @@ import server/http { Request, Response, SignedIn }
 import server/saved_state { Tx }
 import server/verbs { Verbs }
 import ./access { Role }
-import ./adding
 import ./history { Remark }
 import ./reserve
 import ./state { State }
+import ./stops
 import ./ticket { Ticket }
 import ./tickets
 
@@ -71,12 +71,12 @@ fn undone(state: State, tx: Tx, ticket: Ticket) -> Ticket {
     )
   }
 
-  round = adding.round_to_add_to(state, latest.round, tx.now)
+  round = stops.round_to_add_to(state, latest.round, tx.now)
   if round.area != ticket.area {
     fail error.conflict("The lamp isn't in its round's area any more.", code: "wrong_area")
   }
 
-  adding.check_room(state, latest.round, new_stops: 1)
+  stops.check_room(state, latest.round, new_stops: 1)
   ticket.planned_on(latest.round)
 }
 

@@ -5,6 +5,11 @@ import server/store
 // How long after its shift a crew can still record its repairs.
 pub const grace = 1h
 
+// The most that a round may still have to make.
+pub const most_stops = 100
+
+pub type RoundSize = Int where 1 <= it <= most_stops
+
 pub type Status = active | ended
 
 // A round has no list of its stops. They're the tickets and faults that name it, so a ticket that's

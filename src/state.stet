@@ -94,6 +94,16 @@ pub fn State.feeder_of(self, fault: Fault) -> Feeder {
   @feeders.get(fault.feeder) else panic("feeders are never removed")
 }
 
+// Fails unless there's such a round, and it hasn't ended.
+pub fn State.active_round(self, id: Str) -> Round {
+  round = error.found(@rounds.get(id))
+  if round.status is :ended {
+    fail error.conflict("That round has already ended.", code: "round_ended")
+  }
+
+  round
+}
+
 pub fn State.crew_of(self, round_id: Text?) -> Text? {
   round = @rounds.get(try round_id) else panic("rounds are never removed")
   round.crew
