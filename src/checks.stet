@@ -39,6 +39,5 @@ fn checked(ticket: Ticket, is_lit: Bool, location: Str) -> Ticket {
   }
 
   if ticket.status is not :awaiting_check { fail tickets.wrong_status(ticket.status) }
-  if not is_lit { return ticket.with_status(:open) }
-  Ticket { ..ticket.with_status(:closed), final_location: location }
+  if is_lit { ticket.closed_at(location) } else { ticket.reopened() }
 }

@@ -79,7 +79,7 @@ fn reopen_faults(edit state: State, edit tx: Tx, round_id: Str) {
         == if ids[..done].has(other) { fault_without(was, round_id) } else { was }
     }
 
-    _ = state.faults.update(id, fault => { fault = Fault { ..fault, status: :open, round: none } })
+    _ = state.faults.update(id, fault => { fault = fault.reopened() })
     history.record(edit state, edit tx, id, :round_ended)
   }
 }
@@ -98,7 +98,7 @@ fn reopen_tickets(edit state: State, edit tx: Tx, round_id: Str) {
         == if ids[..done].has(other) { ticket_without(was, round_id) } else { was }
     }
 
-    _ = state.tickets.update(id, ticket => { ticket = ticket.with_status(:open) })
+    _ = state.tickets.update(id, ticket => { ticket = ticket.reopened() })
     history.record(edit state, edit tx, id, :round_ended)
   }
 }
@@ -112,7 +112,7 @@ spec fn fault_without(row: Fault?, round_id: Str) -> Fault? {
 
 spec fn ticket_without(row: Ticket?, round_id: Str) -> Ticket? {
   ticket = try row
-  if ticket.round == round_id { ticket.with_status(:open) } else { ticket }
+  if ticket.round == round_id { ticket.reopened() } else { ticket }
 }
 
 // Some rounds have ended, their stops are open again, and nothing else about any job has changed.

@@ -1,4 +1,4 @@
-// A fault on a feeder, which leaves all of its lamps dark.
+// A fault on a feeder, which leaves all of its lamps dark, and the steps of its life.
 
 import server/store
 
@@ -34,6 +34,14 @@ pub FaultIndexes is store.Indexes<Text, Fault> {
   }
 }
 
+// Each step returns the fault as it is afterward. Its caller checks that the step may be taken.
+
+pub fn Fault.reported_again(self) -> Fault { Fault { ..self, reports: @reports + 1 } }
 pub fn Fault.planned_on(self, round: Str) -> Fault { Fault { ..self, status: :planned, round } }
+pub fn Fault.reopened(self) -> Fault { Fault { ..self, status: :open, round: none } }
+
+pub fn Fault.restored_at(self, location: Str) -> Fault {
+  Fault { ..self, status: :restored, round: none, final_location: location }
+}
 
 pub fn Fault.is_overdue(self, now: Moment) -> Bool { @status is not :restored and now > @deadline }

@@ -76,6 +76,10 @@ pub proof fn restored_fault_reads_the_same(
   }
 }
 
+pub fn unknown_feeder() -> error.Error {
+  error.new(422, "That feeder isn't in the register.", code: "unknown_feeder")
+}
+
 data Report is Json { feeder: Code, note: Note = "" }
 
 // Responds with 201 for a new fault, and 200 for one that the report joined.
@@ -117,11 +121,10 @@ fn take_report(edit state: State, edit tx: Tx, sent: Report) -> (Text, Fault) {
   // The feeder's tickets are held in the same change.
   claim if succeeds and (old state).holds_follow_feeders() { state.holds_follow_feeders() }
 
-  feeder = state.feeders.get(sent.feeder)
-    else fail error.new(422, "That feeder isn't in the register.", code: "unknown_feeder")
+  feeder = state.feeders.get(sent.feeder) else fail unknown_feeder()
 
   if state.faults.find(it => it.live_feeder, sent.feeder) is some((id, found)) {
-    joined = Fault { ..found, reports: found.reports + 1 }
+    joined = found.reported_again()
     state.faults.put(id, joined)
     history.record(edit state, edit tx, id, :reported_again, sent.note)
     return (id, joined)
@@ -146,18 +149,17 @@ fn take_report(edit state: State, edit tx: Tx, sent: Report) -> (Text, Fault) {
 fn restore(caller: SignedIn<Text>, request: Request, id: Str, sent: Remark) -> Response {
   reserve.write(request, caller, (state, tx) => {
     access.permit(tx.role, :restore_feeder)
-    var fault = error.found(state.faults.get(id))
+    fault = error.found(state.faults.get(id))
     if fault.status is :restored {
       fail error.conflict("That fault is already over.", code: "already_restored")
     }
 
     access.permit_for_crew(tx.role, tx.user_id, state.crew_of(fault.round))
-    final_location = state.feeder_of(fault).location
-    fault = Fault { ..fault, status: :restored, round: none, final_location }
-    state.faults.put(id, fault)
+    restored = fault.restored_at(state.feeder_of(fault).location)
+    state.faults.put(id, restored)
     history.record(edit state, edit tx, id, :restored, sent.note)
-    follow_feeder(edit state, edit tx, fault.feeder)
-    http.json_of(200, view(state, id, fault, tx.now))
+    follow_feeder(edit state, edit tx, restored.feeder)
+    http.json_of(200, view(state, id, restored, tx.now))
   })
 }
 
@@ -186,10 +188,7 @@ pub fn follow_feeder(edit state: State, edit tx: Tx, feeder: Str) {
         }
     }
 
-    _ = state.tickets.update(id, ticket => {
-      ticket = ticket.with_status(ticket.status.given_feeder(is_down))
-    })
-
+    _ = state.tickets.update(id, ticket => { ticket = ticket.given_feeder(is_down) })
     history.record(edit state, edit tx, id, if is_down { :held } else { :released })
   }
 }
@@ -197,7 +196,7 @@ pub fn follow_feeder(edit state: State, edit tx: Tx, feeder: Str) {
 spec fn followed(row: Ticket?, feeder: Str, is_down: Bool) -> Ticket? {
   ticket = try row
   if ticket.feeder != feeder { return ticket }
-  ticket.with_status(ticket.status.given_feeder(is_down))
+  ticket.given_feeder(is_down)
 }
 
 data Filter is http.Query {

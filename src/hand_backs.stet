@@ -6,7 +6,6 @@ import server/http { Request, Response, SignedIn }
 import server/saved_state { Tx }
 import server/verbs { Verbs }
 import ./access
-import ./fault { Fault }
 import ./faults
 import ./history
 import ./reserve
@@ -25,7 +24,7 @@ fn hand_back_ticket(caller: SignedIn<Text>, request: Request, id: Str, sent: Han
     access.permit(tx.role, :hand_back)
     ticket = error.found(state.tickets.get(id))
     record(edit state, edit tx, id, ticket.round, sent.note)
-    reopened = ticket.with_status(:open)
+    reopened = ticket.reopened()
     state.tickets.put(id, reopened)
     http.json_of(200, tickets.view(state, id, reopened, tx.now))
   })
@@ -36,7 +35,7 @@ fn hand_back_fault(caller: SignedIn<Text>, request: Request, id: Str, sent: Hand
     access.permit(tx.role, :hand_back)
     fault = error.found(state.faults.get(id))
     record(edit state, edit tx, id, fault.round, sent.note)
-    reopened = Fault { ..fault, status: :open, round: none }
+    reopened = fault.reopened()
     state.faults.put(id, reopened)
     http.json_of(200, faults.view(state, id, reopened, tx.now))
   })

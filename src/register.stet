@@ -98,9 +98,7 @@ fn put_lamp(caller: SignedIn<Text>, request: Request, id: Code, details: LampDet
     state => cuts_power(state, id, details.feeder),
     (state, tx) => {
       access.permit(tx.role, :keep_register)
-      if not state.feeders.has(details.feeder) {
-        fail error.new(422, "That feeder isn't in the register.", code: "unknown_feeder")
-      }
+      if not state.feeders.has(details.feeder) { fail faults.unknown_feeder() }
 
       lamp = Lamp { feeder: details.feeder, area: details.area, location: details.location }
       state.lamps.put(id, lamp)

@@ -26,7 +26,7 @@ fn repair(caller: SignedIn<Text>, request: Request, id: Str, sent: Remark) -> Re
     if ticket.status is not (:open | :planned) { fail tickets.wrong_status(ticket.status) }
     access.permit_for_crew(tx.role, tx.user_id, state.crew_of(ticket.round))
 
-    repaired = ticket.with_status(:awaiting_check)
+    repaired = ticket.repaired()
     state.tickets.put(id, repaired)
     history.record(edit state, edit tx, id, :repaired, sent.note)
     http.json_of(200, tickets.view(state, id, repaired, tx.now))

@@ -101,9 +101,7 @@ fn State.edit_fault(edit self, id: Str, change: fn(edit Fault)) {
   expect @faults.update(id, change)
 }
 
-fn State.reopen_fault(edit self, id: Str) {
-  @edit_fault(id, it => it = Fault { ..it, status: :open, round: none })
-}
+fn State.reopen_fault(edit self, id: Str) { @edit_fault(id, it => it = it.reopened()) }
 
 test "only an admin changes people, feeders and lamps" {
   role = each(Role.all)
@@ -186,8 +184,7 @@ test "a restored feeder's tickets can only go to be checked" {
 
 test "only the crew that was sent to a lamp repairs it" {
   (role, id) = (each(Role.all), each("A1", "A5", "A6"))
-  broken =
-    broken_by(role, state => state.edit_ticket(id, it => it = it.with_status(:awaiting_check)))
+  broken = broken_by(role, state => state.edit_ticket(id, it => it = it.repaired()))
   expect broken == if role is :crew and id == "A5" { "" } else { in_order }
 }
 
@@ -324,18 +321,14 @@ test "taking a round's jobs over doesn't end it" {
 }
 
 test "a stop doesn't go back in the queue while its round is active, unless it's handed back" {
-  expect broken_by(:dispatcher, state => state.edit_ticket("A5", it => it = it.with_status(:open)))
+  expect broken_by(:dispatcher, state => state.edit_ticket("A5", it => it = it.reopened()))
     == stays_put
   expect broken_by(:dispatcher, state => state.reopen_fault("D")) == stays_put
 }
 
 // Puts one of the sample's tickets or faults back in the queue.
 fn State.reopen(edit self, job: Str) {
-  if @tickets.has(job) {
-    @edit_ticket(job, it => it = it.with_status(:open))
-  } else {
-    @reopen_fault(job)
-  }
+  if @tickets.has(job) { @edit_ticket(job, it => it = it.reopened()) } else { @reopen_fault(job) }
 }
 
 fn State.hand_back(edit self, job: Str, round: Str) {
@@ -502,7 +495,7 @@ test "a round stays as it was planned, and an ended one stays ended" {
 // Ends the round that A5 and feeder D are on.
 fn State.end_round(edit self) {
   expect @rounds.update("crew", it => it.status = :ended)
-  @edit_ticket("A5", it => it = it.with_status(:open))
+  @edit_ticket("A5", it => it = it.reopened())
   @reopen_fault("D")
 }
 
@@ -640,7 +633,7 @@ test "a crew only opens a fault on a feeder that supplies one of its own stops" 
   before.tickets.put("F1", if round is some(id) { ticket.planned_on(id) } else { ticket })
   broken = broken_from(before, change_by(role), state => {
     state.faults.put("2", fault_on("F"))
-    state.edit_ticket("F1", it => it = it.with_status(:held))
+    state.edit_ticket("F1", it => it = it.given_feeder(is_down: true))
   })
 
   is_allowed = role is (:clerk | :dispatcher) or (role is :crew and round == "crew")

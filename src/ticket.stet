@@ -12,7 +12,7 @@ pub type Status = open | planned | held | awaiting_check | closed
 
 // Returns the status that a ticket takes once its feeder's state is known. Power coming back says
 // nothing about the lamp itself, so a ticket that was held has to be checked.
-pub table Status.given_feeder(self, is_down: Bool) -> Status {
+table Status.given_feeder(self, is_down: Bool) -> Status {
   :closed | _     => :closed
   _       | true  => :held
   :held   | false => :awaiting_check
@@ -72,23 +72,40 @@ pub fn deadline_for(urgency: Urgency, reported_at: Moment) -> Moment {
   reported_at + urgency.time_allowed
 }
 
+// Each step returns the ticket as it is afterward. Its caller checks that the step may be taken.
+
 // A repeat report can make a ticket urgent, but never makes it routine.
-pub fn Ticket.join(edit self, urgency: Urgency) {
-  @reports += 1
-  if urgency is :urgent { @urgency = :urgent }
+pub fn Ticket.reported_again(self, urgency: Urgency) -> Ticket {
+  is_urgent = urgency is :urgent
+  Ticket { ..self, reports: @reports + 1, urgency: if is_urgent { urgency } else { @urgency } }
 }
 
 pub fn Ticket.planned_on(self, round: Str) -> Ticket {
-  Ticket { ..self, status: :planned, round, repair: @repair_once(:planned) }
+  Ticket { ..self, status: :planned, round, repair: @repair_left_to_undo(:planned) }
+}
+
+pub fn Ticket.reopened(self) -> Ticket { @with_status(:open) }
+pub fn Ticket.repaired(self) -> Ticket { @with_status(:awaiting_check) }
+
+// Holds the ticket or releases it, if its feeder's state calls for that.
+pub fn Ticket.given_feeder(self, is_down: Bool) -> Ticket {
+  @with_status(@status.given_feeder(is_down))
+}
+
+pub fn Ticket.closed_at(self, location: Str) -> Ticket {
+  Ticket { ..self, status: :closed, round: none, repair: none, final_location: location }
 }
 
 // Any status but `planned` takes the ticket off its round.
-pub fn Ticket.with_status(self, status: Status) -> Ticket {
+fn Ticket.with_status(self, status: Status) -> Ticket {
   round = if status is :planned { @round } else { none }
-  Ticket { ..self, status, round, repair: @repair_once(status) }
+  Ticket { ..self, status, round, repair: @repair_left_to_undo(status) }
 }
 
-fn Ticket.repair_once(self, status: Status) -> Repair? {
+// Returns the repair that an undo would find once the ticket has this status. A stop that goes to
+// await a check has just been repaired. A hold marks the repair, so that its undo is refused even
+// after the release. A check or an undo settles it, and leaves none.
+fn Ticket.repair_left_to_undo(self, status: Status) -> Repair? {
   if status == @status { return @repair }
   match status {
     :awaiting_check => if @round is some(round) { Repair { round } } else { @repair }

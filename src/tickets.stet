@@ -108,11 +108,10 @@ fn take_report(edit state: State, edit tx: Tx, sent: Report) -> (Text, Ticket) {
     else fail error.new(422, "That lamp isn't in the register.", code: "unknown_lamp")
 
   if state.tickets.find(it => it.live_lamp, sent.lamp) is some((id, found)) {
-    var ticket = found
-    ticket.join(sent.urgency)
-    state.tickets.put(id, ticket)
+    joined = found.reported_again(sent.urgency)
+    state.tickets.put(id, joined)
     history.record(edit state, edit tx, id, :reported_again, sent.note)
-    return (id, ticket)
+    return (id, joined)
   }
 
   id = tx.new_id()
