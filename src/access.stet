@@ -3,7 +3,7 @@
 import error
 
 // `rank` is how the server library carries a role from sign-in to a handler. A higher rank doesn't
-// include a lower one, and 0 is left for the changes that the server makes by itself.
+// include a lower one.
 pub table Role | rank: Int {
   clerk        | 1
   dispatcher   | 2
@@ -11,6 +11,9 @@ pub table Role | rank: Int {
   inspector    | 4
   admin        | 5
 }
+
+// The rank that the library gives a change which the server makes by itself, with no caller.
+pub const server_rank = 0
 
 table role_of(rank: Int) -> Role? {
   1    => :clerk

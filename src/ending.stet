@@ -29,7 +29,7 @@ fn end_early(caller: SignedIn<Text>, request: Request, id: Str) -> Response {
 }
 
 fn expire(edit state: State, edit tx: Tx, id: Str) {
-  if tx.role != 0 { panic("a scheduled change has no caller") }
+  if tx.role != access.server_rank { panic("a scheduled change has no caller") }
   round = state.rounds.get(id) else panic("the index has just found it")
   if tx.now < round.ends + grace { panic("a scheduled change doesn't run early") }
   end(edit state, edit tx, id)

@@ -1,4 +1,4 @@
-// The rules on the register, and those that tie each live job to its lamp or its feeder.
+// The rules on the register, and those that tie each job to its lamp or its feeder.
 part of state
 
 fn check_register(before: State, after: State, edit tx: Tx) {
@@ -41,6 +41,43 @@ fn check_holds(before: State, after: State, edit tx: Tx) {
   }
 }
 
+fn State.follows_feeder(self, ticket: Ticket) -> Bool {
+  if ticket.status is :closed { return true }
+  lamp = @lamps.get(ticket.lamp) else return false
+  ticket.feeder == lamp.feeder and (ticket.status is :held) == @is_down(lamp.feeder)
+}
+
+// Returns whether none of the feeder's tickets has yet to be held or released.
+fn State.has_settled(self, feeder: Str) -> Bool {
+  claim if @holds_follow_feeders() { result }
+
+  if @is_down(feeder) {
+    @tickets.count_by(it => it.not_held_on, feeder) == 0
+  } else {
+    @tickets.count_by(it => it.held_on, feeder) == 0
+  }
+}
+
+pub spec fn State.holds_follow_feeders(self) -> Bool {
+  every id: Text {
+    if @tickets.row(id) is some(ticket) and ticket.status is not :closed {
+      @lamps.row(ticket.lamp) is some(lamp)
+        and lamp.feeder == ticket.feeder
+        and (ticket.status is :held) == @has_live_fault(lamp.feeder)
+    }
+  }
+}
+
+pub spec fn State.has_live_fault(self, feeder: Str) -> Bool {
+  any id: Text {
+    @faults.row(id) is some(fault) and fault.feeder == feeder and fault.status is not :restored
+  }
+}
+
+pub spec fn State.is_powered(self, lamp_id: Str) -> Bool {
+  @lamps.row(lamp_id) is some(lamp) and not @has_live_fault(lamp.feeder)
+}
+
 // Rounds are planned by a job's own copy of its area, so they'd miss one whose copy was stale.
 fn check_areas(before: State, after: State, edit tx: Tx) {
   State { feeders, lamps, tickets, faults, .. } = after
@@ -70,6 +107,19 @@ fn check_areas(before: State, after: State, edit tx: Tx) {
   }
 }
 
+pub spec fn State.jobs_follow_areas(self) -> Bool {
+  (every id: Text {
+    if @tickets.row(id) is some(ticket) and ticket.status is not :closed {
+      @lamps.row(ticket.lamp)?.area == ticket.area
+    }
+  })
+    and (every id: Text {
+      if @faults.row(id) is some(fault) and fault.status is not :restored {
+        @feeders.row(fault.feeder)?.area == fault.area
+      }
+    })
+}
+
 // A job shows its final location if it has one, and otherwise the register's.
 fn check_final_locations(before: State, after: State, edit tx: Tx) {
   State { feeders, lamps, tickets, faults, .. } = after
@@ -96,54 +146,4 @@ fn check_final_locations(before: State, after: State, edit tx: Tx) {
   kept_locations =
     tx.keeps_rule("a job records its location as it finishes, and not before", are_true)
   proved require kept_locations
-}
-
-fn State.follows_feeder(self, ticket: Ticket) -> Bool {
-  if ticket.status is :closed { return true }
-  lamp = @lamps.get(ticket.lamp) else return false
-  ticket.feeder == lamp.feeder and (ticket.status is :held) == @is_down(lamp.feeder)
-}
-
-// Returns whether none of the feeder's tickets has yet to be held or released.
-fn State.has_settled(self, feeder: Str) -> Bool {
-  claim if @holds_follow_feeders() { result }
-
-  if @is_down(feeder) {
-    @tickets.count_by(it => it.not_held_on, feeder) == 0
-  } else {
-    @tickets.count_by(it => it.held_on, feeder) == 0
-  }
-}
-
-pub spec fn State.holds_follow_feeders(self) -> Bool {
-  every id: Text {
-    if @tickets.row(id) is some(ticket) and ticket.status is not :closed {
-      @lamps.row(ticket.lamp) is some(lamp)
-        and lamp.feeder == ticket.feeder
-        and (ticket.status is :held) == @has_live_fault(lamp.feeder)
-    }
-  }
-}
-
-pub spec fn State.jobs_follow_areas(self) -> Bool {
-  (every id: Text {
-    if @tickets.row(id) is some(ticket) and ticket.status is not :closed {
-      @lamps.row(ticket.lamp)?.area == ticket.area
-    }
-  })
-    and (every id: Text {
-      if @faults.row(id) is some(fault) and fault.status is not :restored {
-        @feeders.row(fault.feeder)?.area == fault.area
-      }
-    })
-}
-
-pub spec fn State.has_live_fault(self, feeder: Str) -> Bool {
-  any id: Text {
-    @faults.row(id) is some(fault) and fault.feeder == feeder and fault.status is not :restored
-  }
-}
-
-pub spec fn State.is_powered(self, lamp_id: Str) -> Bool {
-  @lamps.row(lamp_id) is some(lamp) and not @has_live_fault(lamp.feeder)
 }

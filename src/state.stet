@@ -1,11 +1,12 @@
 // The stored data, whose rules are in rules.stet. Rows are kept in memory, and each change is
 // synced to disk before its response is sent.
-part rules, ticket_rules, fault_rules, register_rules, round_rules, hand_back_rules, repair_rules
+part rules, ticket_rules, repair_rules, fault_rules, register_rules
+part stop_rules, hand_back_rules, round_rules
 
 import error
 import server/saved_state { Tx }
 import server/store
-import ./access { Role }
+import ./access { server_rank, Role }
 import ./fault { Fault, FaultIndexes }
 import ./round { Round, RoundIndexes }
 import ./ticket { Repair, Ticket, TicketIndexes }
