@@ -76,20 +76,20 @@ fn sample() -> State {
   state
 }
 
-// Returns the name of the rule that this edit breaks, or "" if it's allowed. The person who makes
-// it is named after their role.
-fn broken_by(role: Role, make_edit: fn(edit State)) -> Text {
-  broken_in(saved_state.fake_tx(role.name, start, role.rank), make_edit)
-}
+// Who makes a change when nobody has called.
+const the_server: Role? = none
 
-fn broken_in(take change: Tx, make_edit: fn(edit State)) -> Text {
-  broken_from(sample(), change, make_edit)
-}
+// Returns the name of the first rule that's broken by making this edit to a copy of the state, or
+// "" if it's allowed. The person who makes it is named after their role.
+fn State.broken_by(self, role: Role?, make_edit: fn(edit State), now: Moment = start) -> Text {
+  var tx = match role {
+    some(caller) => saved_state.fake_tx(caller.name, now, caller.rank)
+    none => saved_state.fake_tx("", now)
+  }
 
-fn broken_from(before: State, take change: Tx, make_edit: fn(edit State)) -> Text {
-  var after = copy before, tx = change
+  var after = copy self
   make_edit(edit after)
-  saved_state.run_rules(before, after, edit tx)
+  saved_state.run_rules(self, after, edit tx)
   if tx.broken_rule is some(rule) { rule.text() } else { "" }
 }
 
@@ -105,7 +105,7 @@ fn State.reopen_fault(edit self, id: Str) { @edit_fault(id, it => it = it.reopen
 
 test "only an admin changes people, feeders and lamps" {
   role = each(Role.all)
-  broken = broken_by(role, state => match each(0..3) {
+  broken = sample().broken_by(role, state => match each(0..3) {
     0 => state.people.put("p", Person { name: "Pat", role: :clerk, token_hash: "" })
     1 => state.feeders.put("C", Feeder { area: "north", location: "Elm St" })
     else => state.lamps.put("A2", lamp_on("A"))
@@ -117,39 +117,45 @@ test "only an admin changes people, feeders and lamps" {
 
 test "a ticket keeps its clock" {
   rule = "a ticket is never deleted, and its deadline never moves"
-  expect broken_by(:clerk, state => state.edit_ticket("A1", it => it.reports += 1)) == ""
-  expect broken_by(:clerk, state => state.edit_ticket("A1", it => it.deadline += each(1s, -1s)))
+  expect sample().broken_by(:clerk, state => state.edit_ticket("A1", it => it.reports += 1)) == ""
+  expect sample()
+      .broken_by(:clerk, state => state.edit_ticket("A1", it => it.deadline += each(1s, -1s)))
     == rule
-  expect broken_by(:clerk, state => state.edit_ticket("A1", it => it.reported_at += 1s)) == rule
-  expect broken_by(:clerk, state => state.tickets.remove("A1")) == rule
+  expect sample().broken_by(:clerk, state => state.edit_ticket("A1", it => it.reported_at += 1s))
+    == rule
+  expect sample().broken_by(:clerk, state => state.tickets.remove("A1")) == rule
 }
 
 test "a fault keeps its clock" {
   rule = "a fault is never deleted or reopened, and its deadline never moves"
-  expect broken_by(:clerk, state => state.edit_fault("B", it => it.reports += 1)) == ""
-  expect broken_by(:clerk, state => state.edit_fault("B", it => it.deadline += 1s)) == rule
-  expect broken_by(:clerk, state => state.faults.remove("B")) == rule
+  expect sample().broken_by(:clerk, state => state.edit_fault("B", it => it.reports += 1)) == ""
+  expect sample().broken_by(:clerk, state => state.edit_fault("B", it => it.deadline += 1s)) == rule
+  expect sample().broken_by(:clerk, state => state.faults.remove("B")) == rule
 }
 
 test "a lamp can't get a second ticket, or a feeder a second fault" {
-  expect broken_by(:clerk, state => state.tickets.put("2", ticket_for("A1", "A")))
+  expect sample().broken_by(:clerk, state => state.tickets.put("2", ticket_for("A1", "A")))
     == "a new ticket is its lamp's only live one"
-  expect broken_by(:clerk, state => state.faults.put("2", fault_on("B")))
+  expect sample().broken_by(:clerk, state => state.faults.put("2", fault_on("B")))
     == "a new fault is its feeder's only live one"
 }
 
 test "a ticket is held exactly while its feeder is down" {
   rule = "a live ticket is held exactly while its lamp's feeder is down"
-  expect broken_by(:clerk, state => state.faults.put("A", fault_on("A"))) == rule
-  expect broken_by(:clerk, state => state.edit_ticket("A1", it => it.status = :held)) == rule
-  expect broken_by(:admin, state => state.lamps.put("A1", lamp_on("B"))) == rule
-  expect broken_by(:dispatcher, state => state.edit_fault("B", it => it.status = :restored)) == rule
-  expect broken_by(:dispatcher, state => state.edit_ticket("B1", it => it.status = :awaiting_check))
+  expect sample().broken_by(:clerk, state => state.faults.put("A", fault_on("A"))) == rule
+  expect sample().broken_by(:clerk, state => state.edit_ticket("A1", it => it.status = :held))
+    == rule
+  expect sample().broken_by(:admin, state => state.lamps.put("A1", lamp_on("B"))) == rule
+  expect sample()
+      .broken_by(:dispatcher, state => state.edit_fault("B", it => it.status = :restored))
+    == rule
+  expect sample()
+      .broken_by(:dispatcher, state => state.edit_ticket("B1", it => it.status = :awaiting_check))
     == rule
 }
 
 test "history is never rewritten" {
-  expect broken_by(:admin, state => state.history.remove(("A1", "1")))
+  expect sample().broken_by(:admin, state => state.history.remove(("A1", "1")))
     == "history is never rewritten"
 }
 
@@ -162,19 +168,21 @@ fn checked_as(was: Ticket, status: ticket.Status) -> Ticket {
 
 test "only an inspector closes or reopens a ticket, and only one that's awaiting a check" {
   role = each(Role.all)
-  broken = broken_by(
+  broken = sample().broken_by(
     role,
     state => state.edit_ticket("A3", it => it = checked_as(it, each(:closed, :open))),
   )
   expect broken == if role is :inspector { "" } else { in_order }
-  expect broken_by(role, state => state.edit_ticket(each("A1", "B1"), it => it.status = :closed))
+  expect sample()
+      .broken_by(role, state => state.edit_ticket(each("A1", "B1"), it => it.status = :closed))
     == in_order
-  expect broken_by(role, state => state.edit_ticket("A4", it => it.status = :open)) == in_order
+  expect sample().broken_by(role, state => state.edit_ticket("A4", it => it.status = :open))
+    == in_order
 }
 
 test "a restored feeder's tickets can only go to be checked" {
   status = each(ticket.Status.open, :awaiting_check, :closed)
-  broken = broken_by(:dispatcher, state => {
+  broken = sample().broken_by(:dispatcher, state => {
     state.edit_fault("B", it => it = Fault { ..it, status: :restored, final_location: "Elm St" })
     state.edit_ticket("B1", it => it.status = status)
   })
@@ -184,13 +192,13 @@ test "a restored feeder's tickets can only go to be checked" {
 
 test "only the crew that was sent to a lamp repairs it" {
   (role, id) = (each(Role.all), each("A1", "A5", "A6"))
-  broken = broken_by(role, state => state.edit_ticket(id, it => it = it.repaired()))
+  broken = sample().broken_by(role, state => state.edit_ticket(id, it => it = it.repaired()))
   expect broken == if role is :crew and id == "A5" { "" } else { in_order }
 }
 
 test "only a dispatcher, or the crew that was sent to a feeder, restores it" {
   (role, id) = (each(Role.all), each("D", "E"))
-  broken = broken_by(role, state => state.edit_fault(id, it => it = Fault {
+  broken = sample().broken_by(role, state => state.edit_fault(id, it => it = Fault {
     ..it,
     status: :restored,
     round: none,
@@ -203,11 +211,13 @@ test "only a dispatcher, or the crew that was sent to a feeder, restores it" {
 
 test "no job is left on a round that has ended" {
   rule = "a planned job is on an active round"
-  expect broken_by(:dispatcher, state => state.edit_ticket("A1", it => it = it.planned_on("crew")))
+  expect sample()
+      .broken_by(:dispatcher, state => state.edit_ticket("A1", it => it = it.planned_on("crew")))
     == ""
-  expect broken_by(:dispatcher, state => state.edit_ticket("A1", it => it = it.planned_on("gone")))
+  expect sample()
+      .broken_by(:dispatcher, state => state.edit_ticket("A1", it => it = it.planned_on("gone")))
     == rule
-  expect broken_by(:dispatcher, state => {
+  expect sample().broken_by(:dispatcher, state => {
     _ = state.rounds.update("crew", it => it.status = :ended)
   }) == rule
 }
@@ -217,8 +227,10 @@ const stays_put =
 
 test "nobody moves a planned job to another round at the same time" {
   role = each(Role.all)
-  expect broken_by(role, state => state.edit_ticket("A6", it => it.round = "crew")) == stays_put
-  expect broken_by(role, state => state.edit_fault("E", it => it.round = "crew")) == stays_put
+  expect sample().broken_by(role, state => state.edit_ticket("A6", it => it.round = "crew"))
+    == stays_put
+  expect sample().broken_by(role, state => state.edit_fault("E", it => it.round = "crew"))
+    == stays_put
 }
 
 // Puts one of the sample's tickets or faults on a round.
@@ -233,14 +245,14 @@ fn State.plan(edit self, job: Str, round: Str) {
 test "only a dispatcher plans a job" {
   role = each(Role.all)
   for (job, rule) in [("A1", in_order), ("B", fault_in_order)] {
-    expect broken_by(role, state => state.plan(job, "crew"))
+    expect sample().broken_by(role, state => state.plan(job, "crew"))
       == if role is :dispatcher { "" } else { rule }
   }
 }
 
 test "a job is only planned into a round in its own area" {
   area = each("north", "south")
-  broken = broken_by(:dispatcher, state => {
+  broken = sample().broken_by(:dispatcher, state => {
     state.rounds.put("new", Round { ..shift_of("crew", 1h, 2h), area })
     state.plan(each("A1", "B"), "new")
   })
@@ -255,8 +267,6 @@ fn sample_with_later_round(starts: Duration) -> State {
   for job in ["A5", "A6", "D"] { state.plan(job, "later") }
   state
 }
-
-fn change_by(role: Role) -> Tx { saved_state.fake_tx(role.name, start, role.rank) }
 
 fn State.take_over(edit self, job: Str, take round: Round) {
   @rounds.put("new", round)
@@ -273,23 +283,21 @@ test "a job is only taken over by a shift that ends by the time its own starts" 
     (24h, 32h, stays_put),
   ] {
     round = shift_of("crew", from, until)
-    expect broken_from(before, change_by(:dispatcher), state => state.take_over(job, round))
-      == broken
+    expect before.broken_by(:dispatcher, state => state.take_over(job, round)) == broken
   }
 }
 
 test "a routine lamp is only taken over if it's due by the time its shift starts" {
   starts = each(168h - 1ms, 168h, 168h + 1ms)
-  broken = broken_from(sample_with_later_round(starts), change_by(:dispatcher), state => {
-    state.take_over("A5", shift_of("crew", 1h, 2h))
-  })
+  broken = sample_with_later_round(starts)
+    .broken_by(:dispatcher, state => { state.take_over("A5", shift_of("crew", 1h, 2h)) })
 
   expect broken == if starts >= 168h { "" } else { stays_put }
 }
 
 test "a job is only taken over by a dispatcher, for a round in the job's area" {
   (role, area) = (each(Role.all), each("north", "south"))
-  broken = broken_from(sample_with_later_round(168h), change_by(role), state => {
+  broken = sample_with_later_round(168h).broken_by(role, state => {
     state.take_over(each("A5", "A6", "D"), Round { ..shift_of("crew", 1h, 2h), area })
   })
 
@@ -300,19 +308,19 @@ test "a round that's already planned takes a job over under the same conditions"
   (role, job, starts) = (each(Role.all), each("A5", "A6", "D"), each(1h - 1ms, 1h, 168h))
   before = sample_with_later_round(starts)
   is_allowed = role is :dispatcher and starts >= if job == "A5" { 168h } else { 1h }
-  expect broken_from(before, change_by(role), state => state.plan(job, "crew"))
+  expect before.broken_by(role, state => state.plan(job, "crew"))
     == if is_allowed { "" } else { stays_put }
 }
 
 test "no job joins a round whose shift is over" {
   (job, now) = (each("A1", "B", "A6", "D"), start + each(1h - 1ms, 1h))
-  dispatcher = saved_state.fake_tx("dispatcher", now, Role.dispatcher.rank)
-  expect broken_from(sample_with_later_round(168h), dispatcher, state => state.plan(job, "crew"))
+  before = sample_with_later_round(168h)
+  expect before.broken_by(:dispatcher, state => state.plan(job, "crew"), now)
     == if now < start + 1h { "" } else { "no job joins a round whose shift is over" }
 }
 
 test "taking a round's jobs over doesn't end it" {
-  broken = broken_from(sample_with_later_round(168h), change_by(:dispatcher), state => {
+  broken = sample_with_later_round(168h).broken_by(:dispatcher, state => {
     for job in ["A5", "A6", "D"] { state.take_over(job, shift_of("crew", 1h, 2h)) }
     expect state.rounds.update("later", it => it.status = :ended)
   })
@@ -321,9 +329,9 @@ test "taking a round's jobs over doesn't end it" {
 }
 
 test "a stop doesn't go back in the queue while its round is active, unless it's handed back" {
-  expect broken_by(:dispatcher, state => state.edit_ticket("A5", it => it = it.reopened()))
+  expect sample().broken_by(:dispatcher, state => state.edit_ticket("A5", it => it = it.reopened()))
     == stays_put
-  expect broken_by(:dispatcher, state => state.reopen_fault("D")) == stays_put
+  expect sample().broken_by(:dispatcher, state => state.reopen_fault("D")) == stays_put
 }
 
 // Puts one of the sample's tickets or faults back in the queue.
@@ -346,7 +354,7 @@ test "only a dispatcher, or the crew that was sent to a job, hands it back" {
     ("E", "other", fault_in_order),
   ] {
     is_allowed = role is :dispatcher or (role is :crew and round == "crew")
-    expect broken_by(role, state => state.hand_back(job, round))
+    expect sample().broken_by(role, state => state.hand_back(job, round))
       == if is_allowed { "" } else if role is :admin { stays_put } else { rule }
   }
 }
@@ -361,20 +369,20 @@ fn sample_with_hand_back(job: Str) -> State {
 
 test "every hand-back is counted against the round that the job left, and has a note" {
   (role, job) = (each(Role.crew, :dispatcher), each("A5", "D"))
-  expect broken_by(role, state => state.hand_back(job, "other")) == stays_put
-  expect broken_by(role, state => {
+  expect sample().broken_by(role, state => state.hand_back(job, "other")) == stays_put
+  expect sample().broken_by(role, state => {
     state.hand_back(job, "crew")
     state.hand_back_notes.remove(job)
   }) == stays_put
 
   before = sample_with_hand_back(job)
-  expect broken_from(before, change_by(role), state => state.hand_back(job, "crew")) == ""
-  expect broken_from(before, change_by(role), state => state.reopen(job)) == stays_put
+  expect before.broken_by(role, state => state.hand_back(job, "crew")) == ""
+  expect before.broken_by(role, state => state.reopen(job)) == stays_put
 }
 
 test "a hand-back is never forgotten or made up, and nothing else changes its note" {
   (role, job) = (each(Role.all), each("A5", "D"))
-  broken = broken_from(sample_with_hand_back(job), change_by(role), state => match each(0..5) {
+  broken = sample_with_hand_back(job).broken_by(role, state => match each(0..5) {
     0 => state.hand_backs.remove(("crew", job))
     1 => state.hand_backs.put(("crew", job), 2)
     2 => state.hand_backs.put(("other", job), 1)
@@ -387,7 +395,7 @@ test "a hand-back is never forgotten or made up, and nothing else changes its no
 
 test "a closed ticket or a restored fault never changes" {
   role = each(Role.all)
-  expect broken_by(role, state => state.edit_ticket("A4", it => match each(0..5) {
+  expect sample().broken_by(role, state => state.edit_ticket("A4", it => match each(0..5) {
     0 => it.reports += 1
     1 => it.urgency = :urgent
     2 => it.area = "south"
@@ -395,7 +403,7 @@ test "a closed ticket or a restored fault never changes" {
     else => it.feeder = "B"
   })) == "a closed ticket never changes"
 
-  expect broken_by(role, state => state.edit_fault("F", it => match each(0..4) {
+  expect sample().broken_by(role, state => state.edit_fault("F", it => match each(0..4) {
     0 => it.reports += 1
     1 => it.area = "south"
     2 => it.final_location = "Elm St"
@@ -407,7 +415,7 @@ test "only a clerk's report makes a ticket urgent, and nothing makes it routine"
   rule = "only a clerk's report adds to a ticket's count or its urgency, and neither ever falls"
   (role, id, added) = (each(Role.all), each("A1", "A6"), each(-1, 0, 1))
   urgency = each(Urgency.all)
-  broken = broken_by(role, state => state.edit_ticket(id, it => {
+  broken = sample().broken_by(role, state => state.edit_ticket(id, it => {
     it = Ticket { ..it, reports: it.reports + added, urgency }
   }))
 
@@ -420,7 +428,7 @@ test "only a clerk's report makes a ticket urgent, and nothing makes it routine"
 test "only a clerk or a dispatcher repeats a fault's report" {
   rule = "only someone who may report a fault adds to its count, and it never falls"
   (role, added) = (each(Role.all), each(-1, 1))
-  expect broken_by(role, state => state.edit_fault("B", it => it.reports += added))
+  expect sample().broken_by(role, state => state.edit_fault("B", it => it.reports += added))
     == if role is (:clerk | :dispatcher) and added == 1 { "" } else { rule }
 }
 
@@ -429,7 +437,7 @@ const same_area = "a live job is in the same area as its lamp or its feeder"
 test "a lamp and its live ticket only change area together" {
   (id, moves_lamp, moves_ticket) =
     (each("A1", "A3", "A5", "B1"), each(true, false), each(true, false))
-  broken = broken_by(:admin, state => {
+  broken = sample().broken_by(:admin, state => {
     if moves_lamp { expect state.lamps.update(id, it => it.area = "south") }
     if moves_ticket { state.edit_ticket(id, it => it.area = "south") }
   })
@@ -439,7 +447,7 @@ test "a lamp and its live ticket only change area together" {
 
 test "a feeder and its live fault only change area together" {
   (id, moves_feeder, moves_fault) = (each("B", "D"), each(true, false), each(true, false))
-  broken = broken_by(:admin, state => {
+  broken = sample().broken_by(:admin, state => {
     if moves_feeder { expect state.feeders.update(id, it => it.area = "south") }
     if moves_fault { state.edit_fault(id, it => it.area = "south") }
   })
@@ -448,13 +456,13 @@ test "a feeder and its live fault only change area together" {
 }
 
 test "a new job starts in the right area, and one that's over stays where it was" {
-  misplaced = broken_by(:clerk, state => match each(0..2) {
+  misplaced = sample().broken_by(:clerk, state => match each(0..2) {
     0 => state.tickets.put("2", Ticket { ..ticket_for("A4", "A"), area: "south" })
     else => state.faults.put("2", Fault { ..fault_on("F"), area: "south" })
   })
 
   expect misplaced == same_area
-  expect broken_by(:admin, state => {
+  expect sample().broken_by(:admin, state => {
     expect state.lamps.update("A4", it => it.area = "south")
     expect state.feeders.update("F", it => it.area = "south")
   }) == ""
@@ -465,11 +473,11 @@ test "a job records where it is as it finishes, and has no final location until 
   is_right = if is_over { final_location == "Elm St" } else { final_location is none }
   expected = if is_right { "" } else { "a job records its location as it finishes, and not before" }
 
-  expect broken_by(:inspector, state => state.edit_ticket("A3", it => {
+  expect sample().broken_by(:inspector, state => state.edit_ticket("A3", it => {
     it = Ticket { ..it, status: if is_over { :closed } else { :open }, final_location }
   })) == expected
 
-  expect broken_by(:dispatcher, state => state.edit_fault("D", it => {
+  expect sample().broken_by(:dispatcher, state => state.edit_fault("D", it => {
     it.final_location = final_location
     if is_over { it = Fault { ..it, status: :restored, round: none } }
   })) == expected
@@ -478,7 +486,7 @@ test "a job records where it is as it finishes, and has no final location until 
 test "a round stays as it was planned, and an ended one stays ended" {
   rule = "a round stays as it was planned, and once it ends it stays ended"
   (role, id) = (each(Role.all), each("crew", "over"))
-  broken = broken_by(role, state => {
+  broken = sample().broken_by(role, state => {
     expect state.rounds.update(id, it => match each(0..4) {
       0 => it.crew = "other"
       1 => it.area = "south"
@@ -488,8 +496,9 @@ test "a round stays as it was planned, and an ended one stays ended" {
   })
 
   expect broken == rule
-  expect broken_by(role, state => state.rounds.remove("over")) == rule
-  expect broken_by(role, state => state.rounds.put("over", shift_of("crew", 2h, 3h))) == rule
+  expect sample().broken_by(role, state => state.rounds.remove("over")) == rule
+  expect sample().broken_by(role, state => state.rounds.put("over", shift_of("crew", 2h, 3h)))
+    == rule
 }
 
 // Ends the round that A5 and feeder D are on.
@@ -503,17 +512,17 @@ const right_role = "a round is planned and ended by the right role"
 
 test "only a dispatcher plans a round" {
   role = each(Role.all)
-  expect broken_by(role, state => state.rounds.put("new", shift_of("crew", 1h, 2h)))
+  expect sample().broken_by(role, state => state.rounds.put("new", shift_of("crew", 1h, 2h)))
     == if role is :dispatcher { "" } else { right_role }
 }
 
 test "a round is ended by a dispatcher, or by an admin who removes its crew" {
-  expect broken_by(:dispatcher, state => state.end_round()) == ""
-  expect broken_by(each(:clerk, :inspector), state => state.end_round()) == in_order
-  expect broken_by(:crew, state => state.end_round()) == right_role
+  expect sample().broken_by(:dispatcher, state => state.end_round()) == ""
+  expect sample().broken_by(each(:clerk, :inspector), state => state.end_round()) == in_order
+  expect sample().broken_by(:crew, state => state.end_round()) == right_role
 
   removed = each("crew", "nobody")
-  broken = broken_by(:admin, state => {
+  broken = sample().broken_by(:admin, state => {
     state.end_round()
     state.people.remove(removed)
   })
@@ -523,7 +532,7 @@ test "a round is ended by a dispatcher, or by an admin who removes its crew" {
 
 test "the server doesn't end a round until an hour after its shift" {
   now = start + each(0h, 2h - 1ms, 2h, 1000h)
-  expect broken_in(saved_state.fake_tx("", now), state => state.end_round())
+  expect sample().broken_by(the_server, state => state.end_round(), now)
     == if now >= start + 2h { "" } else { right_role }
 }
 
@@ -540,15 +549,17 @@ test "a crew's shifts may touch, but not overlap" {
     (10m, 20m, no_overlap),
     (-1h, 2h, no_overlap),
   ] {
-    earlier = saved_state.fake_tx("dispatcher", start - 1h, Role.dispatcher.rank)
-    expect broken_in(earlier, state => state.rounds.put("new", shift_of("crew", from, until)))
-      == broken
+    expect sample().broken_by(
+      :dispatcher,
+      state => state.rounds.put("new", shift_of("crew", from, until)),
+      now: start - 1h,
+    ) == broken
   }
 }
 
 test "one change can't book a crew twice" {
   second = each("crew", "other")
-  broken = broken_by(:dispatcher, state => {
+  broken = sample().broken_by(:dispatcher, state => {
     state.rounds.put("first", shift_of("crew", 1h, 2h))
     state.rounds.put("second", shift_of(second, 1h, 2h))
   })
@@ -558,7 +569,7 @@ test "one change can't book a crew twice" {
 
 test "a crew has at most 50 active rounds" {
   added = each(49, 50)  // It has one already, and one that has ended.
-  broken = broken_by(:dispatcher, state => {
+  broken = sample().broken_by(:dispatcher, state => {
     for hour in 1..=added {
       state.rounds.put("{hour}", shift_of("crew", 1h * hour, 1h * hour + 1h))
     }
@@ -576,16 +587,16 @@ test "a round has at most 100 stops" {
     before.tickets.put(lamp, ticket_for(lamp, "A").planned_on("crew"))
   }
 
-  dispatcher = saved_state.fake_tx("dispatcher", start, Role.dispatcher.rank)
-  expect broken_from(before, dispatcher, state => state.plan(each("A1", "B"), "crew"))
+  expect before.broken_by(:dispatcher, state => state.plan(each("A1", "B"), "crew"))
     == if added == 97 { "" } else { "a round has at most 100 stops" }
 }
 
 test "no round is left waiting for someone who isn't a crew" {
   rule = "an active round has a crew"
-  expect broken_by(:admin, state => state.people.remove("crew")) == rule
+  expect sample().broken_by(:admin, state => state.people.remove("crew")) == rule
   stranger = each("nobody", "clerk")
-  expect broken_by(:dispatcher, state => state.rounds.put("new", shift_of(stranger, 1h, 2h)))
+  expect sample()
+      .broken_by(:dispatcher, state => state.rounds.put("new", shift_of(stranger, 1h, 2h)))
     == rule
 }
 
@@ -606,22 +617,22 @@ test "a new ticket's clock starts with its report, and runs for as long as its u
       deadline: start + due,
     }
 
-    expect broken_by(:clerk, state => state.tickets.put("2", new)) == broken
+    expect sample().broken_by(:clerk, state => state.tickets.put("2", new)) == broken
   }
 }
 
 test "a new fault's clock starts with its report, and runs for a day" {
   (reported, due) = (each(0h, 1h), each(23h, 24h, 25h))
   new = Fault { ..fault_on("F"), reported_at: start + reported, deadline: start + due }
-  expect broken_by(:clerk, state => state.faults.put("2", new))
+  expect sample().broken_by(:clerk, state => state.faults.put("2", new))
     == if (reported, due) == (0h, 24h) { "" } else { "a new fault is due in a day" }
 }
 
 test "only a clerk opens a ticket, and only a clerk or a dispatcher a fault that's near no stop" {
   role = each(Role.all)
-  expect broken_by(role, state => state.tickets.put("2", ticket_for("A4", "A")))
+  expect sample().broken_by(role, state => state.tickets.put("2", ticket_for("A4", "A")))
     == if role is :clerk { "" } else { in_order }
-  expect broken_by(role, state => state.faults.put("2", fault_on("F")))
+  expect sample().broken_by(role, state => state.faults.put("2", fault_on("F")))
     == if role is (:clerk | :dispatcher) { "" } else { fault_in_order }
 }
 
@@ -631,7 +642,7 @@ test "a crew only opens a fault on a feeder that supplies one of its own stops" 
   before.lamps.put("F1", lamp_on("F"))
   ticket = ticket_for("F1", "F")
   before.tickets.put("F1", if round is some(id) { ticket.planned_on(id) } else { ticket })
-  broken = broken_from(before, change_by(role), state => {
+  broken = before.broken_by(role, state => {
     state.faults.put("2", fault_on("F"))
     state.edit_ticket("F1", it => it = it.given_feeder(is_down: true))
   })
@@ -651,13 +662,14 @@ test "a round can't keep its jobs from other crews for more than a shift in the 
     (3h, 2h, rule),
     (-1h, 0h, rule),
   ] {
-    expect broken_by(:dispatcher, state => state.rounds.put("new", shift_of("crew", from, until)))
+    expect sample()
+        .broken_by(:dispatcher, state => state.rounds.put("new", shift_of("crew", from, until)))
       == broken
   }
 }
 
 test "not even an admin changes a role or a token, or makes another admin" {
-  broken = broken_by(:admin, state => match each(0..3) {
+  broken = sample().broken_by(:admin, state => match each(0..3) {
     0 => {
       expect state.people.update("clerk", it => it.role = :inspector)
     }
@@ -672,16 +684,16 @@ test "not even an admin changes a role or a token, or makes another admin" {
 
 test "a lamp or a feeder stays in the register, even with no live job" {
   rule = "a lamp or a feeder is never removed"
-  expect broken_by(:admin, state => state.lamps.remove("A4")) == rule
-  expect broken_by(:admin, state => state.feeders.remove("F")) == rule
+  expect sample().broken_by(:admin, state => state.lamps.remove("A4")) == rule
+  expect sample().broken_by(:admin, state => state.feeders.remove("F")) == rule
 }
 
 test "a lamp is on a known feeder, which has at most 2,000" {
   rule = "a lamp is on a known feeder, which has at most 2,000"
-  expect broken_by(:admin, state => state.lamps.put("Z1", lamp_on("Z"))) == rule
+  expect sample().broken_by(:admin, state => state.lamps.put("Z1", lamp_on("Z"))) == rule
 
   count = each(2_000, 2_001)
-  broken = broken_by(:admin, state => {
+  broken = sample().broken_by(:admin, state => {
     for number in 0..count { state.lamps.put("F{number}", lamp_on("F")) }
   })
 
@@ -708,7 +720,7 @@ fn sample_with_repairs() -> State {
 
 test "a repair is recorded against the round that it was made on" {
   repair = each_repair()
-  broken = broken_by(:crew, state => state.edit_ticket("A5", it => {
+  broken = sample().broken_by(:crew, state => state.edit_ticket("A5", it => {
     it = Ticket { ..it, status: :awaiting_check, round: none, repair }
   }))
 
@@ -717,7 +729,7 @@ test "a repair is recorded against the round that it was made on" {
 
 test "a check leaves no repair on record" {
   (status, repair) = (each(ticket.Status.open, :closed), each_repair())
-  broken = broken_from(sample_with_repairs(), change_by(:inspector), state => {
+  broken = sample_with_repairs().broken_by(:inspector, state => {
     state.edit_ticket("A3", it => it = Ticket { ..checked_as(it, status), repair })
   })
 
@@ -726,7 +738,7 @@ test "a check leaves no repair on record" {
 
 test "a repair's record shows that its lamp was held, even once it's released" {
   (is_release, repair) = (each(true, false), each_repair())
-  broken = broken_from(sample_with_repairs(), change_by(:admin), state => {
+  broken = sample_with_repairs().broken_by(:admin, state => {
     (id, feeder, status) = if is_release {
       ("B1", "A", ticket.Status.awaiting_check)
     } else {
@@ -742,14 +754,13 @@ test "a repair's record shows that its lamp was held, even once it's released" {
 
 test "a repair is never made up, and nothing else changes its record" {
   (id, repair, before) = (each("A1", "A3", "A5", "B1"), each_repair(), sample_with_repairs())
-  broken = broken_from(before, change_by(each(Role.all)), state => {
-    state.edit_ticket(id, it => it.repair = repair)
-  })
+  broken =
+    before.broken_by(each(Role.all), state => { state.edit_ticket(id, it => it.repair = repair) })
 
   expect broken == if repair == before.tickets.get(id)?.repair { "" } else { remembers_repair }
 
   new = Ticket { ..ticket_for("A4", "A"), repair }
-  expect broken_by(:clerk, state => state.tickets.put("2", new))
+  expect sample().broken_by(:clerk, state => state.tickets.put("2", new))
     == if repair is none { "" } else { remembers_repair }
 }
 
@@ -759,13 +770,13 @@ test "only a dispatcher or the crew that recorded a repair undoes it, onto the s
   before.edit_ticket("A3", it => it.repair = repair)
   is_allowed =
     repair == Repair { round } and (role is :dispatcher or (role is :crew and round == "crew"))
-  expect broken_from(before, change_by(role), state => state.plan("A3", round))
+  expect before.broken_by(role, state => state.plan("A3", round))
     == if is_allowed { "" } else { in_order }
 }
 
 test "a repair that's undone is no longer on record" {
   repair = each_repair()
-  broken = broken_from(sample_with_repairs(), change_by(:crew), state => {
+  broken = sample_with_repairs().broken_by(:crew, state => {
     state.edit_ticket("A3", it => it = Ticket { ..it.planned_on("crew"), repair })
   })
 
