@@ -10,19 +10,37 @@ pub State is saved_state.Stored {
   fn rules(before: State, after: State, edit tx: Tx) {
     // A new table won't compile until it's listed here.
     State {
-      people: _,
-      feeders: _,
-      lamps: _,
+      people,
+      feeders,
+      lamps,
       tickets: _,
       faults: _,
       rounds: _,
-      history: _,
+      history,
       hand_backs: _,
       hand_back_notes: _,
     } = after
 
-    check_admins(before, after, edit tx)
-    check_history(before, after, edit tx)
+    // These three stay in this function. Without a `proved require` of its own, it would have to
+    // hold for any two states, and not just for the changes that the routes make.
+    is_admin = tx.role == Role.admin.rank
+    only_admins = people.all_changes(before.people, (_, _, _) => is_admin)
+      and feeders.all_changes(before.feeders, (_, _, _) => is_admin)
+      and lamps.all_changes(before.lamps, (_, _, _) => is_admin)
+    kept_only_admins = tx.keeps_rule("only an admin changes people, feeders and lamps", only_admins)
+    proved require kept_only_admins
+
+    keeps_roles = people.all_changes(before.people, (_, was, person) => {
+      person is none or (was is none and person?.role != :admin)
+    })
+
+    kept_roles =
+      tx.keeps_rule("a role or a token never changes, and nobody is made an admin", keeps_roles)
+    proved require kept_roles
+
+    only_grows = history.all_old_rows(before.history, _ => false)
+    kept_history = tx.keeps_rule("history is never rewritten", only_grows)
+    proved require kept_history
 
     // Each group below is one of the *_rules.stet files, in the order that state.stet lists them.
     check_new_tickets(before, after, edit tx)
@@ -58,31 +76,6 @@ pub State is saved_state.Stored {
       fail error.new(401, code: "token_revoked")
     }
   }
-}
-
-fn check_admins(before: State, after: State, edit tx: Tx) {
-  State { people, feeders, lamps, .. } = after
-
-  is_admin = tx.role == Role.admin.rank
-  only_admins = people.all_changes(before.people, (_, _, _) => is_admin)
-    and feeders.all_changes(before.feeders, (_, _, _) => is_admin)
-    and lamps.all_changes(before.lamps, (_, _, _) => is_admin)
-  kept_only_admins = tx.keeps_rule("only an admin changes people, feeders and lamps", only_admins)
-  proved require kept_only_admins
-
-  keeps_roles = people.all_changes(before.people, (_, was, person) => {
-    person is none or (was is none and person?.role != :admin)
-  })
-
-  kept_roles =
-    tx.keeps_rule("a role or a token never changes, and nobody is made an admin", keeps_roles)
-  proved require kept_roles
-}
-
-fn check_history(before: State, after: State, edit tx: Tx) {
-  only_grows = after.history.all_old_rows(before.history, _ => false)
-  kept_history = tx.keeps_rule("history is never rewritten", only_grows)
-  proved require kept_history
 }
 
 // These are true of all the rows, and not just those that a change touches. A new store starts with
