@@ -112,7 +112,8 @@ spec fn fault_without(row: Fault?, round_id: Str) -> Fault? {
 
 spec fn ticket_without(row: Ticket?, round_id: Str) -> Ticket? {
   ticket = try row
-  if ticket.round == round_id { ticket.reopened() } else { ticket }
+  if ticket.round != round_id { return ticket }
+  Ticket { ..ticket, status: :open, round: none, repair: none }
 }
 
 // Some rounds have ended, their stops are open again, and nothing else about any job has changed.

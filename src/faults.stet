@@ -12,7 +12,7 @@ import ./history { EventView, Note, Remark }
 import ./paging { Listing, PageSize, Wanted }
 import ./reserve
 import ./state { database, Code, State }
-import ./ticket { Ticket }
+import ./ticket { Repair, Ticket }
 
 pub fn add_routes(edit router: http.Router<Text>) {
   router.read("GET /faults", list)
@@ -195,8 +195,11 @@ pub fn follow_feeder(edit state: State, edit tx: Tx, feeder: Str) {
 
 spec fn followed(row: Ticket?, feeder: Str, is_down: Bool) -> Ticket? {
   ticket = try row
-  if ticket.feeder != feeder { return ticket }
-  ticket.given_feeder(is_down)
+  if ticket.feeder != feeder or ticket.status is :closed { return ticket }
+  if (ticket.status is :held) == is_down { return ticket }
+  if not is_down { return Ticket { ..ticket, status: :awaiting_check } }
+  repair = ticket.repair.map(it => Repair { ..it, was_held: true })
+  Ticket { ..ticket, status: :held, round: none, repair }
 }
 
 data Filter is http.Query {
