@@ -8,6 +8,7 @@ with scenarios
 
 test "a round that a fault has emptied is filled with the feeder, and then with other lamps" {
   with_city(city => {
+    for lamp in ["L5", "L6"] { add_lamp(lamp, "F2", "north") }
     tickets = List.filled_by(6, i => city.report("L{i + 1}"))
     round = city.plan(city.red, "north", max_stops: 4)
     fault = city.red.send_fault("F1").text_at("id")
@@ -43,6 +44,7 @@ test "filling passes over a job that the round handed back, even after a restart
 
 test "jobs that were handed back don't hide those behind them, and another round takes them" {
   with_city(city => {
+    for lamp in ["L5", "L6"] { add_lamp(lamp, "F2", "north") }
     _ = city.report("L6")
     blues = city.plan(city.blue, "north")
     tickets = List.filled_by(5, i => city.report("L{i + 1}"))

@@ -114,17 +114,19 @@ pub fn hire_staff(prefix: Str = "") -> City {
   }
 }
 
-// Lamps L1 to L6 are in the north, and S1 and S2 in the south. F1 supplies both areas.
+// Feeder F1 supplies L1 to L3, and F2 supplies L4, all in the north. A scene adds whatever else it
+// needs, since each request here leaves every simulated race with fewer orders to try.
 pub fn new_city() -> City {
-  for (feeder, area) in [("F1", "north"), ("F2", "north"), ("F3", "north"), ("F4", "south")] {
-    add_feeder(feeder, area)
-  }
-
+  for feeder in ["F1", "F2"] { add_feeder(feeder, "north") }
   for lamp in ["L1", "L2", "L3"] { add_lamp(lamp, "F1", "north") }
-  for lamp in ["L4", "L5", "L6"] { add_lamp(lamp, "F2", "north") }
-  add_lamp("S1", "F1", "south")
-  add_lamp("S2", "F4", "south")
+  add_lamp("L4", "F2", "north")
   hire_staff()
+}
+
+// Adds feeder FS and its lamp S1, which are both in the south.
+pub fn add_south() {
+  add_feeder("FS", "south")
+  add_lamp("S1", "FS", "south")
 }
 
 pub fn with_city(scene: fn(City)) { with_server(() => scene(new_city())) }

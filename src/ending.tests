@@ -1,12 +1,13 @@
 import server/scenarios { day, kill, move_clock, start, wait }
-import ./city { admin, body, column, refusal, with_city }
+import ./city { add_south, admin, body, column, refusal, with_city }
 
 with scenarios
 
 test "ending a round reopens the stops that it didn't make, and no others" {
   with_city(city => {
+    add_south()
     (repaired, missed, held) = (city.report("L1"), city.report("L2"), city.report("L4"))
-    (round, elsewhere) = (city.plan(city.red, "north"), city.report("S2"))
+    (round, elsewhere) = (city.plan(city.red, "north"), city.report("S1"))
     _ = (city.plan(city.blue, "south"), city.red.repair(repaired), city.report_fault("F2"))
 
     expect city.end(round).status() == 204
@@ -60,7 +61,8 @@ test "a round ends even if the server was down when its shift did" {
 
 test "removing a crew ends all of its rounds" {
   with_city(city => {
-    tickets = [city.report("L1"), city.report("S2")]
+    add_south()
+    tickets = [city.report("L1"), city.report("S1")]
     _ = city.plan(city.red, "north")
     _ = city.send_shift(city.red, "south", Clock.now() + day, Clock.now() + day + 8h)
     expect city.statuses(tickets) == ["planned", "planned"]

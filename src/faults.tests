@@ -68,6 +68,7 @@ test "a fault follows its feeder to another area" {
 
 test "a crew reports the feeder of one of its stops, and the fault waits to be planned" {
   with_city(city => {
+    for lamp in ["L5", "L6"] { add_lamp(lamp, "F2", "north") }
     tickets = List.filled_by(6, i => city.report("L{i + 1}"))
     round = city.plan(city.red, "north", max_stops: 4)
     expect refusal(city.blue.send_fault("F1")) == "403 not_your_round"

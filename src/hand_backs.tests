@@ -1,5 +1,5 @@
 import server/scenarios { move_clock, wait }
-import ./city { column, refusal, with_city }
+import ./city { add_lamp, column, refusal, with_city }
 
 with scenarios
 
@@ -88,6 +88,7 @@ test "a hand-back needs a note of up to 1,000 characters that isn't blank" {
 
 test "a job that isn't planned can't be handed back, whoever asks" {
   with_city(city => {
+    for lamp in ["L5", "L6"] { add_lamp(lamp, "F2", "north") }
     (held, repaired, closed) = (city.report("L1"), city.report("L4"), city.report("L5"))
     _ = (city.plan(city.red, "north"), city.red.repair(repaired), city.red.repair(closed))
     _ = (city.check(closed, is_lit: true), city.dispatcher.restore(city.report_fault("F2")))

@@ -74,6 +74,7 @@ test "an urgent lamp is only taken over by name from a shift that starts after t
 
 test "naming adds all of the jobs or none, and no others" {
   with_city(city => {
+    add_lamp("S1", "F1", "south")
     (l1, round) = (city.report("L1"), city.plan(city.red, "north"))
     l2 = city.report("L2", "urgent")
     (l3, l4, s1) = (city.report("L3"), city.report("L4"), city.report("S1"))
@@ -93,6 +94,7 @@ test "naming adds all of the jobs or none, and no others" {
 
 test "a job's status is looked at before its area, and its area before its round" {
   with_city(city => {
+    add_lamp("S1", "F1", "south")
     (l1, l2, l3) = (city.report("L1"), city.report("L2"), city.report("L3"))
     (l4, restored) = (city.report("L4"), city.report_fault("F2"))
     _ = (

@@ -1,12 +1,13 @@
 import tasks
 import server/scenarios { day, move_clock }
-import ./city { add_lamp, admin, hire, refusal, with_city, Worker }
+import ./city { add_lamp, add_south, admin, hire, refusal, with_city, Worker }
 
 with scenarios
 
 test "a round takes its area's feeders, then urgent lamps, then the earliest deadlines" {
   with_city(city => {
-    (elsewhere, oldest) = (city.report("S2"), city.report("L2"))
+    add_south()
+    (elsewhere, oldest) = (city.report("S1"), city.report("L2"))
     move_clock(day * 30)
     urgent = city.report("L1", "urgent")
     (held, fault) = (city.report("L4"), city.report_fault("F2"))
@@ -44,7 +45,8 @@ test "two rounds that are planned together don't share a stop" {
 
 test "a crew has one round at a time" {
   with_city(city => {
-    _ = (city.report("L1"), city.report("S2"))
+    add_south()
+    _ = (city.report("L1"), city.report("S1"))
     now = Clock.now()
     expect city.send_shift(city.red, "north", now, now + 8h).status() == 201
     expect refusal(city.send_shift(city.red, "south", now + 7h, now + 9h)) == "409 crew_busy"
@@ -74,7 +76,8 @@ test "a crew has at most 50 active rounds, and one that ends makes room for anot
 
 test "of two rounds that are planned together for one crew, only one is booked" {
   with_city(city => {
-    _ = (city.report("L1"), city.report("S2"))
+    add_lamp("S1", "F1", "south")
+    _ = (city.report("L1"), city.report("S1"))
     areas = ["north", "south"]
     replies = simulate(only: [], () => tasks.map_index(2, i => city.send_plan(city.red, areas[i])))
     expect replies.map(reply => reply.status()).sorted() == [201, 409]

@@ -1,8 +1,8 @@
 import tasks
 import server/scenarios { day, kill, move_clock, start, wait }
 import ./city {
-  add_lamp, admin, hire_staff, refusal, saved_crew, set_clock, time_at, with_city, with_saved_data,
-  City,
+  add_lamp, add_south, admin, hire_staff, refusal, saved_crew, set_clock, time_at, with_city,
+  with_saved_data, City,
 }
 
 with scenarios
@@ -33,7 +33,8 @@ test "a lamp that a repair didn't light is planned again, ahead of newer ones" {
 
 test "a crew repairs only the lamps on its own rounds" {
   with_city(city => {
-    (planned, unplanned) = (city.report("L1"), city.report("S2"))
+    add_south()
+    (planned, unplanned) = (city.report("L1"), city.report("S1"))
     _ = city.plan(city.red, "north")
     expect refusal(city.blue.repair(planned)) == "403 not_your_round"
     expect refusal(city.red.repair(unplanned)) == "403 not_your_round"
@@ -51,8 +52,9 @@ test "a crew that reaches a withdrawn stop is told that its feeder is down" {
 
 test "a crew restores only the feeders on its own rounds" {
   with_city(city => {
+    add_south()
     (ticket, planned, unplanned) =
-      (city.report("L1"), city.report_fault("F1"), city.report_fault("F4"))
+      (city.report("L1"), city.report_fault("F1"), city.report_fault("FS"))
     round = city.plan(city.red, "north")
     expect refusal(city.blue.restore(planned)) == "403 not_your_round"
     expect refusal(city.red.restore(unplanned)) == "403 not_your_round"

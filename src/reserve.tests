@@ -3,21 +3,22 @@
 
 import runtime
 import server/scenarios { anonymous, set_disk_fault }
-import ./city { admin, body, refusal, with_city }
+import ./city { add_south, admin, body, refusal, with_city }
 import ./state { Event }
 import ./ticket { Ticket }
 
 test "a write that only looks like an emergency doesn't get the reserve" with scenarios {
   with_city(city => {
-    (_, _, _) = (city.report("L1"), city.report("S2"), city.report_fault("F2"))
+    add_south()
+    (_, _, _) = (city.report("L1"), city.report("S1"), city.report_fault("F2"))
     fault = city.report_fault("F1")
     runtime.simulate_memory_shortage(true)
 
     expect refusal(city.clerk.send_fault("F1")) == "507 memory"
     expect refusal(city.dispatcher.restore(fault)) == "507 memory"
 
-    // L1 is held already, L2 has no ticket, and F4 has power.
-    for (lamp, feeder) in [("L1", "F1"), ("L1", "F2"), ("L2", "F2"), ("S2", "F4")] {
+    // L1 is held already, L2 has no ticket, and FS has power.
+    for (lamp, feeder) in [("L1", "F1"), ("L1", "F2"), ("L2", "F2"), ("S1", "FS")] {
       details = body([("feeder", feeder), ("area", "north"), ("location", "x")])
       expect refusal(admin().put("/lamps/{lamp}", details)) == "507 memory"
     }

@@ -2,7 +2,7 @@
 
 import tasks
 import server/scenarios { Reply }
-import ./city { counts_added, refusal, with_city, City }
+import ./city { add_lamp, counts_added, refusal, with_city, City }
 
 with scenarios
 
@@ -40,6 +40,7 @@ test "of two rounds that ask for a job together, only one is given it" {
 
 test "a round that's filled twice at once has no more stops than were asked for" {
   with_city(city => {
+    for lamp in ["L5", "L6"] { add_lamp(lamp, "F2", "north") }
     (_, round) = (city.report("L1"), city.plan(city.red, "north"))
     for number in 2..=6 { _ = city.report("L{number}") }
     replies = simulate(only: [], () => tasks.map_index(2, _ => city.fill(round, max_stops: 3)))

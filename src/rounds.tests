@@ -2,7 +2,8 @@ import tasks
 import server/scenarios { day, move_clock }
 import server/two_worlds
 import ./city {
-  add_lamp, column, expect_no_say, new_city, refusal, time_at, with_city, with_server,
+  add_feeder, add_lamp, add_south, column, expect_no_say, new_city, refusal, time_at, with_city,
+  with_server,
 }
 
 with scenarios
@@ -24,6 +25,7 @@ test "a crew sees its stops in order, with where they are" {
 
 test "each stop shows its own job's deadline, and a lamp that turns urgent moves up" {
   with_city(city => {
+    add_feeder("F3", "north")
     var reported_at = Map<Text, Moment>()
     for (place, urgency) in [("L1", "routine"), ("L2", "urgent"), ("L3", "routine")] {
       reported_at[place] = time_at(city.send_report(place, urgency), "reported_at")
@@ -58,7 +60,8 @@ test "each stop shows its own job's deadline, and a lamp that turns urgent moves
 
 test "a crew sees only its own rounds, and a dispatcher sees them all" {
   with_city(city => {
-    _ = (city.report("L1"), city.report("S2"))
+    add_south()
+    _ = (city.report("L1"), city.report("S1"))
     (own, other) = (city.plan(city.red, "north"), city.plan(city.blue, "south"))
     expect column(city.red.get("/rounds"), "items", "id") == [own]
     expect column(city.dispatcher.get("/rounds"), "items", "id") == [other, own]
@@ -111,9 +114,10 @@ test "a planned stop leaves its round when its feeder goes down, and the feeder 
 
 test "a planned stop leaves its round when its lamp is moved to a feeder that's down" {
   with_city(city => {
-    _ = (city.report("L1"), city.report_fault("F4"))
+    add_south()
+    _ = (city.report("L1"), city.report_fault("FS"))
     round = city.plan(city.red, "north")
-    add_lamp("L1", "F4", "north")
+    add_lamp("L1", "FS", "north")
     expect city.stops(round) == []
   })
 }

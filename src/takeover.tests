@@ -1,21 +1,21 @@
 // Scenes in which an earlier round takes jobs over from a later one.
 
 import tasks
-import server/scenarios { day, kill, start }
+import server/scenarios { day, kill, move_clock, start }
 import server/two_worlds
 import ./city {
-  add_lamp, column, counts_planned, expect_no_say, hire_staff, new_city, refusal, set_clock,
-  time_at, with_city, with_saved_data, with_server, City,
+  add_lamp, column, counts_planned, expect_no_say, hire_staff, new_city, refusal, time_at,
+  with_city, with_saved_data, with_server, City,
 }
 
 with scenarios
 
-// The ids of a fault on F3, an urgent L1 and a routine L2, and of Red's round in six days, which
+// The ids of a fault on F2, an urgent L1 and a routine L2, and of Red's round in six days, which
 // has all three.
 data Booked { fault: Text, l1: Text, l2: Text, later: Text }
 
 fn book_next_week(city: City) -> Booked {
-  (fault, l1, l2) = (city.report_fault("F3"), city.report("L1", "urgent"), city.report("L2"))
+  (fault, l1, l2) = (city.report_fault("F2"), city.report("L1", "urgent"), city.report("L2"))
   now = Clock.now()
   planned = city.send_shift(city.red, "north", now + 144h, now + 152h)
   expect counts_planned(planned) == (3, 0)
@@ -29,7 +29,7 @@ test "tonight's round takes a fault and an urgent lamp over from next week's" {
     deadlines = paths.map(path => time_at(city.clerk.get(path), "deadline"))
     tonight = city.send_plan(city.blue, "north")
     expect counts_planned(tonight) == (2, 2)
-    expect city.stops(tonight.text_at("id")) == ["F3", "L1"] and city.stops(later) == ["L2"]
+    expect city.stops(tonight.text_at("id")) == ["F2", "L1"] and city.stops(later) == ["L2"]
     expect paths.map(path => time_at(city.clerk.get(path), "deadline")) == deadlines
 
     for path in paths {
@@ -48,17 +48,18 @@ test "tonight's round takes a fault and an urgent lamp over from next week's" {
 
 test "open and planned jobs are in one queue, and one that doesn't fit stays where it was" {
   with_city(city => {
+    add_lamp("L5", "F1", "north")
     later = book_next_week(city).later
-    (l3, l4) = (city.report("L3", "urgent"), city.report("L4"))
+    (l3, l5) = (city.report("L3", "urgent"), city.report("L5"))
     blue = city.send_plan(city.blue, "north", max_stops: 1)
     expect counts_planned(blue) == (1, 1)
-    expect city.stops(blue.text_at("id")) == ["F3"] and city.stops(later) == ["L1", "L2"]
+    expect city.stops(blue.text_at("id")) == ["F2"] and city.stops(later) == ["L1", "L2"]
 
     green = city.send_plan(city.green, "north", max_stops: 2)
     expect counts_planned(green) == (2, 1) and city.stops(green.text_at("id")) == ["L1", "L3"]
     expect city.happenings("/tickets/{l3}") == ["reported", "planned"]
-    expect city.statuses([l4]) == ["open"]
-    expect city.stops(blue.text_at("id")) == ["F3"] and city.stops(later) == ["L2"]
+    expect city.statuses([l5]) == ["open"]
+    expect city.stops(blue.text_at("id")) == ["F2"] and city.stops(later) == ["L2"]
   })
 }
 
@@ -125,13 +126,14 @@ test "a job that has moved to another area is taken over there" {
 
 test "a refused plan moves nothing, and a crew can take a job over from its own later round" {
   with_city(city => {
+    add_lamp("S1", "F1", "south")
     Booked { l1, later, .. } = book_next_week(city)
     (_, now) = (city.report("S1"), Clock.now())
     expect counts_planned(city.send_plan(city.blue, "south")) == (1, 0)
 
     expect refusal(city.send_plan(city.blue, "north")) == "409 crew_busy"
     expect refusal(city.send_shift(city.green, "north", now, now + 25h)) == "422 bad_shift"
-    expect city.stops(later) == ["F3", "L1", "L2"]
+    expect city.stops(later) == ["F2", "L1", "L2"]
     expect city.happenings("/tickets/{l1}") == ["reported", "planned"]
     expect counts_planned(city.send_plan(city.red, "north")) == (2, 2)
   })
@@ -149,16 +151,13 @@ test "stops that can't be taken over don't hide one behind them that can" {
 
 test "of two jobs that are due together the first reported goes first, whichever is planned" {
   with_city(city => {
-    // A routine lamp that turns urgent keeps its deadline, which a report six days later can share.
-    first = city.report("L1")
-    _ = city.report("L1", "urgent")
+    // The server's time never goes back, so it stands still while the clock catches up.
+    deadline = time_at(city.send_report("L1", "urgent"), "deadline")
+    move_clock(-1m)
+    expect time_at(city.send_report("L2", "urgent"), "deadline") == deadline
+
     is_first_planned = each(true, false)
     if not is_first_planned { add_lamp("L1", "F1", "south") }
-    deadline = time_at(city.ticket(first), "deadline")
-    set_clock(deadline - day)
-    second = city.report("L2", "urgent")
-    expect time_at(city.ticket(second), "deadline") == deadline
-
     later = city.send_shift(city.red, "north", deadline, deadline + 8h, max_stops: 1)
     expect counts_planned(later) == (1, 0)
     add_lamp("L1", "F1", "north")
@@ -192,7 +191,7 @@ test "of two rounds for tonight that are planned together, only one takes a job 
     replies = simulate(only: [], () => tasks.map_index(2, i => city.send_plan(crews[i], "north")))
     [won, lost] = replies.sorted_by(reply => reply.status()) else panic("there are two")
     expect counts_planned(won) == (2, 2) and refusal(lost) == "409 nothing_to_plan"
-    expect city.stops(won.text_at("id")) == ["F3", "L1"] and city.stops(later) == ["L2"]
+    expect city.stops(won.text_at("id")) == ["F2", "L1"] and city.stops(later) == ["L2"]
     expect city.happenings("/tickets/{l1}") == ["reported", "planned", "taken_over"]
   })
 }
@@ -207,7 +206,7 @@ test "whichever of two rounds is planned first, the job ends up on the earlier s
       )
     })
 
-    expect city.stops(tonight.text_at("id")) == ["F3", "L1"] and city.stops(later) == ["L2"]
+    expect city.stops(tonight.text_at("id")) == ["F2", "L1"] and city.stops(later) == ["L2"]
     if tomorrow.status() == 201 {
       expect city.stops(tomorrow.text_at("id")) == []
     } else {
@@ -225,11 +224,11 @@ test "a lamp that's repaired as it's taken over is either done or on the new rou
     )
 
     if repair.status() == 200 {
-      expect city.stops(tonight.text_at("id")) == ["F3"]
+      expect city.stops(tonight.text_at("id")) == ["F2"]
         and city.statuses([l1]) == ["awaiting_check"]
     } else {
       expect refusal(repair) == "403 not_your_round"
-        and city.stops(tonight.text_at("id")) == ["F3", "L1"]
+        and city.stops(tonight.text_at("id")) == ["F2", "L1"]
     }
   })
 }
@@ -244,9 +243,9 @@ test "whatever fails, a new round and the jobs that it takes over are saved toge
     if reply.end is :status(201) { expect is_saved }
     expect city.happenings("/tickets/{l1}").has("taken_over") == is_saved
     if is_saved {
-      expect city.stops(rounds[0]) == ["F3", "L1"] and city.stops(later) == ["L2"]
+      expect city.stops(rounds[0]) == ["F2", "L1"] and city.stops(later) == ["L2"]
     } else {
-      expect city.stops(later) == ["F3", "L1", "L2"]
+      expect city.stops(later) == ["F2", "L1", "L2"]
     }
   })
 }

@@ -1,6 +1,6 @@
 import tasks
 import server/scenarios { day, move_clock }
-import ./city { add_lamp, column, refusal, time_at, with_city }
+import ./city { add_lamp, add_south, column, refusal, time_at, with_city }
 
 with scenarios
 
@@ -54,14 +54,15 @@ test "a lamp has to be in the register to be reported" {
 
 test "tickets are listed by area, then urgency, then deadline" {
   with_city(city => {
-    for lamp in ["S2", "L2", "L1"] {
+    add_south()
+    for lamp in ["S1", "L2", "L1"] {
       _ = city.report(lamp)
       move_clock(1h)
     }
 
     _ = city.send_report("L4", "urgent")
-    expect city.lamps_listed("") == ["L4", "L2", "L1", "S2"]
-    expect city.lamps_listed("area=south") == ["S2"]
+    expect city.lamps_listed("") == ["L4", "L2", "L1", "S1"]
+    expect city.lamps_listed("area=south") == ["S1"]
     expect city.lamps_listed("area=nor") == []
     expect city.lamps_listed("status=closed") == []
   })
@@ -90,9 +91,10 @@ test "a page has 1 to 200 items" {
 
 test "a ticket follows its lamp to another area and feeder" {
   with_city(city => {
+    add_south()
     id = city.report("L1")
-    add_lamp("L1", "F4", "south")
+    add_lamp("L1", "FS", "south")
     expect city.lamps_listed("area=south") == ["L1"]
-    expect city.ticket(id).text_at("feeder") == "F4"
+    expect city.ticket(id).text_at("feeder") == "FS"
   })
 }
